@@ -1,0 +1,43 @@
+// A UDP server that plans solar-powered stations' downloads around the energy that they have.
+import cli
+import io
+import net
+import serving
+import settings
+import system
+import tasks
+import server/config
+import server/saved_state
+import ./roster { Roster }
+import ./state { database }
+import ./talk
+
+data Options is cli.Cli {
+  listen: net.Address,  // where stations send their reports
+  stations: cli.File,   // a file with each station's number and key
+  data: cli.File,       // the folder for the server's own records
+}
+
+fn read_roster(file: cli.File) -> Roster {
+  roster.parse(io.read_text(file.path())) catch e { fail settings.invalid("--stations", "{e}") }
+}
+
+fn serve_until_stopped(address: net.Address, stations: Roster) {
+  _serving = serving.begin()
+  socket = net.listen_udp(address.host, address.port)
+  Console.line("listening on {address}")
+  was_told_to_stop =
+    tasks.cancel_when(() => talk.serve(socket, stations), () => { _ = Signal.wait_for_term() })
+  if not was_told_to_stop { fail config.exit_error(1, "the socket failed") }
+}
+
+// The exit code is 2 for a bad setting, 3 if the data is in use, 4 if it's damaged, and 1 for any
+// other failure.
+fn main() {
+  system.private_file_modes()
+  options = cli.read<Options>("brownouts")
+  stations = read_roster(options.stations)
+  with saved_state.Store = database.open_in(options.data.path()) {
+    database.upkeep().run(() => serve_until_stopped(options.listen, stations))
+  }
+}

@@ -1,0 +1,61 @@
+// Receives reports and sends their answers. Nothing is ever sent twice: a station that hears no
+// answer sends a new report, with the charge that it has by then.
+import error
+import net
+import tasks
+import server/rules
+import ./roster { Roster }
+import ./state { Stale, database }
+import ./wire
+
+const answer_timeout = 4s
+
+data Datagram { sender: net.Peer, bytes: List<u8> }
+
+fn next_datagram(socket: net.Socket) -> tasks.Next<Datagram> {
+  var bytes = List<u8>()
+  match Udp.receive(socket, edit bytes, wire.report_size) {
+    :ok(_, sender) => :ok(Datagram { sender, bytes })
+    :refused | :timed_out => :not_yet
+    :closed | :canceled | :malformed => :done
+  }
+}
+
+// Returns the datagrams to send. A report is on disk before it's answered, so that a copy of it
+// gets no second plan even after a crash.
+fn answer(signed: wire.Signed) -> List<List<u8>> {
+  report = signed.report()
+  plan = database.change(rules.no_caller(), (state, _) => state.answer(report)) catch e {
+    match e {
+      Stale(_) => {}
+      error.Error(failure) => Log.line("can't save station {signed.stamp.station}: {failure}")
+    }
+
+    return []
+  }
+
+  [signed.plan_datagram(plan)]
+}
+
+fn handle_datagram(socket: net.Socket, stations: Roster, datagram: Datagram) {
+  // A stranger gets no reply, since the sender's address may be forged.
+  signed = wire.verify(stations, datagram.bytes) else return
+
+  // The station paid for this report, so a shutdown waits for its answer.
+  tasks.uncanceled(answer_timeout, () => {
+    for bytes in answer(signed) {
+      // To the station, a datagram that couldn't be sent is one that was lost.
+      if Udp.reply(socket, datagram.sender, bytes) is not :sent { return }
+    }
+  })
+}
+
+// Returns true if it was canceled, and false if the socket failed.
+pub fn serve(socket: net.Socket, stations: Roster) -> Bool {
+  tasks.workers<Datagram>(
+    limits: tasks.request_limits,
+    () => next_datagram(socket),
+    datagram => handle_datagram(socket, stations, datagram),
+  )
+  tasks.is_canceled()
+}
