@@ -1,0 +1,157 @@
+// Decides what a station does next. A plan only spends charge that the station already has.
+// Sunlight that's still to come decides how long it sleeps, and whether a save can wait.
+must not panic
+
+import ./energy { Blocks, Power }
+
+// A longer burst would overflow the queues on the way to a slow radio.
+pub const max_burst = 32
+
+// These are in seconds.
+pub const longest_rest = 3600
+const sleep_when_done = 24 * 3600
+
+pub type Seconds = Int where 0 <= it <= sleep_when_done
+
+// The most blocks that a station should hold in working memory before it saves them.
+pub type Window = Int where 1 <= it <= 0xffff
+
+// The blocks before `saved` are in permanent memory, and the rest of those before `received` are in
+// working memory.
+pub data Progress { saved: Blocks, received: Blocks, total: Blocks }
+  where saved <= received <= total
+
+pub fn Progress.unsaved(self) -> Blocks { @received - @saved }
+
+pub fn Progress.is_complete(self) -> Bool { @saved == @total }
+
+// What follows the burst. After `rest`, the blocks stay in working memory.
+pub type Ending = rest | save | done
+
+// Receive `count` blocks from `first` on, do what `ending` says, sleep, and then report again.
+pub data Plan { first: Blocks, count: Blocks, ending: Ending, sleep: Seconds }
+
+// ## The rules
+// These do their own arithmetic, so that a slip in Costs can't hide in both a plan and its rule.
+
+// The charge that's left after the plan's burst, and after saving all that's unsaved if `saves`.
+spec fn charge_left(plan: Plan, power: Power, saved: Int, saves: Bool) -> Int {
+  unsaved = plan.first + plan.count - saved
+  save_cost = if saves { power.costs.save + unsaved * power.costs.save_per_block } else { 0 }
+  power.charge - plan.count * power.costs.block - save_cost
+}
+
+// A station that's already below its reserve spends nothing.
+pub spec fn spares_reserve(plan: Plan, power: Power, saved: Int) -> Bool {
+  charge_left(plan, power, saved, plan.ending is :save) >= min(power.reserve, power.charge)
+}
+
+// The station can send its next report and then save, even if it gets no more sun.
+pub spec fn can_save_burst(plan: Plan, power: Power, saved: Int) -> Bool {
+  plan.count == 0 or charge_left(plan, power, saved, true) - power.costs.report >= power.reserve
+}
+
+spec fn can_afford_a_block(power: Power, unsaved: Int) -> Bool {
+  costs = power.costs
+  power.charge - power.reserve
+    >= costs.block + costs.save + (unsaved + 1) * costs.save_per_block + costs.report
+}
+
+// ## Planning
+
+// The next burst's size, if there were no shortage of energy.
+fn Progress.room(self, window: Window) -> Blocks {
+  max(0, min(min(window - @unsaved(), @total - @received), max_burst))
+}
+
+// The charge that a station has to report to be given `count` more blocks, or with none, a save.
+fn charge_needed(power: Power, progress: Progress, count: Blocks) -> Int {
+  require count <= progress.total - progress.received
+
+  costs = power.costs
+  next_report = if count > 0 { costs.report } else { 0 }
+  power.reserve + costs.to_receive(count) + costs.to_save(progress.unsaved() + count) + next_report
+}
+
+fn burst_size(power: Power, progress: Progress, window: Window) -> Blocks {
+  costs = power.costs
+  set_aside = power.reserve + costs.report + costs.save + progress.unsaved() * costs.save_per_block
+  if power.charge < set_aside { return 0 }
+  min((power.charge - set_aside) / (costs.block + costs.save_per_block), progress.room(window))
+}
+
+// How long a station with this charge has to sleep before it can afford a report and a full burst,
+// or else its store is full. Returns none if that's over the longest rest, or if it would be no
+// use.
+fn time_to_recharge(power: Power, charge: Int, progress: Progress, window: Window) -> Seconds? {
+  require charge >= 0
+
+  room = progress.room(window)
+  if power.costs.report + charge_needed(power, progress, min(room, 1)) > power.capacity {
+    return none
+  }
+
+  goal = min(power.costs.report + charge_needed(power, progress, room), power.capacity)
+  if charge >= goal { return 0 }
+  if goal - charge > power.harvest * longest_rest { return none }
+  (goal - charge).ceil_div(power.harvest)
+}
+
+pub fn plan(power: Power, progress: Progress, window: Window) -> Plan {
+  claim spares_reserve(result, power, progress.saved)
+  claim can_save_burst(result, power, progress.saved)
+
+  // The burst leaves no gap, and stays inside the update and the window.
+  claim result.first == progress.received and result.first + result.count <= progress.total
+  claim if result.count > 0 { result.first + result.count - progress.saved <= window }
+  claim result.count <= max_burst
+  claim (result.ending is :done) == (progress.saved == progress.total)
+
+  // A station that can afford a block gets one, unless it's time to save the ones that it has.
+  claim if can_afford_a_block(power, progress.received - progress.saved) {
+    result.count > 0 or result.ending is not :rest
+  }
+
+  // A station that can afford to save its blocks is never told just to sleep on them.
+  spec unsaved = progress.received - progress.saved
+  spec can_afford_save =
+    power.charge - power.reserve >= power.costs.save + unsaved * power.costs.save_per_block
+  claim if unsaved > 0 and can_afford_save { result.count > 0 or result.ending is :save }
+
+  // The last blocks of a window, or of the update, are saved at once.
+  spec end = result.first + result.count
+  claim if result.count > 0 and (end == progress.total or end - progress.saved == window) {
+    result.ending is :save
+  }
+
+  // Reports don't drain a station either. One with nothing to do sleeps, and a rest is only cut
+  // short if the station will be able to pay for its report from above the reserve.
+  claim if result.count == 0 and result.ending is not :save { result.sleep > 0 }
+  claim if result.sleep < longest_rest {
+    charge_left(result, power, progress.saved, result.ending is :save)
+        + power.harvest * result.sleep
+      >= power.reserve + power.costs.report
+  }
+
+  first = progress.received
+  if progress.is_complete() {
+    return Plan { first, count: 0, ending: :done, sleep: sleep_when_done }
+  }
+
+  count = burst_size(power, progress, window)
+  after_burst = Progress { ..progress, received: first + count }
+  charge = power.charge - power.costs.to_receive(count)
+  rest = time_to_recharge(power, charge, after_burst, window)
+
+  // Each save has a cost of its own, so it waits for more blocks, if those will come soon. With no
+  // burst, the sun that was expected didn't come, and more reports would use up the save's charge.
+  save_can_wait = count > 0 and after_burst.room(window) > 0 and rest is not none
+  save_cost = power.costs.to_save(after_burst.unsaved())
+  if save_can_wait or after_burst.unsaved() == 0 or charge - save_cost < power.reserve {
+    return Plan { first, count, ending: :rest, sleep: rest else longest_rest }
+  }
+
+  after_save = Progress { ..after_burst, saved: after_burst.received }
+  sleep = time_to_recharge(power, charge - save_cost, after_save, window) else longest_rest
+  Plan { first, count, ending: :save, sleep }
+}

@@ -1,0 +1,60 @@
+import ./energy { Costs }
+
+// A block costs 12 in all, and a burst also needs 1,000 + 50 + 5 for the reserve, save and report.
+const costs = Costs { block: 10, save: 50, save_per_block: 2, report: 5 }
+
+fn in_sun(charge: Int) -> Power {
+  Power { charge, reserve: 1000, capacity: 9000, harvest: 2, costs }
+}
+
+fn in_dark(charge: Int) -> Power { Power { ..in_sun(charge), harvest: 0 } }
+
+fn at(saved: Int, received: Int) -> Progress { Progress { saved, received, total: 100 } }
+
+test "with charge to spare, a station fills its window, saves and carries on" {
+  expect plan(in_sun(9000), at(20, 20), 8) == Plan { first: 20, count: 8, ending: :save, sleep: 0 }
+  expect plan(in_sun(9000), at(98, 98), 8) == Plan { first: 98, count: 2, ending: :save, sleep: 0 }
+}
+
+test "a large window takes several bursts and one save" {
+  expect plan(in_dark(9000), at(0, 0), 40) == Plan { first: 0, count: 32, ending: :rest, sleep: 0 }
+  expect plan(in_dark(9000), at(0, 32), 40) == Plan { first: 32, count: 8, ending: :save, sleep: 0 }
+}
+
+test "a burst is as long as the charge allows, to the microjoule" {
+  for (charge, count) in [(1066, 0), (1067, 1), (1090, 2), (1091, 3)] {
+    expect plan(in_sun(charge), at(0, 0), 8).count == count
+  }
+
+  // The three blocks in working memory have to be saved too.
+  expect plan(in_sun(1072), at(0, 3), 8).count == 0
+  expect plan(in_sun(1073), at(0, 3), 8).count == 1
+}
+
+test "after a short burst, a station rests if the sun is out, and saves if it isn't" {
+  // It has 1,061 left, and needs 1,126 to report, fill the window, save and report again.
+  expect plan(in_sun(1091), at(0, 0), 8) == Plan { first: 0, count: 3, ending: :rest, sleep: 33 }
+  expect plan(in_dark(1091), at(0, 0), 8) == Plan { first: 0, count: 3, ending: :save, sleep: 3600 }
+}
+
+test "if the sun goes in during a rest, the charge that was set aside saves the blocks" {
+  expect plan(in_dark(1056), at(0, 3), 8) == Plan { first: 3, count: 0, ending: :save, sleep: 3600 }
+  expect plan(in_sun(1056), at(0, 3), 8) == Plan { first: 3, count: 0, ending: :save, sleep: 78 }
+}
+
+test "the reserve isn't touched even to save blocks" {
+  expect plan(in_dark(1055), at(0, 3), 8) == Plan { first: 3, count: 0, ending: :rest, sleep: 3600 }
+  expect plan(in_sun(0), at(0, 8), 8) == Plan { first: 8, count: 0, ending: :rest, sleep: 536 }
+}
+
+test "a station that holds more than its window saves before it gets any more" {
+  expect plan(in_sun(9000), at(0, 20), 8) == Plan { first: 20, count: 0, ending: :save, sleep: 0 }
+}
+
+test "a station wakes when its store is full, unless that wouldn't pay for a block" {
+  expect plan(Power { ..in_sun(1000), capacity: 1072 }, at(0, 0), 8).sleep == 36
+  expect plan(Power { ..in_sun(1000), capacity: 1071 }, at(0, 0), 8).sleep == 3600
+}
+
+expect plan(in_sun(0), at(100, 100), 8)
+  == Plan { first: 100, count: 0, ending: :done, sleep: 86400 }
