@@ -10,11 +10,13 @@ import server/config
 import server/saved_state
 import ./roster { Roster }
 import ./state { database }
-import ./talk
+import ./talk { Service }
+import ./updates { Update }
 
 data Options is cli.Cli {
   listen: net.Address,  // where stations send their reports
   stations: cli.File,   // a file with each station's number and key
+  update: cli.File,     // the file to send
   data: cli.File,       // the folder for the server's own records
 }
 
@@ -22,12 +24,17 @@ fn read_roster(file: cli.File) -> Roster {
   roster.parse(io.read_text(file.path())) catch e { fail settings.invalid("--stations", "{e}") }
 }
 
-fn serve_until_stopped(address: net.Address, stations: Roster) {
+fn read_update(file: cli.File) -> Update {
+  updates.of(io.read(file.path(), updates.max_size))
+    else fail settings.invalid("--update", "the file is empty")
+}
+
+fn serve_until_stopped(address: net.Address, service: Service) {
   _serving = serving.begin()
   socket = net.listen_udp(address.host, address.port)
-  Console.line("listening on {address}")
+  Console.line("listening on {address} with update {service.update.id.hex(16)}")
   was_told_to_stop =
-    tasks.cancel_when(() => talk.serve(socket, stations), () => { _ = Signal.wait_for_term() })
+    tasks.cancel_when(() => talk.serve(socket, service), () => { _ = Signal.wait_for_term() })
   if not was_told_to_stop { fail config.exit_error(1, "the socket failed") }
 }
 
@@ -36,8 +43,8 @@ fn serve_until_stopped(address: net.Address, stations: Roster) {
 fn main() {
   system.private_file_modes()
   options = cli.read<Options>("brownouts")
-  stations = read_roster(options.stations)
+  service = Service { roster: read_roster(options.stations), update: read_update(options.update) }
   with saved_state.Store = database.open_in(options.data.path()) {
-    database.upkeep().run(() => serve_until_stopped(options.listen, stations))
+    database.upkeep().run(() => serve_until_stopped(options.listen, service))
   }
 }

@@ -1,4 +1,5 @@
 // These tests run the real main on a simulated network, disk and clock.
+import sha256
 import tasks
 import server/scenarios {
   checkpoint, power_loss, run_command, send_sigterm, set_disk_fault, start, wait,
@@ -7,13 +8,17 @@ import ./radio { Fields, Heard, send, send_bytes }
 
 with scenarios
 
-const arguments = "--listen 127.0.0.1:8090 --stations stations --data data"
+const arguments = "--listen 127.0.0.1:8090 --stations stations --update firmware --data data"
+
+// Twenty whole blocks and a short one, no two of them alike.
+const firmware = List.filled_by(20 * 256 + 7, i => u8(i % 251))
+const firmware_id = sha256.sha256(firmware).be64(0) else 0
 
 fn with_server(scenario: fn()) {
   scenarios.run(
     main,
     settings: arguments.words().list(),
-    files: [("stations", radio.roster_text())],
+    files: [("stations", radio.roster_text()), ("firmware", firmware)],
     scenario,
   )
 }
@@ -71,6 +76,86 @@ test "whatever fails on the server, a report isn't answered twice" {
   })
 }
 
+test "a report that makes no sense is refused, and doesn't use up its number" {
+  with_server(() => {
+    for report in [
+      Fields { buffer: 0 },
+      Fields { block_cost: 0 },
+      Fields { sequence: 0 },
+      Fields { saved: 0xffff_ffff },
+    ] {
+      expect send(report) == Heard { refusal: 1 }
+    }
+
+    expect send(Fields { update: firmware_id, saved: 22 }) == Heard { refusal: 2 }
+    expect is_answered(Fields {})
+  })
+}
+
+// ## Sending the update
+
+// The report after one that got a plan, which the station followed.
+fn next(sequence: Int, saved: Int, unsaved: Int = 0) -> Fields {
+  Fields { sequence, followed: sequence - 1, update: firmware_id, saved, unsaved }
+}
+
+// Returns the plan's first block, count and ending, after checking that just those blocks came.
+fn burst(report: Fields) -> (Int, Int, Text) {
+  heard = send(report)
+  plan = heard.plan else panic("there's no plan")
+  expect plan.update == firmware_id and plan.size == firmware.size
+  expect heard.blocks == List.filled_by(plan.count, i => {
+    (plan.first + i, copy firmware[(plan.first + i) * 256..].first_items(256))
+  })
+
+  (plan.first, plan.count, plan.ending)
+}
+
+test "an update arrives in bursts, until it's all saved" {
+  with_server(() => {
+    expect burst(Fields {}) == (0, 8, "save")
+    expect burst(next(2, saved: 8)) == (8, 8, "save")
+    expect burst(next(3, saved: 16)) == (16, 5, "save")
+    expect burst(next(4, saved: 21)) == (21, 0, "done")
+  })
+}
+
+test "a weak station gets a short burst and a rest, and goes on from its working memory" {
+  with_server(() => {
+    expect send(Fields { charge: 1091 }).plan is some(plan)
+      and (plan.count, plan.ending, plan.sleep) == (3, "rest", 22)
+
+    // The third block was lost on the way, and the server restarts too.
+    power_loss()
+    start([])
+    expect burst(next(2, saved: 0, unsaved: 2)) == (2, 6, "save")
+  })
+}
+
+test "after a restart, sending resumes from the saved position" {
+  with_server(() => {
+    expect burst(Fields { update: firmware_id, saved: 8, charge: 1091 }) == (8, 3, "rest")
+    expect burst(Fields { ..next(2, saved: 8, unsaved: 3), charge: 1073 }) == (11, 1, "rest")
+
+    // Even if the station still claims those blocks, and even if the first plan is lost.
+    expect burst(Fields { ..next(3, saved: 8, unsaved: 4), boot: 2 }).0 == 8
+    expect burst(Fields { ..next(4, saved: 8, unsaved: 4), boot: 2, followed: 0 }).0 == 8
+  })
+}
+
+test "blocks that were never sent can't be acknowledged" {
+  with_server(() => {
+    expect burst(Fields { charge: 1091 }) == (0, 3, "rest")
+    expect burst(next(2, saved: 0, unsaved: 4)) == (0, 8, "save")
+  })
+}
+
+test "a station that has part of another update starts this one from the beginning" {
+  with_server(() => {
+    expect burst(Fields { update: 77, saved: 500, unsaved: 3 }) == (0, 8, "save")
+  })
+}
+
 // ## Starting and stopping
 
 test "a shutdown answers the report that's being saved" {
@@ -93,5 +178,11 @@ test "the server doesn't start with a bad roster" {
     since = checkpoint()
     expect run_command(arguments).exit_code == 2
     expect since.was_logged("line 1 isn't a station's number")
+  })
+}
+
+test "the server doesn't start with an empty update" {
+  scenarios.run(main, autostart: false, files: [("stations", ""), ("firmware", "")], () => {
+    expect run_command(arguments).exit_code == 2
   })
 }

@@ -16,7 +16,24 @@ fn tag(station: Int, message: [u8]) -> List<u8> {
 }
 
 // The fields of a report.
-pub data Fields { station: Int = 1, boot: Int = 1, sequence: Int = 1 }
+pub data Fields {
+  station: Int = 1,
+  boot: Int = 1,
+  sequence: Int = 1,
+  followed: Int = 0,
+  update: u64 = 0,
+  saved: Int = 0,
+  unsaved: Int = 0,
+  buffer: Int = 8,
+  charge: Int = 9000,
+  reserve: Int = 1000,
+  capacity: Int = 9500,
+  harvest: Int = 3,
+  block_cost: Int = 10,
+  save_cost: Int = 50,
+  save_block_cost: Int = 2,
+  report_cost: Int = 5,
+}
 
 fn Fields.header(self, kind: u8) -> List<u8> {
   var bytes: List<u8> = [kind]
@@ -25,14 +42,24 @@ fn Fields.header(self, kind: u8) -> List<u8> {
 }
 
 pub fn Fields.datagram(self) -> List<u8> {
-  bytes = @header('R')
+  var bytes = @header('R')
+  bytes.put_be32(u32(@followed))
+  bytes.put_be64(@update)
+  bytes.put_be32(u32(@saved))
+  bytes.put_be16(u16(@unsaved))
+  bytes.put_be16(u16(@buffer))
+  for amount in [@charge, @reserve, @capacity, @harvest] { bytes.put_be32(u32(amount)) }
+  for cost in [@block_cost, @save_cost, @save_block_cost, @report_cost] {
+    bytes.put_be32(u32(cost))
+  }
+
   bytes + tag(@station, bytes)
 }
 
-pub data HeardPlan { sleep: Int }
+pub data HeardPlan { update: u64, size: Int, first: Int, count: Int, ending: Text, sleep: Int }
 
 // All that came in answer to a report.
-pub data Heard { plan: HeardPlan? = none }
+pub data Heard { plan: HeardPlan? = none, blocks: List<(Int, List<u8>)> = [], refusal: Int? = none }
 
 // Sends a datagram, and returns those that arrive until there's a pause.
 pub fn send_bytes(radio: Str, bytes: [u8]) -> List<List<u8>> {
@@ -49,9 +76,25 @@ pub fn send_bytes(radio: Str, bytes: [u8]) -> List<List<u8>> {
 fn Heard.add(edit self, report: Fields, datagram: [u8]) {
   message = datagram[..datagram.size - 16]
   expect datagram[message.size..] == tag(report.station, message)
-  expect message.starts_with(report.header('P')) and @plan is none
+  expect message[1..13] == report.header(0)[1..]
   var body = cursor.new(message[13..])
-  @plan = HeardPlan { sleep: body.be32() }
+  match message[0] {
+    'P' => {
+      expect @plan is none
+      @plan = HeardPlan {
+        update: body.be64(),
+        size: body.be32(),
+        first: body.be32(),
+        count: body.u8(),
+        ending: ["rest", "save", "done"][body.u8()],
+        sleep: body.be32(),
+      }
+    }
+    'B' => @blocks.push((body.be32(), copy body.bytes(body.remaining())))
+    'X' => @refusal = body.u8()
+    else => panic("an unknown kind of datagram")
+  }
+
   expect body.is_at_end()
 }
 

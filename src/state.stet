@@ -1,11 +1,14 @@
 // What the server keeps on disk.
 import server/saved_state
 import server/store
-import ./reports { Report, Stamp }
+import ./planner { Plan }
+import ./reports { Report }
 import ./roster { StationId }
+import ./stations { Station }
+import ./updates { Manifest }
 
 // Only stations on the roster get a row.
-pub type State { stations: store.Table<StationId, Stamp> = store.Table() }
+pub type State { stations: store.Table<StationId, Station> = store.Table() }
 
 pub State is store.Tables
 
@@ -15,15 +18,17 @@ pub State is saved_state.Stored {
 
 pub const database = saved_state.Database<State>.new()
 
-// The report is a copy of one that was answered, or a newer one has overtaken it.
-pub data Stale {}
+fn State.station(self, id: StationId) -> Station { @stations.get(id) else Station() }
 
-// Returns the seconds that the station should sleep.
-pub fn State.answer(edit self, report: Report) -> u32 fails Stale {
-  if @stations.get(report.stamp.station) is some(last) and not report.stamp.is_after(last) {
-    fail Stale {}
+pub fn State.answer(edit self, report: Report, update: Manifest) -> Plan {
+  spec before = (old self).station(report.stamp.station)
+  claim if succeeds { stations.is_safe(result, before, report, update) }
+  claim if succeeds {
+    stations.is_new(before, report) and not stations.is_new(@station(report.stamp.station), report)
   }
 
-  @stations.put(report.stamp.station, report.stamp)
-  3600
+  var station = @station(report.stamp.station)
+  plan = station.answer(report, update)
+  @stations.put(report.stamp.station, station)
+  plan
 }

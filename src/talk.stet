@@ -4,11 +4,17 @@ import error
 import net
 import tasks
 import server/rules
+import ./reports { Refusal }
 import ./roster { Roster }
-import ./state { Stale, database }
+import ./state { database }
+import ./stations { Stale }
+import ./updates { Update }
 import ./wire
 
 const answer_timeout = 4s
+
+// What the server was started with.
+pub data Service { roster: Roster, update: Update }
 
 data Datagram { sender: net.Peer, bytes: List<u8> }
 
@@ -23,10 +29,14 @@ fn next_datagram(socket: net.Socket) -> tasks.Next<Datagram> {
 
 // Returns the datagrams to send. A report is on disk before it's answered, so that a copy of it
 // gets no second plan even after a crash.
-fn answer(signed: wire.Signed) -> List<List<u8>> {
-  report = signed.report()
-  plan = database.change(rules.no_caller(), (state, _) => state.answer(report)) catch e {
+fn answer(signed: wire.Signed, update: Update) -> List<List<u8>> {
+  manifest = update.manifest()
+  plan = {
+    report = signed.report()
+    database.change(rules.no_caller(), (state, _) => state.answer(report, manifest))
+  } catch e {
     match e {
+      Refusal(refusal) => return [signed.refusal_datagram(refusal)]
       Stale(_) => {}
       error.Error(failure) => Log.line("can't save station {signed.stamp.station}: {failure}")
     }
@@ -34,16 +44,16 @@ fn answer(signed: wire.Signed) -> List<List<u8>> {
     return []
   }
 
-  [signed.plan_datagram(plan)]
+  signed.plan_datagrams(plan, update)
 }
 
-fn handle_datagram(socket: net.Socket, stations: Roster, datagram: Datagram) {
+fn handle_datagram(socket: net.Socket, service: Service, datagram: Datagram) {
   // A stranger gets no reply, since the sender's address may be forged.
-  signed = wire.verify(stations, datagram.bytes) else return
+  signed = wire.verify(service.roster, datagram.bytes) else return
 
   // The station paid for this report, so a shutdown waits for its answer.
   tasks.uncanceled(answer_timeout, () => {
-    for bytes in answer(signed) {
+    for bytes in answer(signed, service.update) {
       // To the station, a datagram that couldn't be sent is one that was lost.
       if Udp.reply(socket, datagram.sender, bytes) is not :sent { return }
     }
@@ -51,11 +61,11 @@ fn handle_datagram(socket: net.Socket, stations: Roster, datagram: Datagram) {
 }
 
 // Returns true if it was canceled, and false if the socket failed.
-pub fn serve(socket: net.Socket, stations: Roster) -> Bool {
+pub fn serve(socket: net.Socket, service: Service) -> Bool {
   tasks.workers<Datagram>(
     limits: tasks.request_limits,
     () => next_datagram(socket),
-    datagram => handle_datagram(socket, stations, datagram),
+    datagram => handle_datagram(socket, service, datagram),
   )
   tasks.is_canceled()
 }

@@ -1,0 +1,63 @@
+# The protocol
+A station sends a **report**. The server answers with a **plan**, and then the **blocks** of its
+burst, one to a datagram. A block is 256 bytes of the update, except that the last may be shorter.
+
+Numbers are unsigned and big-endian. Energy is in microjoules, and a position is a count of blocks.
+
+## Every datagram
+| Bytes | Field | |
+|-:|-|-|
+| 1 | kind | `R` for a report, `P` a plan, `B` a block, and `X` a refusal |
+| 4 | station | Its number on the server's list |
+| 4 | boot | How many times it has started |
+| 4 | sequence | 1 for the first report of a boot, 2 for the next, and so on |
+| | body | As below |
+| 16 | tag | The start of the HMAC-SHA-256 of all the bytes above, under the station's key |
+
+A reply repeats its report's station, boot and sequence. The server says nothing to a datagram with
+a wrong size or tag, or to a report that's no newer than one that has had a plan.
+
+## A report's body
+| Bytes | Field | |
+|-:|-|-|
+| 4 | followed | The sequence of the latest plan that it followed in this boot, or 0 |
+| 8 | update | The update that it has all or part of, or 0 |
+| 4 | saved | How many of that update's blocks are in permanent memory |
+| 2 | unsaved | How many more are in working memory, with no gap |
+| 2 | buffer | How many blocks its working memory can hold, at least 1 |
+| 4 | charge | What will be left once this report is paid for |
+| 4 | reserve | What it needs to sleep until its next snow measurement, and to take it |
+| 4 | capacity | The most charge that it can store |
+| 4 | harvest | How fast its charge is rising while it sleeps, in microwatts, or 0 |
+| 4 | block cost | To listen for one block, at least 1 |
+| 4 | save cost | For each save, whatever its size |
+| 4 | save cost per block | For each block that a save writes |
+| 4 | report cost | To send a report and listen for its plan |
+
+## A plan's body
+| Bytes | Field | |
+|-:|-|-|
+| 8 | update | The first 8 bytes of the update's SHA-256 |
+| 4 | size | The update's size in bytes |
+| 4 | first | The first block of the burst |
+| 1 | count | How many blocks follow, from 0 to 32 |
+| 1 | ending | 0 to rest without saving, 1 to save, and 2 if the whole update is already saved |
+| 4 | sleep | Seconds until the next report |
+
+A block's body is its position in 4 bytes, and then its data.
+
+A refusal's body is one byte. It's 1 if a field is out of range, and 2 if the position is past the
+end of the update.
+
+## What a station has to do
+1. At each start, add one to `boot` in permanent memory before the first report.
+2. Only report when the charge covers both the reserve and the report. Otherwise sleep on.
+3. Never send a report twice. If no plan comes, sleep, and then send a new one.
+4. Follow only the plan for the latest report, and only once. Ignore any datagram whose tag is wrong.
+5. If the plan names another update, start that one with nothing saved. Drop any blocks from `first`
+   on that are in working memory.
+6. Listen for no longer than `count` blocks take, and keep those that leave no gap.
+7. To save, write the blocks first, and then the update and the position together. With no unsaved
+   blocks, skip the save.
+8. Go on reporting until a plan says that it's done. Check the update's hash before using it, and
+   if that's wrong, report that nothing is saved.

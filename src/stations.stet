@@ -1,0 +1,86 @@
+// What the server remembers of one station, and how it answers that station's reports.
+import server/store
+import ./planner { Plan, Progress }
+import ./reports { Refusal, Report, Stamp }
+import ./updates { Manifest, UpdateId }
+
+// The latest report that was answered, and its answer.
+pub data Exchange { stamp: Stamp, update: UpdateId, plan: Plan }
+
+pub type Station { pub readonly last: Exchange? = none }
+
+pub Station is store.Row
+
+pub fn Station.new() -> Station { Station {} }
+
+// The report is a copy of one that was answered, or a newer one has overtaken it.
+pub data Stale {}
+
+// ## The rules
+
+// What a station has saved of some other update is no part of this one.
+spec fn saved_position(report: Report, update: Manifest) -> Int {
+  if report.update == update.id { report.saved } else { 0 }
+}
+
+pub spec fn is_new(station: Station, report: Report) -> Bool {
+  last = station.last else return true
+  report.stamp.boot > last.stamp.boot
+    or (report.stamp.boot == last.stamp.boot and report.stamp.sequence > last.stamp.sequence)
+}
+
+// A restart lasts until the station has followed a plan, since the first one after it may be lost.
+spec fn is_after_restart(station: Station, report: Report) -> Bool {
+  last = station.last else return true
+  report.stamp.boot != last.stamp.boot or report.followed == 0
+}
+
+pub spec fn is_safe(plan: Plan, station: Station, report: Report, update: Manifest) -> Bool {
+  saved = saved_position(report, update)
+  planner.spares_reserve(plan, report.power, saved)
+    and planner.can_save_burst(plan, report.power, saved)
+    and (plan.first == saved or not is_after_restart(station, report))
+    and saved <= plan.first
+    and plan.first + plan.count <= update.blocks
+    and (plan.count == 0 or plan.first + plan.count - saved <= report.buffer)
+    and (plan.ending is :done) == (saved == update.blocks)
+}
+
+// ## Answering
+
+// Working memory only counts if it's from this boot, and holds blocks that the server sent.
+fn Station.trusts_working_memory(self, report: Report) -> Bool {
+  last = @last else return false
+  report.stamp.boot == last.stamp.boot
+    and report.followed != 0
+    and report.update == last.update
+    and report.saved + report.unsaved <= last.plan.first + last.plan.count
+}
+
+fn Station.progress(self, report: Report, update: Manifest) -> Progress fails Refusal {
+  total = update.blocks
+  if report.update != update.id { return Progress { saved: 0, received: 0, total } }
+  if report.saved > total { fail :past_end }
+  received = if @trusts_working_memory(report) {
+    report.saved + report.unsaved
+  } else {
+    report.saved
+  }
+
+  if received > total { fail :past_end }
+  Progress { saved: report.saved, received, total }
+}
+
+pub fn Station.answer(edit self, report: Report, update: Manifest) -> Plan {
+  claim if succeeds { is_safe(result, old self, report, update) }
+
+  // No report gets a second plan, and a new one that fits the update always gets its first.
+  claim if succeeds { is_new(old self, report) and not is_new(self, report) }
+  claim if is_new(old self, report) and report.saved + report.unsaved <= update.blocks { succeeds }
+  claim if succeeds { @last is some(last) and last.stamp == report.stamp }
+
+  if @last is some(last) and not report.stamp.is_after(last.stamp) { fail Stale {} }
+  plan = planner.plan(report.power, @progress(report, update), report.buffer)
+  @last = Exchange { stamp: report.stamp, update: update.id, plan }
+  plan
+}
