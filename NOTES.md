@@ -23,3 +23,18 @@ SPEC.md is a brief, so these were decided here. The owner may want them otherwis
    ends with exactly the update's bytes in permanent memory.
 6. Energy that was spent on an update is counted once, and only counts as useful while its blocks
    are saved.
+
+## Other rules
+- A station's window is how many blocks it may hold unsaved. With no recent failures, that's its
+  whole buffer. After one it's at most 8, and after five with no save between them it's 1. It grows
+  again as blocks are saved, and faster where saves are dear.
+- A failure stops being recent after 1,024 saved blocks, three days or eight newer failures.
+  Several restarts between two reports are one failure, and one between downloads is none.
+- A burst is saved if it fills the window or ends the update, or if the sun won't pay for filling
+  the next burst within an hour. Otherwise the station rests with it unsaved.
+- A rest lasts until a full burst is affordable or the station's store is full, and an hour at most.
+  A station that's done reports once a day.
+- Blocks in working memory only count if the server sent them in this boot. Otherwise sending
+  resumes from the saved position, even if that has gone back.
+- A station whose count of starts goes back is ignored until it passes the old count, so one with a
+  new board needs a new number.

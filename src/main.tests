@@ -2,7 +2,7 @@
 import sha256
 import tasks
 import server/scenarios {
-  checkpoint, power_loss, run_command, send_sigterm, set_disk_fault, start, wait,
+  checkpoint, kill, move_clock, power_loss, run_command, send_sigterm, set_disk_fault, start, wait,
 }
 import ./radio { Fields, Heard, send, send_bytes }
 
@@ -153,6 +153,30 @@ test "blocks that were never sent can't be acknowledged" {
 test "a station that has part of another update starts this one from the beginning" {
   with_server(() => {
     expect burst(Fields { update: 77, saved: 500, unsaved: 3 }) == (0, 8, "save")
+  })
+}
+
+// ## Power failures
+
+test "a station that keeps failing gets shorter bursts, until it has been steady for a while" {
+  with_server(() => {
+    counts = List.filled_by(6, i => burst(Fields { boot: i + 1, buffer: 20 }).1)
+    expect counts == [20, 8, 4, 2, 2, 1]
+    expect burst(Fields { station: 2, buffer: 20 }) == (0, 20, "save")
+
+    kill()
+    start([])
+    expect burst(Fields { ..next(2, saved: 1), boot: 6, buffer: 20 }) == (1, 1, "save")
+    expect burst(Fields { ..next(3, saved: 2), boot: 6, buffer: 20 }) == (2, 2, "save")
+    move_clock(72h)
+    expect burst(Fields { ..next(4, saved: 4), boot: 6, buffer: 20 }) == (4, 17, "save")
+  })
+}
+
+test "a restart between downloads isn't held against a station" {
+  with_server(() => {
+    expect burst(Fields { update: firmware_id, saved: 21 }) == (21, 0, "done")
+    expect burst(Fields { boot: 2, buffer: 20 }) == (0, 20, "save")
   })
 }
 

@@ -20,7 +20,7 @@ pub const database = saved_state.Database<State>.new()
 
 fn State.station(self, id: StationId) -> Station { @stations.get(id) else Station() }
 
-pub fn State.answer(edit self, report: Report, update: Manifest) -> Plan {
+pub fn State.answer(edit self, report: Report, update: Manifest, now: Moment) -> Plan {
   spec before = (old self).station(report.stamp.station)
   claim if succeeds { stations.is_safe(result, before, report, update) }
   claim if succeeds {
@@ -28,7 +28,7 @@ pub fn State.answer(edit self, report: Report, update: Manifest) -> Plan {
   }
 
   var station = @station(report.stamp.station)
-  plan = station.answer(report, update)
+  plan = station.answer(report, update, now)
   @stations.put(report.stamp.station, station)
   plan
 }

@@ -1,13 +1,14 @@
 // What the server remembers of one station, and how it answers that station's reports.
 import server/store
+import ./failures { History }
 import ./planner { Plan, Progress }
 import ./reports { Refusal, Report, Stamp }
 import ./updates { Manifest, UpdateId }
 
 // The latest report that was answered, and its answer.
-pub data Exchange { stamp: Stamp, update: UpdateId, plan: Plan }
+pub data Exchange { stamp: Stamp, update: UpdateId, progress: Progress, plan: Plan }
 
-pub type Station { pub readonly last: Exchange? = none }
+pub type Station { pub readonly last: Exchange? = none, history: History = History() }
 
 pub Station is store.Row
 
@@ -71,7 +72,23 @@ fn Station.progress(self, report: Report, update: Manifest) -> Progress fails Re
   Progress { saved: report.saved, received, total }
 }
 
-pub fn Station.answer(edit self, report: Report, update: Manifest) -> Plan {
+// Several restarts between two reports count as one failure, since only the first could lose any
+// blocks. One that comes between downloads doesn't count.
+fn Station.learn_from(edit self, report: Report, now: Moment) {
+  last = @last else return
+  newly_saved = if report.update == last.update {
+    max(report.saved - last.progress.saved, 0)
+  } else {
+    0
+  }
+
+  @history.advance(newly_saved, now)
+  if report.stamp.boot != last.stamp.boot and not last.progress.is_complete() {
+    @history.add_failure(now)
+  }
+}
+
+pub fn Station.answer(edit self, report: Report, update: Manifest, now: Moment) -> Plan {
   claim if succeeds { is_safe(result, old self, report, update) }
 
   // No report gets a second plan, and a new one that fits the update always gets its first.
@@ -80,7 +97,9 @@ pub fn Station.answer(edit self, report: Report, update: Manifest) -> Plan {
   claim if succeeds { @last is some(last) and last.stamp == report.stamp }
 
   if @last is some(last) and not report.stamp.is_after(last.stamp) { fail Stale {} }
-  plan = planner.plan(report.power, @progress(report, update), report.buffer)
-  @last = Exchange { stamp: report.stamp, update: update.id, plan }
+  progress = @progress(report, update)
+  @learn_from(report, now)
+  plan = planner.plan(report.power, progress, @history.window(report.power.costs, report.buffer))
+  @last = Exchange { stamp: report.stamp, update: update.id, progress, plan }
   plan
 }

@@ -33,7 +33,7 @@ fn answer(signed: wire.Signed, update: Update) -> List<List<u8>> {
   manifest = update.manifest()
   plan = {
     report = signed.report()
-    database.change(rules.no_caller(), (state, _) => state.answer(report, manifest))
+    database.change(rules.no_caller(), (state, tx) => state.answer(report, manifest, tx.now))
   } catch e {
     match e {
       Refusal(refusal) => return [signed.refusal_datagram(refusal)]
