@@ -38,3 +38,8 @@ SPEC.md is a brief, so these were decided here. The owner may want them otherwis
   resumes from the saved position, even if that has gone back.
 - A station whose count of starts goes back is ignored until it passes the old count, so one with a
   new board needs a new number.
+- A plan that a restart interrupted is priced as if all of it was carried out, so waste may be
+  overstated. So is the last plan of a download that another update replaced.
+- An unfinished download is all waste once its station is given another update.
+- Reports are counted apart from useful and wasted energy. That includes those that were lost,
+  except just before a restart, and not those of a station that's done.

@@ -1,14 +1,24 @@
 // What the server keeps on disk.
 import server/saved_state
 import server/store
-import ./planner { Plan }
+import ./downloads { Attempt, Download }
+import ./planner { Plan, Progress }
 import ./reports { Report }
 import ./roster { StationId }
-import ./stations { Station }
-import ./updates { Manifest }
+import ./stations { Exchange, Station }
+import ./updates { Manifest, UpdateId }
 
-// Only stations on the roster get a row.
-pub type State { stations: store.Table<StationId, Station> = store.Table() }
+type DownloadKey = (UpdateId, StationId, Int)
+
+fn key_of(exchange: Exchange) -> DownloadKey {
+  (exchange.update, exchange.stamp.station, exchange.download)
+}
+
+// Only stations on the roster get rows, and only the operator can make them start new downloads.
+pub type State {
+  stations: store.Table<StationId, Station> = store.Table(),
+  downloads: store.Table<DownloadKey, Download> = store.Table(),
+}
 
 pub State is store.Tables
 
@@ -28,7 +38,57 @@ pub fn State.answer(edit self, report: Report, update: Manifest, now: Moment) ->
   }
 
   var station = @station(report.stamp.station)
+  previous = station.last
   plan = station.answer(report, update, now)
   @stations.put(report.stamp.station, station)
+  @count_energy(previous, station.last else panic("the report was just answered"), report)
   plan
+}
+
+// ## Counting energy
+
+fn State.download_to_edit(edit self, exchange: Exchange) -> edit Download {
+  edit download =
+    @downloads.get_to_edit(key_of(exchange)) else panic("every plan is for a download")
+  download
+}
+
+fn attempt_at(last: Exchange, report: Report) -> Attempt {
+  if report.stamp.boot != last.stamp.boot { return :lost_memory }
+  if report.followed == last.stamp.sequence { :followed } else { :unheard }
+}
+
+// Settles the last plan of an update that has been replaced. Unless that plan finished it, the
+// station is about to drop all that it has of it.
+fn State.end_download(edit self, last: Exchange, report: Report) {
+  if last.progress.is_complete() { return }
+  total = last.progress.total
+  saved = if report.update == last.update and report.saved == total { total } else { 0 }
+  attempt: Attempt = if attempt_at(last, report) is :unheard { :unheard } else { :lost_memory }
+  edit download = @download_to_edit(last)
+  download.settle(last.plan, last.costs, attempt, Progress { saved, received: saved, total })
+  download.add_restarts(report.stamp.boot - last.stamp.boot)
+}
+
+// `current` is the exchange that `report` began, and `previous` is the one before it.
+fn State.count_energy(edit self, previous: Exchange?, current: Exchange, report: Report) {
+  if previous is some(last) and last.download == current.download {
+    // The daily reports of a station that's done are no part of its download.
+    if last.progress.is_complete() and current.progress.is_complete() { return }
+    edit download = @download_to_edit(current)
+    download.settle(last.plan, last.costs, attempt_at(last, report), current.progress)
+    download.add_restarts(report.stamp.boot - last.stamp.boot)
+  } else {
+    if previous is some(last) { @end_download(last, report) }
+    @downloads.insert(key_of(current), Download(current.progress))
+  }
+
+  // A gap in the sequence is reports that were lost, which the station paid for too.
+  counted = if previous is some(last) and last.stamp.boot == report.stamp.boot {
+    last.stamp.sequence
+  } else {
+    0
+  }
+
+  @download_to_edit(current).add_reports(report.stamp.sequence - counted, current.costs.report)
 }

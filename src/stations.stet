@@ -1,12 +1,20 @@
 // What the server remembers of one station, and how it answers that station's reports.
 import server/store
+import ./energy { Costs }
 import ./failures { History }
 import ./planner { Plan, Progress }
 import ./reports { Refusal, Report, Stamp }
 import ./updates { Manifest, UpdateId }
 
 // The latest report that was answered, and its answer.
-pub data Exchange { stamp: Stamp, update: UpdateId, progress: Progress, plan: Plan }
+pub data Exchange {
+  stamp: Stamp,
+  update: UpdateId,
+  download: Int,  // counts the station's downloads, since it may get the same update again later
+  progress: Progress,
+  costs: Costs,
+  plan: Plan,
+}
 
 pub type Station { pub readonly last: Exchange? = none, history: History = History() }
 
@@ -100,6 +108,13 @@ pub fn Station.answer(edit self, report: Report, update: Manifest, now: Moment) 
   progress = @progress(report, update)
   @learn_from(report, now)
   plan = planner.plan(report.power, progress, @history.window(report.power.costs, report.buffer))
-  @last = Exchange { stamp: report.stamp, update: update.id, progress, plan }
+  download = match @last {
+    some(last) if last.update == update.id => last.download
+    some(last) => last.download + 1
+    none => 1
+  }
+
+  costs = report.power.costs
+  @last = Exchange { stamp: report.stamp, update: update.id, download, progress, costs, plan }
   plan
 }

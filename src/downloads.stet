@@ -1,0 +1,89 @@
+// Where the energy of one station's download went. The server can't measure that, so it prices
+// each plan at the costs that it was made for, once the next report shows how it turned out.
+import server/store
+import ./energy { Blocks, Costs, Microjoules }
+import ./planner { Plan, Progress }
+
+// A sum of microjoules. One report can already account for more than an Int holds.
+pub type Total = i128 where it >= 0
+
+// What became of a plan. After `lost_memory` there's no telling how far the station got, so it's
+// taken to have paid for all of it.
+pub type Attempt = unheard | followed | lost_memory
+
+pub type Download {
+  pub readonly progress: Progress,
+  pub readonly restarts: Int = 0,
+  pub readonly spent: Total = 0,
+  pub readonly useful: Total = 0,     // on receiving and saving the blocks that are saved
+  pub readonly wasted: Total = 0,     // on blocks that were lost, and saves that didn't take
+  pub readonly unsaved: Total = 0,    // on the blocks in working memory, which may end up as either
+  pub readonly reporting: Total = 0,  // on reports
+}
+  // Each microjoule is counted once.
+  claim @spent - @useful - @wasted - @unsaved == @reporting
+
+  // Blocks that are gone count as neither useful nor unsaved.
+  claim if @progress.saved == 0 { @useful == 0 }
+  claim if @progress.received == @progress.saved { @unsaved == 0 }
+
+pub Download is store.Row
+
+pub fn Download.new(progress: Progress) -> Download { Download { progress } }
+
+pub fn Download.add_reports(edit self, count: u32, cost: Microjoules) {
+  amount = i128(count) * cost
+  @reporting += amount
+  @spent += amount
+}
+
+pub fn Download.add_restarts(edit self, count: u32) { @restarts += count }
+
+// The part of the energy for `whole` blocks that went to `part` of them, at their average price.
+fn share(amount: Total, part: Int, whole: Int) -> Total {
+  require 0 <= part <= whole
+
+  if part == whole { amount } else { amount * part / whole }
+}
+
+// Counts the plan that was made at the current progress, and moves on to `after`.
+pub fn Download.settle(edit self, plan: Plan, costs: Costs, attempt: Attempt, after: Progress) {
+  claim @progress == after and @wasted >= old @wasted
+
+  // Energy only becomes useful by a save, and only stops being useful if saved blocks are lost.
+  claim if after.saved <= old @progress.saved { @useful <= old @useful }
+  claim if after.saved >= old @progress.saved { @useful >= old @useful }
+
+  before = @progress
+  listened = if attempt is :unheard { 0 } else { plan.count }
+  arrived = (after.received - before.received).clamp(0, listened)
+  held = before.unsaved() + arrived
+  kept = (after.received - before.saved).clamp(0, held)
+  newly_saved = (after.saved - before.saved).clamp(0, kept)
+
+  // A save that took is priced by what it wrote, and one that didn't by what it had to write.
+  good_save = costs.to_save(newly_saved)
+  failed_save = if plan.ending is not :save or newly_saved > 0 {
+    0
+  } else {
+    match attempt {
+      :unheard => 0
+      :followed => costs.to_save(held)
+      :lost_memory => costs.to_save(before.unsaved() + listened)
+    }
+  }
+
+  in_memory = @unsaved + costs.to_receive(arrived)
+  for_kept = if kept == 0 { 0 } else { share(in_memory, kept, held) }
+  for_saved = if newly_saved == 0 { 0 } else { share(for_kept, newly_saved, kept) }
+  still_useful = share(@useful, min(after.saved, before.saved), before.saved)
+
+  @spent += costs.to_receive(listened) + good_save + failed_save
+  @wasted += costs.to_receive(listened - arrived)
+    + failed_save
+    + (in_memory - for_kept)
+    + (@useful - still_useful)
+  @useful = still_useful + for_saved + good_save
+  @unsaved = for_kept - for_saved
+  @progress = after
+}

@@ -1,0 +1,72 @@
+import ./energy { Costs, Power }
+import ./reports { Stamp }
+
+const first_update = Manifest { id: 1, blocks: 16 }
+const second_update = Manifest { id: 2, blocks: 16 }
+
+// A burst of eight blocks and its save cost 146.
+const power = Power {
+  charge: 9000,
+  reserve: 1000,
+  capacity: 9500,
+  harvest: 3,
+  costs: Costs { block: 10, save: 50, save_per_block: 2, report: 5 },
+}
+
+fn report(sequence: u32, update: UpdateId, saved: Int, boot: u32 = 1) -> Report {
+  stamp = Stamp { station: 7, boot, sequence }
+  Report { stamp, followed: sequence - 1, update, saved, unsaved: 0, buffer: 8, power }
+}
+
+fn State.hear(edit self, heard: Report, update: Manifest = first_update) {
+  _ = @answer(heard, update, Moment.epoch())
+}
+
+// The useful, wasted and reporting energy of each download of an update.
+fn State.energy(self, update: Manifest = first_update) -> List<(i128, i128, i128)> {
+  @downloads.all().under(update.id).values().map(it => (it.useful, it.wasted, it.reporting))
+}
+
+test "reports count until the download is done, even those that were lost" {
+  var state = State {}
+  state.hear(report(1, 0, 0))
+  state.hear(Report { ..report(4, 1, 8), followed: 1 })
+  state.hear(report(5, 1, 16))
+  expect state.energy() == [(292, 0, 25)]
+  state.hear(report(6, 1, 16))
+  state.hear(report(1, 1, 16, boot: 2))
+  expect state.energy() == [(292, 0, 25)]
+}
+
+test "a lost plan costs nothing, and one that a restart cut short is wasted" {
+  var state = State {}
+  state.hear(report(1, 0, 0))
+  state.hear(Report { ..report(2, 0, 0), followed: 0 })
+  expect state.energy() == [(0, 0, 10)]
+  state.hear(report(1, 0, 0, boot: 4))
+  expect state.energy() == [(0, 146, 15)]
+  expect state.downloads.all().values().map(it => it.restarts) == [3]
+}
+
+test "an unfinished download is wasted when another update replaces it" {
+  var state = State {}
+  state.hear(report(1, 0, 0))
+  state.hear(report(2, 1, 8))
+  state.hear(report(3, 1, 12), second_update)
+  expect state.energy() == [(0, 292, 10)] and state.energy(second_update) == [(0, 0, 5)]
+}
+
+test "a finished download stays useful, even if its update is replaced and then sent again" {
+  var state = State {}
+  state.hear(report(1, 0, 0))
+  state.hear(report(2, 1, 8))
+  state.hear(report(3, 1, 16), second_update)
+  state.hear(report(4, 2, 8))
+  expect state.energy() == [(292, 0, 10), (0, 0, 5)]
+}
+
+test "a station that finds its whole update damaged gets it again" {
+  var state = State {}
+  for i, saved in [0, 8, 16, 0, 8] { state.hear(report(u32(i + 1), 1, saved)) }
+  expect state.energy() == [(146, 292, 25)]
+}
