@@ -10,6 +10,7 @@ import server/config
 import server/saved_state
 import ./roster { Roster }
 import ./state { database }
+import ./summaries
 import ./talk { Service }
 import ./updates { Update }
 
@@ -18,6 +19,7 @@ data Options is cli.Cli {
   stations: cli.File,   // a file with each station's number and key
   update: cli.File,     // the file to send
   data: cli.File,       // the folder for the server's own records
+  reports: cli.File,    // the folder for each update's energy report
 }
 
 fn read_roster(file: cli.File) -> Roster {
@@ -29,12 +31,20 @@ fn read_update(file: cli.File) -> Update {
     else fail settings.invalid("--update", "the file is empty")
 }
 
-fn serve_until_stopped(address: net.Address, service: Service) {
+fn serve_until_stopped(options: Options, service: Service) {
   _serving = serving.begin()
-  socket = net.listen_udp(address.host, address.port)
-  Console.line("listening on {address} with update {service.update.id.hex(16)}")
-  was_told_to_stop =
-    tasks.cancel_when(() => talk.serve(socket, service), () => { _ = Signal.wait_for_term() })
+  var writer = summaries.Writer(options.reports.path())
+  socket = net.listen_udp(options.listen.host, options.listen.port)
+  Console.line("listening on {options.listen} with update {service.update.id.hex(16)}")
+  was_told_to_stop = tasks.cancel_when(
+    () => tasks.cancel_when_with(
+      edit writer,
+      () => talk.serve(socket, service),
+      lent => lent.keep_up(),
+    ),
+    () => { _ = Signal.wait_for_term() },
+  )
+  writer.catch_up()
   if not was_told_to_stop { fail config.exit_error(1, "the socket failed") }
 }
 
@@ -45,6 +55,6 @@ fn main() {
   options = cli.read<Options>("brownouts")
   service = Service { roster: read_roster(options.stations), update: read_update(options.update) }
   with saved_state.Store = database.open_in(options.data.path()) {
-    database.upkeep().run(() => serve_until_stopped(options.listen, service))
+    database.upkeep().run(() => serve_until_stopped(options, service))
   }
 }

@@ -1,4 +1,5 @@
 // These tests run the real main on a simulated network, disk and clock.
+import io
 import sha256
 import tasks
 import server/scenarios {
@@ -8,7 +9,8 @@ import ./radio { Fields, Heard, send, send_bytes }
 
 with scenarios
 
-const arguments = "--listen 127.0.0.1:8090 --stations stations --update firmware --data data"
+const arguments =
+  "--listen 127.0.0.1:8090 --stations stations --update firmware --data data --reports reports"
 
 // Twenty whole blocks and a short one, no two of them alike.
 const firmware = List.filled_by(20 * 256 + 7, i => u8(i % 251))
@@ -177,6 +179,67 @@ test "a restart between downloads isn't held against a station" {
   with_server(() => {
     expect burst(Fields { update: firmware_id, saved: 21 }) == (21, 0, "done")
     expect burst(Fields { boot: 2, buffer: 20 }) == (0, 20, "save")
+  })
+}
+
+// ## Energy reports
+
+// The lines of an update's report, after its header.
+fn energy_report(update: u64 = firmware_id) -> List<Text> {
+  text = io.read_text("reports/{update.hex(16)}.csv") catch e { panic("{e}") }
+  text.lines()[1..].map(line => Text(line))
+}
+
+test "an update's report has each station's energy, and their total" {
+  with_server(() => {
+    _ = send(Fields { buffer: 21 })
+    _ = send(next(2, saved: 21))
+    _ = send(Fields { station: 2 })
+    _ = send(Fields { station: 2, boot: 2, charge: 1091 })
+    _ = send(Fields { ..next(2, saved: 0, unsaved: 3), station: 2, boot: 2 })
+    wait(10s)
+    expect energy_report() == [
+      "1,complete,21,21,0,302,0,0,10,312",
+      "2,downloading,0,21,1,0,146,30,15,191",
+      "total,,21,42,1,302,146,30,25,503",
+    ]
+  })
+}
+
+test "a report catches up after a shutdown, a power failure or a full disk" {
+  with_server(() => {
+    _ = send(Fields {})
+    _ = send(next(2, saved: 8))
+    match each("shutdown", "power", "disk") {
+      "shutdown" => send_sigterm()
+      "power" => {
+        power_loss()
+        start([])
+        wait(1s)
+      }
+      else => {
+        set_disk_fault(:full)
+        wait(30s)
+        set_disk_fault(:ok)
+        wait(10s)
+      }
+    }
+
+    expect energy_report()[0] == "1,downloading,8,21,0,146,0,0,10,156"
+  })
+}
+
+test "when the file is replaced, stations start again and the old report says what was lost" {
+  with_server(() => {
+    _ = send(Fields {})
+    _ = send(next(2, saved: 8))
+    send_sigterm()
+    io.save("firmware", "abc")
+    start([])
+    expect send(next(3, saved: 16)).blocks == [(0, copy "abc".bytes)]
+    wait(10s)
+    expect energy_report()[0] == "1,abandoned,0,21,0,0,292,0,10,302"
+    expect energy_report(0xba7816bf8f01cfea)[0] == "1,downloading,0,1,0,0,0,0,5,5"
   })
 }
 

@@ -18,6 +18,9 @@ fn key_of(exchange: Exchange) -> DownloadKey {
 pub type State {
   stations: store.Table<StationId, Station> = store.Table(),
   downloads: store.Table<DownloadKey, Download> = store.Table(),
+
+  // How many times each update's downloads have changed.
+  pub readonly revisions: store.Table<UpdateId, Int> = store.Table(),
 }
 
 pub State is store.Tables
@@ -48,6 +51,7 @@ pub fn State.answer(edit self, report: Report, update: Manifest, now: Moment) ->
 // ## Counting energy
 
 fn State.download_to_edit(edit self, exchange: Exchange) -> edit Download {
+  @revisions.put(exchange.update, (@revisions.get(exchange.update) else 0) + 1)
   edit download =
     @downloads.get_to_edit(key_of(exchange)) else panic("every plan is for a download")
   download
@@ -91,4 +95,21 @@ fn State.count_energy(edit self, previous: Exchange?, current: Exchange, report:
   }
 
   @download_to_edit(current).add_reports(report.stamp.sequence - counted, current.costs.report)
+}
+
+// ## Reading
+
+pub type Status = downloading | complete | abandoned
+pub data Entry { station: StationId, status: Status, download: Download }
+
+fn State.status(self, key: DownloadKey, download: Download) -> Status {
+  if download.progress.is_complete() { return :complete }
+  if @station(key.1).last is some(last) and key_of(last) == key { :downloading } else { :abandoned }
+}
+
+// In the order of the stations' numbers.
+pub fn State.downloads_of(self, update: UpdateId) -> List<Entry> {
+  @downloads.all().under(update).to_list().map(((key, download)) => {
+    Entry { station: key.1, status: @status(key, download), download }
+  })
 }

@@ -1,0 +1,69 @@
+// Keeps a CSV file for each update, which says where its energy went.
+import io
+import tasks
+import ./downloads { Download, Total }
+import ./state { State, database }
+import ./updates { UpdateId }
+
+const interval = 10s
+
+const header =
+  "station,status,saved_blocks,blocks,restarts,useful_uj,wasted_uj,unsaved_uj,reports_uj,spent_uj"
+
+fn numbers(download: Download) -> [Total; 8] {
+  [
+    download.progress.saved,
+    download.progress.total,
+    download.restarts,
+    download.useful,
+    download.wasted,
+    download.unsaved,
+    download.reporting,
+    download.spent,
+  ]
+}
+
+fn line(station: Str, status: Str, cells: [Total]) -> Text {
+  "{station},{status},{cells.map(cell => "{cell}").join(",")}\n"
+}
+
+// A row for each download, and then their total.
+fn summary(state: State, update: UpdateId) -> Text {
+  var text = "{header}\n", totals: [Total; 8] = [0; 8]
+  for entry in state.downloads_of(update) {
+    cells = numbers(entry.download)
+    text.add(line("{entry.station}", entry.status.name, cells))
+    for i, cell in cells { totals[i] += cell }
+  }
+
+  text + line("total", "", totals)
+}
+
+// `written` has the revision of each update that its file shows.
+pub type Writer { folder: Path, written: Map<UpdateId, Int> = Map() }
+
+pub fn Writer.new(folder: Path) -> Writer {
+  io.make_folders(folder)
+  Writer { folder }
+}
+
+// Rewrites the files that are out of date. At first that's all of them, which makes up for a crash.
+pub fn Writer.catch_up(edit self) {
+  snapshot = database.state()
+  for (update, revision) in snapshot.revisions.all().to_list() {
+    if @written.get(update) == revision { continue }
+    io.save("{@folder}/{update.hex(16)}.csv", summary(snapshot, update))
+    @written[update] = revision
+  }
+}
+
+// Runs until it's canceled. Stations are still served while the files can't be written.
+pub fn Writer.keep_up(edit self) {
+  while not tasks.is_canceled() {
+    @catch_up() catch e {
+      if not tasks.is_canceled() { Log.line("can't write an energy report: {e}") }
+    }
+
+    _ = tasks.sleep(interval)
+  }
+}
