@@ -42,4 +42,4 @@ SPEC.md is a brief, so these were decided here. The owner may want them otherwis
   overstated. So is the last plan of a download that another update replaced.
 - An unfinished download is all waste once its station is given another update.
 - Reports are counted apart from useful and wasted energy. That includes those that were lost,
-  except just before a restart, and not those of a station that's done.
+  except just before a restart, and ends with the first that shows the whole update saved.

@@ -98,11 +98,15 @@ fn Heard.add(edit self, report: Fields, datagram: [u8]) {
   expect body.is_at_end()
 }
 
-pub fn send(report: Fields, radio: Str = "radio") -> Heard {
+pub fn hear(report: Fields, datagrams: [List<u8>]) -> Heard {
   var heard = Heard {}
-  for datagram in send_bytes(radio, report.datagram()) {
+  for datagram in datagrams {
     heard.add(report, datagram) catch _ { panic("a datagram is cut short") }
   }
 
   heard
+}
+
+pub fn send(report: Fields, radio: Str = "radio") -> Heard {
+  hear(report, send_bytes(radio, report.datagram()))
 }

@@ -31,6 +31,8 @@ pub State is saved_state.Stored {
 
 pub const database = saved_state.Database<State>.new()
 
+pub fn State.new() -> State { State {} }
+
 fn State.station(self, id: StationId) -> Station { @stations.get(id) else Station() }
 
 pub fn State.answer(edit self, report: Report, update: Manifest, now: Moment) -> Plan {
