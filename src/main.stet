@@ -27,8 +27,11 @@ fn read_roster(file: cli.File) -> Roster {
 }
 
 fn read_update(file: cli.File) -> Update {
-  updates.of(io.read(file.path(), updates.max_size))
-    else fail settings.invalid("--update", "the file is empty")
+  bytes = io.read(file.path(), updates.max_size) catch e {
+    fail settings.invalid("--update", "{e}")
+  }
+
+  updates.of(bytes) else fail settings.invalid("--update", "the file is empty")
 }
 
 fn serve_until_stopped(options: Options, service: Service) {
