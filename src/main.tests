@@ -149,6 +149,7 @@ test "blocks that were never sent can't be acknowledged" {
   with_server(() => {
     expect burst(Fields { charge: 1091 }) == (0, 3, "rest")
     expect burst(next(2, saved: 0, unsaved: 4)) == (0, 8, "save")
+    expect burst(next(3, saved: 8, unsaved: 0xffff)) == (8, 8, "save")
   })
 }
 

@@ -70,3 +70,16 @@ test "a station that finds its whole update damaged gets it again" {
   for i, saved in [0, 8, 16, 0, 8] { state.hear(report(u32(i + 1), 1, saved)) }
   expect state.energy() == [(146, 292, 25)]
 }
+
+test "the largest numbers that a report can hold are counted exactly" {
+  most = 0xffff_ffff
+  costs = Costs { block: most, save: most, save_per_block: most, report: most }
+  extreme = Power { charge: most, reserve: 0, capacity: most, harvest: most, costs }
+  update = Manifest { id: 1, blocks: energy.max_blocks }
+  var state = State {}
+  for boot in [u32(0), 0xffff_ffff] {
+    state.hear(Report { ..report(0xffff_ffff, 1, 0, boot), power: extreme, buffer: 0xffff }, update)
+  }
+
+  expect state.energy() == [(0, 0, 2 * i128(most) * most)]
+}

@@ -76,7 +76,6 @@ fn Station.progress(self, report: Report, update: Manifest) -> Progress fails Re
     report.saved
   }
 
-  if received > total { fail :past_end }
   Progress { saved: report.saved, received, total }
 }
 
@@ -101,7 +100,7 @@ pub fn Station.answer(edit self, report: Report, update: Manifest, now: Moment) 
 
   // No report gets a second plan, and a new one that fits the update always gets its first.
   claim if succeeds { is_new(old self, report) and not is_new(self, report) }
-  claim if is_new(old self, report) and report.saved + report.unsaved <= update.blocks { succeeds }
+  claim if is_new(old self, report) and saved_position(report, update) <= update.blocks { succeeds }
   claim if succeeds { @last is some(last) and last.stamp == report.stamp }
 
   if @last is some(last) and not report.stamp.is_after(last.stamp) { fail Stale {} }
