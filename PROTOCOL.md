@@ -61,3 +61,6 @@ end of the update.
    blocks, skip the save.
 8. Go on reporting until a plan says that it's done. Check the update's hash before using it, and
    if that's wrong, report that nothing is saved.
+
+A station wakes for its measurements on its own schedule, whatever a plan's `sleep` is. Plans don't
+budget for starting up or for checking the hash.
