@@ -44,12 +44,28 @@ spec fn is_after_restart(station: Station, report: Report) -> Bool {
   report.stamp.boot != last.stamp.boot or report.followed == 0
 }
 
+// Whether the record shows that this block went out in this boot.
+pub spec fn was_sent(station: Station, boot: u32, update: UpdateId, block: Int) -> Bool {
+  last = station.last else return false
+  last.stamp.boot == boot
+    and last.update == update
+    and last.progress.saved <= block < last.plan.first + last.plan.count
+}
+
+// A plan skips no block, unless the station has saved it, or holds it and got it in this boot.
+spec fn leaves_no_gap(plan: Plan, station: Station, report: Report, update: Manifest) -> Bool {
+  saved = saved_position(report, update)
+  held = if report.update == update.id { report.saved + report.unsaved } else { 0 }
+  saved <= plan.first <= held
+    and every block in saved..plan.first { was_sent(station, report.stamp.boot, update.id, block) }
+}
+
 pub spec fn is_safe(plan: Plan, station: Station, report: Report, update: Manifest) -> Bool {
   saved = saved_position(report, update)
   planner.spares_reserve(plan, report.power, saved)
     and planner.can_save_burst(plan, report.power, saved)
     and (plan.first == saved or not is_after_restart(station, report))
-    and saved <= plan.first
+    and leaves_no_gap(plan, station, report, update)
     and plan.first + plan.count <= update.blocks
     and (plan.count == 0 or plan.first + plan.count - saved <= report.buffer)
     and (plan.ending is :done) == (saved == update.blocks)
@@ -63,6 +79,7 @@ fn Station.trusts_working_memory(self, report: Report) -> Bool {
   report.stamp.boot == last.stamp.boot
     and report.followed != 0
     and report.update == last.update
+    and report.saved >= last.progress.saved
     and report.saved + report.unsaved <= last.plan.first + last.plan.count
 }
 
@@ -102,6 +119,15 @@ pub fn Station.answer(edit self, report: Report, update: Manifest, now: Moment) 
   claim if succeeds { is_new(old self, report) and not is_new(self, report) }
   claim if is_new(old self, report) and saved_position(report, update) <= update.blocks { succeeds }
   claim if succeeds { @last is some(last) and last.stamp == report.stamp }
+
+  // A block only comes to be on record as sent by being in a burst.
+  claim if succeeds {
+    every boot: u32, id: UpdateId, block: Int {
+      if was_sent(self, boot, id, block) and not was_sent(old self, boot, id, block) {
+        boot == report.stamp.boot and id == update.id and 0 <= block - result.first < result.count
+      }
+    }
+  }
 
   if @last is some(last) and not report.stamp.is_after(last.stamp) { fail Stale {} }
   progress = @progress(report, update)
