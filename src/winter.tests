@@ -1,5 +1,6 @@
 // Whole downloads by a model station, which follows PROTOCOL.md and meters its own energy. It
 // speaks to the server's real parser, state and planner, through bad weather and a bad radio.
+import ./books { Books, Meter, Sent }
 import ./radio { Fields, Heard }
 import ./roster
 import ./state { State }
@@ -29,10 +30,7 @@ type Model {
   permanent_update: u64 = 0,
   working: List<List<u8>> = [],
   is_done: Bool = false,
-  deaths: Int = 0,
-  on_reports: Int = 0,
-  on_plans: Int = 0,
-  on_good_saves: Int = 0,
+  meter: Meter = Meter {},
 }
 
 // Its store is at least just large enough for two reports, a block and a save.
@@ -56,7 +54,7 @@ fn Model.new(hardware: Hardware) -> Model {
 
 fn Model.spend(edit self, amount: Int) {
   @now.charge -= amount
-  @on_plans += amount
+  @meter.on_plans += amount
   expect @now.charge >= @now.reserve
 }
 
@@ -73,7 +71,8 @@ fn Model.die(edit self) {
   }
 
   @working.clear()
-  @deaths += 1
+  @meter.in_memory = 0
+  @meter.reports_before_boot = @meter.reports
 }
 
 fn Model.sleep(edit self, seconds: Int, sunlight: u8) {
@@ -91,7 +90,10 @@ fn Model.follow(edit self, heard: Heard, turn: Turn) {
     if turn.trouble is :dies_after(n) and n % 32 == i { return @die() }
     @spend(@now.block_cost)
     is_lost = turn.trouble is :block_lost(n) and n % 32 == i
-    if not is_lost and index == @permanent.size + @working.size { @working.push(data) }
+    if not is_lost and index == @permanent.size + @working.size {
+      @working.push(data)
+      @meter.in_memory += @now.block_cost
+    }
   }
 
   expect @working.size <= @now.buffer
@@ -99,7 +101,7 @@ fn Model.follow(edit self, heard: Heard, turn: Turn) {
   if plan.ending == "save" and not @working.is_empty() {
     @spend(@save_cost())
     if turn.trouble is :dies_saving { return @die() }
-    @on_good_saves += @save_cost()
+    @meter.on_saved += replace(edit @meter.in_memory, 0) + @save_cost()
     @permanent.append(replace(edit @working, []))
     @permanent_update = plan.update
   }
@@ -112,9 +114,7 @@ type Site {
   server: State = State(),
   stations: roster.Roster,
   update: updates.Update,
-
-  // Reports after the one that shows the whole update saved are no part of the download.
-  has_heard_of_end: Bool = false,
+  books: Books = Books(),
 }
 
 fn Site.new(hardware: Hardware) -> Site {
@@ -133,7 +133,7 @@ fn Site.play(edit self, turn: Turn) {
   }
 
   station.now.charge -= station.now.report_cost
-  if not @has_heard_of_end { station.on_reports += station.now.report_cost }
+  station.meter.reports += 1
   station.now.sequence += 1
   station.now.saved = station.permanent.size
   station.now.unsaved = station.working.size
@@ -141,9 +141,11 @@ fn Site.play(edit self, turn: Turn) {
 
   signed = wire.verify(@stations, station.now.datagram()) else panic("the report is signed")
   plan = @server.answer(signed.report(), @update.manifest(), Moment.epoch())
-  @has_heard_of_end = station.permanent.size == 41
-  if turn.trouble is :plan_lost { return }
-  station.follow(radio.hear(station.now, signed.plan_datagrams(plan, @update)), turn)
+  heard = radio.hear(station.now, signed.plan_datagrams(plan, @update))
+  sent = Sent { report: station.now, meter: station.meter }
+  @books.enter(sent, heard.plan else panic("a new report gets a plan"))
+  expect @server.downloads_of(@update.id).map(books.as_account) == [@books.account]
+  if turn.trouble is not :plan_lost { station.follow(heard, turn) }
 }
 
 // Even the smallest store gets a block saved in each turn of good weather.
@@ -159,19 +161,7 @@ test "whatever the winter brings, the reserve is kept, the update arrives and th
   var site = Site(hardware)
   for turn in turns { site.play(turn) }
   site.finish()
-
-  station = site.station
-  [entry] = site.server.downloads_of(site.update.id)[..] else panic("there's one download")
-  download = entry.download
-  expect download.useful == 41 * station.now.block_cost + station.on_good_saves
-  expect download.unsaved == 0
-  if station.deaths == 0 {
-    expect download.useful + download.wasted == station.on_plans
-    expect download.reporting == station.on_reports
-  } else {
-    expect download.useful + download.wasted >= station.on_plans
-    expect download.reporting <= station.on_reports
-  }
+  expect site.books.account.useful == site.station.meter.on_saved
 }
 
 test "a station that dies partway through any burst of over a few blocks still finishes" {
