@@ -52,9 +52,14 @@ fn Answered.full_price(self) -> Int {
   @plan.count * report.block_cost + save
 }
 
-pub type Books { pub readonly account: Account = Account {}, last: Answered? = none }
+pub type Books { pub readonly accounts: List<Account> = [], last: Answered? = none }
 
 pub fn Books.new() -> Books { Books {} }
+
+// Whether the station sent this after every report that has had a plan.
+pub fn Books.is_new(self, sent: Sent) -> Bool {
+  sent.meter.reports > (@last?.sent.meter.reports else 0)
+}
 
 // Counts what the station did between the last report that was answered and this one.
 fn Account.settle(edit self, last: Answered, sent: Sent) {
@@ -74,12 +79,14 @@ fn Account.settle(edit self, last: Answered, sent: Sent) {
 pub fn Books.enter(edit self, sent: Sent, plan: HeardPlan) {
   Sent { report, meter } = sent
   previous = replace(edit @last, Answered { sent, plan })
+  if previous is none { @accounts.push(Account {}) }
+  edit account = @accounts[@accounts.size - 1]
   is_complete = plan.ending == "done"
-  if @account.is_complete and is_complete { return }
-  if previous is some(last) { @account.settle(last, sent) }
+  if account.is_complete and is_complete { return }
+  if previous is some(last) { account.settle(last, sent) }
 
   counted = max(previous?.sent.meter.reports else 0, meter.reports_before_boot)
-  @account.reporting += (meter.reports - counted) * report.report_cost
-  @account.unsaved = meter.in_memory
-  @account.is_complete = is_complete
+  account.reporting += (meter.reports - counted) * report.report_cost
+  account.unsaved = meter.in_memory
+  account.is_complete = is_complete
 }

@@ -1,9 +1,10 @@
-// Whole downloads by a model station, which follows PROTOCOL.md and meters its own energy. It
-// speaks to the server's real parser, state and planner, through bad weather and a bad radio.
+// Whole downloads by model stations, which follow PROTOCOL.md and meter their own energy. They
+// speak to the server's real parser, state and planner, through bad weather and a bad radio.
 import ./books { Books, Meter, Sent }
 import ./radio { Fields, Heard }
 import ./roster
 import ./state { State }
+import ./stations { Stale }
 import ./updates
 import ./wire
 
@@ -13,13 +14,24 @@ type Trouble =
   | calm
   | report_lost
   | plan_lost
-  | block_lost(u8)
+  | blocks_lost(u32)  // has a bit for each block of the burst
   | dies_after(u8)
   | dies_saving
   | dies_asleep
 
 // What happens from one report to the next. The station can't foresee the sunlight.
 data Turn { trouble: Trouble, sunlight: u8 }
+
+const fair_weather = Turn { trouble: :calm, sunlight: 255 }
+
+const station_count = 2
+type StationIndex = Int where 0 <= it < station_count
+type Few = Int where 0 <= it <= 4
+
+type Event =
+  | spell(StationIndex, Turn, Few)  // the same turn, once and then this many times more
+  | echo(StationIndex, Few)         // a recent report arrives, late or for a second time
+  | clock_moves(i8)                 // by this many hours
 
 data Hardware { block: u8, save: u16, save_per_block: u8, report: u8, buffer: u8, storage: u16 }
 
@@ -31,14 +43,16 @@ type Model {
   working: List<List<u8>> = [],
   is_done: Bool = false,
   meter: Meter = Meter {},
+  sent: List<Sent> = [],
 }
 
 // Its store is at least just large enough for two reports, a block and a save.
-fn Model.new(hardware: Hardware) -> Model {
+fn Model.new(index: StationIndex, hardware: Hardware) -> Model {
   block_cost = Int(hardware.block) + 1
   least = 1000 + 2 * Int(hardware.report) + block_cost + hardware.save + hardware.save_per_block
   Model {
     now: Fields {
+      station: index + 1,
       sequence: 0,
       buffer: Int(hardware.buffer) + 1,
       charge: 0,
@@ -80,6 +94,18 @@ fn Model.sleep(edit self, seconds: Int, sunlight: u8) {
   @now.charge = min(@now.capacity, @now.charge + seconds * sunlight)
 }
 
+// Returns none if it can't afford a report.
+fn Model.report(edit self) -> Sent? {
+  if @now.charge < @now.reserve + @now.report_cost { return none }
+  @now.charge -= @now.report_cost
+  @now.sequence += 1
+  @now.saved = @permanent.size
+  @now.unsaved = @working.size
+  @meter.reports += 1
+  @sent.push(Sent { report: @now, meter: @meter })
+  @sent.last()
+}
+
 fn Model.follow(edit self, heard: Heard, turn: Turn) {
   plan = heard.plan else panic("a new report gets a plan")
   @now.followed = @now.sequence
@@ -89,7 +115,7 @@ fn Model.follow(edit self, heard: Heard, turn: Turn) {
   for i, (index, data) in heard.blocks {
     if turn.trouble is :dies_after(n) and n % 32 == i { return @die() }
     @spend(@now.block_cost)
-    is_lost = turn.trouble is :block_lost(n) and n % 32 == i
+    is_lost = turn.trouble is :blocks_lost(bits) and ((bits >> i) & 1) == 1
     if not is_lost and index == @permanent.size + @working.size {
       @working.push(data)
       @meter.in_memory += @now.block_cost
@@ -110,81 +136,113 @@ fn Model.follow(edit self, heard: Heard, turn: Turn) {
 }
 
 type Site {
-  station: Model,
+  stations: List<Model>,
+  books: List<Books>,
   server: State = State(),
-  stations: roster.Roster,
+  roster: roster.Roster,
   update: updates.Update,
-  books: Books = Books(),
+  now: Moment = Moment.epoch(),
 }
 
-fn Site.new(hardware: Hardware) -> Site {
+fn Site.new(hardware: [Hardware]) -> Site {
   Site {
-    station: Model(hardware),
-    stations: roster.parse(radio.roster_text()) catch _ { panic("the roster is valid") },
+    stations: List.filled_by(hardware.size, i => Model(i, hardware[i])),
+    books: List.filled(hardware.size, Books()),
+    roster: roster.parse(radio.roster_text()) catch _ { panic("the roster is valid") },
     update: updates.of(firmware) else panic("the update is valid"),
   }
 }
 
-fn Site.play(edit self, turn: Turn) {
-  edit station = @station
-  if station.is_done { return }
-  if station.now.charge < station.now.reserve + station.now.report_cost {
-    return station.sleep(600, turn.sunlight)
+// This covers every station, since one's report mustn't change another's accounts.
+fn Site.audit(self) {
+  entries = @server.downloads_of(@update.id)
+  for i, expected in @books {
+    expect entries.filter(it => it.station == i + 1).map(books.as_account) == expected.accounts
+  }
+}
+
+// Hands a report to the server, and returns its answer if the report is new.
+fn Site.deliver(edit self, sent: Sent) -> Heard? {
+  index = sent.report.station - 1
+  signed = wire.verify(@roster, sent.report.datagram()) else panic("the report is signed")
+  plan = @server.answer(signed.report(), @update.manifest(), @now) catch Stale(_) {
+    expect not @books[index].is_new(sent)
+    @audit()
+    return none
   }
 
-  station.now.charge -= station.now.report_cost
-  station.meter.reports += 1
-  station.now.sequence += 1
-  station.now.saved = station.permanent.size
-  station.now.unsaved = station.working.size
-  if turn.trouble is :report_lost { return }
+  expect @books[index].is_new(sent)
+  heard = radio.hear(sent.report, signed.plan_datagrams(plan, @update))
+  @books[index].enter(sent, heard.plan else panic("a new report gets a plan"))
+  @audit()
+  heard
+}
 
-  signed = wire.verify(@stations, station.now.datagram()) else panic("the report is signed")
-  plan = @server.answer(signed.report(), @update.manifest(), Moment.epoch())
-  heard = radio.hear(station.now, signed.plan_datagrams(plan, @update))
-  sent = Sent { report: station.now, meter: station.meter }
-  @books.enter(sent, heard.plan else panic("a new report gets a plan"))
-  expect @server.downloads_of(@update.id).map(books.as_account) == [@books.account]
-  if turn.trouble is not :plan_lost { station.follow(heard, turn) }
+fn Site.play(edit self, index: StationIndex, turn: Turn) {
+  if @stations[index].is_done { return }
+  sent = @stations[index].report() else return @stations[index].sleep(600, turn.sunlight)
+  if turn.trouble is :report_lost { return }
+  heard = @deliver(sent) else panic("the latest report is new")
+  if turn.trouble is not :plan_lost { @stations[index].follow(heard, turn) }
+}
+
+fn Site.undergo(edit self, event: Event) {
+  match event {
+    :spell(index, turn, repeats) => for _ in 0..=repeats { @play(index, turn) }
+    :echo(index, age) => {
+      // The station has stopped listening for the answer to this one.
+      sent = copy @stations[index].sent.last_items(age + 1).first() else return
+      _ = @deliver(sent)
+    }
+    :clock_moves(hours) => @now += 1h * Int(hours)
+  }
 }
 
 // Even the smallest store gets a block saved in each turn of good weather.
 fn Site.finish(edit self) {
-  for _ in 0..100 { @play(Turn { trouble: :calm, sunlight: 255 }) }
-  expect @station.is_done and @station.permanent.join([]) == firmware
+  for _ in 0..100 {
+    for index in 0..@stations.size { @play(index, fair_weather) }
+  }
+
+  for station in @stations {
+    expect station.is_done and station.permanent.join([]) == firmware
+  }
 }
 
 test "whatever the winter brings, the reserve is kept, the update arrives and the energy adds up" (
-  hardware: Hardware,
-  turns: List<Turn>,
+  hardware: [Hardware; station_count],
+  events: List<Event>,
 ) {
   var site = Site(hardware)
-  for turn in turns { site.play(turn) }
+  for event in events { site.undergo(event) }
   site.finish()
-  expect site.books.account.useful == site.station.meter.on_saved
+  for i, station in site.stations {
+    expect site.books[i].accounts.map(it => it.useful) == [station.meter.on_saved]
+  }
 }
 
 test "a station that dies partway through any burst of over a few blocks still finishes" {
-  var site = Site(Hardware {
+  hardware = Hardware {
     block: 9,
     save: 5000,
     save_per_block: 2,
     report: 5,
     buffer: 255,
     storage: 60_000,
-  })
+  }
 
+  var site = Site([hardware])
   trouble = Trouble.dies_after(u8(each(1..6)))
-  for _ in 0..300 { site.play(Turn { trouble, sunlight: 255 }) }
-  expect site.station.is_done and site.station.permanent.join([]) == firmware
+  for _ in 0..300 { site.play(0, Turn { trouble, sunlight: 255 }) }
+  expect site.stations[0].is_done and site.stations[0].permanent.join([]) == firmware
 }
 
 test "a report that's only sent because the last plan was lost isn't counted" {
   var site =
-    Site(Hardware { block: 0, save: 0, save_per_block: 0, report: 1, buffer: 40, storage: 99 })
-  while site.station.permanent.size < 41 { site.play(Turn { trouble: :calm, sunlight: 2 }) }
-  site.play(Turn { trouble: :plan_lost, sunlight: 2 })
+    Site([Hardware { block: 0, save: 0, save_per_block: 0, report: 1, buffer: 40, storage: 99 }])
+  while site.stations[0].permanent.size < 41 { site.play(0, Turn { trouble: :calm, sunlight: 2 }) }
+  site.play(0, Turn { trouble: :plan_lost, sunlight: 2 })
   site.finish()
   expect site.server.downloads_of(site.update.id)[0].download.reporting
-    == site.station.now.sequence - 1
+    == site.stations[0].now.sequence - 1
 }
