@@ -34,12 +34,14 @@ SPEC.md is a brief, so these were decided here. The owner may want them otherwis
   the next burst within an hour. Otherwise the station rests with it unsaved.
 - A rest lasts until a full burst is affordable or the station's store is full, and an hour at most.
   A station that's done reports once a day.
-- Blocks in working memory only count if the server sent them in this boot. Otherwise sending
-  resumes from the saved position, even if that has gone back.
+- Blocks in working memory only count if the server sent them in this boot, in plans that the
+  station followed, and hasn't given them up since. Otherwise sending resumes from the saved
+  position, even if that has gone back.
 - A station whose count of starts goes back is ignored until it passes the old count, so one with a
   new board needs a new number.
 - A plan that a restart interrupted is priced as if all of it was carried out, so waste may be
   overstated. So is the last plan of a download that another update replaced.
-- An unfinished download is all waste once its station is given another update.
+- An unfinished download is all waste once its station is given another update. A finished one stays
+  useful, unless the station's report at that point shows that it no longer has it all.
 - Reports are counted apart from useful and wasted energy. That includes those that were lost,
   except just before a restart, and ends with the first that shows the whole update saved.

@@ -1,7 +1,7 @@
 // What a model station's accounts should say. They're worked out from its own meter and the rules
 // in NOTES.md, and share no code with downloads.stet.
 import ./radio { Fields, HeardPlan }
-import ./state { Entry }
+import ./state { Entry, Status }
 
 // What a station has really spent, since it was set up.
 pub data Meter {
@@ -17,7 +17,8 @@ pub data Sent { report: Fields, meter: Meter }
 
 // One download. `on_plans` is its useful, wasted and unsaved energy together.
 pub data Account {
-  is_complete: Bool = false,
+  update: u64,
+  status: Status = :downloading,
   restarts: Int = 0,
   on_plans: Int = 0,
   useful: Int = 0,
@@ -25,10 +26,11 @@ pub data Account {
   reporting: Int = 0,
 }
 
-pub fn as_account(entry: Entry) -> Account {
+pub fn as_account(update: u64, entry: Entry) -> Account {
   download = entry.download
   Account {
-    is_complete: entry.status is :complete,
+    update,
+    status: entry.status,
     restarts: download.restarts,
     on_plans: Int(download.useful + download.wasted + download.unsaved),
     useful: Int(download.useful),
@@ -39,10 +41,15 @@ pub fn as_account(entry: Entry) -> Account {
 
 data Answered { sent: Sent, plan: HeardPlan }
 
+// How much of the plan's update a report shows to be saved.
+fn saved_of(plan: HeardPlan, report: Fields) -> Int {
+  if report.update == plan.update { report.saved } else { 0 }
+}
+
 // What the plan costs if every block arrives and nothing goes wrong.
 fn Answered.full_price(self) -> Int {
   report = @sent.report
-  to_write = @plan.first + @plan.count - report.saved
+  to_write = @plan.first + @plan.count - saved_of(@plan, report)
   save = if @plan.ending == "save" {
     report.save_cost + to_write * report.save_block_cost
   } else {
@@ -62,16 +69,27 @@ pub fn Books.is_new(self, sent: Sent) -> Bool {
 }
 
 // Counts what the station did between the last report that was answered and this one.
-fn Account.settle(edit self, last: Answered, sent: Sent) {
+fn Account.settle(edit self, last: Answered, sent: Sent, is_replaced: Bool) {
+  saved = saved_of(last.plan, sent.report)
+  is_whole = saved * 256 >= last.plan.size
+  if @status is :complete and is_whole { return }
+  @status = if is_whole { :complete } else if is_replaced { :abandoned } else { :downloading }
+
   paid = sent.meter.on_plans - last.sent.meter.on_plans
   newly_useful = sent.meter.on_saved - last.sent.meter.on_saved
   restarts = sent.report.boot - last.sent.report.boot
-
-  // This is the only way in which the accounts may overstate what was spent.
-  is_unknown = restarts > 0 and newly_useful == 0
   expect paid <= last.full_price()
-  @on_plans += if is_unknown { last.full_price() } else { paid }
-  @useful += newly_useful
+
+  // These are the only cases in which the accounts may overstate what was spent.
+  is_priced_in_full = if @status is :abandoned {
+    restarts > 0 or sent.report.followed == last.sent.report.sequence
+  } else {
+    restarts > 0 and newly_useful == 0
+  }
+
+  @on_plans += if is_priced_in_full { last.full_price() } else { paid }
+  @useful = if @status is :abandoned or saved == 0 { 0 } else { @useful + newly_useful }
+  @unsaved = 0
   @restarts += restarts
 }
 
@@ -79,14 +97,23 @@ fn Account.settle(edit self, last: Answered, sent: Sent) {
 pub fn Books.enter(edit self, sent: Sent, plan: HeardPlan) {
   Sent { report, meter } = sent
   previous = replace(edit @last, Answered { sent, plan })
-  if previous is none { @accounts.push(Account {}) }
-  edit account = @accounts[@accounts.size - 1]
-  is_complete = plan.ending == "done"
-  if account.is_complete and is_complete { return }
-  if previous is some(last) { account.settle(last, sent) }
+  is_new_download = previous?.plan.update != plan.update
+  is_done = plan.ending == "done"
+  if previous is some(last) {
+    if not is_new_download and last.plan.ending == "done" and is_done { return }
+    @accounts[@accounts.size - 1].settle(last, sent, is_replaced: is_new_download)
+  }
 
+  if is_new_download {
+    status: Status = if is_done { :complete } else { :downloading }
+    @accounts.push(Account { update: plan.update, status })
+  }
+
+  edit account = @accounts[@accounts.size - 1]
   counted = max(previous?.sent.meter.reports else 0, meter.reports_before_boot)
   account.reporting += (meter.reports - counted) * report.report_cost
-  account.unsaved = meter.in_memory
-  account.is_complete = is_complete
+
+  // The rest of its working memory is about to be dropped.
+  kept = plan.first - saved_of(plan, report)
+  if kept > 0 { account.unsaved = meter.in_memory * kept / report.unsaved }
 }

@@ -64,12 +64,13 @@ fn attempt_at(last: Exchange, report: Report) -> Attempt {
   if report.followed == last.stamp.sequence { :followed } else { :unheard }
 }
 
-// Settles the last plan of an update that has been replaced. Unless that plan finished it, the
-// station is about to drop all that it has of it.
+// Settles the last plan of an update that has been replaced. Unless the station has all of it, it's
+// about to drop what it has.
 fn State.end_download(edit self, last: Exchange, report: Report) {
-  if last.progress.is_complete() { return }
   total = last.progress.total
-  saved = if report.update == last.update and report.saved == total { total } else { 0 }
+  is_whole = report.update == last.update and report.saved == total
+  if is_whole and last.progress.is_complete() { return }
+  saved = if is_whole { total } else { 0 }
   attempt: Attempt = if attempt_at(last, report) is :unheard { :unheard } else { :lost_memory }
   edit download = @download_to_edit(last)
   download.settle(last.plan, last.costs, attempt, Progress { saved, received: saved, total })

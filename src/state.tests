@@ -71,6 +71,24 @@ test "a station that finds its whole update damaged gets it again" {
   expect state.energy() == [(146, 292, 25)]
 }
 
+test "a finished download is wasted if it's found damaged just as its update is replaced" {
+  var state = State {}
+  for i, saved in [0, 8, 16] { state.hear(report(u32(i + 1), 1, saved)) }
+  state.hear(report(4, 1, 0), second_update)
+  expect state.energy() == [(0, 292, 15)]
+}
+
+test "blocks that were written off aren't taken for those of a plan that was lost" {
+  var state = State {}
+  state.hear(report(1, 0, 0))
+
+  // It holds three blocks, and hears no more plans while the update is replaced and put back.
+  for i, update in [second_update, first_update, first_update] {
+    holding = Report { ..report(u32(i + 2), 1, 0), followed: 1, unsaved: 3 }
+    expect state.answer(holding, update, Moment.epoch()).first == 0
+  }
+}
+
 test "the largest numbers that a report can hold are counted exactly" {
   most = 0xffff_ffff
   costs = Costs { block: most, save: most, save_per_block: most, report: most }

@@ -73,14 +73,16 @@ pub spec fn is_safe(plan: Plan, station: Station, report: Report, update: Manife
 
 // ## Answering
 
-// Working memory only counts if it's from this boot, and holds blocks that the server sent.
+// Working memory only counts if it's from this boot, and holds blocks that the server sent. A
+// station that never heard the last plan has none of its burst, whatever else it may hold there.
 fn Station.trusts_working_memory(self, report: Report) -> Bool {
   last = @last else return false
+  heard = if report.followed == last.stamp.sequence { last.plan.count } else { 0 }
   report.stamp.boot == last.stamp.boot
     and report.followed != 0
     and report.update == last.update
     and report.saved >= last.progress.saved
-    and report.saved + report.unsaved <= last.plan.first + last.plan.count
+    and report.saved + report.unsaved <= last.plan.first + heard
 }
 
 fn Station.progress(self, report: Report, update: Manifest) -> Progress fails Refusal {
