@@ -10,6 +10,9 @@ SPEC.md is a brief, so these were decided here. The owner may want them otherwis
 - **Which update does a station get?** The server has one at a time, and all its stations get it.
 - **What is useful energy?** What went into receiving and saving blocks that are now in permanent
   memory. It's worked out from the costs that the station reported, and isn't measured.
+- **What does "can afford" mean in rule 5?** A block, a save of it and of any others that are
+  unsaved, and one more report, all from above the reserve. A station that's short by just that
+  report is told to rest, since a burst always leaves enough to report again.
 
 ## Rules that must always hold
 1. No plan spends the energy reserved for the station's next snow measurement.
@@ -37,6 +40,9 @@ SPEC.md is a brief, so these were decided here. The owner may want them otherwis
 - Blocks in working memory only count if the server sent them in this boot, in plans that the
   station followed, and hasn't given them up since. Otherwise sending resumes from the saved
   position, even if that has gone back.
+- If costs or the reserve rise until even a full store couldn't save a station's unsaved blocks, it
+  saves as many as its charge allows, as soon as that's one or more. The rest are sent again. They're
+  waste, at their own price if they're from the latest burst, and otherwise at the average.
 - A station whose count of starts goes back is ignored until it passes the old count, so one with a
   new board needs a new number.
 - A plan that a restart interrupted is priced as if all of it was carried out, so waste may be

@@ -68,8 +68,18 @@ pub fn Books.is_new(self, sent: Sent) -> Bool {
   sent.meter.reports > (@last?.sent.meter.reports else 0)
 }
 
+// The energy that's still unsaved, if the station keeps this many blocks of its working memory. The
+// latest burst's go at their own price, and earlier ones at their average.
+fn Account.price_of_kept(self, kept: Int, last: Answered, sent: Sent) -> Int {
+  if kept == 0 { return 0 }
+  earlier = last.plan.first - sent.report.saved
+  if kept < earlier { return @unsaved * kept / earlier }
+  sent.meter.in_memory - (sent.report.unsaved - kept) * last.sent.report.block_cost
+}
+
 // Counts what the station did between the last report that was answered and this one.
-fn Account.settle(edit self, last: Answered, sent: Sent, is_replaced: Bool) {
+fn Account.settle(edit self, last: Answered, sent: Sent, plan: HeardPlan) {
+  is_replaced = plan.update != last.plan.update
   saved = saved_of(last.plan, sent.report)
   is_whole = saved * 256 >= last.plan.size
   if @status is :complete and is_whole { return }
@@ -89,7 +99,7 @@ fn Account.settle(edit self, last: Answered, sent: Sent, is_replaced: Bool) {
 
   @on_plans += if is_priced_in_full { last.full_price() } else { paid }
   @useful = if @status is :abandoned or saved == 0 { 0 } else { @useful + newly_useful }
-  @unsaved = 0
+  @unsaved = @price_of_kept(plan.first - saved_of(plan, sent.report), last, sent)
   @restarts += restarts
 }
 
@@ -101,7 +111,7 @@ pub fn Books.enter(edit self, sent: Sent, plan: HeardPlan) {
   is_done = plan.ending == "done"
   if previous is some(last) {
     if not is_new_download and last.plan.ending == "done" and is_done { return }
-    @accounts[@accounts.size - 1].settle(last, sent, is_replaced: is_new_download)
+    @accounts[@accounts.size - 1].settle(last, sent, plan)
   }
 
   if is_new_download {
@@ -112,8 +122,4 @@ pub fn Books.enter(edit self, sent: Sent, plan: HeardPlan) {
   edit account = @accounts[@accounts.size - 1]
   counted = max(previous?.sent.meter.reports else 0, meter.reports_before_boot)
   account.reporting += (meter.reports - counted) * report.report_cost
-
-  // The rest of its working memory is about to be dropped.
-  kept = plan.first - saved_of(plan, report)
-  if kept > 0 { account.unsaved = meter.in_memory * kept / report.unsaved }
 }

@@ -57,3 +57,12 @@ test "saved blocks that are lost take their share of the useful energy with them
   expect download.after(0, :rest, :followed, at(4, 4)) == (73, 73, 0)
   expect download.after(0, :rest, :followed, at(0, 0)) == (0, 146, 0)
 }
+
+test "blocks that are given up are waste, at their own price if they're the latest" {
+  var download = Download(at(0, 0))
+  dearer = Costs { ..costs, block: 40 }
+  expect download.after(2, :rest, :followed, at(0, 2)) == (0, 0, 20)
+  download.settle(Plan { first: 2, count: 3, ending: :rest, sleep: 0 }, dearer, :followed, at(0, 4))
+  expect (download.wasted, download.unsaved) == (40, 100)
+  expect download.after(0, :rest, :followed, at(0, 3)) == (0, 65, 75)
+}

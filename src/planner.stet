@@ -59,6 +59,18 @@ spec fn can_afford_a_block(power: Power, unsaved: Int) -> Bool {
 
 // ## Planning
 
+// How many of the blocks in working memory a station should keep. Costs and the reserve can rise
+// after a burst, until even a full store wouldn't pay for saving them all. No rest would end that,
+// so it keeps those that it can save now.
+pub fn worth_keeping(power: Power, unsaved: Blocks) -> Blocks {
+  costs = power.costs
+  spare = power.charge - power.reserve
+  spare_when_full = power.capacity - costs.report - power.reserve
+  if costs.to_save(unsaved) <= max(spare, spare_when_full) { return unsaved }
+  if unsaved == 0 or spare < costs.to_save(1) { return unsaved }
+  (spare - costs.save) / costs.save_per_block
+}
+
 // The next burst's size, if there were no shortage of energy.
 fn Progress.room(self, window: Window) -> Blocks {
   max(0, min(min(window - @unsaved(), @total - @received), max_burst))

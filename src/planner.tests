@@ -56,5 +56,19 @@ test "a station wakes when its store is full, unless that wouldn't pay for a blo
   expect plan(Power { ..in_sun(1000), capacity: 1071 }, at(0, 0), 8).sleep == 3600
 }
 
+test "blocks are only given up if a full store couldn't save them, and some can be saved now" {
+  // Reporting and then saving thirty blocks takes 1,115.
+  for (charge, capacity, kept) in [
+    (1060, 1115, 30),
+    (1060, 1114, 5),
+    (1109, 1114, 29),
+    (1110, 1114, 30),
+    (1052, 1114, 1),
+    (1051, 1114, 30),
+  ] {
+    expect worth_keeping(Power { ..in_sun(charge), capacity }, 30) == kept
+  }
+}
+
 expect plan(in_sun(0), at(100, 100), 8)
   == Plan { first: 100, count: 0, ending: :done, sleep: 86400 }

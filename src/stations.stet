@@ -89,12 +89,8 @@ fn Station.progress(self, report: Report, update: Manifest) -> Progress fails Re
   total = update.blocks
   if report.update != update.id { return Progress { saved: 0, received: 0, total } }
   if report.saved > total { fail :past_end }
-  received = if @trusts_working_memory(report) {
-    report.saved + report.unsaved
-  } else {
-    report.saved
-  }
-
+  unsaved = if @trusts_working_memory(report) { report.unsaved } else { 0 }
+  received = report.saved + planner.worth_keeping(report.power, unsaved)
   Progress { saved: report.saved, received, total }
 }
 

@@ -35,10 +35,20 @@ type Few = Int where 0 <= it <= 4
 type Event =
   | spell(StationIndex, Turn, Few)  // the same turn, once and then this many times more
   | echo(StationIndex, Few)         // a recent report arrives, late or for a second time
+  | hardware_changes(StationIndex, Hardware)
   | update_replaced
   | clock_moves(i8)  // by this many hours
 
-data Hardware { block: u8, save: u16, save_per_block: u8, report: u8, buffer: u8, storage: u16 }
+// What a station reports of itself, all of which may change with the cold.
+data Hardware {
+  block: u8,
+  save: u16,
+  save_per_block: u8,
+  report: u8,
+  buffer: u8,
+  storage: u16,
+  reserve: u16 = 1000,
+}
 
 type Model {
   // The next report, which has the station's costs and its true charge.
@@ -51,23 +61,27 @@ type Model {
   sent: List<Sent> = [],
 }
 
-// Its store is at least just large enough for two reports, a block and a save.
 fn Model.new(index: StationIndex, hardware: Hardware) -> Model {
+  var model = Model { now: Fields { station: index + 1, sequence: 0, charge: 0 } }
+  model.become(hardware)
+  model
+}
+
+// Its store is at least just large enough for the reserve, two reports, a block and a save.
+fn Model.become(edit self, hardware: Hardware) {
   block_cost = Int(hardware.block) + 1
-  least = 1000 + 2 * Int(hardware.report) + block_cost + hardware.save + hardware.save_per_block
-  Model {
-    now: Fields {
-      station: index + 1,
-      sequence: 0,
-      buffer: Int(hardware.buffer) + 1,
-      charge: 0,
-      reserve: 1000,
-      capacity: least + hardware.storage,
-      block_cost,
-      save_cost: hardware.save,
-      save_block_cost: hardware.save_per_block,
-      report_cost: hardware.report,
-    },
+  least = 2 * Int(hardware.report) + block_cost + hardware.save + hardware.save_per_block
+  capacity = least + hardware.reserve + hardware.storage
+  @now = Fields {
+    ..@now,
+    buffer: max(Int(hardware.buffer) + 1, @working.size),
+    charge: min(@now.charge, capacity),
+    reserve: hardware.reserve,
+    capacity,
+    block_cost,
+    save_cost: hardware.save,
+    save_block_cost: hardware.save_per_block,
+    report_cost: hardware.report,
   }
 }
 
@@ -104,14 +118,6 @@ fn Model.start_over(edit self) {
   @permanent_update = 0
 }
 
-// Drops the blocks from `first` on, which take their share of the energy with them.
-fn Model.drop_from(edit self, first: Int) {
-  kept = first - @permanent.size
-  expect 0 <= kept <= @working.size
-  if kept < @working.size { @meter.in_memory = @meter.in_memory * kept / @working.size }
-  @working.truncate(kept)
-}
-
 // Returns none if it can't afford a report.
 fn Model.report(edit self) -> Sent? {
   if @now.charge < @now.reserve + @now.report_cost { return none }
@@ -133,7 +139,8 @@ fn Model.follow(edit self, heard: Heard, turn: Turn) {
   }
 
   @now.update = plan.update
-  @drop_from(plan.first)
+  expect @permanent.size <= plan.first <= @permanent.size + @working.size
+  @working.truncate(plan.first - @permanent.size)
   @is_done = plan.ending == "done" and turn.trouble is not :hash_is_wrong
   if plan.ending == "done" and not @is_done { @start_over() }
 
@@ -219,6 +226,9 @@ fn Site.play(edit self, index: StationIndex, turn: Turn) {
   if turn.trouble is :report_lost { return }
   heard = @deliver(sent) else panic("the latest report is new")
   if turn.trouble is :plan_lost { return }
+
+  // This only changes the meter if the plan drops some of the working memory.
+  @stations[index].meter.in_memory = @books[index].accounts.last()?.unsaved else 0
   @stations[index].follow(heard, turn)
   if @stations[index].is_done { expect @has_finished(index) }
 }
@@ -231,6 +241,7 @@ fn Site.undergo(edit self, event: Event) {
       sent = copy @stations[index].sent.last_items(age + 1).first() else return
       _ = @deliver(sent)
     }
+    :hardware_changes(index, hardware) => @stations[index].become(hardware)
     :update_replaced => swap(edit @update, edit @other_update)
     :clock_moves(hours) => @now += 1h * Int(hours)
   }
@@ -280,4 +291,13 @@ test "a report that's only sent because the last plan was lost isn't counted" {
   site.finish()
   expect site.server.downloads_of(site.update.id)[0].download.reporting
     == site.stations[0].now.sequence - 1
+}
+
+test "a station finishes even if the cold makes the blocks that it holds too dear to save" {
+  mild = Hardware { block: 0, save: 0, save_per_block: 0, report: 0, buffer: 255, storage: 99 }
+  var site = Site([mild])
+  while site.stations[0].working.is_empty() { site.play(0, fair_weather) }
+  site.undergo(:hardware_changes(0, Hardware { ..mild, save_per_block: 10 }))
+  site.play(0, Turn { trouble: each(Trouble.calm, :plan_lost), sunlight: 255 })
+  site.finish()
 }
