@@ -51,10 +51,36 @@ pub spec fn can_save_burst(plan: Plan, power: Power, saved: Int) -> Bool {
   plan.count == 0 or charge_left(plan, power, saved, true) - power.costs.report >= power.reserve
 }
 
-spec fn can_afford_a_block(power: Power, unsaved: Int) -> Bool {
+pub spec fn can_afford_a_block(power: Power, unsaved: Int) -> Bool {
   costs = power.costs
   power.charge - power.reserve
     >= costs.block + costs.save + (unsaved + 1) * costs.save_per_block + costs.report
+}
+
+pub spec fn can_afford_save(charge: Int, power: Power, unsaved: Int) -> Bool {
+  charge - power.reserve >= power.costs.save + unsaved * power.costs.save_per_block
+}
+
+// A save with nothing to write doesn't count.
+pub spec fn has_work(plan: Plan, saved: Int) -> Bool {
+  plan.count > 0 or (plan.ending is :save and plan.first > saved)
+}
+
+// A station that can afford a block gets one, unless it's done or it's time to save the ones that
+// it has. One that can afford to save its blocks is never told just to sleep on them.
+pub spec fn never_stalls(plan: Plan, power: Power, saved: Int) -> Bool {
+  unsaved = plan.first - saved
+  can_go_on = can_afford_a_block(power, unsaved)
+    or (unsaved > 0 and can_afford_save(power.charge, power, unsaved))
+  has_work(plan, saved) or plan.ending is :done or not can_go_on
+}
+
+// Reports don't drain a station either. One with nothing to do sleeps, and a rest is only cut
+// short if the station will be able to pay for its report from above the reserve.
+pub spec fn sleeps_enough(plan: Plan, power: Power, saved: Int) -> Bool {
+  on_waking = charge_left(plan, power, saved, plan.ending is :save) + power.harvest * plan.sleep
+  (has_work(plan, saved) or plan.sleep > 0)
+    and (plan.sleep >= longest_rest or on_waking >= power.reserve + power.costs.report)
 }
 
 // ## Planning
@@ -119,30 +145,14 @@ pub fn plan(power: Power, progress: Progress, window: Window) -> Plan {
   claim result.count <= max_burst
   claim (result.ending is :done) == (progress.saved == progress.total)
 
-  // A station that can afford a block gets one, unless it's time to save the ones that it has.
-  claim if can_afford_a_block(power, progress.received - progress.saved) {
-    result.count > 0 or result.ending is not :rest
-  }
-
-  // A station that can afford to save its blocks is never told just to sleep on them.
-  spec unsaved = progress.received - progress.saved
-  spec can_afford_save =
-    power.charge - power.reserve >= power.costs.save + unsaved * power.costs.save_per_block
-  claim if unsaved > 0 and can_afford_save { result.count > 0 or result.ending is :save }
+  claim never_stalls(result, power, progress.saved)
+  claim sleeps_enough(result, power, progress.saved)
+  claim result.ending is :done or result.sleep <= longest_rest
 
   // The last blocks of a window, or of the update, are saved at once.
   spec end = result.first + result.count
   claim if result.count > 0 and (end == progress.total or end - progress.saved == window) {
     result.ending is :save
-  }
-
-  // Reports don't drain a station either. One with nothing to do sleeps, and a rest is only cut
-  // short if the station will be able to pay for its report from above the reserve.
-  claim if result.count == 0 and result.ending is not :save { result.sleep > 0 }
-  claim if result.sleep < longest_rest {
-    charge_left(result, power, progress.saved, result.ending is :save)
-        + power.harvest * result.sleep
-      >= power.reserve + power.costs.report
   }
 
   first = progress.received

@@ -38,6 +38,12 @@ fn State.station(self, id: StationId) -> Station { @stations.get(id) else Statio
 pub fn State.answer(edit self, report: Report, update: Manifest, now: Moment) -> Plan {
   spec before = (old self).station(report.stamp.station)
   claim if succeeds { stations.is_safe(result, before, report, update) }
+  claim if succeeds { stations.makes_progress(result, before, report, update) }
+
+  // Every new report gets a plan, unless it claims more than the whole update.
+  claim succeeds
+    == (stations.is_new(before, report)
+      and stations.saved_position(report, update) <= update.blocks)
   claim if succeeds {
     stations.is_new(before, report) and not stations.is_new(@station(report.stamp.station), report)
   }

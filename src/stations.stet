@@ -28,7 +28,7 @@ pub data Stale {}
 // ## The rules
 
 // What a station has saved of some other update is no part of this one.
-spec fn saved_position(report: Report, update: Manifest) -> Int {
+pub spec fn saved_position(report: Report, update: Manifest) -> Int {
   if report.update == update.id { report.saved } else { 0 }
 }
 
@@ -69,6 +69,40 @@ pub spec fn is_safe(plan: Plan, station: Station, report: Report, update: Manife
     and plan.first + plan.count <= update.blocks
     and (plan.count == 0 or plan.first + plan.count - saved <= report.buffer)
     and (plan.ending is :done) == (saved == update.blocks)
+}
+
+// Its working memory is just what the record says that it could be, after following plans.
+spec fn is_in_step(station: Station, report: Report, update: Manifest) -> Bool {
+  last = station.last else return false
+  held = report.saved + report.unsaved
+  report.update == update.id
+    and not is_after_restart(station, report)
+    and held <= update.blocks
+    and (report.followed == last.stamp.sequence or held <= last.plan.first)
+    and was_sent(station, report.stamp.boot, update.id, report.saved)
+    and was_sent(station, report.stamp.boot, update.id, held - 1)
+}
+
+// A plan that did nothing, or that always started again from the saved position, would be safe.
+pub spec fn makes_progress(plan: Plan, station: Station, report: Report, update: Manifest) -> Bool {
+  power = report.power
+  saved = saved_position(report, update)
+  when_full = power.capacity - power.costs.report
+  keeps_its_blocks = plan.first == saved + report.unsaved
+    or not is_in_step(station, report, update)
+    or not planner.can_afford_save(max(power.charge, when_full), power, report.unsaved)
+
+  // If blocks that it already holds are all that's in the way, sunshine will get them saved.
+  is_never_stuck = planner.has_work(plan, saved)
+    or plan.ending is :done
+    or not planner.can_afford_a_block(power, 0)
+    or (plan.first > saved and planner.can_afford_save(when_full, power, plan.first - saved))
+
+  planner.never_stalls(plan, power, saved)
+    and planner.sleeps_enough(plan, power, saved)
+    and (plan.ending is :done or plan.sleep <= planner.longest_rest)
+    and keeps_its_blocks
+    and is_never_stuck
 }
 
 // ## Answering
@@ -112,6 +146,7 @@ fn Station.learn_from(edit self, report: Report, now: Moment) {
 
 pub fn Station.answer(edit self, report: Report, update: Manifest, now: Moment) -> Plan {
   claim if succeeds { is_safe(result, old self, report, update) }
+  claim if succeeds { makes_progress(result, old self, report, update) }
 
   // No report gets a second plan, and a new one that fits the update always gets its first.
   claim if succeeds { is_new(old self, report) and not is_new(self, report) }
