@@ -3,9 +3,9 @@ import server/saved_state
 import server/store
 import ./downloads { Attempt, Download }
 import ./planner { Plan, Progress }
-import ./reports { Report }
+import ./reports { Refusal, Report }
 import ./roster { StationId }
-import ./stations { Exchange, Station }
+import ./stations { Exchange, Stale, Station }
 import ./updates { Manifest, UpdateId }
 
 type DownloadKey = (UpdateId, StationId, Int)
@@ -26,7 +26,17 @@ pub type State {
 pub State is store.Tables
 
 pub State is saved_state.Stored {
-  fn rules(_before: State, _after: State, edit _tx: saved_state.Tx) {}
+  fn rules(before: State, after: State, edit tx: saved_state.Tx) {
+    // Otherwise a report that has had its plan could get another.
+    only_moves_on = after.stations.all_changes(before.stations, (_, was, now) => {
+      earlier = was?.last?.stamp else return true
+      now?.last?.stamp is some(later)
+        and (later.boot, later.sequence) >= (earlier.boot, earlier.sequence)
+    })
+
+    kept_only_moves_on = tx.keeps_rule("a station's latest report never goes back", only_moves_on)
+    proved require kept_only_moves_on
+  }
 }
 
 pub const database = saved_state.Database<State>.new()
@@ -34,6 +44,10 @@ pub const database = saved_state.Database<State>.new()
 pub fn State.new() -> State { State {} }
 
 fn State.station(self, id: StationId) -> Station { @stations.get(id) else Station() }
+
+spec fn State.is_stale(self, report: Report) -> Bool {
+  not stations.is_new(@station(report.stamp.station), report)
+}
 
 pub fn State.answer(edit self, report: Report, update: Manifest, now: Moment) -> Plan {
   spec before = (old self).station(report.stamp.station)
@@ -44,9 +58,21 @@ pub fn State.answer(edit self, report: Report, update: Manifest, now: Moment) ->
   claim succeeds
     == (stations.is_new(before, report)
       and stations.saved_position(report, update) <= update.blocks)
+
+  // Once a report has had a plan, it and all that it overtook are stale, and they stay so.
   claim if succeeds {
-    stations.is_new(before, report) and not stations.is_new(@station(report.stamp.station), report)
+    every other: Report {
+      is_overtaken = other.stamp.station == report.stamp.station
+        and (other.stamp.boot, other.stamp.sequence) <= (report.stamp.boot, report.stamp.sequence)
+      @is_stale(other) == (is_overtaken or (old self).is_stale(other))
+    }
   }
+
+  claim if (old self).is_stale(report) { fails Stale } else if fails { fails Refusal }
+  claim if fails { identical(self, old self) }
+
+  // The other stations' records are left alone.
+  claim @stations.differs_only_at(old @stations, report.stamp.station)
 
   var station = @station(report.stamp.station)
   previous = station.last

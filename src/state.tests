@@ -101,3 +101,27 @@ test "the largest numbers that a report can hold are counted exactly" {
 
   expect state.energy() == [(0, 0, 2 * i128(most) * most)]
 }
+
+fn keeps_rules(before: State, change: fn(edit State)) -> Bool {
+  var after = copy before, tx = saved_state.fake_tx("", Moment.epoch())
+  change(edit after)
+  saved_state.run_rules(before, after, edit tx)
+  tx.broken_rule is none
+}
+
+fn after_hearing(heard: Report) -> State {
+  var state = State {}
+  state.hear(heard)
+  state
+}
+
+test "no change can take a station's latest report back, or forget it" {
+  before = after_hearing(report(5, 0, 0, boot: 2))
+  for (boot, sequence, is_allowed) in [(2, 6, true), (3, 1, true), (2, 4, false), (1, 9, false)] {
+    record = after_hearing(report(u32(sequence), 0, 0, u32(boot))).station(7)
+    expect keeps_rules(before, (edit state) => state.stations.put(7, record)) == is_allowed
+  }
+
+  expect not keeps_rules(before, (edit state) => state.stations.put(7, Station()))
+  expect not keeps_rules(before, (edit state) => state.stations.remove(7))
+}
