@@ -36,6 +36,10 @@ pub State is saved_state.Stored {
 
     kept_only_moves_on = tx.keeps_rule("a station's latest report never goes back", only_moves_on)
     proved require kept_only_moves_on
+
+    if not tx.skips_proof {
+      proved require if before.is_valid() { after.is_valid() }
+    }
   }
 }
 
@@ -44,6 +48,38 @@ pub const database = saved_state.Database<State>.new()
 pub fn State.new() -> State { State {} }
 
 fn State.station(self, id: StationId) -> Station { @stations.get(id) else Station() }
+
+// ## What's true of every state that the server can reach
+
+// The station's last plan can be settled, in a download that's as far along as the plan took it to
+// be.
+spec fn State.has_account_for(self, id: StationId, last: Exchange) -> Bool {
+  download = @downloads.row(key_of(last)) else return false
+  last.stamp.station == id
+    and download.progress == last.progress
+    and last.plan.first == last.progress.received
+    and last.plan.first + last.plan.count <= last.progress.total
+}
+
+// A station's earlier downloads are either whole or all waste, and it has no later ones.
+spec fn State.is_in_order(self, key: DownloadKey, download: Download) -> Bool {
+  last = @stations.row(key.1)?.last else return false
+  is_closed = download.progress.is_complete() or download.progress.received == 0
+  key == key_of(last) or (key.2 < last.download and is_closed)
+}
+
+spec fn State.is_valid(self) -> Bool {
+  (every id: StationId {
+    if @stations.row(id)?.last is some(last) { @has_account_for(id, last) }
+  })
+    and every key: DownloadKey {
+      if @downloads.row(key) is some(download) { @is_in_order(key, download) }
+    }
+}
+
+pub proof fn new_state_is_valid() { claim State {}.is_valid() }
+
+// ## Answering
 
 spec fn State.is_stale(self, report: Report) -> Bool {
   not stations.is_new(@station(report.stamp.station), report)
@@ -71,8 +107,15 @@ pub fn State.answer(edit self, report: Report, update: Manifest, now: Moment) ->
   claim if (old self).is_stale(report) { fails Stale } else if fails { fails Refusal }
   claim if fails { identical(self, old self) }
 
-  // The other stations' records are left alone.
+  // The other stations' records and accounts are left alone.
   claim @stations.differs_only_at(old @stations, report.stamp.station)
+  claim if (old self).is_valid() {
+    every key: DownloadKey {
+      key.1 == report.stamp.station or @downloads.row(key) == (old @downloads).row(key)
+    }
+  }
+
+  claim if (old self).is_valid() { @is_valid() }
 
   var station = @station(report.stamp.station)
   previous = station.last
@@ -84,16 +127,21 @@ pub fn State.answer(edit self, report: Report, update: Manifest, now: Moment) ->
 
 // ## Counting energy
 
-fn State.download_to_edit(edit self, exchange: Exchange) -> edit Download {
+fn State.edit_download(edit self, exchange: Exchange, change: fn(edit Download)) {
   @revisions.put(exchange.update, (@revisions.get(exchange.update) else 0) + 1)
-  edit download =
-    @downloads.get_to_edit(key_of(exchange)) else panic("every plan is for a download")
-  download
+  if not @downloads.update(key_of(exchange), change) { panic("every plan is for a download") }
 }
 
 fn attempt_at(last: Exchange, report: Report) -> Attempt {
   if report.stamp.boot != last.stamp.boot { return :lost_memory }
   if report.followed == last.stamp.sequence { :followed } else { :unheard }
+}
+
+fn State.settle(edit self, last: Exchange, attempt: Attempt, after: Progress, report: Report) {
+  @edit_download(last, (edit download) => {
+    download.settle(last.plan, last.costs, attempt, after)
+    download.add_restarts(report.stamp.boot - last.stamp.boot)
+  })
 }
 
 // Settles the last plan of an update that has been replaced. Unless the station has all of it, it's
@@ -104,19 +152,15 @@ fn State.end_download(edit self, last: Exchange, report: Report) {
   if is_whole and last.progress.is_complete() { return }
   saved = if is_whole { total } else { 0 }
   attempt: Attempt = if attempt_at(last, report) is :unheard { :unheard } else { :lost_memory }
-  edit download = @download_to_edit(last)
-  download.settle(last.plan, last.costs, attempt, Progress { saved, received: saved, total })
-  download.add_restarts(report.stamp.boot - last.stamp.boot)
+  @settle(last, attempt, Progress { saved, received: saved, total }, report)
 }
 
 // `current` is the exchange that `report` began, and `previous` is the one before it.
 fn State.count_energy(edit self, previous: Exchange?, current: Exchange, report: Report) {
   if previous is some(last) and last.download == current.download {
     // The daily reports of a station that's done are no part of its download.
-    if last.progress.is_complete() and current.progress.is_complete() { return }
-    edit download = @download_to_edit(current)
-    download.settle(last.plan, last.costs, attempt_at(last, report), current.progress)
-    download.add_restarts(report.stamp.boot - last.stamp.boot)
+    if last.progress.is_complete() and current.progress == last.progress { return }
+    @settle(last, attempt_at(last, report), current.progress, report)
   } else {
     if previous is some(last) { @end_download(last, report) }
     @downloads.insert(key_of(current), Download(current.progress))
@@ -129,7 +173,8 @@ fn State.count_energy(edit self, previous: Exchange?, current: Exchange, report:
     0
   }
 
-  @download_to_edit(current).add_reports(report.stamp.sequence - counted, current.costs.report)
+  count = report.stamp.sequence - counted
+  @edit_download(current, (edit download) => download.add_reports(count, current.costs.report))
 }
 
 // ## Reading
