@@ -31,24 +31,47 @@ pub Download is store.Row
 
 pub fn Download.new(progress: Progress) -> Download { Download { progress } }
 
-pub fn Download.add_reports(edit self, count: u32, cost: Microjoules) {
+pub inline fn Download.add_reports(edit self, count: u32, cost: Microjoules) {
   amount = i128(count) * cost
   @reporting += amount
   @spent += amount
 }
 
-pub fn Download.add_restarts(edit self, count: u32) { @restarts += count }
+pub inline fn Download.add_restarts(edit self, count: u32) { @restarts += count }
 
 // The part of the energy for `whole` blocks that went to `part` of them, at their average price.
+// That's amount * part / whole, worked out so that it can't overflow.
 fn share(amount: Total, part: Int, whole: Int) -> Total {
-  require 0 <= part <= whole
+  require 0 <= part <= whole <= energy.max_blocks
+  claim never panics
+  claim result <= amount
+  claim if whole > 0 { result == amount * part / whole }
 
-  if part == whole { amount } else { amount * part / whole }
+  if part == whole { return amount }
+  (per_block, left_over) = (amount / whole, amount % whole)
+  prove per_block * whole + left_over == amount
+  prove per_block * part <= per_block * whole
+  prove left_over * part <= left_over * whole
+  prove left_over * part / whole <= left_over
+  per_block * part + left_over * part / whole
 }
 
 // Counts the plan that was made at the current progress, and moves on to `after`.
-pub fn Download.settle(edit self, plan: Plan, costs: Costs, attempt: Attempt, after: Progress) {
+pub inline fn Download.settle(
+  edit self,
+  plan: Plan,
+  costs: Costs,
+  attempt: Attempt,
+  after: Progress,
+) {
   claim @progress == after and @wasted >= old @wasted
+
+  // A plan is never charged more than it could have cost.
+  spec listening = plan.count * costs.block
+  spec saving =
+    costs.save + (old @progress.received - old @progress.saved + plan.count) * costs.save_per_block
+  claim 0 <= @spent - old @spent <= listening + saving
+  claim @reporting == old @reporting and @restarts == old @restarts
 
   // Energy only becomes useful by a save, and only stops being useful if saved blocks are lost.
   claim if after.saved <= old @progress.saved { @useful <= old @useful }

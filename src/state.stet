@@ -3,7 +3,7 @@ import server/saved_state
 import server/store
 import ./downloads { Attempt, Download }
 import ./planner { Plan, Progress }
-import ./reports { Refusal, Report }
+import ./reports { Refusal, Report, Stamp }
 import ./roster { StationId }
 import ./stations { Exchange, Stale, Station }
 import ./updates { Manifest, UpdateId }
@@ -51,6 +51,10 @@ fn State.station(self, id: StationId) -> Station { @stations.get(id) else Statio
 
 // ## What's true of every state that the server can reach
 
+// No report adds more than 2^53 microjoules, so a station runs out of stamps before a total can
+// overflow.
+spec fn most_spent(stamp: Stamp) -> Int { (stamp.boot * (1 << 32) + stamp.sequence) * (1 << 53) }
+
 // The station's last plan can be settled, in a download that's as far along as the plan took it to
 // be.
 spec fn State.has_account_for(self, id: StationId, last: Exchange) -> Bool {
@@ -59,6 +63,8 @@ spec fn State.has_account_for(self, id: StationId, last: Exchange) -> Bool {
     and download.progress == last.progress
     and last.plan.first == last.progress.received
     and last.plan.first + last.plan.count <= last.progress.total
+    and download.restarts <= last.stamp.boot
+    and download.spent <= most_spent(last.stamp)
 }
 
 // A station's earlier downloads are either whole or all waste, and it has no later ones.
@@ -85,7 +91,7 @@ spec fn State.is_stale(self, report: Report) -> Bool {
   not stations.is_new(@station(report.stamp.station), report)
 }
 
-pub fn State.answer(edit self, report: Report, update: Manifest, now: Moment) -> Plan {
+pub inline fn State.answer(edit self, report: Report, update: Manifest, now: Moment) -> Plan {
   spec before = (old self).station(report.stamp.station)
   claim if succeeds { stations.is_safe(result, before, report, update) }
   claim if succeeds { stations.makes_progress(result, before, report, update) }
@@ -125,10 +131,19 @@ pub fn State.answer(edit self, report: Report, update: Manifest, now: Moment) ->
   plan
 }
 
+// Nothing calls this. It's here for its claim, which covers the plan and the accounts. The
+// functions on the way are inline so that their guards are proved here, where the state is valid.
+pub fn answer_never_panics(edit state: State, report: Report, update: Manifest, now: Moment) {
+  proved require state.is_valid()
+  claim never panics except [stations.one_more]
+
+  _ = state.answer(report, update, now)
+}
+
 // ## Counting energy
 
-fn State.edit_download(edit self, exchange: Exchange, change: fn(edit Download)) {
-  @revisions.put(exchange.update, (@revisions.get(exchange.update) else 0) + 1)
+inline fn State.edit_download(edit self, exchange: Exchange, change: fn(edit Download)) {
+  @revisions.put(exchange.update, stations.one_more(@revisions.get(exchange.update) else 0))
   if not @downloads.update(key_of(exchange), change) { panic("every plan is for a download") }
 }
 
@@ -137,7 +152,13 @@ fn attempt_at(last: Exchange, report: Report) -> Attempt {
   if report.followed == last.stamp.sequence { :followed } else { :unheard }
 }
 
-fn State.settle(edit self, last: Exchange, attempt: Attempt, after: Progress, report: Report) {
+inline fn State.settle(
+  edit self,
+  last: Exchange,
+  attempt: Attempt,
+  after: Progress,
+  report: Report,
+) {
   @edit_download(last, (edit download) => {
     download.settle(last.plan, last.costs, attempt, after)
     download.add_restarts(report.stamp.boot - last.stamp.boot)
@@ -146,7 +167,7 @@ fn State.settle(edit self, last: Exchange, attempt: Attempt, after: Progress, re
 
 // Settles the last plan of an update that has been replaced. Unless the station has all of it, it's
 // about to drop what it has.
-fn State.end_download(edit self, last: Exchange, report: Report) {
+inline fn State.end_download(edit self, last: Exchange, report: Report) {
   total = last.progress.total
   is_whole = report.update == last.update and report.saved == total
   if is_whole and last.progress.is_complete() { return }
@@ -156,7 +177,7 @@ fn State.end_download(edit self, last: Exchange, report: Report) {
 }
 
 // `current` is the exchange that `report` began, and `previous` is the one before it.
-fn State.count_energy(edit self, previous: Exchange?, current: Exchange, report: Report) {
+inline fn State.count_energy(edit self, previous: Exchange?, current: Exchange, report: Report) {
   if previous is some(last) and last.download == current.download {
     // The daily reports of a station that's done are no part of its download.
     if last.progress.is_complete() and current.progress == last.progress { return }

@@ -89,6 +89,13 @@ test "blocks that were written off aren't taken for those of a plan that was los
   }
 }
 
+test "working memory past the update's end doesn't count, even if a longer one had the same id" {
+  var state = State {}
+  state.hear(report(1, 0, 0))
+  shorter = Manifest { ..first_update, blocks: 4 }
+  expect state.answer(Report { ..report(2, 1, 0), unsaved: 8 }, shorter, Moment.epoch()).first == 0
+}
+
 test "the largest numbers that a report can hold are counted exactly" {
   most = 0xffff_ffff
   costs = Costs { block: most, save: most, save_per_block: most, report: most }

@@ -107,6 +107,9 @@ pub spec fn makes_progress(plan: Plan, station: Station, report: Report, update:
 
 // ## Answering
 
+// For a count that goes up by a few for each report, and so can't be filled in practice.
+pub fn one_more(count: Int) -> Int { count.checked_add(1) else panic("a count has reached 2^63") }
+
 // Working memory only counts if it's from this boot, and holds blocks that the server sent. A
 // station that never heard the last plan has none of its burst, whatever else it may hold there.
 fn Station.trusts_working_memory(self, report: Report) -> Bool {
@@ -123,7 +126,8 @@ fn Station.progress(self, report: Report, update: Manifest) -> Progress fails Re
   total = update.blocks
   if report.update != update.id { return Progress { saved: 0, received: 0, total } }
   if report.saved > total { fail :past_end }
-  unsaved = if @trusts_working_memory(report) { report.unsaved } else { 0 }
+  fits = report.saved + report.unsaved <= total
+  unsaved = if fits and @trusts_working_memory(report) { report.unsaved } else { 0 }
   received = report.saved + planner.worth_keeping(report.power, unsaved)
   Progress { saved: report.saved, received, total }
 }
@@ -168,7 +172,7 @@ pub fn Station.answer(edit self, report: Report, update: Manifest, now: Moment) 
   plan = planner.plan(report.power, progress, @history.window(report.power.costs, report.buffer))
   download = match @last {
     some(last) if last.update == update.id => last.download
-    some(last) => last.download + 1
+    some(last) => one_more(last.download)
     none => 1
   }
 
