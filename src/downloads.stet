@@ -56,6 +56,22 @@ fn share(amount: Total, part: Int, whole: Int) -> Total {
   per_block * part + left_over * part / whole
 }
 
+// A plan is charged for its listening, unless it went unheard, and for one save at most.
+pub spec fn is_charged_once(
+  plan: Plan,
+  costs: Costs,
+  attempt: Attempt,
+  was: Download,
+  now: Download,
+) -> Bool {
+  listening = if attempt is :unheard { 0 } else { plan.count * costs.block }
+  to_write = was.progress.received - was.progress.saved + plan.count
+  may_have_saved =
+    now.progress.saved > was.progress.saved or (plan.ending is :save and attempt is not :unheard)
+  saving = if may_have_saved { costs.save + to_write * costs.save_per_block } else { 0 }
+  listening <= (now.spent - now.reporting) - (was.spent - was.reporting) <= listening + saving
+}
+
 // Counts the plan that was made at the current progress, and moves on to `after`.
 pub inline fn Download.settle(
   edit self,
@@ -66,11 +82,7 @@ pub inline fn Download.settle(
 ) {
   claim @progress == after and @wasted >= old @wasted
 
-  // A plan is never charged more than it could have cost.
-  spec listening = plan.count * costs.block
-  spec saving =
-    costs.save + (old @progress.received - old @progress.saved + plan.count) * costs.save_per_block
-  claim 0 <= @spent - old @spent <= listening + saving
+  claim is_charged_once(plan, costs, attempt, old self, self)
   claim @reporting == old @reporting and @restarts == old @restarts
 
   // Energy only becomes useful by a save, and only stops being useful if saved blocks are lost.

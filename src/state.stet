@@ -91,6 +91,31 @@ spec fn State.is_stale(self, report: Report) -> Bool {
   not stations.is_new(@station(report.stamp.station), report)
 }
 
+// A report only charges a download for the last plan of the station that sent it. It changes no
+// other download that was there, and one that it begins has had nothing but reports.
+spec fn is_settled(
+  key: DownloadKey,
+  was: Download?,
+  now: Download?,
+  before: Station,
+  report: Report,
+) -> Bool {
+  earlier = was else return now?.spent == now?.reporting
+  later = now else return false
+  if before.last is some(last) and key == key_of(last) {
+    attempt: Attempt = if report.stamp.boot > last.stamp.boot
+        or report.followed == last.stamp.sequence {
+      :followed
+    } else {
+      :unheard
+    }
+
+    downloads.is_charged_once(last.plan, last.costs, attempt, earlier, later)
+  } else {
+    later == earlier
+  }
+}
+
 pub inline fn State.answer(edit self, report: Report, update: Manifest, now: Moment) -> Plan {
   spec before = (old self).station(report.stamp.station)
   claim if succeeds { stations.is_safe(result, before, report, update) }
@@ -118,6 +143,21 @@ pub inline fn State.answer(edit self, report: Report, update: Manifest, now: Mom
   claim if (old self).is_valid() {
     every key: DownloadKey {
       key.1 == report.stamp.station or @downloads.row(key) == (old @downloads).row(key)
+    }
+  }
+
+  // The plan goes on record as it's given, and the next report that's answered settles it.
+  claim if succeeds {
+    @station(report.stamp.station).last is some(last)
+      and (last.stamp, last.update, last.plan, last.costs)
+        == (report.stamp, update.id, result, report.power.costs)
+      and (last.progress.saved, last.progress.total)
+        == (stations.saved_position(report, update), update.blocks)
+  }
+
+  claim if succeeds and (old self).is_valid() {
+    every key: DownloadKey {
+      is_settled(key, (old @downloads).row(key), @downloads.row(key), before, report)
     }
   }
 
