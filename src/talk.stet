@@ -4,9 +4,11 @@ import error
 import net
 import tasks
 import server/rules
+import server/saved_state
+import ./planner { Plan }
 import ./reports { Refusal }
 import ./roster { Roster }
-import ./state { database }
+import ./state { State, database }
 import ./stations { Stale }
 import ./updates { Update }
 import ./wire
@@ -30,6 +32,12 @@ fn next_datagram(socket: net.Socket) -> tasks.Next<Datagram> {
 // Returns the datagrams to send. A report is on disk before it's answered, so that a copy of it
 // gets no second plan even after a crash.
 fn answer(signed: wire.Signed, update: Update) -> List<List<u8>> {
+  claim before wire.Signed.plan_datagrams(_, sent, _) {
+    any saved_state.Database<State>.change<Plan>(_, _) returned saved { saved == sent }
+  }
+
+  claim wire.Signed.plan_datagrams.calls.size <= 1
+
   manifest = update.manifest()
   plan = {
     report = signed.report()

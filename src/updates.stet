@@ -22,6 +22,9 @@ pub fn of(take bytes: List<u8>) -> Update? {
 }
 
 pub fn Update.manifest(self) -> Manifest {
+  // The blocks cover every byte, and none is empty.
+  claim result.id == @id and (result.blocks - 1) * 256 < @bytes.size <= result.blocks * 256
+
   Manifest { id: @id, blocks: @bytes.size.ceil_div(block_size) }
 }
 

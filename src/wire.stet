@@ -28,7 +28,27 @@ fn tag(key: Key, message: [u8]) -> List<u8> {
   copy sha256.hmac_bytes(key.bytes, message)[..tag_size]
 }
 
+// The unsigned number in `size` bytes from `at` on.
+spec fn field(bytes: [u8], at: Int, size: Int) -> Int {
+  if 0 <= at <= at + size <= bytes.size { big_endian(bytes[at..at + size]) } else { -1 }
+}
+
+spec fn has_header(datagram: [u8], kind: u8, stamp: Stamp) -> Bool {
+  field(datagram, 0, 1) == kind
+    and field(datagram, 1, 4) == stamp.station
+    and field(datagram, 5, 4) == stamp.boot
+    and field(datagram, 9, 4) == stamp.sequence
+}
+
+spec fn has_tag(datagram: [u8], key: Key) -> Bool {
+  end = datagram.size - 16
+  end >= 0 and datagram[end..] == sha256.hmac_of(key.bytes, datagram[..end])[..16]
+}
+
 fn seal(key: Key, kind: Kind, stamp: Stamp, body: [u8]) -> List<u8> {
+  claim result.size == 13 + body.size + 16 and has_tag(result, key)
+  claim has_header(result, kind.code, stamp) and result[13..13 + body.size] == body
+
   var bytes: List<u8> = [kind.code]
   bytes.put_be32(stamp.station)
   bytes.put_be32(stamp.boot)
@@ -38,9 +58,22 @@ fn seal(key: Key, kind: Kind, stamp: Stamp, body: [u8]) -> List<u8> {
 }
 
 // A report that a station on the roster really sent. `body` is what follows the header.
-pub type Signed { pub readonly key: Key, pub readonly stamp: Stamp, body: List<u8> }
+pub type Signed { key: Key, pub readonly stamp: Stamp, body: List<u8> }
 
 pub fn verify(stations: Roster, datagram: [u8]) -> Signed? {
+  claim if result is some(signed) {
+    datagram.size == 81
+      and has_header(datagram, 'R', signed.stamp)
+      and signed.body == datagram[13..65]
+      and stations.key(signed.stamp.station) == signed.key
+      and has_tag(datagram, signed.key)
+  }
+
+  // Every report that a listed station signed gets in.
+  claim if datagram.size == 81 and datagram[0] == 'R' and datagram.be32(1) is some(station) {
+    (result is not none) == (stations.key(station) is some(key) and has_tag(datagram, key))
+  }
+
   if datagram.size != report_size or datagram[0] != Kind.report.code { return none }
   message = datagram[..report_size - tag_size]
   var fields = cursor.new(message[1..])
@@ -70,7 +103,32 @@ fn read_report(stamp: Stamp, edit fields: cursor.Cursor) -> Report? {
   Report { stamp, followed, update, saved, unsaved, buffer, power }
 }
 
+// The body's fields, where PROTOCOL.md has them.
+spec fn spells(body: [u8], report: Report) -> Bool {
+  power = report.power
+  report.followed == field(body, 0, 4)
+    and report.update == field(body, 4, 8)
+    and report.saved == field(body, 12, 4)
+    and report.unsaved == field(body, 16, 2)
+    and report.buffer == field(body, 18, 2)
+    and power.charge == field(body, 20, 4)
+    and power.reserve == field(body, 24, 4)
+    and power.capacity == field(body, 28, 4)
+    and power.harvest == field(body, 32, 4)
+    and power.costs.block == field(body, 36, 4)
+    and power.costs.save == field(body, 40, 4)
+    and power.costs.save_per_block == field(body, 44, 4)
+    and power.costs.report == field(body, 48, 4)
+}
+
 pub fn Signed.report(self) -> Report fails Refusal {
+  claim if succeeds { result.stamp == @stamp and spells(@body, result) }
+  claim succeeds
+    == (@stamp.sequence > 0
+      and field(@body, 12, 4) <= energy.max_blocks
+      and field(@body, 18, 2) > 0
+      and field(@body, 36, 4) > 0)
+
   var fields = cursor.new(@body)
   report = read_report(@stamp, edit fields) catch _ { panic("the report's size was checked") }
   report else fail :out_of_range
@@ -79,8 +137,47 @@ pub fn Signed.report(self) -> Report fails Refusal {
 // Every reply repeats the report's stamp, so a station can't take it for the answer to another.
 fn Signed.reply(self, kind: Kind, body: [u8]) -> List<u8> { seal(@key, kind, @stamp, body) }
 
+spec fn spells_plan(datagram: [u8], stamp: Stamp, plan: Plan, update: Update) -> Bool {
+  ending = match plan.ending {
+    :rest => 0
+    :save => 1
+    :done => 2
+  }
+
+  datagram.size == 51
+    and has_header(datagram, 'P', stamp)
+    and field(datagram, 13, 8) == update.id
+    and field(datagram, 21, 4) == update.bytes.size
+    and field(datagram, 25, 4) == plan.first
+    and field(datagram, 29, 1) == plan.count
+    and field(datagram, 30, 1) == ending
+    and field(datagram, 31, 4) == plan.sleep
+}
+
+spec fn spells_block(datagram: [u8], stamp: Stamp, index: Int, update: Update) -> Bool {
+  (start, end) = (index * 256, min(index * 256 + 256, update.bytes.size))
+  0 <= start <= end
+    and datagram.size == 17 + (end - start) + 16
+    and has_header(datagram, 'B', stamp)
+    and field(datagram, 13, 4) == index
+    and datagram[17..datagram.size - 16] == update.bytes[start..end]
+}
+
+fn Signed.block_datagram(self, index: Blocks, update: Update) -> List<u8> {
+  claim spells_block(result, @stamp, index, update) and has_tag(result, @key)
+
+  var body = List<u8>()
+  body.put_be32(u32(index))
+  body.extend(update.block(index))
+  @reply(:block, body)
+}
+
 // The plan, and then each block of its burst.
 pub fn Signed.plan_datagrams(self, plan: Plan, update: Update) -> List<List<u8>> {
+  claim result.size == 1 + plan.count and spells_plan(result[0], @stamp, plan, update)
+  claim every i in 0..plan.count { spells_block(result[1 + i], @stamp, plan.first + i, update) }
+  claim every datagram in result { has_tag(datagram, @key) }
+
   var body = List<u8>()
   body.put_be64(update.id)
   body.put_be32(u32(update.bytes.size))
@@ -91,12 +188,15 @@ pub fn Signed.plan_datagrams(self, plan: Plan, update: Update) -> List<List<u8>>
 
   var datagrams: List<List<u8>> = [@reply(:plan, body)]
   for index in plan.first..plan.first + plan.count {
-    datagrams.push(@reply(:block, concat([u32(index).be_bytes(), update.block(index)])))
+    datagrams.push(@block_datagram(index, update))
   }
 
   datagrams
 }
 
 pub fn Signed.refusal_datagram(self, refusal: Refusal) -> List<u8> {
+  claim result.size == 30 and has_header(result, 'X', @stamp) and result[13] == refusal.code
+  claim has_tag(result, @key)
+
   @reply(:refusal, [refusal.code])
 }
