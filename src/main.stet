@@ -13,6 +13,11 @@ import ./state { database }
 import ./summaries
 import ./talk { Service }
 import ./updates { Update }
+import ./wire
+
+// There's no way to send a plan that skips the claims on talk.answer.
+claim never uses wire.Signed.plan_datagrams except [talk.answer]
+claim never uses Udp.reply except [talk.handle_datagram]
 
 data Options is cli.Cli {
   listen: net.Address,  // where stations send their reports

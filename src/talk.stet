@@ -36,6 +36,16 @@ fn answer(signed: wire.Signed, update: Update) -> List<List<u8>> {
     any saved_state.Database<State>.change<Plan>(_, _) returned saved { saved == sent }
   }
 
+  claim before wire.Signed.plan_datagrams(to, sent, of) {
+    to == signed
+      and of == update
+      and any State.answer(_, heard, planned_for, _) returned plan {
+        plan == sent
+          and wire.Signed.report(signed) returned heard
+          and planned_for == update.manifest()
+      }
+  }
+
   claim wire.Signed.plan_datagrams.calls.size <= 1
 
   manifest = update.manifest()
