@@ -1,4 +1,5 @@
 // These tests run the real main on a simulated network, disk and clock.
+import codec
 import io
 import sha256
 import tasks
@@ -63,6 +64,18 @@ test "of several copies that arrive at once, exactly one is answered" {
   with_server(() => {
     answered = simulate(only: [], () => tasks.map_index(3, i => is_answered(Fields {}, "r{i}")))
     expect answered.count(it => it) == 1
+  })
+}
+
+test "reports that overtake each other are each counted once, beside another station's" {
+  with_server(() => {
+    reports = [Fields {}, Fields { sequence: 2 }, Fields { sequence: 3 }, Fields { station: 2 }]
+    answered = simulate(only: [], () => tasks.map_index(4, i => is_answered(reports[i], "r{i}")))
+    expect answered[2] and answered[3]
+    for report in reports { expect not is_answered(report) }
+    wait(10s)
+    expect energy_report()[..2]
+      == ["1,downloading,0,21,0,0,0,0,15,15", "2,downloading,0,21,0,0,0,0,5,5"]
   })
 }
 
@@ -241,6 +254,36 @@ test "when the file is replaced, stations start again and the old report says wh
     wait(10s)
     expect energy_report()[0] == "1,abandoned,0,21,0,0,292,0,10,302"
     expect energy_report(0xba7816bf8f01cfea)[0] == "1,downloading,0,1,0,0,0,0,5,5"
+  })
+}
+
+// ## Keys
+
+const key_in_hex = codec.hex(radio.key_of(1))
+
+test "a station's key isn't logged or printed, even when its report can't be saved" {
+  with_server(() => {
+    since = checkpoint()
+    expect is_answered(Fields {})
+    expect send(Fields { sequence: 2, buffer: 0 }) == Heard { refusal: 1 }
+    expect send_bytes("radio", Fields {}.datagram()[..80] + [0]).is_empty()
+    set_disk_fault(:full)
+    expect not is_answered(Fields { sequence: 2 })
+    wait(10s)
+    expect since.was_logged("can't save station 1")
+    for form in [key_in_hex, "{radio.key_of(1).map(byte => Int(byte))}"] {
+      expect since.places_reached(form[..12]).is_empty()
+    }
+  })
+}
+
+test "a bad roster's error doesn't show a key" {
+  line =
+    each("1 {key_in_hex} extra", "x {key_in_hex}", "{key_in_hex}", "1 {key_in_hex}\n".repeat(2))
+  scenarios.run(main, autostart: false, files: [("stations", line)], () => {
+    since = checkpoint()
+    expect run_command(arguments).exit_code == 2
+    expect since.was_logged("--stations") and not since.was_logged(key_in_hex[..8])
   })
 }
 

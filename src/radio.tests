@@ -4,7 +4,7 @@ import cursor
 import sha256
 import server/scenarios { udp_connect_to, write_bytes }
 
-fn key_of(station: Int) -> [u8; 32] { sha256.sha256("station {station}") }
+pub fn key_of(station: Int) -> [u8; 32] { sha256.sha256("station {station}") }
 
 // Stations 1 to 4 are on the roster.
 pub fn roster_text() -> Text {
