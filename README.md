@@ -36,31 +36,62 @@ the station reported. It's *useful* if it went into receiving and saving blocks 
 memory. With the cost of the station's *reports*, those add up to what was *spent*.
 
 ## What's proved
-These hold for every plan that the server works out, going by the numbers in the report:
+**Plans.** These hold for every plan, going by the numbers in the report:
 - It doesn't spend the measurement's reserve. A station that's already below that is told to spend
   nothing.
 - A burst leaves enough, above the reserve, to report again and to save every unsaved block. It
   fits in the station's buffer and in the update.
 - After a restart, it begins at the saved position, until the station says that it has followed a
   plan. For a station that has part of another update, that's the beginning.
+- It skips no block past the saved position, unless the station says that it holds that block, and
+  it was in a burst that was planned for this boot.
 - It says "done" exactly when the whole update is saved.
-- It answers a report that's newer than the last one that the server has on record for that station.
-  No such report is refused by the planning code, unless its saved position is past the update's end.
 
-The planner is also proved not to stall. A station that can afford one more block, its save and a
-report is told to receive or to save, unless it's done. One that can afford to save its blocks is
-never told just to sleep on them.
+**No stalls.**
+- A report that's newer than the station's last one gets a plan, unless a field is out of range or
+  its saved position is past the update's end. The server's disk or network can still fail.
+- A station that isn't done is told to receive or to save if it can afford one more block, a report
+  and a save of all that it then holds. So is one that can afford to save the blocks that it keeps.
+  If those blocks are all that keeps it from affording a new one, a full store would save them.
+- A station that followed its last plan isn't made to drop blocks that it was sent and could save.
+- One with nothing to do sleeps, for an hour at most unless it's done.
 
-In the accounts, useful, wasted, unsaved and reporting energy add up to what was spent, and none is
-useful while nothing is saved. Each download's amounts are only tested.
+**One plan for each report.**
+- Once a report has had a plan, neither it nor an older one gets another. No change to the server's
+  records can take a station's latest report back, which is also checked as each is saved.
+- A plan is only sent after the store says that it's on record.
+- A stale or refused report changes nothing, and no report changes another station's record or
+  accounts.
+
+**Accounts.**
+- Useful, wasted, unsaved and reporting energy add up to what was spent.
+- A plan is charged once, to its own download: for all of its listening unless the station never
+  heard it, and for one save at most.
+- None is useful while nothing is saved. A station's earlier downloads are whole, or have nothing
+  useful or unsaved, and they never change again.
+- Planning and accounting can't panic or overflow on any report, short of a count reaching 2^63.
+
+**Datagrams.** A report is read only if it has the tag of a listed station's key. Its fields, and
+those of each reply, are where PROTOCOL.md says, and each block has the update's own bytes. The key
+goes into no part of a reply but its tag.
+
+**Where the proofs stop.** They take the store's word that it keeps rows and reads them back, and
+don't show that HMAC is hard to forge. Most of those about accounts need the stations' records and
+their downloads to fit together. That's proved of an empty data folder and after every change, but
+isn't checked of a folder that was edited by hand or written by an earlier version.
 
 ## What's only tested
-- Reading, checking and writing datagrams, and so that the plan on the wire is the one worked out.
-- That a report isn't answered twice across the server's own crashes and disk faults.
+- That a download ends, with the right bytes. Two model stations go through generated weather,
+  brownouts, lost, late and repeated datagrams, changing costs and reserves, a clock that jumps,
+  damaged downloads and replaced updates.
+- Each download's exact amounts, which match those stations' own meters after every report, apart
+  from the estimates that NOTES.md lists. That includes the price of saves and reports, and how
+  energy is split between useful, wasted and unsaved.
+- That a report isn't answered twice across the server's own crashes and disk faults, or when copies
+  arrive at once.
 - How failures shorten bursts, and the exact length of a rest.
-- That a download ends with the right bytes, and that the accounts match a model station's own
-  meter, through generated weather, lost datagrams and brownouts. After a brownout the accounts may
-  overstate waste and miss some reports.
+- Receiving and sending on the socket, reading the list of stations, and that keys stay out of the
+  log.
 - The CSV files, and the built server with a hundred stations at once and with the largest update.
 
 Nothing here can check that a station's numbers are true, or that it follows its plan.
