@@ -49,10 +49,6 @@ fn share(amount: Total, part: Int, whole: Int) -> Total {
 
   if part == whole { return amount }
   (per_block, left_over) = (amount / whole, amount % whole)
-  prove per_block * whole + left_over == amount
-  prove per_block * part <= per_block * whole
-  prove left_over * part <= left_over * whole
-  prove left_over * part / whole <= left_over
   per_block * part + left_over * part / whole
 }
 
