@@ -53,7 +53,8 @@ memory. With the cost of the station's *reports*, those add up to what was *spen
 - A station that isn't done is told to receive or to save if it can afford one more block, a report
   and a save of all that it then holds. So is one that can afford to save the blocks that it keeps.
   If those blocks are all that keeps it from affording a new one, a full store would save them.
-- A station that followed its last plan isn't made to drop blocks that it was sent and could save.
+- A station that followed its last plan isn't made to drop its working memory, if that's all on
+  record as sent and a full store could save it.
 - One with nothing to do sleeps, for an hour at most unless it's done.
 
 **One plan for each report.**
