@@ -41,8 +41,8 @@ SPEC.md is a brief, so these were decided here. The owner may want them otherwis
   station followed, and hasn't given them up since. Otherwise sending resumes from the saved
   position, even if that has gone back.
 - If costs or the reserve rise until even a full store couldn't save a station's unsaved blocks, it
-  saves as many as its charge allows, as soon as that's one or more. The rest are sent again. They're
-  waste, at their own price if they're from the latest burst, and otherwise at the average.
+  saves as many as its charge allows, as soon as that's one or more. The rest are sent again.
+  They're waste, at their own price if they're from the latest burst, and otherwise at the average.
 - A station whose count of starts goes back is ignored until it passes the old count, so one with a
   new board needs a new number.
 - A plan that a restart interrupted is priced as if all of it was carried out, so waste may be
@@ -51,3 +51,4 @@ SPEC.md is a brief, so these were decided here. The owner may want them otherwis
   useful, unless the station's report at that point shows that it no longer has it all.
 - Reports are counted apart from useful and wasted energy. That includes those that were lost,
   except just before a restart, and ends with the first that shows the whole update saved.
+  A lost report is priced like the next one that's answered.
