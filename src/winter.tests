@@ -44,7 +44,7 @@ data Hardware {
   block: u8,
   save: u16,
   save_per_block: u8,
-  report: u8,
+  report: u16,
   buffer: u8,
   storage: u16,
   reserve: u16 = 1000,
@@ -300,4 +300,28 @@ test "a station finishes even if the cold makes the blocks that it holds too dea
   site.undergo(:hardware_changes(0, Hardware { ..mild, save_per_block: 10 }))
   site.play(0, Turn { trouble: each(Trouble.calm, :plan_lost), sunlight: 255 })
   site.finish()
+}
+
+// The station gets the short update, and this much sun day and night.
+fn finishes_in_steady_sun(hardware: Hardware, sunlight: u8) -> Bool {
+  var site = Site([hardware])
+  site.undergo(:update_replaced)
+  while not site.has_finished(0) and site.stations[0].meter.reports < 200 {
+    site.play(0, Turn { trouble: :calm, sunlight })
+  }
+
+  site.has_finished(0)
+}
+
+test "a station finishes even if an hour's sun doesn't pay for a report" {
+  dear_reports = Hardware {
+    block: 99,
+    save: 500,
+    save_per_block: 5,
+    report: 5000,
+    buffer: 8,
+    storage: 9000,
+  }
+
+  expect finishes_in_steady_sun(dear_reports, 1)
 }
