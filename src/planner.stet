@@ -51,14 +51,19 @@ pub spec fn can_save_burst(plan: Plan, power: Power, saved: Int) -> Bool {
   plan.count == 0 or charge_left(plan, power, saved, true) - power.costs.report >= power.reserve
 }
 
-pub spec fn can_afford_a_block(power: Power, unsaved: Int) -> Bool {
+pub spec fn can_afford_a_block(charge: Int, power: Power, unsaved: Int) -> Bool {
   costs = power.costs
-  power.charge - power.reserve
+  charge - power.reserve
     >= costs.block + costs.save + (unsaved + 1) * costs.save_per_block + costs.report
 }
 
 pub spec fn can_afford_save(charge: Int, power: Power, unsaved: Int) -> Bool {
   charge - power.reserve >= power.costs.save + unsaved * power.costs.save_per_block
+}
+
+spec fn can_go_on(charge: Int, power: Power, unsaved: Int) -> Bool {
+  can_afford_a_block(charge, power, unsaved)
+    or (unsaved > 0 and can_afford_save(charge, power, unsaved))
 }
 
 // A save with nothing to write doesn't count.
@@ -69,10 +74,9 @@ pub spec fn has_work(plan: Plan, saved: Int) -> Bool {
 // A station that can afford a block gets one, unless it's done or it's time to save the ones that
 // it has. One that can afford to save its blocks is never told just to sleep on them.
 pub spec fn never_stalls(plan: Plan, power: Power, saved: Int) -> Bool {
-  unsaved = plan.first - saved
-  can_go_on = can_afford_a_block(power, unsaved)
-    or (unsaved > 0 and can_afford_save(power.charge, power, unsaved))
-  has_work(plan, saved) or plan.ending is :done or not can_go_on
+  has_work(plan, saved)
+    or plan.ending is :done
+    or not can_go_on(power.charge, power, plan.first - saved)
 }
 
 // Reports don't drain a station either. One with nothing to do sleeps, and a rest is only cut
@@ -81,6 +85,18 @@ pub spec fn sleeps_enough(plan: Plan, power: Power, saved: Int) -> Bool {
   on_waking = charge_left(plan, power, saved, plan.ending is :save) + power.harvest * plan.sleep
   (has_work(plan, saved) or plan.sleep > 0)
     and (plan.sleep >= longest_rest or on_waking >= power.reserve + power.costs.report)
+}
+
+// Waiting gets a station somewhere. If it has nothing to do and there's any sun, then it wakes able
+// to go on, or it keeps at least half of what it gathers, or it sleeps for a whole day.
+pub spec fn gains_by_resting(plan: Plan, power: Power, saved: Int) -> Bool {
+  gathered = power.harvest * plan.sleep
+  next_charge = min(power.charge + gathered, power.capacity) - power.costs.report
+  has_work(plan, saved)
+    or power.harvest == 0
+    or can_go_on(next_charge, power, plan.first - saved)
+    or gathered >= 2 * power.costs.report
+    or plan.sleep == 24 * 3600
 }
 
 // ## Planning
@@ -147,6 +163,7 @@ pub fn plan(power: Power, progress: Progress, window: Window) -> Plan {
 
   claim never_stalls(result, power, progress.saved)
   claim sleeps_enough(result, power, progress.saved)
+  claim gains_by_resting(result, power, progress.saved)
   claim result.ending is :done or result.sleep <= longest_rest
 
   // The last blocks of a window, or of the update, are saved at once.

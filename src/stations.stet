@@ -95,11 +95,12 @@ pub spec fn makes_progress(plan: Plan, station: Station, report: Report, update:
   // If blocks that it already holds are all that's in the way, sunshine will get them saved.
   is_never_stuck = planner.has_work(plan, saved)
     or plan.ending is :done
-    or not planner.can_afford_a_block(power, 0)
+    or not planner.can_afford_a_block(power.charge, power, 0)
     or (plan.first > saved and planner.can_afford_save(when_full, power, plan.first - saved))
 
   planner.never_stalls(plan, power, saved)
     and planner.sleeps_enough(plan, power, saved)
+    and planner.gains_by_resting(plan, power, saved)
     and (plan.ending is :done or plan.sleep <= planner.longest_rest)
     and keeps_its_blocks
     and is_never_stuck

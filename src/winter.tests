@@ -325,3 +325,10 @@ test "a station finishes even if an hour's sun doesn't pay for a report" {
 
   expect finishes_in_steady_sun(dear_reports, 1)
 }
+
+// A day of the weakest pays for the dearest report, and so does an hour of the strongest, twice.
+type WeakSun = u8 where 1 <= it <= 37
+
+test "any station finishes in weak but steady sun" (hardware: Hardware, sunlight: WeakSun) {
+  expect finishes_in_steady_sun(hardware, sunlight)
+}
