@@ -36,7 +36,8 @@ SPEC.md is a brief, so these were decided here. The owner may want them otherwis
 - A burst is saved if it fills the window or ends the update, or if the sun won't pay for filling
   the next burst within an hour. Otherwise the station rests with it unsaved.
 - A rest lasts until a full burst is affordable or the station's store is full, and an hour at most.
-  A station that's done reports once a day.
+  If there's sun, but an hour of it wouldn't pay for two reports, the limit is the time that would,
+  up to a day. A station that's done reports once a day.
 - Blocks in working memory only count if the server sent them in this boot, in plans that the
   station followed, and hasn't given them up since. Otherwise sending resumes from the saved
   position, even if that has gone back.

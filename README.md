@@ -55,7 +55,9 @@ memory. With the cost of the station's *reports*, those add up to what was *spen
   If those blocks are all that keeps it from affording a new one, a full store would save them.
 - A station that followed its last plan isn't made to drop its working memory, if that's all on
   record as sent and a full store could save it.
-- One with nothing to do sleeps, for an hour at most unless it's done.
+- One with nothing to do sleeps. If it has any sun, it wakes able to go on, or its next report costs
+  at most half of what it gathers, or it sleeps for a day.
+- Until it's done, a sleep only goes on past an hour while the sun has yet to pay for two reports.
 
 **One plan for each report.**
 - Once a report has had a plan, neither it nor an older one gets another. No change to the server's

@@ -8,7 +8,8 @@ import ./energy { Blocks, Power }
 pub const max_burst = 32
 
 // These are in seconds.
-pub const longest_rest = 3600
+const hour = 3600
+const day = 24 * hour
 const sleep_when_done = 24 * 3600
 
 pub type Seconds = Int where 0 <= it <= sleep_when_done
@@ -84,7 +85,14 @@ pub spec fn never_stalls(plan: Plan, power: Power, saved: Int) -> Bool {
 pub spec fn sleeps_enough(plan: Plan, power: Power, saved: Int) -> Bool {
   on_waking = charge_left(plan, power, saved, plan.ending is :save) + power.harvest * plan.sleep
   (has_work(plan, saved) or plan.sleep > 0)
-    and (plan.sleep >= longest_rest or on_waking >= power.reserve + power.costs.report)
+    and (plan.sleep >= hour or on_waking >= power.reserve + power.costs.report)
+}
+
+// A rest only goes on past an hour until the sun has paid for two reports.
+pub spec fn wakes_in_time(plan: Plan, power: Power) -> Bool {
+  plan.ending is :done
+    or plan.sleep <= hour
+    or 0 < power.harvest * (plan.sleep - 1) < 2 * power.costs.report
 }
 
 // Waiting gets a station somewhere. If it has nothing to do and there's any sun, then it wakes able
@@ -96,7 +104,7 @@ pub spec fn gains_by_resting(plan: Plan, power: Power, saved: Int) -> Bool {
     or power.harvest == 0
     or can_go_on(next_charge, power, plan.first - saved)
     or gathered >= 2 * power.costs.report
-    or plan.sleep == 24 * 3600
+    or plan.sleep == day
 }
 
 // ## Planning
@@ -134,6 +142,13 @@ fn burst_size(power: Power, progress: Progress, window: Window) -> Blocks {
   min((power.charge - set_aside) / (costs.block + costs.save_per_block), progress.room(window))
 }
 
+// A station reports every hour, in case the weather has changed. In weak sun that would use up all
+// that it gathers, so it waits until it can keep half.
+fn longest_rest(power: Power) -> Seconds {
+  if power.harvest == 0 { return hour }
+  (2 * power.costs.report).ceil_div(power.harvest).clamp(hour, day)
+}
+
 // How long a station with this charge has to sleep before it can afford a report and a full burst,
 // or else its store is full. Returns none if that's over the longest rest, or if it would be no
 // use.
@@ -147,7 +162,7 @@ fn time_to_recharge(power: Power, charge: Int, progress: Progress, window: Windo
 
   goal = min(power.costs.report + charge_needed(power, progress, room), power.capacity)
   if charge >= goal { return 0 }
-  if goal - charge > power.harvest * longest_rest { return none }
+  if goal - charge > power.harvest * longest_rest(power) { return none }
   (goal - charge).ceil_div(power.harvest)
 }
 
@@ -164,7 +179,7 @@ pub fn plan(power: Power, progress: Progress, window: Window) -> Plan {
   claim never_stalls(result, power, progress.saved)
   claim sleeps_enough(result, power, progress.saved)
   claim gains_by_resting(result, power, progress.saved)
-  claim result.ending is :done or result.sleep <= longest_rest
+  claim wakes_in_time(result, power)
 
   // The last blocks of a window, or of the update, are saved at once.
   spec end = result.first + result.count
@@ -184,13 +199,14 @@ pub fn plan(power: Power, progress: Progress, window: Window) -> Plan {
 
   // Each save has a cost of its own, so it waits for more blocks, if those will come soon. With no
   // burst, the sun that was expected didn't come, and more reports would use up the save's charge.
-  save_can_wait = count > 0 and after_burst.room(window) > 0 and rest is not none
+  save_can_wait =
+    count > 0 and after_burst.room(window) > 0 and rest is some(seconds) and seconds <= hour
   save_cost = power.costs.to_save(after_burst.unsaved())
   if save_can_wait or after_burst.unsaved() == 0 or charge - save_cost < power.reserve {
-    return Plan { first, count, ending: :rest, sleep: rest else longest_rest }
+    return Plan { first, count, ending: :rest, sleep: rest else longest_rest(power) }
   }
 
   after_save = Progress { ..after_burst, saved: after_burst.received }
-  sleep = time_to_recharge(power, charge - save_cost, after_save, window) else longest_rest
+  sleep = time_to_recharge(power, charge - save_cost, after_save, window) else longest_rest(power)
   Plan { first, count, ending: :save, sleep }
 }

@@ -56,6 +56,31 @@ test "a station wakes when its store is full, unless that wouldn't pay for a blo
   expect plan(Power { ..in_sun(1000), capacity: 1071 }, at(0, 0), 8).sleep == 3600
 }
 
+test "in weak sun, a rest lasts until two reports are paid for, and a day at most" {
+  for (harvest, report, sleep) in [
+    (1, 1800, 3600),
+    (1, 1801, 3602),
+    (3, 10_000, 6667),
+    (1, 50_000, 86_400),
+    (0, 50_000, 3600),
+  ] {
+    power = Power { ..in_sun(1000), capacity: 200_000, harvest, costs: Costs { ..costs, report } }
+    expect plan(power, at(0, 0), 8) == Plan { first: 0, count: 0, ending: :rest, sleep }
+  }
+}
+
+test "blocks aren't left unsaved for a rest of over an hour" {
+  // It gets one block, and would need 5,084 seconds to afford a report and the other seven.
+  power = Power {
+    ..in_sun(6062),
+    capacity: 20_000,
+    harvest: 1,
+    costs: Costs { ..costs, report: 5000 },
+  }
+
+  expect plan(power, at(0, 0), 8) == Plan { first: 0, count: 1, ending: :save, sleep: 5146 }
+}
+
 test "blocks are only given up if a full store couldn't save them, and some can be saved now" {
   // Reporting and then saving thirty blocks takes 1,115.
   for (charge, capacity, kept) in [

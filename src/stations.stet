@@ -101,7 +101,7 @@ pub spec fn makes_progress(plan: Plan, station: Station, report: Report, update:
   planner.never_stalls(plan, power, saved)
     and planner.sleeps_enough(plan, power, saved)
     and planner.gains_by_resting(plan, power, saved)
-    and (plan.ending is :done or plan.sleep <= planner.longest_rest)
+    and planner.wakes_in_time(plan, power)
     and keeps_its_blocks
     and is_never_stuck
 }
