@@ -97,3 +97,8 @@ test "blocks are only given up if a full store couldn't save them, and some can 
 
 expect plan(in_sun(0), at(100, 100), 8)
   == Plan { first: 100, count: 0, ending: :done, sleep: 86400 }
+
+test "a full store that pays for a block and its save gets one, even with no report to spare" {
+  small = Power { ..in_sun(1062), capacity: 1067 }
+  expect plan(small, at(0, 0), 8) == Plan { first: 0, count: 1, ending: :save, sleep: 34 }
+}
