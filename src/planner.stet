@@ -52,10 +52,11 @@ pub spec fn can_save_burst(plan: Plan, power: Power, saved: Int) -> Bool {
   plan.count == 0 or charge_left(plan, power, saved, true) - power.costs.report >= power.reserve
 }
 
+// It may be left to wait for enough to report again too, but not if its store was already full.
 pub spec fn can_afford_a_block(charge: Int, power: Power, unsaved: Int) -> Bool {
   costs = power.costs
-  charge - power.reserve
-    >= costs.block + costs.save + (unsaved + 1) * costs.save_per_block + costs.report
+  left = charge - power.reserve - costs.block - costs.save - (unsaved + 1) * costs.save_per_block
+  left >= costs.report or (left >= 0 and charge + costs.report >= power.capacity)
 }
 
 pub spec fn can_afford_save(charge: Int, power: Power, unsaved: Int) -> Bool {

@@ -67,10 +67,10 @@ fn Model.new(index: StationIndex, hardware: Hardware) -> Model {
   model
 }
 
-// Its store is at least just large enough for the reserve, two reports, a block and a save.
+// Its store is at least just large enough for the reserve, a report, a block and a save.
 fn Model.become(edit self, hardware: Hardware) {
   block_cost = Int(hardware.block) + 1
-  least = 2 * Int(hardware.report) + block_cost + hardware.save + hardware.save_per_block
+  least = Int(hardware.report) + block_cost + hardware.save + hardware.save_per_block
   capacity = least + hardware.reserve + hardware.storage
   @now = Fields {
     ..@now,
