@@ -12,7 +12,8 @@ SPEC.md is a brief, so these were decided here. The owner may want them otherwis
   memory. It's worked out from the costs that the station reported, and isn't measured.
 - **What does "can afford" mean in rule 5?** A block, a save of it and of any others that are
   unsaved, and one more report, all from above the reserve. A station that's short by just that
-  report is told to rest, since a burst always leaves enough to report again.
+  report rests until it has it. If its store is too small ever to have it, the report is left out,
+  each burst is saved at once, and its rests aim for a full store.
 
 ## Rules that must always hold
 1. No plan spends the energy reserved for the station's next snow measurement.

@@ -39,8 +39,8 @@ memory. With the cost of the station's *reports*, those add up to what was *spen
 **Plans.** These hold for every plan, going by the numbers in the report:
 - It doesn't spend the measurement's reserve. A station that's already below that is told to spend
   nothing.
-- A burst leaves enough, above the reserve, to report again and to save every unsaved block. It
-  fits in the station's buffer and in the update.
+- A burst leaves enough, above the reserve, to save every unsaved block. Unless it's saved at once,
+  it leaves enough to report first. It fits in the station's buffer and in the update.
 - After a restart, it begins at the saved position, until the station says that it has followed a
   plan. For a station that has part of another update, that's the beginning.
 - It skips no block past the saved position, unless the station says that it holds that block, and
@@ -51,8 +51,9 @@ memory. With the cost of the station's *reports*, those add up to what was *spen
 - A report that's newer than the station's last one gets a plan, unless a field is out of range or
   its saved position is past the update's end. The server's disk or network can still fail.
 - A station that isn't done is told to receive or to save if it can afford one more block, a report
-  and a save of all that it then holds. So is one that can afford to save the blocks that it keeps.
-  If those blocks are all that keeps it from affording a new one, a full store would save them.
+  and a save of all that it then holds. With a full store, it needn't afford the report. One that
+  can afford to save the blocks that it keeps isn't left idle either. If those blocks are all that
+  keeps it from affording a new one, a full store would save them.
 - A station that followed its last plan isn't made to drop its working memory, if that's all on
   record as sent and a full store could save it.
 - One with nothing to do sleeps. If it has any sun, it wakes able to go on, or its next report costs

@@ -47,9 +47,14 @@ pub spec fn spares_reserve(plan: Plan, power: Power, saved: Int) -> Bool {
   charge_left(plan, power, saved, plan.ending is :save) >= min(power.reserve, power.charge)
 }
 
-// The station can send its next report and then save, even if it gets no more sun.
+// The station can save its burst, even if it gets no more sun. It can send its next report first,
+// unless it's told to save at once and even a full store would have no report to spare.
 pub spec fn can_save_burst(plan: Plan, power: Power, saved: Int) -> Bool {
-  plan.count == 0 or charge_left(plan, power, saved, true) - power.costs.report >= power.reserve
+  costs = power.costs
+  most_left = power.capacity - costs.report - costs.block - costs.save - costs.save_per_block
+  is_let_off = plan.ending is :save and most_left < power.reserve + costs.report
+  first_report = if is_let_off { 0 } else { costs.report }
+  plan.count == 0 or charge_left(plan, power, saved, true) - first_report >= power.reserve
 }
 
 // It may be left to wait for enough to report again too, but not if its store was already full.
@@ -127,18 +132,25 @@ fn Progress.room(self, window: Window) -> Blocks {
   max(0, min(min(window - @unsaved(), @total - @received), max_burst))
 }
 
+// A burst leaves enough to report again, unless the store is so small that no burst then fits.
+fn spares_a_report(power: Power) -> Bool {
+  costs = power.costs
+  power.capacity - power.reserve >= 2 * costs.report + costs.to_receive(1) + costs.to_save(1)
+}
+
 // The charge that a station has to report to be given `count` more blocks, or with none, a save.
 fn charge_needed(power: Power, progress: Progress, count: Blocks) -> Int {
   require count <= progress.total - progress.received
 
   costs = power.costs
-  next_report = if count > 0 { costs.report } else { 0 }
+  next_report = if count > 0 and spares_a_report(power) { costs.report } else { 0 }
   power.reserve + costs.to_receive(count) + costs.to_save(progress.unsaved() + count) + next_report
 }
 
 fn burst_size(power: Power, progress: Progress, window: Window) -> Blocks {
   costs = power.costs
-  set_aside = power.reserve + costs.report + costs.save + progress.unsaved() * costs.save_per_block
+  next_report = if spares_a_report(power) { costs.report } else { 0 }
+  set_aside = power.reserve + next_report + costs.save + progress.unsaved() * costs.save_per_block
   if power.charge < set_aside { return 0 }
   min((power.charge - set_aside) / (costs.block + costs.save_per_block), progress.room(window))
 }
@@ -161,7 +173,9 @@ fn time_to_recharge(power: Power, charge: Int, progress: Progress, window: Windo
     return none
   }
 
-  goal = min(power.costs.report + charge_needed(power, progress, room), power.capacity)
+  // The smallest stores are left to fill, since a report takes most of what they hold.
+  for_full_burst = power.costs.report + charge_needed(power, progress, room)
+  goal = if spares_a_report(power) { min(for_full_burst, power.capacity) } else { power.capacity }
   if charge >= goal { return 0 }
   if goal - charge > power.harvest * longest_rest(power) { return none }
   (goal - charge).ceil_div(power.harvest)
@@ -200,8 +214,11 @@ pub fn plan(power: Power, progress: Progress, window: Window) -> Plan {
 
   // Each save has a cost of its own, so it waits for more blocks, if those will come soon. With no
   // burst, the sun that was expected didn't come, and more reports would use up the save's charge.
-  save_can_wait =
-    count > 0 and after_burst.room(window) > 0 and rest is some(seconds) and seconds <= hour
+  save_can_wait = count > 0
+    and spares_a_report(power)
+    and after_burst.room(window) > 0
+    and rest is some(seconds)
+    and seconds <= hour
   save_cost = power.costs.to_save(after_burst.unsaved())
   if save_can_wait or after_burst.unsaved() == 0 or charge - save_cost < power.reserve {
     return Plan { first, count, ending: :rest, sleep: rest else longest_rest(power) }

@@ -53,7 +53,9 @@ test "a station that holds more than its window saves before it gets any more" {
 
 test "a station wakes when its store is full, unless that wouldn't pay for a block" {
   expect plan(Power { ..in_sun(1000), capacity: 1072 }, at(0, 0), 8).sleep == 36
-  expect plan(Power { ..in_sun(1000), capacity: 1071 }, at(0, 0), 8).sleep == 3600
+  expect plan(Power { ..in_sun(1000), capacity: 1071 }, at(0, 0), 8).sleep == 36
+  expect plan(Power { ..in_sun(1000), capacity: 1067 }, at(0, 0), 8).sleep == 34
+  expect plan(Power { ..in_sun(1000), capacity: 1066 }, at(0, 0), 8).sleep == 3600
 }
 
 test "in weak sun, a rest lasts until two reports are paid for, and a day at most" {
