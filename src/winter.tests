@@ -332,3 +332,31 @@ type WeakSun = u8 where 1 <= it <= 37
 test "any station finishes in weak but steady sun" (hardware: Hardware, sunlight: WeakSun) {
   expect finishes_in_steady_sun(hardware, sunlight)
 }
+
+// All that a download takes in fair weather, by the station's own meter.
+fn energy_to_finish(hardware: Hardware, after_a_failure: Bool) -> Int {
+  var site = Site([hardware])
+
+  // It hears no plan for its first report, so the failure itself loses no blocks.
+  while site.stations[0].meter.reports == 0 {
+    site.play(0, Turn { ..fair_weather, trouble: :plan_lost })
+  }
+
+  if after_a_failure { site.stations[0].die() }
+  site.finish()
+  station = site.stations[0]
+  station.meter.on_plans + station.meter.reports * station.now.report_cost
+}
+
+test "one failure doesn't cost a station with cheap saves a report for every block" {
+  cheap_saves = Hardware {
+    block: 39,
+    save: 0,
+    save_per_block: 5,
+    report: 500,
+    buffer: 63,
+    storage: 9000,
+  }
+
+  expect energy_to_finish(cheap_saves, true) <= 2 * energy_to_finish(cheap_saves, false)
+}
