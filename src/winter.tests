@@ -360,3 +360,17 @@ test "one failure doesn't cost a station with cheap saves a report for every blo
 
   expect energy_to_finish(cheap_saves, true) <= 2 * energy_to_finish(cheap_saves, false)
 }
+
+// At worst it gets 8, 16 and 17 blocks, with three saves where one would have done.
+test "whichever cost is the dear one, a failure's shorter bursts don't triple a download's" {
+  hardware = Hardware {
+    block: each(0, 39, 255),
+    save: each(0, 30, 500, 60_000),
+    save_per_block: 5,
+    report: each(0, 30, 500, 20_000),
+    buffer: each(7, 63),
+    storage: each(0, 3000, 60_000),
+  }
+
+  expect energy_to_finish(hardware, true) <= 3 * energy_to_finish(hardware, false)
+}
