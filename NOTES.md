@@ -31,7 +31,7 @@ SPEC.md is a brief, so these were decided here. The owner may want them otherwis
 ## Other rules
 - A station's window is how many blocks it may hold unsaved. With no recent failures, that's its
   whole buffer. After one it's at most 8, and after five with no save between them it's 1. It grows
-  again as blocks are saved, and faster where saves are dear.
+  again as blocks are saved, and faster where saves or reports are dear.
 - A failure stops being recent after 1,024 saved blocks, three days or eight newer failures.
   Several restarts between two reports are one failure, and one between downloads is none.
 - A burst is saved if it fills the window or ends the update, or if the sun won't pay for filling

@@ -42,9 +42,10 @@ fn History.expected_run(self) -> Int? {
   List.filled_by(count, i => (@failures[i].blocks_since + initial_run) / (count - i)).min()
 }
 
-// Saving every n blocks costs save / n for each block. A failure loses n / 2 blocks on average,
+// A save ends a burst, so a checkpoint costs the save and the report that gets the next burst. One
+// every n blocks costs checkpoint / n for each block. A failure loses n / 2 blocks on average,
 // which costs n * block / (2 * run) for each, if one comes every `run` blocks. The sum is least
-// at n = sqrt(2 * run * save / block), which is Young's rule for checkpoints.
+// at n = sqrt(2 * run * checkpoint / block), which is Young's rule.
 //
 // The window is also never longer than a run. So a station that keeps failing before it saves gets
 // down to one block, however dear its saves are.
@@ -52,6 +53,7 @@ pub fn History.window(self, costs: Costs, buffer: Window) -> Window {
   claim result <= buffer
 
   run = @expected_run() else return buffer
-  cheapest = (2 * run * costs.save / costs.block).isqrt()
+  checkpoint = costs.save + costs.report
+  cheapest = (2 * run * checkpoint / costs.block).isqrt()
   max(1, min(buffer, min(run, cheapest)))
 }

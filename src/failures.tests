@@ -17,7 +17,7 @@ test "failures with no progress bring the window down to one block" {
 
 test "the window grows with each save, and is back to the whole buffer after 1,024 blocks" {
   var history = after_failures(1)
-  for (blocks, window) in [(0, 4), (42, 10), (150, 20), (831, 45), (1, 500)] {
+  for (blocks, window) in [(0, 4), (42, 12), (150, 24), (831, 55), (1, 500)] {
     history.advance(blocks, start)
     expect history.window(costs, 500) == window
   }
