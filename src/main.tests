@@ -107,6 +107,14 @@ test "a report that makes no sense is refused, and doesn't use up its number" {
   })
 }
 
+test "a refused report isn't refused again once a newer one has had a plan" {
+  with_server(() => {
+    expect send(Fields { buffer: 0 }) == Heard { refusal: 1 }
+    expect is_answered(Fields { sequence: 2 })
+    expect send(Fields { buffer: 0 }) == Heard {}
+  })
+}
+
 // ## Sending the update
 
 // The report after one that got a plan, which the station followed.
