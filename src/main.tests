@@ -115,6 +115,21 @@ test "a refused report isn't refused again once a newer one has had a plan" {
   })
 }
 
+test "an old report gets no reply, whatever it says" {
+  (boot, sequence) = each((2, 5), (2, 4), (2, 0), (1, 9))
+  body = each(
+    Fields {},
+    Fields { buffer: 0 },
+    Fields { block_cost: 0 },
+    Fields { saved: 0xffff_ffff },
+    Fields { update: firmware_id, saved: 22 },
+  )
+  with_server(() => {
+    expect is_answered(Fields { boot: 2, sequence: 5 })
+    expect send(Fields { ..body, boot, sequence }) == Heard {}
+  })
+}
+
 // ## Sending the update
 
 // The report after one that got a plan, which the station followed.
