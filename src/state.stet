@@ -91,6 +91,15 @@ spec fn State.is_stale(self, report: Report) -> Bool {
   not stations.is_new(@station(report.stamp.station), report)
 }
 
+// Whether this report, or a newer one from its station, has had a plan.
+pub fn State.has_answered(self, stamp: Stamp) -> Bool {
+  claim every report: Report {
+    if report.stamp == stamp { result == @is_stale(report) }
+  }
+
+  @station(stamp.station).last is some(last) and not stamp.is_after(last.stamp)
+}
+
 // A report only charges a download for the last plan of the station that sent it. It changes no
 // other download that was there, and one that it begins has had nothing but reports.
 spec fn is_settled(

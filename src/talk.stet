@@ -48,6 +48,10 @@ fn answer(signed: wire.Signed, update: Update) -> List<List<u8>> {
 
   claim wire.Signed.plan_datagrams.calls.size <= 1
 
+  // Anyone can replay an old report, so it gets no refusal and no turn at the store. Copies that
+  // arrive together are told apart inside the change.
+  if database.state().has_answered(signed.stamp) { return [] }
+
   manifest = update.manifest()
   plan = {
     report = signed.report()
