@@ -276,7 +276,29 @@ test "when the file is replaced, stations start again and the old report says wh
     expect send(next(3, saved: 16)).blocks == [(0, copy "abc".bytes)]
     wait(10s)
     expect energy_report()[0] == "1,abandoned,0,21,0,0,292,0,10,302"
-    expect energy_report(0xba7816bf8f01cfea)[0] == "1,downloading,0,1,0,0,0,0,5,5"
+    expect energy_report(abc_id)[0] == "1,downloading,0,1,0,0,0,0,5,5"
+  })
+}
+
+const abc_id: u64 = 0xba7816bf8f01cfea
+
+// A report changes both updates' accounts, while there's a folder in the place of one's file.
+fn with_blocked_file(blocked: u64, scenario: fn()) {
+  with_server(() => {
+    io.make_folders("reports/{blocked.hex(16)}.csv")
+    _ = send(Fields {})
+    kill()
+    io.save("firmware", "abc")
+    start([])
+    _ = send(next(2, saved: 8))
+    scenario()
+  })
+}
+
+test "a file that can't be written doesn't hold up another update's" {
+  with_blocked_file(abc_id, () => {
+    wait(10s)
+    expect energy_report()[0] == "1,abandoned,0,21,0,0,146,0,5,151"
   })
 }
 
