@@ -302,6 +302,24 @@ test "a file that can't be written doesn't hold up another update's" {
   })
 }
 
+test "whichever file is blocked, the other is written, and the failure is logged or exited with" {
+  (blocked, other, row) = each(
+    (abc_id, firmware_id, "1,abandoned,0,21,0,0,146,0,5,151"),
+    (firmware_id, abc_id, "1,downloading,0,1,0,0,0,0,5,5"),
+  )
+  with_blocked_file(blocked, () => {
+    since = checkpoint()
+    if each(true, false) {
+      send_sigterm()
+      expect since.exit_codes() == [1]
+    } else {
+      wait(10s)
+    }
+
+    expect energy_report(other)[0] == row and since.was_logged(blocked.hex(16))
+  })
+}
+
 // ## Keys
 
 const key_in_hex = codec.hex(radio.key_of(1))
