@@ -54,3 +54,5 @@ SPEC.md is a brief, so these were decided here. The owner may want them otherwis
 - Reports are counted apart from useful and wasted energy. That includes those that were lost,
   except just before a restart, and ends with the first that shows the whole update saved.
   A lost report is priced like the next one that's answered.
+- A CSV file that can't be written is tried again every ten seconds, and holds up neither the
+  stations nor the other files. If it still can't be written at shutdown, the exit code is 1.

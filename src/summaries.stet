@@ -48,13 +48,21 @@ pub fn Writer.new(folder: Path) -> Writer {
 }
 
 // Rewrites the files that are out of date. At first that's all of them, which makes up for a crash.
+// If one can't be written, it fails once it has tried the rest.
 pub fn Writer.catch_up(edit self) {
   snapshot = database.state()
+  var failure: io.Error? = none
   for (update, revision) in snapshot.revisions.all().to_list() {
     if @written.get(update) == revision { continue }
-    io.save("{@folder}/{update.hex(16)}.csv", summary(snapshot, update))
+    io.save("{@folder}/{update.hex(16)}.csv", summary(snapshot, update)) catch e {
+      failure = failure else e
+      continue
+    }
+
     @written[update] = revision
   }
+
+  if failure is some(first) { fail first }
 }
 
 // Runs until it's canceled. Stations are still served while the files can't be written.
