@@ -22,7 +22,7 @@ ADDRESS = ("127.0.0.1", int(os.environ["PORT"]))
 COMMAND = [os.environ["PROGRAM"], "--listen", "%s:%d" % ADDRESS, "--stations", "stations",
            "--update", "firmware", "--data", "data", "--reports", "reports"]
 LARGEST = 64 << 20
-KEYS = {number: os.urandom(32) for number in range(1, 102)}
+KEYS = {number: os.urandom(32) for number in range(1, 103)}
 
 
 @contextlib.contextmanager
@@ -70,6 +70,21 @@ def many_stations_and_a_kill():
     assert int(total["wasted_uj"]) > 0 and int(total["unsaved_uj"]) == 0
 
 
+def update_replaced_and_put_back():
+    old, new = (random.Random(seed).randbytes(30_000) for seed in (3, 4))
+    roamer = station(102, failure_rate=0)
+    with server(old):
+        roamer.charge = 480_000
+        roamer.step()
+    with server(new):
+        roamer.charge, roamer.harvest = roamer.capacity, 900
+        roamer.step()
+    assert len(roamer.unsaved) == 32
+    with server(old):
+        roamer.charge = roamer.capacity
+        assert roamer.download() == old
+
+
 def largest_update():
     firmware = random.Random(2).randbytes(LARGEST)
     with server(firmware) as process:
@@ -86,4 +101,5 @@ def largest_update():
 
 Path("stations").write_text("".join(f"{number} {key.hex()}\n" for number, key in KEYS.items()))
 many_stations_and_a_kill()
+update_replaced_and_put_back()
 largest_update()
