@@ -22,7 +22,7 @@ ADDRESS = ("127.0.0.1", int(os.environ["PORT"]))
 COMMAND = [os.environ["PROGRAM"], "--listen", "%s:%d" % ADDRESS, "--stations", "stations",
            "--update", "firmware", "--data", "data", "--reports", "reports"]
 LARGEST = 64 << 20
-KEYS = {number: os.urandom(32) for number in range(1, 103)}
+KEYS = {number: os.urandom(32) for number in range(1, 133)}
 
 
 @contextlib.contextmanager
@@ -85,6 +85,21 @@ def update_replaced_and_put_back():
         assert roamer.download() == old
 
 
+def updates_replaced_at_random():
+    chance = random.Random(5)
+    firmwares = [chance.randbytes(size) for size in (700, 12_000, 30_000)]
+    stations = [station(number) for number in range(103, 133)]
+    for _ in range(12):
+        firmware = chance.choice(firmwares)
+        with server(firmware):
+            for each in stations:
+                for _ in range(chance.randint(0, 2)):
+                    each.charge = chance.choice([480_000, each.capacity])
+                    each.step()
+                    held = b"".join(each.saved[:each.position()] + each.unsaved)
+                    assert firmware.startswith(held), f"station {each.number} holds the wrong bytes"
+
+
 def largest_update():
     firmware = random.Random(2).randbytes(LARGEST)
     with server(firmware) as process:
@@ -101,5 +116,6 @@ def largest_update():
 
 Path("stations").write_text("".join(f"{number} {key.hex()}\n" for number, key in KEYS.items()))
 many_stations_and_a_kill()
+updates_replaced_at_random()
 update_replaced_and_put_back()
 largest_update()
