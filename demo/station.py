@@ -33,10 +33,6 @@ class Station:
         self.boot += 1
         self.sequence, self.followed, self.update, self.unsaved = 0, 0, self.saved_update, []
 
-    def position(self):
-        """How many blocks of the current update are saved."""
-        return len(self.saved) if self.update == self.saved_update else 0
-
     def spend(self, amount):
         self.charge -= amount
         assert self.charge >= RESERVE, "the snow measurement's reserve was spent"
@@ -57,7 +53,7 @@ class Station:
         self.spend(REPORT)
         self.sequence += 1
         message = b"R" + self.stamp() + struct.pack(
-            ">IQIHH8I", self.followed, self.update, self.position(), len(self.unsaved), BUFFER,
+            ">IQIHH8I", self.followed, self.update, len(self.saved), len(self.unsaved), BUFFER,
             self.charge, RESERVE, self.capacity, self.harvest, BLOCK, SAVE, SAVE_PER_BLOCK, REPORT)
         self.socket.send(message + self.tag(message))
 
@@ -73,8 +69,10 @@ class Station:
                 return message[13:]
 
     def follow(self, update, first, count, ending, sleep):
+        if update != self.update:
+            self.saved_update, self.saved = 0, []
         self.followed, self.update = self.sequence, update
-        del self.unsaved[first - self.position():]
+        del self.unsaved[first - len(self.saved):]
         is_listening = True
         for _ in range(count):
             if self.weather.random() < self.failure_rate:
@@ -83,11 +81,11 @@ class Station:
             self.spend(BLOCK)
             body = self.receive(b"B") if is_listening else None
             is_listening = body is not None
-            if body and int.from_bytes(body[:4], "big") == self.position() + len(self.unsaved):
+            if body and int.from_bytes(body[:4], "big") == len(self.saved) + len(self.unsaved):
                 self.unsaved.append(body[4:])
         if ending == SAVE_NOW and self.unsaved:
             self.spend(SAVE + SAVE_PER_BLOCK * len(self.unsaved))
-            self.saved[self.position():] = self.unsaved
+            self.saved += self.unsaved
             self.saved_update, self.unsaved = update, []
         self.sleep(sleep)
 

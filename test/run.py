@@ -1,5 +1,6 @@
 #!/usr/bin/env python3
-"""Runs the built server on real sockets: many stations at once, junk, a kill, and the largest update.
+"""Runs the built server on real sockets: many stations at once, junk, a kill, replaced updates, and
+the largest update.
 
 The test runner sets PROGRAM and PORT, and starts this in an empty folder.
 """
@@ -96,7 +97,7 @@ def updates_replaced_at_random():
                 for _ in range(chance.randint(0, 2)):
                     each.charge = chance.choice([480_000, each.capacity])
                     each.step()
-                    held = b"".join(each.saved[:each.position()] + each.unsaved)
+                    held = b"".join(each.saved + each.unsaved)
                     assert firmware.startswith(held), f"station {each.number} holds the wrong bytes"
 
 
