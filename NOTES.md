@@ -13,7 +13,17 @@ SPEC.md is a brief, so these were decided here. The owner may want them otherwis
 - **What does "can afford" mean in rule 5?** A block, a save of it and of any others that are
   unsaved, and one more report, all from above the reserve. A station that's short by just that
   report rests until it has it. If its store is too small ever to have it, the report is left out,
-  each burst is saved at once, and its rests aim for a full store.
+  each burst is saved at once, and its rests aim for a full store. Leaving it out of every burst
+  that's saved at once would give longer bursts, but a longer silence after each.
+- **Should a station rest longer in the dark?** With no sun it reports every hour, so that it
+  doesn't miss the morning. That spends what it gathered the day before. So if a day's sun pays for
+  only a few reports, it may never afford a block, and rule 5's download doesn't end. Ever longer
+  rests would keep that charge, but would make other stations sleep through some sun.
+- **Should putting an update back resume its account?** It doesn't. If a station never heard of the
+  update in between, it keeps its blocks, but the energy that saved them stays waste, and it gets a
+  second row.
+- **Should a station whose count of starts goes back be let in again?** It's ignored, with nothing
+  in the log, since its reports look like replays. There's no command to reset it.
 
 ## Rules that must always hold
 1. No plan spends the energy reserved for the station's next snow measurement.

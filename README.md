@@ -56,8 +56,8 @@ memory. With the cost of the station's *reports*, those add up to what was *spen
   keeps it from affording a new one, a full store would save them.
 - A station that followed its last plan isn't made to drop its working memory, if that's all on
   record as sent and a full store could save it.
-- One with nothing to do sleeps. If it has any sun, it wakes able to go on, or its next report costs
-  at most half of what it gathers, or it sleeps for a day.
+- One with nothing to do sleeps. If it has some sun and that holds, it wakes able to go on, or keeps
+  at least half of what it gathered after its next report, or has slept for a day.
 - Until it's done, a sleep only goes on past an hour while the sun has yet to pay for two reports.
 
 **One plan for each report.**
@@ -87,15 +87,19 @@ isn't checked of a folder that was edited by hand or written by an earlier versi
 ## What's only tested
 - That a download ends, with the right bytes. Two model stations go through generated weather,
   brownouts, lost, late and repeated datagrams, changing costs and reserves, a clock that jumps,
-  damaged downloads and replaced updates.
+  damaged downloads and replaced updates. They're then given good weather to finish in, and others
+  finish in weak but steady sun. Where a day's sun pays for only a few reports, a download may not
+  end (NOTES.md).
 - Each download's exact amounts, which match those stations' own meters after every report, apart
   from the estimates that NOTES.md lists. That includes the price of saves and reports, and how
   energy is split between useful, wasted and unsaved.
 - That a report isn't answered twice across the server's own crashes and disk faults, or when copies
   arrive at once.
-- How failures shorten bursts, and the exact length of a rest.
+- That a burst is as long as the charge allows, how failures shorten it and what that costs, and the
+  exact length of a rest.
 - Receiving and sending on the socket, reading the list of stations, and that keys stay out of the
   log.
-- The CSV files, and the built server with a hundred stations at once and with the largest update.
+- The CSV files, and the built server with a hundred stations at once, with replaced updates and
+  with the largest update.
 
 Nothing here can check that a station's numbers are true, or that it follows its plan.
