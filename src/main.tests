@@ -6,7 +6,7 @@ import tasks
 import server/scenarios {
   checkpoint, kill, move_clock, power_loss, run_command, send_sigterm, set_disk_fault, start, wait,
 }
-import ./radio { Fields, Heard, send, send_bytes }
+import ./radio { Fields, Heard, send, send_bytes, snow_station }
 
 with scenarios
 
@@ -17,11 +17,14 @@ const arguments =
 const firmware = List.filled_by(20 * 256 + 7, i => u8(i % 251))
 const firmware_id = sha256.sha256(firmware).be64(0) else 0
 
-fn with_server(scenario: fn()) {
+// This has 118 blocks.
+const long_firmware = List.filled_by(30_000, i => u8(i % 241))
+
+fn with_server(update: [u8] = firmware, scenario: fn()) {
   scenarios.run(
     main,
     settings: arguments.words().list(),
-    files: [("stations", radio.roster_text()), ("firmware", firmware)],
+    files: [("stations", radio.roster_text()), ("firmware", update)],
     scenario,
   )
 }
@@ -192,6 +195,23 @@ test "blocks that were never sent can't be acknowledged" {
 test "a station that has part of another update starts this one from the beginning" {
   with_server(() => {
     expect burst(Fields { update: 77, saved: 500, unsaved: 3 }) == (0, 8, "save")
+  })
+}
+
+// ## Short of energy
+
+// Returns the plan's first block, count, ending and sleep.
+fn plan_for(report: Fields) -> (Int, Int, Text, Int) {
+  plan = send(report).plan else panic("there's no plan")
+  (plan.first, plan.count, plan.ending, plan.sleep)
+}
+
+test "a burst only keeps a spare report if it's left unsaved" {
+  with_server(long_firmware, () => {
+    sunny = Fields { ..snow_station, harvest: 400 }
+    dear_reports = Fields { ..sunny, report_cost: 50_000, capacity: 524_500, charge: 474_500 }
+    expect plan_for(Fields { ..dear_reports, station: 3 }) == (0, 12, "save", 310)
+    expect plan_for(Fields { ..sunny, station: 4, charge: 451_500 }) == (0, 6, "rest", 364)
   })
 }
 

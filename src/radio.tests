@@ -35,6 +35,19 @@ pub data Fields {
   report_cost: Int = 5,
 }
 
+// A station with a real one's costs, which has little to spare and no sun.
+pub const snow_station = Fields {
+  buffer: 64,
+  charge: 410_000,
+  reserve: 400_000,
+  capacity: 600_000,
+  harvest: 0,
+  block_cost: 4000,
+  save_cost: 20_000,
+  save_block_cost: 500,
+  report_cost: 3000,
+}
+
 fn Fields.header(self, kind: u8) -> List<u8> {
   var bytes: List<u8> = [kind]
   for number in [@station, @boot, @sequence] { bytes.put_be32(u32(number)) }
