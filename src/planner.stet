@@ -57,6 +57,22 @@ pub spec fn can_save_burst(plan: Plan, power: Power, saved: Int) -> Bool {
   plan.count == 0 or charge_left(plan, power, saved, true) - first_report >= power.reserve
 }
 
+// The most that a burst may have, whatever the charge.
+spec fn most_blocks(progress: Progress, window: Window) -> Int {
+  min(min(progress.saved + window, progress.total) - progress.received, max_burst)
+}
+
+// Every burst costs a report, so none stops while the station could pay for another block. Only one
+// that's left unsaved holds anything back, which is the report that gets it saved.
+spec fn uses_its_charge(plan: Plan, power: Power, progress: Progress, window: Window) -> Bool {
+  costs = power.costs
+  held_back = if plan.ending is :save { 0 } else { costs.report }
+  left_over = charge_left(plan, power, progress.saved, true) - power.reserve - held_back
+  plan.count == 0
+    or plan.count == most_blocks(progress, window)
+    or left_over < costs.block + costs.save_per_block
+}
+
 // It may be left to wait for enough to report again too, but not if its store was already full.
 pub spec fn can_afford_a_block(charge: Int, power: Power, unsaved: Int) -> Bool {
   costs = power.costs
@@ -191,6 +207,7 @@ pub fn plan(power: Power, progress: Progress, window: Window) -> Plan {
   claim result.count <= max_burst
   claim (result.ending is :done) == (progress.saved == progress.total)
 
+  claim uses_its_charge(result, power, progress, window)
   claim never_stalls(result, power, progress.saved)
   claim sleeps_enough(result, power, progress.saved)
   claim gains_by_resting(result, power, progress.saved)
