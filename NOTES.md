@@ -10,11 +10,6 @@ SPEC.md is a brief, so these were decided here. The owner may want them otherwis
 - **Which update does a station get?** The server has one at a time, and all its stations get it.
 - **What is useful energy?** What went into receiving and saving blocks that are now in permanent
   memory. It's worked out from the costs that the station reported, and isn't measured.
-- **What does "can afford" mean in rule 5?** A block, a save of it and of any others that are
-  unsaved, and one more report, all from above the reserve. A station that's short by just that
-  report rests until it has it. If its store is too small ever to have it, the report is left out,
-  each burst is saved at once, and its rests aim for a full store. Leaving it out of every burst
-  that's saved at once would give longer bursts, but a longer silence after each.
 - **Should a station rest longer in the dark?** With no sun it reports every hour, so that it
   doesn't miss the morning. That spends what it gathered the day before. So if a day's sun pays for
   only a few reports, it may never afford a block, and rule 5's download doesn't end. Ever longer
@@ -34,7 +29,9 @@ SPEC.md is a brief, so these were decided here. The owner may want them otherwis
 4. A report gets at most one plan, and none once a newer report has had one, so the same charge is
    never spent twice.
 5. A station that can afford a block and its save is never left with nothing to do, and a download
-   ends with exactly the update's bytes in permanent memory.
+   ends with exactly the update's bytes in permanent memory. It *can afford* them if its charge
+   above the reserve pays for the block, a save of it and of any others that are unsaved, and one
+   more report. The report is left out if its store is too small ever to have that much.
 6. Energy that was spent on an update is counted once, and only counts as useful while its blocks
    are saved.
 
@@ -45,7 +42,11 @@ SPEC.md is a brief, so these were decided here. The owner may want them otherwis
 - A failure stops being recent after 1,024 saved blocks, three days or eight newer failures.
   Several restarts between two reports are one failure, and one between downloads is none.
 - A burst is saved if it fills the window or ends the update, or if the sun won't pay for filling
-  the next burst within an hour. Otherwise the station rests with it unsaved.
+  the next burst within an hour. Otherwise the station rests with it unsaved. That's decided for a
+  burst that keeps a spare report, and one that's left unsaved does keep it. One that's saved at
+  once is then as long as the charge above the reserve can receive and save.
+- If a store is too small for a spare report, every burst is saved at once, and its rests aim for a
+  full store.
 - A rest lasts until a full burst is affordable or the station's store is full, and an hour at most.
   If there's sun, but an hour of it wouldn't pay for two reports, the limit is the time that would,
   up to a day. A station that's done reports once a day.

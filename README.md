@@ -41,6 +41,7 @@ memory. With the cost of the station's *reports*, those add up to what was *spen
   nothing.
 - A burst leaves enough, above the reserve, to save every unsaved block. Unless it's saved at once,
   it leaves enough to report first. It fits in the station's buffer and in the update.
+- A burst is as long as that allows, up to 32 blocks and the station's window (NOTES.md).
 - After a restart, it begins at the saved position, until the station says that it has followed a
   plan. For a station that has part of another update, that's the beginning.
 - It skips no block past the saved position, unless the station says that it holds that block, and
@@ -95,8 +96,8 @@ isn't checked of a folder that was edited by hand or written by an earlier versi
   energy is split between useful, wasted and unsaved.
 - That a report isn't answered twice across the server's own crashes and disk faults, or when copies
   arrive at once.
-- That a burst is as long as the charge allows, how failures shorten it and what that costs, and the
-  exact length of a rest.
+- How failures narrow the window and what that costs, when a save can wait, and the exact length of
+  a rest.
 - Receiving and sending on the socket, reading the list of stations, and that keys stay out of the
   log.
 - The CSV files, and the built server with a hundred stations at once, with replaced updates and

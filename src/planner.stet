@@ -2,7 +2,7 @@
 // Sunlight that's still to come decides how long it sleeps, and whether a save can wait.
 must not panic
 
-import ./energy { Blocks, Power }
+import ./energy { Blocks, Microjoules, Power }
 
 // A longer burst would overflow the queues on the way to a slow radio.
 pub const max_burst = 32
@@ -47,13 +47,10 @@ pub spec fn spares_reserve(plan: Plan, power: Power, saved: Int) -> Bool {
   charge_left(plan, power, saved, plan.ending is :save) >= min(power.reserve, power.charge)
 }
 
-// The station can save its burst, even if it gets no more sun. It can send its next report first,
-// unless it's told to save at once and even a full store would have no report to spare.
+// The station can save its burst, even if it gets no more sun. Unless it's told to save at once, it
+// can send its next report first.
 pub spec fn can_save_burst(plan: Plan, power: Power, saved: Int) -> Bool {
-  costs = power.costs
-  most_left = power.capacity - costs.report - costs.block - costs.save - costs.save_per_block
-  is_let_off = plan.ending is :save and most_left < power.reserve + costs.report
-  first_report = if is_let_off { 0 } else { costs.report }
+  first_report = if plan.ending is :save { 0 } else { power.costs.report }
   plan.count == 0 or charge_left(plan, power, saved, true) - first_report >= power.reserve
 }
 
@@ -148,7 +145,7 @@ fn Progress.room(self, window: Window) -> Blocks {
   max(0, min(min(window - @unsaved(), @total - @received), max_burst))
 }
 
-// A burst leaves enough to report again, unless the store is so small that no burst then fits.
+// A station waits for a burst until it could report again too, unless its store is too small.
 fn spares_a_report(power: Power) -> Bool {
   costs = power.costs
   power.capacity - power.reserve >= 2 * costs.report + costs.to_receive(1) + costs.to_save(1)
@@ -163,9 +160,14 @@ fn charge_needed(power: Power, progress: Progress, count: Blocks) -> Int {
   power.reserve + costs.to_receive(count) + costs.to_save(progress.unsaved() + count) + next_report
 }
 
-fn burst_size(power: Power, progress: Progress, window: Window) -> Blocks {
+// The most blocks that a station can receive and save, and still have `next_report` left for that.
+fn burst_size(
+  power: Power,
+  progress: Progress,
+  window: Window,
+  next_report: Microjoules,
+) -> Blocks {
   costs = power.costs
-  next_report = if spares_a_report(power) { costs.report } else { 0 }
   set_aside = power.reserve + next_report + costs.save + progress.unsaved() * costs.save_per_block
   if power.charge < set_aside { return 0 }
   min((power.charge - set_aside) / (costs.block + costs.save_per_block), progress.room(window))
@@ -197,6 +199,19 @@ fn time_to_recharge(power: Power, charge: Int, progress: Progress, window: Windo
   (goal - charge).ceil_div(power.harvest)
 }
 
+// Each save has a cost of its own, so it waits for more blocks, if those will come soon. Returns
+// the time until they do, or none if a burst of `count` has to be saved at once.
+fn rest_unsaved(power: Power, progress: Progress, window: Window, count: Blocks) -> Seconds? {
+  require count <= progress.total - progress.received
+  require power.costs.to_receive(count) <= power.charge
+
+  after_burst = Progress { ..progress, received: progress.received + count }
+  if not spares_a_report(power) or after_burst.room(window) == 0 { return none }
+  charge = power.charge - power.costs.to_receive(count)
+  seconds = try time_to_recharge(power, charge, after_burst, window)
+  if seconds <= hour { seconds } else { none }
+}
+
 pub fn plan(power: Power, progress: Progress, window: Window) -> Plan {
   claim spares_reserve(result, power, progress.saved)
   claim can_save_burst(result, power, progress.saved)
@@ -224,21 +239,23 @@ pub fn plan(power: Power, progress: Progress, window: Window) -> Plan {
     return Plan { first, count: 0, ending: :done, sleep: sleep_when_done }
   }
 
-  count = burst_size(power, progress, window)
+  next_report = if spares_a_report(power) { power.costs.report } else { 0 }
+  sparing = burst_size(power, progress, window, next_report)
+  if sparing > 0 and rest_unsaved(power, progress, window, sparing) is some(sleep) {
+    return Plan { first, count: sparing, ending: :rest, sleep }
+  }
+
+  // No report comes between this burst and its save, so it keeps nothing for one.
+  count = if sparing > 0 { burst_size(power, progress, window, 0) } else { 0 }
   after_burst = Progress { ..progress, received: first + count }
   charge = power.charge - power.costs.to_receive(count)
-  rest = time_to_recharge(power, charge, after_burst, window)
 
-  // Each save has a cost of its own, so it waits for more blocks, if those will come soon. With no
-  // burst, the sun that was expected didn't come, and more reports would use up the save's charge.
-  save_can_wait = count > 0
-    and spares_a_report(power)
-    and after_burst.room(window) > 0
-    and rest is some(seconds)
-    and seconds <= hour
+  // It saves even with no burst. The sun that was expected didn't come, and more reports would use
+  // up the save's charge.
   save_cost = power.costs.to_save(after_burst.unsaved())
-  if save_can_wait or after_burst.unsaved() == 0 or charge - save_cost < power.reserve {
-    return Plan { first, count, ending: :rest, sleep: rest else longest_rest(power) }
+  if after_burst.unsaved() == 0 or charge - save_cost < power.reserve {
+    sleep = time_to_recharge(power, charge, after_burst, window) else longest_rest(power)
+    return Plan { first, count, ending: :rest, sleep }
   }
 
   after_save = Progress { ..after_burst, saved: after_burst.received }

@@ -37,6 +37,12 @@ test "after a short burst, a station rests if the sun is out, and saves if it is
   expect plan(in_dark(1091), at(0, 0), 8) == Plan { first: 0, count: 3, ending: :save, sleep: 3600 }
 }
 
+test "a burst that's saved at once spends the spare report, but none begins without it" {
+  for (charge, count) in [(1066, 0), (1067, 1), (1073, 1), (1074, 2)] {
+    expect plan(in_dark(charge), at(0, 0), 8).count == count
+  }
+}
+
 test "if the sun goes in during a rest, the charge that was set aside saves the blocks" {
   expect plan(in_dark(1056), at(0, 3), 8) == Plan { first: 3, count: 0, ending: :save, sleep: 3600 }
   expect plan(in_sun(1056), at(0, 3), 8) == Plan { first: 3, count: 0, ending: :save, sleep: 78 }
@@ -72,7 +78,7 @@ test "in weak sun, a rest lasts until two reports are paid for, and a day at mos
 }
 
 test "blocks aren't left unsaved for a rest of over an hour" {
-  // It gets one block, and would need 5,084 seconds to afford a report and the other seven.
+  // Unsaved, it would get one block, and need 5,084 seconds to afford a report and the other seven.
   power = Power {
     ..in_sun(6062),
     capacity: 20_000,
@@ -80,7 +86,7 @@ test "blocks aren't left unsaved for a rest of over an hour" {
     costs: Costs { ..costs, report: 5000 },
   }
 
-  expect plan(power, at(0, 0), 8) == Plan { first: 0, count: 1, ending: :save, sleep: 5146 }
+  expect plan(power, at(0, 0), 8) == Plan { first: 0, count: 8, ending: :save, sleep: 5230 }
 }
 
 test "blocks are only given up if a full store couldn't save them, and some can be saved now" {

@@ -1,7 +1,7 @@
 // Whole downloads by model stations, which follow PROTOCOL.md and meter their own energy. They
 // speak to the server's real parser, state and planner, through bad weather and a bad radio.
 import ./books { Books, Meter, Sent }
-import ./radio { Fields, Heard }
+import ./radio { Fields, Heard, snow_station }
 import ./roster
 import ./state { State }
 import ./stations { Stale }
@@ -90,6 +90,8 @@ fn Model.spend(edit self, amount: Int) {
   @meter.on_plans += amount
   expect @now.charge >= @now.reserve
 }
+
+fn Model.spent(self) -> Int { @meter.on_plans + @meter.reports * @now.report_cost }
 
 fn Model.save_cost(self) -> Int { @now.save_cost + @working.size * @now.save_block_cost }
 
@@ -185,6 +187,16 @@ fn Site.new(hardware: [Hardware]) -> Site {
     roster: roster.parse(radio.roster_text()) catch _ { panic("the roster is valid") },
     update: updates.of(firmware) else panic("the update is valid"),
     other_update: updates.of(patch) else panic("the update is valid"),
+  }
+}
+
+// One station that's about to send its first report, and an update of `size` bytes.
+fn Site.with_one(station: Fields, size: Int) -> Site {
+  Site {
+    ..Site([]),
+    stations: [Model { now: Fields { ..station, sequence: 0 } }],
+    books: [Books()],
+    update: updates.of(List.filled_by(size, i => u8(i % 251))) else panic("the update is valid"),
   }
 }
 
@@ -344,8 +356,7 @@ fn energy_to_finish(hardware: Hardware, after_a_failure: Bool) -> Int {
 
   if after_a_failure { site.stations[0].die() }
   site.finish()
-  station = site.stations[0]
-  station.meter.on_plans + station.meter.reports * station.now.report_cost
+  site.stations[0].spent()
 }
 
 test "one failure doesn't cost a station with cheap saves a report for every block" {
@@ -373,4 +384,14 @@ test "whichever cost is the dear one, a failure's shorter bursts don't triple a 
   }
 
   expect energy_to_finish(hardware, true) <= 3 * energy_to_finish(hardware, false)
+}
+
+test "a store that's just big enough for a spare report costs no more than a smaller one" {
+  capacity = each(524_499, 524_500)
+  station = Fields { ..snow_station, report_cost: 50_000, capacity, charge: capacity }
+  var site = Site.with_one(station, 30_000)
+  site.finish()
+
+  // That's 118 blocks, in ten bursts with a report and a save each, and then the last report.
+  expect site.stations[0].spent() == 118 * 4500 + 10 * 70_000 + 50_000
 }
