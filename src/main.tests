@@ -215,6 +215,32 @@ test "a burst only keeps a spare report if it's left unsaved" {
   })
 }
 
+const long_id = sha256.sha256(long_firmware).be64(0) else 0
+
+// A report by a station that has followed all its plans, and has no blocks unsaved.
+fn in_the_dark(sequence: Int, saved: Int = 0) -> Fields {
+  Fields { ..snow_station, sequence, followed: sequence - 1, update: long_id, saved }
+}
+
+test "after a day with no full burst, a station rests for up to a day, until it has had one" {
+  is_restarted = each(false, true)
+  with_server(long_firmware, () => {
+    for sequence in 1..=24 {
+      expect plan_for(in_the_dark(sequence)) == (0, 0, "rest", 3600)
+      if sequence == 12 and is_restarted {
+        power_loss()
+        start([])
+      }
+    }
+
+    expect plan_for(in_the_dark(25)) == (0, 0, "rest", 86_400)
+    expect plan_for(Fields { ..in_the_dark(26), harvest: 4 }) == (0, 0, "rest", 40_000)
+    expect plan_for(Fields { ..in_the_dark(27), charge: 451_500 }) == (0, 7, "save", 86_400)
+    expect plan_for(Fields { ..in_the_dark(28, 7), charge: 580_000 }) == (7, 32, "save", 3600)
+    expect plan_for(in_the_dark(29, 39)) == (39, 0, "rest", 3600)
+  })
+}
+
 // ## Power failures
 
 test "a station that keeps failing gets shorter bursts, until it has been steady for a while" {

@@ -50,6 +50,16 @@ data Hardware {
   reserve: u16 = 1000,
 }
 
+const hour = 3600
+const day = 24 * hour
+
+// The sun is up for the first `daylight` seconds of each day.
+data Sky { daylight: Int = day, time: Int = 0 }
+
+fn Sky.is_light(self) -> Bool { @time % day < @daylight }
+
+fn Sky.daylight_so_far(self) -> Int { @time / day * @daylight + min(@time % day, @daylight) }
+
 type Model {
   // The next report, which has the station's costs and its true charge.
   now: Fields,
@@ -59,6 +69,7 @@ type Model {
   is_done: Bool = false,
   meter: Meter = Meter {},
   sent: List<Sent> = [],
+  sky: Sky = Sky {},
 }
 
 fn Model.new(index: StationIndex, hardware: Hardware) -> Model {
@@ -111,8 +122,10 @@ fn Model.die(edit self) {
 }
 
 fn Model.sleep(edit self, seconds: Int, sunlight: u8) {
-  @now.harvest = sunlight
-  @now.charge = min(@now.capacity, @now.charge + seconds * sunlight)
+  before = @sky.daylight_so_far()
+  @sky.time += seconds
+  @now.harvest = if @sky.is_light() { sunlight } else { 0 }
+  @now.charge = min(@now.capacity, @now.charge + (@sky.daylight_so_far() - before) * sunlight)
 }
 
 fn Model.start_over(edit self) {
@@ -343,6 +356,26 @@ type WeakSun = u8 where 1 <= it <= 37
 
 test "any station finishes in weak but steady sun" (hardware: Hardware, sunlight: WeakSun) {
   expect finishes_in_steady_sun(hardware, sunlight)
+}
+
+// Whether the first station has the update within this many days.
+fn Site.finishes_under(edit self, sky: Sky, sunlight: u8, days: Int) -> Bool {
+  @stations[0].sky = sky
+  @stations[0].sleep(0, sunlight)
+  while @stations[0].sky.time <= sky.time + days * day {
+    @play(0, Turn { trouble: :calm, sunlight })
+    if @has_finished(0) { return true }
+  }
+
+  false
+}
+
+test "with six hours of weak sun a day, reports in the dark don't eat what a station gathers" {
+  (report_cost, size, days, most) =
+    each((50_000, 30_000, 20, 2_500_000), (3000, 256 << 10, 65, 7_000_000))
+  var site = Site.with_one(Fields { ..snow_station, report_cost, charge: 450_000 }, size)
+  expect site.finishes_under(Sky { daylight: 6 * hour, time: each(0, 3, 6, 18) * hour }, 5, days)
+  expect site.stations[0].spent() < most
 }
 
 // All that a download takes in fair weather, by the station's own meter.
