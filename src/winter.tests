@@ -378,6 +378,26 @@ test "with six hours of weak sun a day, reports in the dark don't eat what a sta
   expect site.stations[0].spent() < most
 }
 
+// A whole day of the weakest pays for two of the dearest reports.
+type Sun = u8 where it >= 2
+type TimeOfDay = Int where 0 <= it < day
+
+test "any station finishes if each day's sun pays for two reports, however long the night" (
+  hardware: Hardware,
+  sunlight: Sun,
+  spare_daylight: u16,
+  time: TimeOfDay,
+) {
+  var site = Site([hardware])
+  site.undergo(:update_replaced)
+
+  // If reports are nearly free, it gets more than that, or it could take years to fill its store.
+  // Keeping half of each day's sun then fills it in 40 days, and the update has three blocks.
+  daily = max(2 * Int(hardware.report), site.stations[0].now.capacity.ceil_div(20))
+  daylight = min(daily.ceil_div(sunlight) + spare_daylight, day)
+  expect site.finishes_under(Sky { daylight, time }, sunlight, 150)
+}
+
 // All that a download takes in fair weather, by the station's own meter.
 fn energy_to_finish(hardware: Hardware, after_a_failure: Bool) -> Int {
   var site = Site([hardware])
