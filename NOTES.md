@@ -3,6 +3,11 @@
 ## Open questions
 SPEC.md is a brief, so these were decided here. The owner may want them otherwise.
 
+- **Should a station be believed again when its reported sun didn't last?** It is, so rule 7 can fail
+  in patchy sun. With 90 mJ reports, a 600 mJ store, a 400 mJ reserve and two separate hours of 25 µW
+  a day, a station can only afford to report while the sun is out. Each time it's told to wake early,
+  and it has no block after 400 days. With those two hours together it finishes in 17. Resting for a
+  whole day after two such reports in a row would help, but rule 8 doesn't allow that sleep.
 - **Who may report?** Only stations on a list, each with its own key. Otherwise one forged datagram
   could drain a station, or aim a burst at a stranger.
 - **How is a restart seen?** A station counts its starts in permanent memory, and every report has
@@ -10,10 +15,6 @@ SPEC.md is a brief, so these were decided here. The owner may want them otherwis
 - **Which update does a station get?** The server has one at a time, and all its stations get it.
 - **What is useful energy?** What went into receiving and saving blocks that are now in permanent
   memory. It's worked out from the costs that the station reported, and isn't measured.
-- **Should a station rest longer in the dark?** With no sun it reports every hour, so that it
-  doesn't miss the morning. That spends what it gathered the day before. So if a day's sun pays for
-  only a few reports, it may never afford a block, and rule 5's download doesn't end. Ever longer
-  rests would keep that charge, but would make other stations sleep through some sun.
 - **Should putting an update back resume its account?** It doesn't. If a station never heard of the
   update in between, it keeps its blocks, but the energy that saved them stays waste, and it gets a
   second row.
@@ -34,6 +35,9 @@ SPEC.md is a brief, so these were decided here. The owner may want them otherwis
    more report. The report is left out if its store is too small ever to have that much.
 6. Energy that was spent on an update is counted once, and only counts as useful while its blocks
    are saved.
+7. If every day's sun pays for at least two reports, and a full store pays for a report, a block and
+   its save above the reserve, a station that follows its plans finishes (but see the first question).
+8. A sleep only goes past an hour in weak sun, in a dark spell, or when the station is done, as below.
 
 ## Other rules
 - A station's window is how many blocks it may hold unsaved. With no recent failures, that's its
@@ -50,6 +54,13 @@ SPEC.md is a brief, so these were decided here. The owner may want them otherwis
 - A rest lasts until a full burst is affordable or the station's store is full, and an hour at most.
   If there's sun, but an hour of it wouldn't pay for two reports, the limit is the time that would,
   up to a day. A station that's done reports once a day.
+- A burst is *full* if the charge didn't shorten it, or if the charge plus one report is at least the
+  capacity. The sleeps in a download's plans are added up, afresh from each plan with a full burst,
+  whose own sleep counts. So does that of a plan that's lost or says "done". No restart resets the
+  sum, and a download in data from before it was kept starts at zero.
+- Once the earlier plans' sum is a day, a plan with no full burst is in a *dark spell*, and its
+  longest rest is a day. It still ends when the reported sun has paid for a full burst or filled the
+  store. If a full store wouldn't pay for another block, it's no shorter than outside a dark spell.
 - Blocks in working memory only count if the server sent them in this boot, in plans that the
   station followed, and hasn't given them up since. Otherwise sending resumes from the saved
   position, even if that has gone back.

@@ -22,6 +22,18 @@ Build it with `stet build`. This gives station 7 a key, and sends a file to a pr
 Both files are read at startup, so restart the server to add a station or to publish an update.
 Datagrams are signed, but not encrypted.
 
+## How much sun a station needs
+After a day of sleeps with no full burst, a station is in a *dark spell*. It then reports once a day,
+or sooner if the sun that it reports will pay for a full burst or fill its store.
+- Each day's sun should pay for two reports, and a full store has to pay for a report, a block and its
+  save above the reserve. With less sun a download is very slow, and if it pays for no more than one
+  report a day, it may never end. For 50 mJ reports, two is about six hours of 5 µW, in which 30,000
+  bytes take some 15 days.
+- Sun that comes in short, bright spells may have to pay for more than two. A station that reports
+  during one is woken too soon, and can spend all that it gathers on reports (NOTES.md).
+- After a dark spell, a station may sleep through a whole day's sun, and loses what its store can't
+  hold.
+
 ## Energy reports
 Each update has a file in `reports`, named by the first 16 hex digits of its SHA-256. It's brought
 up to date every ten seconds and at shutdown, and has a row for each download:
@@ -59,7 +71,11 @@ memory. With the cost of the station's *reports*, those add up to what was *spen
   record as sent and a full store could save it.
 - One with nothing to do sleeps. If it has some sun and that holds, it wakes able to go on, or keeps
   at least half of what it gathered after its next report, or has slept for a day.
-- Until it's done, a sleep only goes on past an hour while the sun has yet to pay for two reports.
+- Until it's done, a sleep only goes on past an hour while the sun has yet to pay for two reports, or
+  in a dark spell, while it has yet to fill the store or to pay for a full burst, its save and a
+  report before and after.
+- In a dark spell, one with nothing to do sleeps for a day, unless its reported sun lets it go on or
+  fills its store sooner. The sleeps that make a dark spell are added up as NOTES.md says.
 
 **One plan for each report.**
 - Once a report has had a plan, neither it nor an older one gets another. No change to the server's
@@ -89,8 +105,8 @@ isn't checked of a folder that was edited by hand or written by an earlier versi
 - That a download ends, with the right bytes. Two model stations go through generated weather,
   brownouts, lost, late and repeated datagrams, changing costs and reserves, a clock that jumps,
   damaged downloads and replaced updates. They're then given good weather to finish in, and others
-  finish in weak but steady sun. Where a day's sun pays for only a few reports, a download may not
-  end (NOTES.md).
+  finish in weak but steady sun, or with one spell of sun a day that pays for two reports. With
+  several short spells, a download may not end (NOTES.md).
 - Each download's exact amounts, which match those stations' own meters after every report, apart
   from the estimates that NOTES.md lists. That includes the price of saves and reports, and how
   energy is split between useful, wasted and unsaved.

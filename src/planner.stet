@@ -55,18 +55,18 @@ pub spec fn can_save_burst(plan: Plan, power: Power, saved: Int) -> Bool {
 }
 
 // The most that a burst may have, whatever the charge.
-spec fn most_blocks(progress: Progress, window: Window) -> Int {
-  min(min(progress.saved + window, progress.total) - progress.received, max_burst)
+spec fn most_blocks(saved: Int, received: Int, total: Int, window: Int) -> Int {
+  min(min(saved + window, total) - received, max_burst)
 }
 
 // Every burst costs a report, so none stops while the station could pay for another block. Only one
 // that's left unsaved holds anything back, which is the report that gets it saved.
-spec fn uses_its_charge(plan: Plan, power: Power, progress: Progress, window: Window) -> Bool {
+pub spec fn uses_its_charge(plan: Plan, power: Power, progress: Progress, window: Window) -> Bool {
   costs = power.costs
   held_back = if plan.ending is :save { 0 } else { costs.report }
   left_over = charge_left(plan, power, progress.saved, true) - power.reserve - held_back
   plan.count == 0
-    or plan.count == most_blocks(progress, window)
+    or plan.count == most_blocks(progress.saved, plan.first, progress.total, window)
     or left_over < costs.block + costs.save_per_block
 }
 
@@ -107,11 +107,64 @@ pub spec fn sleeps_enough(plan: Plan, power: Power, saved: Int) -> Bool {
     and (plan.sleep >= hour or on_waking >= power.reserve + power.costs.report)
 }
 
-// A rest only goes on past an hour until the sun has paid for two reports.
-pub spec fn wakes_in_time(plan: Plan, power: Power) -> Bool {
+// The charge didn't shorten the burst, or the store was full.
+pub spec fn has_full_burst(plan: Plan, power: Power, progress: Progress, window: Window) -> Bool {
+  plan.count > 0
+    and (plan.count == most_blocks(progress.saved, plan.first, progress.total, window)
+      or power.charge + power.costs.report >= power.capacity)
+}
+
+// What a station needs after the plan to report, get a full burst, save it and report again, or
+// else all that it can store.
+spec fn full_charge(plan: Plan, power: Power, progress: Progress, window: Window) -> Int {
+  costs = power.costs
+  received = plan.first + plan.count
+  saved = if plan.ending is :save { received } else { progress.saved }
+  count = max(1, most_blocks(saved, received, progress.total, window))
+  for_burst = count * costs.block + costs.save + (received + count - saved) * costs.save_per_block
+  min(power.reserve + 2 * costs.report + for_burst, power.capacity)
+}
+
+// A rest only goes on past an hour until the sun has paid for two reports. In a dark spell, which
+// is a day of sleep with no full burst, it may go on until the sun has paid for such a burst.
+pub spec fn wakes_in_time(
+  plan: Plan,
+  power: Power,
+  progress: Progress,
+  window: Window,
+  slept: Seconds,
+) -> Bool {
+  gathered = power.harvest * (plan.sleep - 1)
+  charge = charge_left(plan, power, progress.saved, plan.ending is :save) + gathered
+  is_dark_spell = slept >= day and not has_full_burst(plan, power, progress, window)
   plan.ending is :done
     or plan.sleep <= hour
-    or 0 < power.harvest * (plan.sleep - 1) < 2 * power.costs.report
+    or 0 < gathered < 2 * power.costs.report
+    or (is_dark_spell
+      and (power.harvest == 0 or charge < full_charge(plan, power, progress, window)))
+}
+
+// In a dark spell, reports don't eat the day's sun. A station with nothing to do only reports again
+// within a day if the sun that it reported will let it go on by then, or has filled its store.
+pub spec fn waits_out_the_dark(plan: Plan, power: Power, saved: Int, slept: Seconds) -> Bool {
+  on_waking = power.charge + power.harvest * plan.sleep
+  slept < day
+    or has_work(plan, saved)
+    or plan.sleep == day
+    or can_go_on(on_waking - power.costs.report, power, plan.first - saved)
+    or (power.harvest > 0 and on_waking >= power.capacity)
+}
+
+// The sleeps are added up afresh from each plan with a full burst, as far as a day.
+pub spec fn sum_of_sleeps(
+  plan: Plan,
+  power: Power,
+  progress: Progress,
+  window: Window,
+  slept: Seconds,
+) -> Int {
+  earlier = if has_full_burst(plan, power, progress, window) { 0 } else { slept }
+  min(earlier + plan.sleep, day)
 }
 
 // Waiting gets a station somewhere. If it has nothing to do and there's any sun, then it wakes able
@@ -173,17 +226,29 @@ fn burst_size(
   min((power.charge - set_aside) / (costs.block + costs.save_per_block), progress.room(window))
 }
 
+// Whether the station had all the charge that it could use, or could hold.
+fn is_full_burst(power: Power, progress: Progress, window: Window, count: Blocks) -> Bool {
+  is_store_full = power.charge + power.costs.report >= power.capacity
+  count > 0 and (count == progress.room(window) or is_store_full)
+}
+
 // A station reports every hour, in case the weather has changed. In weak sun that would use up all
-// that it gathers, so it waits until it can keep half.
-fn longest_rest(power: Power) -> Seconds {
-  if power.harvest == 0 { return hour }
-  (2 * power.costs.report).ceil_div(power.harvest).clamp(hour, day)
+// that it gathers, so it waits until it can keep half. In a dark spell it only reports once a day,
+// unless its store would fill sooner.
+fn longest_rest(power: Power, charge: Int, is_dark_spell: Bool) -> Seconds {
+  require charge >= 0
+
+  if power.harvest == 0 {
+    return if is_dark_spell { day } else { hour }
+  }
+
+  to_fill = if is_dark_spell { power.capacity - charge } else { 0 }
+  max(2 * power.costs.report, to_fill).ceil_div(power.harvest).clamp(hour, day)
 }
 
 // How long a station with this charge has to sleep before it can afford a report and a full burst,
-// or else its store is full. Returns none if that's over the longest rest, or if it would be no
-// use.
-fn time_to_recharge(power: Power, charge: Int, progress: Progress, window: Window) -> Seconds? {
+// or else its store is full. Returns none if that will never be, or if it would be no use.
+fn time_to_recharge(power: Power, charge: Int, progress: Progress, window: Window) -> Size? {
   require charge >= 0
 
   room = progress.room(window)
@@ -195,7 +260,7 @@ fn time_to_recharge(power: Power, charge: Int, progress: Progress, window: Windo
   for_full_burst = power.costs.report + charge_needed(power, progress, room)
   goal = if spares_a_report(power) { min(for_full_burst, power.capacity) } else { power.capacity }
   if charge >= goal { return 0 }
-  if goal - charge > power.harvest * longest_rest(power) { return none }
+  if power.harvest == 0 { return none }
   (goal - charge).ceil_div(power.harvest)
 }
 
@@ -212,7 +277,8 @@ fn rest_unsaved(power: Power, progress: Progress, window: Window, count: Blocks)
   if seconds <= hour { seconds } else { none }
 }
 
-pub fn plan(power: Power, progress: Progress, window: Window) -> Plan {
+// `slept` is what `Plan.slept_after` gave for the download's last plan.
+pub fn plan(power: Power, progress: Progress, window: Window, slept: Seconds = 0) -> Plan {
   claim spares_reserve(result, power, progress.saved)
   claim can_save_burst(result, power, progress.saved)
 
@@ -226,7 +292,8 @@ pub fn plan(power: Power, progress: Progress, window: Window) -> Plan {
   claim never_stalls(result, power, progress.saved)
   claim sleeps_enough(result, power, progress.saved)
   claim gains_by_resting(result, power, progress.saved)
-  claim wakes_in_time(result, power)
+  claim waits_out_the_dark(result, power, progress.saved, slept)
+  claim wakes_in_time(result, power, progress, window, slept)
 
   // The last blocks of a window, or of the update, are saved at once.
   spec end = result.first + result.count
@@ -253,12 +320,27 @@ pub fn plan(power: Power, progress: Progress, window: Window) -> Plan {
   // It saves even with no burst. The sun that was expected didn't come, and more reports would use
   // up the save's charge.
   save_cost = power.costs.to_save(after_burst.unsaved())
-  if after_burst.unsaved() == 0 or charge - save_cost < power.reserve {
-    sleep = time_to_recharge(power, charge, after_burst, window) else longest_rest(power)
-    return Plan { first, count, ending: :rest, sleep }
+  saves = after_burst.unsaved() > 0 and charge - save_cost >= power.reserve
+  (left, after) = if saves {
+    (charge - save_cost, Progress { ..after_burst, saved: after_burst.received })
+  } else {
+    (charge, after_burst)
   }
 
-  after_save = Progress { ..after_burst, saved: after_burst.received }
-  sleep = time_to_recharge(power, charge - save_cost, after_save, window) else longest_rest(power)
-  Plan { first, count, ending: :save, sleep }
+  is_dark_spell = slept >= day and not is_full_burst(power, progress, window, count)
+  longest = longest_rest(power, left, is_dark_spell)
+  sleep = min(time_to_recharge(power, left, after, window) else longest, longest)
+  Plan { first, count, ending: if saves { :save } else { :rest }, sleep }
+}
+
+// How long a station has been told to sleep since its last full burst, once it has had this plan.
+// More than a day makes no difference.
+pub fn Plan.slept_after(
+  self,
+  power: Power,
+  progress: Progress,
+  window: Window,
+  slept: Seconds,
+) -> Seconds {
+  if is_full_burst(power, progress, window, @count) { @sleep } else { min(slept + @sleep, day) }
 }

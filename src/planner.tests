@@ -89,6 +89,42 @@ test "blocks aren't left unsaved for a rest of over an hour" {
   expect plan(power, at(0, 0), 8) == Plan { first: 0, count: 8, ending: :save, sleep: 5230 }
 }
 
+test "in a dark spell, only a burst that's full keeps the usual rest" {
+  for (charge, capacity, count, sleep) in [
+    (1066, 9000, 0, day),
+    (1145, 9000, 7, day),
+    (1146, 9000, 8, hour),  // It's only full because it keeps no spare report.
+    (1100, 1106, 4, day),
+    (1100, 1105, 4, hour),
+    (1061, 1066, 0, day),  // A full store with no burst doesn't count.
+  ] {
+    power = Power { ..in_dark(charge), capacity }
+    expect plan(power, at(0, 0), 8, day) is Plan { count: got, sleep: rest, .. }
+      and (got, rest) == (count, sleep)
+    expect plan(power, at(0, 0), 8, day - 1).sleep == hour
+  }
+}
+
+test "in a dark spell, a station wakes for a full burst or a full store, and saves as usual" {
+  dear_saves = Power { ..in_sun(1000), capacity: 90_000, costs: Costs { ..costs, save: 20_000 } }
+  expect plan(dear_saves, at(0, 0), 8, day).sleep == 10_053
+  expect plan(Power { ..dear_saves, capacity: 21_050 }, at(0, 0), 8, day).sleep == 10_025
+  expect plan(in_sun(1091), at(0, 0), 8, day) == plan(in_sun(1091), at(0, 0), 8)
+
+  // A full store could save its three blocks, but has no room for a fourth.
+  expect plan(Power { ..dear_saves, capacity: 21_022 }, at(0, 3), 8, day).sleep == 10_011
+  expect plan(Power { ..in_sun(1000), capacity: 1072 }, at(0, 3), 8, day).sleep == hour
+}
+
+test "a dark spell only changes the sleep, and never shortens it" (
+  power: Power,
+  progress: Progress,
+  window: Window,
+) {
+  (usual, dark) = (plan(power, progress, window), plan(power, progress, window, day))
+  expect dark == Plan { ..usual, sleep: dark.sleep } and dark.sleep >= usual.sleep
+}
+
 test "blocks are only given up if a full store couldn't save them, and some can be saved now" {
   // Reporting and then saving thirty blocks takes 1,115.
   for (charge, capacity, kept) in [

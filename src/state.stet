@@ -129,6 +129,9 @@ pub inline fn State.answer(edit self, report: Report, update: Manifest, now: Mom
   spec before = (old self).station(report.stamp.station)
   claim if succeeds { stations.is_safe(result, before, report, update) }
   claim if succeeds { stations.makes_progress(result, before, report, update) }
+  claim if succeeds {
+    stations.is_well_paced(before, @station(report.stamp.station), report)
+  }
 
   // Every new report gets a plan, unless it claims more than the whole update.
   claim succeeds

@@ -96,6 +96,17 @@ test "working memory past the update's end doesn't count, even if a longer one h
   expect state.answer(Report { ..report(2, 1, 0), unsaved: 8 }, shorter, Moment.epoch()).first == 0
 }
 
+test "a download's sleeps outlast a station's restart, and another update's begin at zero" {
+  dark = Power { ..power, charge: 1000, harvest: 0 }
+  var state = State {}, sleeps = List<Int>()
+  for i, update in List.filled(25, first_update) + [second_update, first_update] {
+    heard = Report { ..report(1, 0, 0, boot: u32(i)), power: dark }
+    sleeps.push(state.answer(heard, update, Moment.epoch()).sleep)
+  }
+
+  expect sleeps == List.filled(24, 3600) + [86_400, 3600, 3600]
+}
+
 test "the largest numbers that a report can hold are counted exactly" {
   most = 0xffff_ffff
   costs = Costs { block: most, save: most, save_per_block: most, report: most }

@@ -2,7 +2,7 @@
 import server/store
 import ./energy { Costs }
 import ./failures { History }
-import ./planner { Plan, Progress }
+import ./planner { Plan, Progress, Seconds }
 import ./reports { Refusal, Report, Stamp }
 import ./updates { Manifest, UpdateId }
 
@@ -14,6 +14,7 @@ pub data Exchange {
   progress: Progress,
   costs: Costs,
   plan: Plan,
+  slept: Seconds = 0,  // the download's sleeps from its last full burst on, as far as a day
 }
 
 pub type Station { pub readonly last: Exchange? = none, history: History = History() }
@@ -101,9 +102,21 @@ pub spec fn makes_progress(plan: Plan, station: Station, report: Report, update:
   planner.never_stalls(plan, power, saved)
     and planner.sleeps_enough(plan, power, saved)
     and planner.gains_by_resting(plan, power, saved)
-    and planner.wakes_in_time(plan, power)
     and keeps_its_blocks
     and is_never_stuck
+}
+
+// The plan on record has the burst and the sleep that the station's window and the download's
+// earlier sleeps call for, and its own sleep has been added to those.
+pub spec fn is_well_paced(before: Station, after: Station, report: Report) -> Bool {
+  now = after.last else return false
+  (plan, power, progress) = (now.plan, report.power, now.progress)
+  window = after.history.window(power.costs, report.buffer)
+  slept = if before.last is some(last) and last.update == now.update { last.slept } else { 0 }
+  planner.uses_its_charge(plan, power, progress, window)
+    and planner.waits_out_the_dark(plan, power, progress.saved, slept)
+    and planner.wakes_in_time(plan, power, progress, window, slept)
+    and now.slept == planner.sum_of_sleeps(plan, power, progress, window, slept)
 }
 
 // ## Answering
@@ -152,6 +165,7 @@ fn Station.learn_from(edit self, report: Report, now: Moment) {
 pub fn Station.answer(edit self, report: Report, update: Manifest, now: Moment) -> Plan {
   claim if succeeds { is_safe(result, old self, report, update) }
   claim if succeeds { makes_progress(result, old self, report, update) }
+  claim if succeeds { is_well_paced(old self, self, report) }
 
   // No report gets a second plan, and a new one that fits the update always gets its first.
   claim if succeeds { is_new(old self, report) and not is_new(self, report) }
@@ -170,14 +184,25 @@ pub fn Station.answer(edit self, report: Report, update: Manifest, now: Moment) 
   if @last is some(last) and not report.stamp.is_after(last.stamp) { fail Stale {} }
   progress = @progress(report, update)
   @learn_from(report, now)
-  plan = planner.plan(report.power, progress, @history.window(report.power.costs, report.buffer))
-  download = match @last {
-    some(last) if last.update == update.id => last.download
-    some(last) => one_more(last.download)
-    none => 1
+  (download, slept_before) = match @last {
+    some(last) if last.update == update.id => (last.download, last.slept)
+    some(last) => (one_more(last.download), 0)
+    none => (1, 0)
   }
 
   costs = report.power.costs
-  @last = Exchange { stamp: report.stamp, update: update.id, download, progress, costs, plan }
+  window = @history.window(costs, report.buffer)
+  plan = planner.plan(report.power, progress, window, slept_before)
+  slept = plan.slept_after(report.power, progress, window, slept_before)
+  @last = Exchange {
+    stamp: report.stamp,
+    update: update.id,
+    download,
+    progress,
+    costs,
+    plan,
+    slept,
+  }
+
   plan
 }
