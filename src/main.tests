@@ -37,7 +37,7 @@ fn is_answered(report: Fields, radio_name: Str = "radio") -> Bool {
 
 test "a stranger gets no reply, and nor does a report with any byte changed" {
   with_server(() => {
-    expect send(Fields { station: 5 }) == Heard {}
+    expect send(Fields { station: 7 }) == Heard {}
     whole = Fields {}.datagram()
     for at in 0..whole.size {
       var changed = copy whole
@@ -327,6 +327,24 @@ test "when the file is replaced, stations start again and the old report says wh
 }
 
 const abc_id: u64 = 0xba7816bf8f01cfea
+
+test "a download isn't charged for reports from before it began" {
+  with_server(() => {
+    expect is_answered(Fields { ..snow_station, station: 5, sequence: 5000 })
+    wait(10s)
+    expect energy_report()[0] == "5,downloading,0,21,0,0,0,0,3000,3000"
+    expect is_answered(Fields { ..snow_station, station: 5, sequence: 5003 })
+    send_sigterm()
+    expect energy_report()[0] == "5,downloading,0,21,0,0,0,0,12000,12000"
+
+    io.save("firmware", "abc")
+    start([])
+    expect is_answered(Fields { ..snow_station, station: 5, sequence: 5100 })
+    wait(10s)
+    expect energy_report()[0] == "5,abandoned,0,21,0,0,0,0,12000,12000"
+    expect energy_report(abc_id)[0] == "5,downloading,0,1,0,0,0,0,3000,3000"
+  })
+}
 
 // A report changes both updates' accounts, while there's a folder in the place of one's file.
 fn with_blocked_file(blocked: u64, scenario: fn()) {

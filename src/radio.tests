@@ -6,9 +6,9 @@ import server/scenarios { udp_connect_to, write_bytes }
 
 pub fn key_of(station: Int) -> [u8; 32] { sha256.sha256("station {station}") }
 
-// Stations 1 to 4 are on the roster.
+// Stations 1 to 6 are on the roster.
 pub fn roster_text() -> Text {
-  List.filled_by(4, i => "{i + 1} {codec.hex(key_of(i + 1))}\n").join("")
+  List.filled_by(6, i => "{i + 1} {codec.hex(key_of(i + 1))}\n").join("")
 }
 
 fn tag(station: Int, message: [u8]) -> List<u8> {
