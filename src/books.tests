@@ -116,10 +116,10 @@ pub fn Books.enter(edit self, sent: Sent, plan: HeardPlan) {
 
   if is_new_download {
     status: Status = if is_done { :complete } else { :downloading }
-    @accounts.push(Account { update: plan.update, status })
+    @accounts.push(Account { update: plan.update, status, reporting: report.report_cost })
+    return
   }
 
-  edit account = @accounts[@accounts.size - 1]
   counted = max(previous?.sent.meter.reports else 0, meter.reports_before_boot)
-  account.reporting += (meter.reports - counted) * report.report_cost
+  @accounts[@accounts.size - 1].reporting += (meter.reports - counted) * report.report_cost
 }

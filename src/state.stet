@@ -101,7 +101,7 @@ pub fn State.has_answered(self, stamp: Stamp) -> Bool {
 }
 
 // A report only charges a download for the last plan of the station that sent it. It changes no
-// other download that was there, and one that it begins has had nothing but reports.
+// other download that was there, and one that it begins has had nothing but that report.
 spec fn is_settled(
   key: DownloadKey,
   was: Download?,
@@ -109,8 +109,8 @@ spec fn is_settled(
   before: Station,
   report: Report,
 ) -> Bool {
-  earlier = was else return now?.spent == now?.reporting
-  later = now else return false
+  later = now else return was is none
+  earlier = was else return later.spent == later.reporting == report.power.costs.report
   if before.last is some(last) and key == key_of(last) {
     attempt: Attempt = if report.stamp.boot > last.stamp.boot
         or report.followed == last.stamp.sequence {
