@@ -73,8 +73,9 @@ SPEC.md is a brief, so these were decided here. The owner may want them otherwis
   overstated. So is the last plan of a download that another update replaced.
 - An unfinished download is all waste once its station is given another update. A finished one stays
   useful, unless the station's report at that point shows that it no longer has it all.
-- Reports are counted apart from useful and wasted energy. That includes those that were lost,
-  except just before a restart, and ends with the first that shows the whole update saved.
-  A lost report is priced like the next one that's answered.
+- Reports are counted apart from useful and wasted energy. A download's first answered report counts
+  as one, whatever its sequence. Later ones count even if they were lost, except just before a
+  restart, up to the first that shows the whole update saved. A lost report is priced like the next
+  one that's answered.
 - A CSV file that can't be written is tried again every ten seconds, and holds up neither the
   stations nor the other files. If it still can't be written at shutdown, the exit code is 1.

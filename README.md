@@ -88,6 +88,7 @@ memory. With the cost of the station's *reports*, those add up to what was *spen
 - Useful, wasted, unsaved and reporting energy add up to what was spent.
 - A plan is charged once, to its own download: for all of its listening unless the station never
   heard it, and for one save at most.
+- A download begins with the cost of one report, and nothing else.
 - None is useful while nothing is saved. A station's earlier downloads are whole, or have nothing
   useful or unsaved, and they never change again.
 - Planning and accounting can't panic or overflow on any report, short of a count reaching 2^63.

@@ -72,13 +72,14 @@ test "of several copies that arrive at once, exactly one is answered" {
 
 test "reports that overtake each other are each counted once, beside another station's" {
   with_server(() => {
-    reports = [Fields {}, Fields { sequence: 2 }, Fields { sequence: 3 }, Fields { station: 2 }]
+    expect is_answered(Fields {})
+    reports = List.filled_by(3, i => Fields { sequence: i + 2 }) + [Fields { station: 2 }]
     answered = simulate(only: [], () => tasks.map_index(4, i => is_answered(reports[i], "r{i}")))
     expect answered[2] and answered[3]
     for report in reports { expect not is_answered(report) }
     wait(10s)
     expect energy_report()[..2]
-      == ["1,downloading,0,21,0,0,0,0,15,15", "2,downloading,0,21,0,0,0,0,5,5"]
+      == ["1,downloading,0,21,0,0,0,0,20,20", "2,downloading,0,21,0,0,0,0,5,5"]
   })
 }
 

@@ -53,7 +53,9 @@ fn State.station(self, id: StationId) -> Station { @stations.get(id) else Statio
 
 // No report adds more than 2^53 microjoules, so a station runs out of stamps before a total can
 // overflow.
-spec fn most_spent(stamp: Stamp) -> Int { (stamp.boot * (1 << 32) + stamp.sequence) * (1 << 53) }
+spec fn most_spent(stamp: Stamp) -> Int {
+  (stamp.boot * (1 << 32) + stamp.sequence + 1) * (1 << 53)
+}
 
 // The station's last plan can be settled, in a download that's as far along as the plan took it to
 // be.
@@ -230,23 +232,20 @@ inline fn State.end_download(edit self, last: Exchange, report: Report) {
 
 // `current` is the exchange that `report` began, and `previous` is the one before it.
 inline fn State.count_energy(edit self, previous: Exchange?, current: Exchange, report: Report) {
-  if previous is some(last) and last.download == current.download {
+  count: u32 = if previous is some(last) and last.download == current.download {
     // The daily reports of a station that's done are no part of its download.
     if last.progress.is_complete() and current.progress == last.progress { return }
     @settle(last, attempt_at(last, report), current.progress, report)
+
+    // A gap in the sequence is reports that were lost, which the station paid for too.
+    counted = if last.stamp.boot == report.stamp.boot { last.stamp.sequence } else { 0 }
+    report.stamp.sequence - counted
   } else {
     if previous is some(last) { @end_download(last, report) }
     @downloads.insert(key_of(current), Download(current.progress))
+    1
   }
 
-  // A gap in the sequence is reports that were lost, which the station paid for too.
-  counted = if previous is some(last) and last.stamp.boot == report.stamp.boot {
-    last.stamp.sequence
-  } else {
-    0
-  }
-
-  count = report.stamp.sequence - counted
   @edit_download(current, (edit download) => download.add_reports(count, current.costs.report))
 }
 

@@ -113,11 +113,11 @@ test "the largest numbers that a report can hold are counted exactly" {
   extreme = Power { charge: most, reserve: 0, capacity: most, harvest: most, costs }
   update = Manifest { id: 1, blocks: energy.max_blocks }
   var state = State {}
-  for boot in [u32(0), 0xffff_ffff] {
+  for boot in [u32(0), 1, 0xffff_ffff] {
     state.hear(Report { ..report(0xffff_ffff, 1, 0, boot), power: extreme, buffer: 0xffff }, update)
   }
 
-  expect state.energy() == [(0, 0, 2 * i128(most) * most)]
+  expect state.energy() == [(0, 0, most + 2 * i128(most) * most)]
 }
 
 fn keeps_rules(before: State, change: fn(edit State)) -> Bool {
