@@ -385,6 +385,31 @@ test "whichever file is blocked, the other is written, and the failure is logged
   })
 }
 
+// Both updates have a file, and the server is sending the second.
+fn with_two_files(scenario: fn()) {
+  with_server(() => {
+    _ = send(Fields {})
+    send_sigterm()
+    io.save("firmware", "abc")
+    start([])
+    _ = send(next(2, saved: 8))
+    wait(10s)
+    scenario()
+  })
+}
+
+test "if the reports folder is moved, a new one gets every update's file" {
+  with_two_files(() => {
+    since = checkpoint()
+    io.rename("reports", "moved")
+    expect is_answered(Fields { station: 2 })
+    send_sigterm()
+    expect since.exit_codes() == [0]
+    expect energy_report()[0] == "1,abandoned,0,21,0,0,146,0,5,151"
+    expect energy_report(abc_id)[1] == "2,downloading,0,1,0,0,0,0,5,5"
+  })
+}
+
 // ## Keys
 
 const key_in_hex = codec.hex(radio.key_of(1))
