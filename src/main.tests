@@ -410,6 +410,35 @@ test "if the reports folder is moved, a new one gets every update's file" {
   })
 }
 
+fn report_files() -> List<(Text, Text?)> {
+  names = io.list_names("reports") catch e { panic("{e}") }
+  names.map(name => (name, scenarios.read_file("reports/{name}")))
+}
+
+test "whatever is taken from the reports, the next round leaves what a fresh start would write" {
+  loss = each("the folder", "every file", "the old update's file", "the new update's file")
+  (has_news, is_stopped) = (each(false, true), each(false, true))
+  with_two_files(() => {
+    since = checkpoint()
+    match loss {
+      "the old update's file" => io.remove("reports/{firmware_id.hex(16)}.csv")
+      "the new update's file" => io.remove("reports/{abc_id.hex(16)}.csv")
+      else => io.rename("reports", "moved")
+    }
+
+    if loss == "every file" { io.make_folders("reports") }
+    if has_news { expect is_answered(Fields { station: 2 }) }
+    if is_stopped { send_sigterm() } else { wait(10s) }
+    files = report_files()
+    if not is_stopped { send_sigterm() }
+    expect since.exit_codes() == [0] and not since.was_logged("can't write")
+
+    start([])
+    wait(1s)
+    expect files.size == 2 and files == report_files()
+  })
+}
+
 // ## Keys
 
 const key_in_hex = codec.hex(radio.key_of(1))
