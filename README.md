@@ -36,7 +36,8 @@ or sooner if the sun that it reports will pay for a full burst or fill its store
 
 ## Energy reports
 Each update has a file in `reports`, named by the first 16 hex digits of its SHA-256. It's brought
-up to date every ten seconds and at shutdown, and has a row for each download:
+up to date every ten seconds and at shutdown, when a missing file or folder is also made again. It
+has a row for each download:
 
     station,status,saved_blocks,blocks,restarts,useful_uj,wasted_uj,unsaved_uj,reports_uj,spent_uj
     7,complete,118,118,2,671000,68000,0,39000,778000

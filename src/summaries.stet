@@ -39,7 +39,7 @@ fn summary(state: State, update: UpdateId) -> Text {
   text + line("total", "", totals)
 }
 
-// `written` has the revision of each update that its file shows.
+// `written` has the revision of each update that was last written to its file.
 pub type Writer { folder: Path, written: Map<UpdateId, Int> = Map() }
 
 pub fn Writer.new(folder: Path) -> Writer {
@@ -47,19 +47,21 @@ pub fn Writer.new(folder: Path) -> Writer {
   Writer { folder }
 }
 
-// Rewrites the files that are out of date. At first that's all of them, which makes up for a crash.
-// If one can't be written, it fails once it has tried the rest.
+fn Writer.refresh(edit self, state: State, update: UpdateId, revision: Int) {
+  file: Path = "{@folder}/{update.hex(16)}.csv"
+  if @written.get(update) == revision and io.exists(file) { return }
+  io.save(file, summary(state, update))
+  @written[update] = revision
+}
+
+// Writes the files that are missing or out of date. At first that's all of them, which makes up for
+// a crash. If one can't be written, it fails once it has tried the rest.
 pub fn Writer.catch_up(edit self) {
+  if not io.exists(@folder) { io.make_folders(@folder) }
   snapshot = database.state()
   var failure: io.Error? = none
   for (update, revision) in snapshot.revisions.all().to_list() {
-    if @written.get(update) == revision { continue }
-    io.save("{@folder}/{update.hex(16)}.csv", summary(snapshot, update)) catch e {
-      failure = failure else e
-      continue
-    }
-
-    @written[update] = revision
+    @refresh(snapshot, update, revision) catch e { failure = failure else e }
   }
 
   if failure is some(first) { fail first }

@@ -1,6 +1,6 @@
 #!/usr/bin/env python3
-"""Runs the built server on real sockets: many stations at once, junk, a kill, replaced updates, and
-the largest update.
+"""Runs the built server on real sockets: many stations at once, junk, a kill, replaced updates, a
+moved reports folder, and the largest update.
 
 The test runner sets PROGRAM and PORT, and starts this in an empty folder.
 """
@@ -23,7 +23,7 @@ ADDRESS = ("127.0.0.1", int(os.environ["PORT"]))
 COMMAND = [os.environ["PROGRAM"], "--listen", "%s:%d" % ADDRESS, "--stations", "stations",
            "--update", "firmware", "--data", "data", "--reports", "reports"]
 LARGEST = 64 << 20
-KEYS = {number: os.urandom(32) for number in range(1, 133)}
+KEYS = {number: os.urandom(32) for number in range(1, 134)}
 
 
 @contextlib.contextmanager
@@ -101,6 +101,15 @@ def updates_replaced_at_random():
                     assert firmware.startswith(held), f"station {each.number} holds the wrong bytes"
 
 
+def reports_folder_moved():
+    with server(b"abc") as process:
+        Path("reports").rename("moved")
+        station(133, failure_rate=0).step()
+        stop(process)
+    assert {file.name for file in Path("moved").glob("*.csv")} <= set(os.listdir("reports"))
+    assert energy_report(b"abc")[0]["status"] == "downloading"
+
+
 def largest_update():
     firmware = random.Random(2).randbytes(LARGEST)
     with server(firmware) as process:
@@ -119,4 +128,5 @@ Path("stations").write_text("".join(f"{number} {key.hex()}\n" for number, key in
 many_stations_and_a_kill()
 updates_replaced_at_random()
 update_replaced_and_put_back()
+reports_folder_moved()
 largest_update()
