@@ -134,6 +134,33 @@ test "an old report gets no reply, whatever it says" {
   })
 }
 
+// ## A count of starts that goes back
+
+fn went_back(station: Int, sent: Int, on_record: Int) -> Text {
+  "ignoring station {station}: its count of starts is {sent}, but {on_record} is on record"
+}
+
+fn with_wrong_tag(report: Fields) -> List<u8> {
+  var datagram = report.datagram()
+  datagram[datagram.size - 1] ^= 1
+  datagram
+}
+
+test "a station with a new board gets no reply, but one line in the log" {
+  with_server(() => {
+    expect is_answered(Fields { station: 6, boot: 40 }) and is_answered(Fields { boot: 9 })
+    (since, rows) = (checkpoint(), scenarios.stored_rows())
+    expect send(Fields { station: 6, boot: 40 }) == Heard {}
+    expect send_bytes("radio", with_wrong_tag(Fields {})).is_empty()
+    expect since.log_lines().is_empty()
+
+    for sequence in 1..=3 { expect send(Fields { station: 6, sequence }) == Heard {} }
+    expect since.log_lines() == [went_back(6, 1, 40)]
+    expect scenarios.stored_rows() == rows
+    expect is_answered(Fields { station: 6, boot: 41 })
+  })
+}
+
 // ## Sending the update
 
 // The report after one that got a plan, which the station followed.
