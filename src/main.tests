@@ -161,6 +161,53 @@ test "a station with a new board gets no reply, but one line in the log" {
   })
 }
 
+type Small = Int where 1 <= it <= 3
+type Flaw = flawless | wrong_tag | bad_field
+data Arrival { station: Small, boot: Small, sequence: Small, flaw: Flaw }
+
+test "each run logs the first true report of each station whose count went back, and no other" (
+  runs: [[Arrival; 8]; 2],
+) {
+  with_server(() => {
+    var on_record = Map<Int, Int>()
+    for arrivals in runs {
+      wait(1s)  // The server logs other things as it starts.
+      since = checkpoint()
+      var lines = Map<Int, Text>()
+      for arrival in arrivals {
+        Arrival { station, boot, sequence, flaw } = arrival
+        report = Fields { station, boot, sequence, buffer: if flaw is :bad_field { 0 } else { 1 } }
+        datagram = if flaw is :wrong_tag { with_wrong_tag(report) } else { report.datagram() }
+        heard = radio.hear(report, send_bytes("radio", datagram))
+        if heard.plan is not none { on_record[station] = boot }
+        if flaw is not :wrong_tag and on_record.get(station) is some(count) and boot < count {
+          expect heard == Heard {}
+          _ = lines.get_or_insert(station, went_back(station, boot, count))
+        }
+      }
+
+      expect since.log_lines() == lines.values()
+      kill()
+      start([])
+    }
+  })
+}
+
+test "a report that loses a race to a higher count is logged, and several at once add no line" {
+  with_server(() => {
+    expect is_answered(Fields {})
+    since = checkpoint()
+    simulate(only: [], () => {
+      racers = [Fields { boot: 2 }, Fields { sequence: 2 }]
+      answered = tasks.map_index(2, i => is_answered(racers[i], "r{i}"))
+      expect since.log_lines().is_empty() == answered[1]
+      _ = tasks.map_index(3, i => is_answered(Fields { sequence: i + 3 }, "r{i}"))
+    })
+
+    expect since.log_lines() == [went_back(1, 1, 2)]
+  })
+}
+
 // ## Sending the update
 
 // The report after one that got a plan, which the station followed.
