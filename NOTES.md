@@ -18,8 +18,6 @@ SPEC.md is a brief, so these were decided here. The owner may want them otherwis
 - **Should putting an update back resume its account?** It doesn't. If a station never heard of the
   update in between, it keeps its blocks, but the energy that saved them stays waste, and it gets a
   second row.
-- **Should a station whose count of starts goes back be let in again?** It's ignored, with nothing
-  in the log, since its reports look like replays. There's no command to reset it.
 
 ## Rules that must always hold
 1. No plan spends the energy reserved for the station's next snow measurement.
@@ -67,8 +65,6 @@ SPEC.md is a brief, so these were decided here. The owner may want them otherwis
 - If costs or the reserve rise until even a full store couldn't save a station's unsaved blocks, it
   saves as many as its charge allows, as soon as that's one or more. The rest are sent again.
   They're waste, at their own price if they're from the latest burst, and otherwise at the average.
-- A station whose count of starts goes back is ignored until it passes the old count, so one with a
-  new board needs a new number.
 - A plan that a restart interrupted is priced as if all of it was carried out, so waste may be
   overstated. So is the last plan of a download that another update replaced.
 - An unfinished download is all waste once its station is given another update. A finished one stays

@@ -34,6 +34,16 @@ or sooner if the sun that it reports will pay for a full burst or fill its store
 - After a dark spell, a station may sleep through a whole day's sun, and loses what its store can't
   hold.
 
+## A station with a new board
+If a station's count of starts goes back, its reports look like replays. They get no reply and change
+no record. The first one with a right tag is logged, once for each station in each run of the server:
+
+    ignoring station 6: its count of starts is 1, but 40 is on record
+
+Either set the station's count above the one on record, or give it a new number and key, add those
+to `stations` and restart the server. A late or replayed report from before a station's last restart
+is logged in the same way, so if that station still gets plans, there's nothing to do.
+
 ## Energy reports
 Each update has a file in `reports`, named by the first 16 hex digits of its SHA-256. It's brought
 up to date every ten seconds and at shutdown, when a missing file or folder is also made again. It
@@ -116,8 +126,8 @@ isn't checked of a folder that was edited by hand or written by an earlier versi
   arrive at once.
 - How failures narrow the window and what that costs, when a save can wait, and the exact length of
   a rest.
-- Receiving and sending on the socket, reading the list of stations, and that keys stay out of the
-  log.
+- Receiving and sending on the socket, reading the list of stations, the log's line for a count of
+  starts that went back, and that keys stay out of the log.
 - The CSV files, and the built server with a hundred stations at once, with replaced updates and
   with the largest update.
 

@@ -102,6 +102,9 @@ pub fn State.has_answered(self, stamp: Stamp) -> Bool {
   @station(stamp.station).last is some(last) and not stamp.is_after(last.stamp)
 }
 
+// The station's count of starts, as of its latest report that had a plan.
+pub fn State.boot_on_record(self, id: StationId) -> u32? { @station(id).last?.stamp.boot }
+
 // A report only charges a download for the last plan of the station that sent it. It changes no
 // other download that was there, and one that it begins has had nothing but that report.
 spec fn is_settled(

@@ -6,8 +6,8 @@ import tasks
 import server/rules
 import server/saved_state
 import ./planner { Plan }
-import ./reports { Refusal }
-import ./roster { Roster }
+import ./reports { Refusal, Stamp }
+import ./roster { Roster, StationId }
 import ./state { State, database }
 import ./stations { Stale }
 import ./updates { Update }
@@ -26,6 +26,23 @@ fn next_datagram(socket: net.Socket) -> tasks.Next<Datagram> {
     :ok(_, sender) => :ok(Datagram { sender, bytes })
     :refused | :timed_out => :not_yet
     :closed | :canceled | :malformed => :done
+  }
+}
+
+// The stations whose count of starts has been logged in this run. They're all on the roster.
+type Logged { stations: Set<StationId> = Set() }
+
+fn Logged.is_first(edit self, station: StationId) -> Bool { @stations.add(station) }
+
+shared port Warnings = Logged { is_first }
+
+// A station with a new board counts its starts from 1 again, so its reports look like replays.
+// Anyone can send those, so a station only gets one line.
+fn log_if_boot_went_back(stamp: Stamp) {
+  Stamp { station, boot, .. } = stamp
+  known = database.state().boot_on_record(station) else return
+  if boot < known and Warnings.is_first(station) {
+    Log.line("ignoring station {station}: its count of starts is {boot}, but {known} is on record")
   }
 }
 
@@ -50,7 +67,10 @@ fn answer(signed: wire.Signed, update: Update) -> List<List<u8>> {
 
   // Anyone can replay an old report, so it gets no refusal and no turn at the store. Copies that
   // arrive together are told apart inside the change.
-  if database.state().has_answered(signed.stamp) { return [] }
+  if database.state().has_answered(signed.stamp) {
+    log_if_boot_went_back(signed.stamp)
+    return []
+  }
 
   manifest = update.manifest()
   plan = {
@@ -59,7 +79,7 @@ fn answer(signed: wire.Signed, update: Update) -> List<List<u8>> {
   } catch e {
     match e {
       Refusal(refusal) => return [signed.refusal_datagram(refusal)]
-      Stale(_) => {}
+      Stale(_) => log_if_boot_went_back(signed.stamp)
       error.Error(failure) => Log.line("can't save station {signed.stamp.station}: {failure}")
     }
 
@@ -84,10 +104,13 @@ fn handle_datagram(socket: net.Socket, service: Service, datagram: Datagram) {
 
 // Returns true if it was canceled, and false if the socket failed.
 pub fn serve(socket: net.Socket, service: Service) -> Bool {
-  tasks.workers<Datagram>(
-    limits: tasks.request_limits,
-    () => next_datagram(socket),
-    datagram => handle_datagram(socket, service, datagram),
-  )
+  with Warnings = Logged {} {
+    tasks.workers<Datagram>(
+      limits: tasks.request_limits,
+      () => next_datagram(socket),
+      datagram => handle_datagram(socket, service, datagram),
+    )
+  }
+
   tasks.is_canceled()
 }
