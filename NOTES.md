@@ -1,23 +1,16 @@
 # Notes
 
 ## Open questions
-SPEC.md is a brief, so these were decided here. The owner may want them otherwise.
-
-- **Should a station be believed again when its reported sun didn't last?** It is, so rule 7 can fail
-  in patchy sun. With 90 mJ reports, a 600 mJ store, a 400 mJ reserve and two separate hours of 25 µW
-  a day, a station can only afford to report while the sun is out. Each time it's told to wake early,
-  and it has no block after 400 days. With those two hours together it finishes in 17. Resting for a
-  whole day after two such reports in a row would help, but rule 8 doesn't allow that sleep.
-- **Who may report?** Only stations on a list, each with its own key. Otherwise one forged datagram
-  could drain a station, or aim a burst at a stranger.
-- **How is a restart seen?** A station counts its starts in permanent memory, and every report has
-  that count. Every restart is taken for a power failure.
-- **Which update does a station get?** The server has one at a time, and all its stations get it.
-- **What is useful energy?** What went into receiving and saving blocks that are now in permanent
-  memory. It's worked out from the costs that the station reported, and isn't measured.
-- **Should putting an update back resume its account?** It doesn't. If a station never heard of the
-  update in between, it keeps its blocks, but the energy that saved them stays waste, and it gets a
-  second row.
+- **Should a station be believed again when its reported sun didn't last?** It is, so rule 7 can
+  fail in patchy sun. With 90 mJ reports, a 600 mJ store, a 400 mJ reserve and two separate hours of
+  25 µW a day, a station can only afford to report while the sun is out. Each time it's told to wake
+  early, and it has no block after 400 days. With those two hours together it finishes in 17.
+  Resting for a whole day after two such reports in a row would help, but rule 8 doesn't allow that
+  sleep.
+- **Should a burst be saved at once if its spare report takes most of the store?** It isn't, while
+  more blocks will soon fit, so a bigger store can still cost more. With 50 mJ reports and 400 µW,
+  30,000 bytes cost 1.3 J with a capacity of 524,500, and 3.6 J with 531,900, which gets a block or
+  two for most of its reports.
 
 ## Rules that must always hold
 1. No plan spends the energy reserved for the station's next snow measurement.
@@ -34,10 +27,15 @@ SPEC.md is a brief, so these were decided here. The owner may want them otherwis
 6. Energy that was spent on an update is counted once, and only counts as useful while its blocks
    are saved.
 7. If every day's sun pays for at least two reports, and a full store pays for a report, a block and
-   its save above the reserve, a station that follows its plans finishes (but see the first question).
-8. A sleep only goes past an hour in weak sun, in a dark spell, or when the station is done, as below.
+   its save above the reserve, a station that follows its plans finishes (but see the first
+   question).
+8. A sleep only goes past an hour in weak sun, in a dark spell, or when the station is done, as
+   below.
 
 ## Other rules
+- Only stations on the list may report, each with its own key. The server has one update at a time,
+  and they all get it.
+- Every restart that a station's count of starts shows is taken for a power failure.
 - A station's window is how many blocks it may hold unsaved. With no recent failures, that's its
   whole buffer. After one it's at most 8, and after five with no save between them it's 1. It grows
   again as blocks are saved, and faster where saves or reports are dear.
@@ -52,10 +50,10 @@ SPEC.md is a brief, so these were decided here. The owner may want them otherwis
 - A rest lasts until a full burst is affordable or the station's store is full, and an hour at most.
   If there's sun, but an hour of it wouldn't pay for two reports, the limit is the time that would,
   up to a day. A station that's done reports once a day.
-- A burst is *full* if the charge didn't shorten it, or if the charge plus one report is at least the
-  capacity. The sleeps in a download's plans are added up, afresh from each plan with a full burst,
-  whose own sleep counts. So does that of a plan that's lost or says "done". No restart resets the
-  sum, and a download in data from before it was kept starts at zero.
+- A burst is *full* if the charge didn't shorten it, or if the charge plus one report is at least
+  the capacity. The sleeps in a download's plans are added up, afresh from each plan with a full
+  burst, whose own sleep counts. So does that of a plan that's lost or says "done". No restart
+  resets the sum, and a download in data from before it was kept starts at zero.
 - Once the earlier plans' sum is a day, a plan with no full burst is in a *dark spell*, and its
   longest rest is a day. It still ends when the reported sun has paid for a full burst or filled the
   store. If a full store wouldn't pay for another block, it's no shorter than outside a dark spell.
@@ -69,6 +67,9 @@ SPEC.md is a brief, so these were decided here. The owner may want them otherwis
   overstated. So is the last plan of a download that another update replaced.
 - An unfinished download is all waste once its station is given another update. A finished one stays
   useful, unless the station's report at that point shows that it no longer has it all.
+- Putting an update back doesn't resume its account. If a station never heard of the update in
+  between, it keeps its blocks, but the energy that saved them stays waste, and it gets a second
+  row.
 - Reports are counted apart from useful and wasted energy. A download's first answered report counts
   as one, whatever its sequence. Later ones count even if they were lost, except just before a
   restart, up to the first that shows the whole update saved. A lost report is priced like the next

@@ -20,23 +20,25 @@ Build it with `stet build`. This gives station 7 a key, and sends a file to a pr
 
 `stations` has a line for each station, and `#` begins a comment. An update may have up to 64 MiB.
 Both files are read at startup, so restart the server to add a station or to publish an update.
-Datagrams are signed, but not encrypted.
+Datagrams are signed, but not encrypted. A new release opens an older one's data, but going back
+takes a copy of the folder from before.
 
 ## How much sun a station needs
-After a day of sleeps with no full burst, a station is in a *dark spell*. It then reports once a day,
-or sooner if the sun that it reports will pay for a full burst or fill its store.
-- Each day's sun should pay for two reports, and a full store has to pay for a report, a block and its
-  save above the reserve. With less sun a download is very slow, and if it pays for no more than one
-  report a day, it may never end. For 50 mJ reports, two is about six hours of 5 µW, in which 30,000
-  bytes take some 15 days.
+After a day of sleeps with no full burst, a station is in a *dark spell*. It then reports once a
+day, or sooner if the sun that it reports will pay for a full burst or fill its store.
+- Each day's sun should pay for two reports, and a full store has to pay for a report, a block and
+  its save above the reserve. With less sun a download is very slow, and if it pays for no more than
+  one report a day, it may never end. For 50 mJ reports, two is about six hours of 5 µW, in which
+  30,000 bytes take some 15 days.
 - Sun that comes in short, bright spells may have to pay for more than two. A station that reports
   during one is woken too soon, and can spend all that it gathers on reports (NOTES.md).
 - After a dark spell, a station may sleep through a whole day's sun, and loses what its store can't
   hold.
 
 ## A station with a new board
-If a station's count of starts goes back, its reports look like replays. They get no reply and change
-no record. The first one with a right tag is logged, once for each station in each run of the server:
+If a station's count of starts goes back, its reports look like replays. They get no reply and
+change no record. The first one with a right tag is logged, once for each station in each run of the
+server:
 
     ignoring station 6: its count of starts is 1, but 40 is on record
 
@@ -82,8 +84,8 @@ memory. With the cost of the station's *reports*, those add up to what was *spen
   record as sent and a full store could save it.
 - One with nothing to do sleeps. If it has some sun and that holds, it wakes able to go on, or keeps
   at least half of what it gathered after its next report, or has slept for a day.
-- Until it's done, a sleep only goes on past an hour while the sun has yet to pay for two reports, or
-  in a dark spell, while it has yet to fill the store or to pay for a full burst, its save and a
+- Until it's done, a sleep only goes on past an hour while the sun has yet to pay for two reports,
+  or in a dark spell, while it has yet to fill the store or to pay for a full burst, its save and a
   report before and after.
 - In a dark spell, one with nothing to do sleeps for a day, unless its reported sun lets it go on or
   fills its store sooner. The sleeps that make a dark spell are added up as NOTES.md says.
