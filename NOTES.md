@@ -1,16 +1,7 @@
 # Notes
 
 ## Open questions
-- **Should a station be believed again when its reported sun didn't last?** It is, so rule 7 can
-  fail in patchy sun. With 90 mJ reports, a 600 mJ store, a 400 mJ reserve and two separate hours of
-  25 µW a day, a station can only afford to report while the sun is out. Each time it's told to wake
-  early, and it has no block after 400 days. With those two hours together it finishes in 17.
-  Resting for a whole day after two such reports in a row would help, but rule 8 doesn't allow that
-  sleep.
-- **Should a burst be saved at once if its spare report takes most of the store?** It isn't, while
-  more blocks will soon fit, so a bigger store can still cost more. With 50 mJ reports and 400 µW,
-  30,000 bytes cost 1.3 J with a capacity of 524,500, and 3.6 J with 531,900, which gets a block or
-  two for most of its reports.
+None.
 
 ## Rules that must always hold
 1. No plan spends the energy reserved for the station's next snow measurement.
@@ -26,9 +17,8 @@
    more report. The report is left out if its store is too small ever to have that much.
 6. Energy that was spent on an update is counted once, and only counts as useful while its blocks
    are saved.
-7. If every day's sun pays for at least two reports, and a full store pays for a report, a block and
-   its save above the reserve, a station that follows its plans finishes (but see the first
-   question).
+7. If one spell of sun each day pays for at least two reports, and a full store pays for a report, a
+   block and its save above the reserve, a station that follows its plans finishes.
 8. A sleep only goes past an hour in weak sun, in a dark spell, or when the station is done, as
    below.
 

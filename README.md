@@ -30,10 +30,14 @@ day, or sooner if the sun that it reports will pay for a full burst or fill its 
   its save above the reserve. With less sun a download is very slow, and if it pays for no more than
   one report a day, it may never end. For 50 mJ reports, two is about six hours of 5 µW, in which
   30,000 bytes take some 15 days.
-- Sun that comes in short, bright spells may have to pay for more than two. A station that reports
-  during one is woken too soon, and can spend all that it gathers on reports (NOTES.md).
+- The promise to finish is for one spell of sun a day. Sun that comes in several short, bright
+  spells may have to pay for more than two reports. A station that reports during one is woken too
+  soon, and can spend all that it gathers on reports.
 - After a dark spell, a station may sleep through a whole day's sun, and loses what its store can't
   hold.
+- A store with little room beyond its spare report can cost more than a smaller one, since most of
+  its reports only get a block or two. With 50 mJ reports, a 400 mJ reserve and 400 µW, 30,000 bytes
+  cost 1.3 J with a capacity of 524,500 µJ, and 3.6 J with 531,900.
 
 ## A station with a new board
 If a station's count of starts goes back, its reports look like replays. They get no reply and
@@ -120,7 +124,7 @@ isn't checked of a folder that was edited by hand or written by an earlier versi
   brownouts, lost, late and repeated datagrams, changing costs and reserves, a clock that jumps,
   damaged downloads and replaced updates. They're then given good weather to finish in, and others
   finish in weak but steady sun, or with one spell of sun a day that pays for two reports. With
-  several short spells, a download may not end (NOTES.md).
+  several short spells, a download may not end.
 - Each download's exact amounts, which match those stations' own meters after every report, apart
   from the estimates that NOTES.md lists. That includes the price of saves and reports, and how
   energy is split between useful, wasted and unsaved.
