@@ -1,12 +1,18 @@
 # Notes
 
 ## Open questions
-None.
+- **Should a small store save the blocks before its gap, and only then give up any past it?** It
+  doesn't, since the ticket prices one save of both sides. A station with 3 blocks before a gap and
+  27 past it, whose full store pays for a block and a save of 20, keeps 16 of the 27. Saving the 3
+  first would let it keep 19, for the price of another save and report.
+- **Should a station keep its blocks past a gap if giving them all up still isn't enough?** It gives
+  them all up, even if the reserve or the costs only rose for one report.
 
 ## Rules that must always hold
-1. No plan spends the energy reserved for the station's next snow measurement.
-2. Every planned burst leaves enough reported charge to save it, along with any earlier blocks that
-   aren't saved yet.
+1. No plan spends the energy reserved for the station's next snow measurement, whatever is lost, and
+   even when one block closes a gap and makes a long save.
+2. Every planned burst leaves enough reported charge to save it, along with any other blocks that
+   aren't saved yet, on both sides of any gap.
 3. After a restart, sending resumes from the saved position, whatever was acknowledged in working
    memory.
 4. A report gets at most one plan, and none once a newer report has had one, so the same charge is
@@ -21,6 +27,9 @@ None.
    block and its save above the reserve, a station that follows its plans finishes.
 8. A sleep only goes past an hour in weak sun, in a dark spell, or when the station is done, as
    below.
+9. A block that a station holds, and that counts, is never sent again, unless the station had to
+   give it up. An `R` report gives up all that's past a gap.
+10. Gaps never leave a station stuck, and no plan says to save when there could be nothing to write.
 
 ## Other rules
 - Only stations on the list may report, each with its own key. The server has one update at a time,
@@ -31,12 +40,21 @@ None.
   again as blocks are saved, and faster where saves or reports are dear.
 - A failure stops being recent after 1,024 saved blocks, three days or eight newer failures.
   Several restarts between two reports are one failure, and one between downloads is none.
+- A burst is the lowest blocks that a station is missing: at most 32, all inside its window, counted
+  from the saved position, and none more than 63 past the first. It fills the window, or ends the
+  update, if it leaves nothing missing there. Blocks that it already holds beyond a window that has
+  shrunk are kept.
+- Saves and sleeps are planned as if the burst will arrive whole. A save only writes the blocks up
+  to the first gap.
 - A burst is saved if it fills the window or ends the update, or if the sun won't pay for filling
   the next burst within an hour. Otherwise the station rests with it unsaved. That's decided for a
   burst that keeps a spare report, and one that's left unsaved does keep it. One that's saved at
   once is then as long as the charge above the reserve can receive and save.
 - If a store is too small for a spare report, every burst is saved at once, and its rests aim for a
-  full store.
+  full store. That's also so while a station has blocks past a gap, if a full store couldn't pay for
+  the first missing block, a save of all that it would then hold and a spare report.
+- If it couldn't even pay for that block and that save, and nor can the reported charge, the station
+  gives up its highest blocks past the gap at once, as few as it must.
 - A rest lasts until a full burst is affordable or the station's store is full, and an hour at most.
   If there's sun, but an hour of it wouldn't pay for two reports, the limit is the time that would,
   up to a day. A station that's done reports once a day.
@@ -48,11 +66,15 @@ None.
   longest rest is a day. It still ends when the reported sun has paid for a full burst or filled the
   store. If a full store wouldn't pay for another block, it's no shorter than outside a dark spell.
 - Blocks in working memory only count if the server sent them in this boot, in plans that the
-  station followed, and hasn't given them up since. Otherwise sending resumes from the saved
-  position, even if that has gone back.
+  station followed, and hasn't given them up since, even in a plan that was lost. If any that a
+  report names doesn't count, none does, and sending resumes from the saved position, even if that
+  has gone back. A gap that opens because the saved position went back is like any other.
 - If costs or the reserve rise until even a full store couldn't save a station's unsaved blocks, it
   saves as many as its charge allows, as soon as that's one or more. The rest are sent again.
   They're waste, at their own price if they're from the latest burst, and otherwise at the average.
+- Blocks past a gap are unsaved energy. They become useful when they're saved, and waste when
+  they're dropped or lost in a restart. Either way, those from the latest burst go at their own
+  price, and earlier ones at their average. Listening for a lost block is waste.
 - A plan that a restart interrupted is priced as if all of it was carried out, so waste may be
   overstated. So is the last plan of a download that another update replaced.
 - An unfinished download is all waste once its station is given another update. A finished one stays
