@@ -16,6 +16,13 @@ pub fn BlockMap.has(self, offset: Int) -> Bool {
   0 <= offset < width and ((@bits >> offset) & 1) == 1
 }
 
+// Whether it has no block from `end` on.
+pub fn BlockMap.ends_by(self, end: Size) -> Bool {
+  claim result == every offset in 0..width { offset < end or not has_bit(@bits, offset) }
+
+  end >= width or (@bits >> end) == 0
+}
+
 // How many of the blocks before `end` are held, and how many are missing.
 pub spec fn BlockMap.held_before(self, end: Int) -> Int {
   claim 0 <= result <= max(end, 0)

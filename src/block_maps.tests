@@ -7,6 +7,7 @@ const fullest = BlockMap { bits: u64.max_value() - 1 }
 expect patchy.offsets() == [1, 2, 5, 7]
 expect (patchy.size(), fullest.size(), BlockMap {}.size()) == (4, 63, 0)
 expect [-1, 0, 2, 3, 8, 1000].map(end => patchy.count_before(end)) == [0, 0, 1, 2, 4, 4]
+expect patchy.ends_by(8) and not patchy.ends_by(7) and fullest.ends_by(64)
 
 test "a block that closes a gap moves it past all the blocks that were held behind it" {
   expect List.filled_by(6, count => patchy.gap_after(count)) == [0, 3, 4, 6, 8, 9]

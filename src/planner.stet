@@ -2,6 +2,7 @@
 // Sunlight that's still to come decides how long it sleeps, and whether a save can wait.
 must not panic
 
+import ./block_maps { BlockMap }
 import ./energy { Blocks, Microjoules, Power }
 
 // A longer burst would overflow the queues on the way to a slow radio.
@@ -17,29 +18,71 @@ pub type Seconds = Int where 0 <= it <= sleep_when_done
 // The most blocks that a station should hold in working memory before it saves them.
 pub type Window = Int where 1 <= it <= 0xffff
 
-// The blocks before `saved` are in permanent memory, and the rest of those before `received` are in
-// working memory.
-pub data Progress { saved: Blocks, received: Blocks, total: Blocks }
-  where saved <= received <= total
+// The blocks before `saved` are in permanent memory. The rest of those before `received` are in
+// working memory, and so are those in `past_gap`, which is counted from there.
+pub data Progress {
+  saved: Blocks,
+  received: Blocks,
+  total: Blocks,
+  past_gap: BlockMap = BlockMap {},
+} where saved <= received <= total and past_gap.ends_by(total - received)
 
+// The blocks that a save would write, which stops at the first gap.
 pub fn Progress.unsaved(self) -> Blocks { @received - @saved }
 
+// All the blocks in working memory.
+pub fn Progress.held(self) -> Blocks { @unsaved() + @past_gap.size() }
+
+pub fn Progress.missing(self) -> Blocks { @total - @received - @past_gap.size() }
+
 pub fn Progress.is_complete(self) -> Bool { @saved == @total }
+
+// Once the lowest `count` missing blocks have arrived.
+pub fn Progress.after_burst(self, count: Blocks) -> Progress {
+  require count <= @missing()
+
+  gap = @past_gap.gap_after(count)
+  Progress { ..self, received: @received + gap, past_gap: @past_gap.past(gap) }
+}
 
 // What follows the burst. After `rest`, the blocks stay in working memory.
 pub type Ending = rest | save | done
 
-// Receive `count` blocks from `first` on, do what `ending` says, sleep, and then report again.
-pub data Plan { first: Blocks, count: Blocks, ending: Ending, sleep: Seconds }
+// Of the blocks from `first` on, keep those in `kept` and receive the lowest `count` of the others.
+// Then do what `ending` says, sleep, and report again.
+pub data Plan {
+  first: Blocks,
+  count: Blocks,
+  ending: Ending,
+  sleep: Seconds,
+  kept: BlockMap = BlockMap {},
+}
+
+// Where the first gap is, if the burst arrives whole.
+pub fn Plan.end(self) -> Size { @first + @kept.gap_after(@count) }
+
+pub spec fn Plan.keeps(self, block: Int) -> Bool { has_bit(@kept.bits, block - @first) }
+
+pub spec fn Plan.sends(self, block: Int) -> Bool { @first <= block < @end() and not @keeps(block) }
 
 // ## The rules
 // These do their own arithmetic, so that a slip in Costs can't hide in both a plan and its rule.
 
-// The charge that's left after the plan's burst, and after saving all that's unsaved if `saves`.
+pub spec fn kept_past_gap(plan: Plan) -> Int { plan.kept.held_before(64) }
+
+// The charge that's left after the plan's burst, and after saving up to the first gap if `saves`.
+// A block that's lost only makes that save shorter.
 spec fn charge_left(plan: Plan, power: Power, saved: Int, saves: Bool) -> Int {
-  unsaved = plan.first + plan.count - saved
+  unsaved = plan.end() - saved
   save_cost = if saves { power.costs.save + unsaved * power.costs.save_per_block } else { 0 }
   power.charge - plan.count * power.costs.block - save_cost
+}
+
+// The same, after saving all that the station would hold, on both sides of any gap.
+spec fn charge_left_saving_all(plan: Plan, power: Power, saved: Int) -> Int {
+  costs = power.costs
+  held = plan.first - saved + kept_past_gap(plan) + plan.count
+  power.charge - plan.count * costs.block - costs.save - held * costs.save_per_block
 }
 
 // A station that's already below its reserve spends nothing.
@@ -51,12 +94,12 @@ pub spec fn spares_reserve(plan: Plan, power: Power, saved: Int) -> Bool {
 // can send its next report first.
 pub spec fn can_save_burst(plan: Plan, power: Power, saved: Int) -> Bool {
   first_report = if plan.ending is :save { 0 } else { power.costs.report }
-  plan.count == 0 or charge_left(plan, power, saved, true) - first_report >= power.reserve
+  plan.count == 0 or charge_left_saving_all(plan, power, saved) - first_report >= power.reserve
 }
 
 // The most that a burst may have, whatever the charge.
-spec fn most_blocks(saved: Int, received: Int, total: Int, window: Int) -> Int {
-  min(min(saved + window, total) - received, max_burst)
+spec fn most_blocks(saved: Int, received: Int, past_gap: BlockMap, total: Int, window: Int) -> Int {
+  min(past_gap.missing_before(min(min(saved + window, total) - received, 64)), max_burst)
 }
 
 // Every burst costs a report, so none stops while the station could pay for another block. Only one
@@ -64,9 +107,9 @@ spec fn most_blocks(saved: Int, received: Int, total: Int, window: Int) -> Int {
 pub spec fn uses_its_charge(plan: Plan, power: Power, progress: Progress, window: Window) -> Bool {
   costs = power.costs
   held_back = if plan.ending is :save { 0 } else { costs.report }
-  left_over = charge_left(plan, power, progress.saved, true) - power.reserve - held_back
+  left_over = charge_left_saving_all(plan, power, progress.saved) - power.reserve - held_back
   plan.count == 0
-    or plan.count == most_blocks(progress.saved, plan.first, progress.total, window)
+    or plan.count == most_blocks(progress.saved, plan.first, plan.kept, progress.total, window)
     or left_over < costs.block + costs.save_per_block
 }
 
@@ -81,8 +124,9 @@ pub spec fn can_afford_save(charge: Int, power: Power, unsaved: Int) -> Bool {
   charge - power.reserve >= power.costs.save + unsaved * power.costs.save_per_block
 }
 
-spec fn can_go_on(charge: Int, power: Power, unsaved: Int) -> Bool {
-  can_afford_a_block(charge, power, unsaved)
+spec fn can_go_on(charge: Int, power: Power, plan: Plan, saved: Int) -> Bool {
+  unsaved = plan.first - saved
+  can_afford_a_block(charge, power, unsaved + kept_past_gap(plan))
     or (unsaved > 0 and can_afford_save(charge, power, unsaved))
 }
 
@@ -94,9 +138,7 @@ pub spec fn has_work(plan: Plan, saved: Int) -> Bool {
 // A station that can afford a block gets one, unless it's done or it's time to save the ones that
 // it has. One that can afford to save its blocks is never told just to sleep on them.
 pub spec fn never_stalls(plan: Plan, power: Power, saved: Int) -> Bool {
-  has_work(plan, saved)
-    or plan.ending is :done
-    or not can_go_on(power.charge, power, plan.first - saved)
+  has_work(plan, saved) or plan.ending is :done or not can_go_on(power.charge, power, plan, saved)
 }
 
 // Reports don't drain a station either. One with nothing to do sleeps, and a rest is only cut
@@ -110,7 +152,7 @@ pub spec fn sleeps_enough(plan: Plan, power: Power, saved: Int) -> Bool {
 // The charge didn't shorten the burst, or the store was full.
 pub spec fn has_full_burst(plan: Plan, power: Power, progress: Progress, window: Window) -> Bool {
   plan.count > 0
-    and (plan.count == most_blocks(progress.saved, plan.first, progress.total, window)
+    and (plan.count == most_blocks(progress.saved, plan.first, plan.kept, progress.total, window)
       or power.charge + power.costs.report >= power.capacity)
 }
 
@@ -118,10 +160,12 @@ pub spec fn has_full_burst(plan: Plan, power: Power, progress: Progress, window:
 // else all that it can store.
 spec fn full_charge(plan: Plan, power: Power, progress: Progress, window: Window) -> Int {
   costs = power.costs
-  received = plan.first + plan.count
+  received = plan.end()
+  past_gap = plan.kept.past(plan.kept.gap_after(plan.count))
   saved = if plan.ending is :save { received } else { progress.saved }
-  count = max(1, most_blocks(saved, received, progress.total, window))
-  for_burst = count * costs.block + costs.save + (received + count - saved) * costs.save_per_block
+  count = max(1, most_blocks(saved, received, past_gap, progress.total, window))
+  held = received - saved + past_gap.held_before(64) + count
+  for_burst = count * costs.block + costs.save + held * costs.save_per_block
   min(power.reserve + 2 * costs.report + for_burst, power.capacity)
 }
 
@@ -151,7 +195,7 @@ pub spec fn waits_out_the_dark(plan: Plan, power: Power, saved: Int, slept: Seco
   slept < day
     or has_work(plan, saved)
     or plan.sleep == day
-    or can_go_on(on_waking - power.costs.report, power, plan.first - saved)
+    or can_go_on(on_waking - power.costs.report, power, plan, saved)
     or (power.harvest > 0 and on_waking >= power.capacity)
 }
 
@@ -174,7 +218,7 @@ pub spec fn gains_by_resting(plan: Plan, power: Power, saved: Int) -> Bool {
   next_charge = min(power.charge + gathered, power.capacity) - power.costs.report
   has_work(plan, saved)
     or power.harvest == 0
-    or can_go_on(next_charge, power, plan.first - saved)
+    or can_go_on(next_charge, power, plan, saved)
     or gathered >= 2 * power.costs.report
     or plan.sleep == day
 }
@@ -193,24 +237,29 @@ pub fn worth_keeping(power: Power, unsaved: Blocks) -> Blocks {
   (spare - costs.save) / costs.save_per_block
 }
 
-// The next burst's size, if there were no shortage of energy.
+// The next burst's size, if there were no shortage of energy. It only reaches as far as a map does,
+// so that the station can report whatever arrives.
 fn Progress.room(self, window: Window) -> Blocks {
-  max(0, min(min(window - @unsaved(), @total - @received), max_burst))
+  reach = min(min(window - @unsaved(), @total - @received), block_maps.width)
+  max(0, min(reach - @past_gap.count_before(reach), max_burst))
 }
 
-// A station waits for a burst until it could report again too, unless its store is too small.
-fn spares_a_report(power: Power) -> Bool {
+// A station waits for a burst until it could report again too, unless its store is too small. With
+// no gap it can make room by saving what it holds, but blocks past a gap can't be saved yet.
+fn spares_a_report(power: Power, progress: Progress) -> Bool {
   costs = power.costs
-  power.capacity - power.reserve >= 2 * costs.report + costs.to_receive(1) + costs.to_save(1)
+  to_save = if progress.past_gap.is_empty() { 1 } else { progress.held() + 1 }
+  power.capacity - power.reserve >= 2 * costs.report + costs.to_receive(1) + costs.to_save(to_save)
 }
 
 // The charge that a station has to report to be given `count` more blocks, or with none, a save.
 fn charge_needed(power: Power, progress: Progress, count: Blocks) -> Int {
-  require count <= progress.total - progress.received
+  require count <= progress.missing()
 
   costs = power.costs
-  next_report = if count > 0 and spares_a_report(power) { costs.report } else { 0 }
-  power.reserve + costs.to_receive(count) + costs.to_save(progress.unsaved() + count) + next_report
+  if count == 0 { return power.reserve + costs.to_save(progress.unsaved()) }
+  next_report = if spares_a_report(power, progress) { costs.report } else { 0 }
+  power.reserve + costs.to_receive(count) + costs.to_save(progress.held() + count) + next_report
 }
 
 // The most blocks that a station can receive and save, and still have `next_report` left for that.
@@ -221,7 +270,7 @@ fn burst_size(
   next_report: Microjoules,
 ) -> Blocks {
   costs = power.costs
-  set_aside = power.reserve + next_report + costs.save + progress.unsaved() * costs.save_per_block
+  set_aside = power.reserve + next_report + costs.save + progress.held() * costs.save_per_block
   if power.charge < set_aside { return 0 }
   min((power.charge - set_aside) / (costs.block + costs.save_per_block), progress.room(window))
 }
@@ -258,7 +307,12 @@ fn time_to_recharge(power: Power, charge: Int, progress: Progress, window: Windo
 
   // The smallest stores are left to fill, since a report takes most of what they hold.
   for_full_burst = power.costs.report + charge_needed(power, progress, room)
-  goal = if spares_a_report(power) { min(for_full_burst, power.capacity) } else { power.capacity }
+  goal = if spares_a_report(power, progress) {
+    min(for_full_burst, power.capacity)
+  } else {
+    power.capacity
+  }
+
   if charge >= goal { return 0 }
   if power.harvest == 0 { return none }
   (goal - charge).ceil_div(power.harvest)
@@ -267,11 +321,11 @@ fn time_to_recharge(power: Power, charge: Int, progress: Progress, window: Windo
 // Each save has a cost of its own, so it waits for more blocks, if those will come soon. Returns
 // the time until they do, or none if a burst of `count` has to be saved at once.
 fn rest_unsaved(power: Power, progress: Progress, window: Window, count: Blocks) -> Seconds? {
-  require count <= progress.total - progress.received
+  require count <= progress.missing()
   require power.costs.to_receive(count) <= power.charge
 
-  after_burst = Progress { ..progress, received: progress.received + count }
-  if not spares_a_report(power) or after_burst.room(window) == 0 { return none }
+  after_burst = progress.after_burst(count)
+  if not spares_a_report(power, progress) or after_burst.room(window) == 0 { return none }
   charge = power.charge - power.costs.to_receive(count)
   seconds = try time_to_recharge(power, charge, after_burst, window)
   if seconds <= hour { seconds } else { none }
@@ -282,10 +336,17 @@ pub fn plan(power: Power, progress: Progress, window: Window, slept: Seconds = 0
   claim spares_reserve(result, power, progress.saved)
   claim can_save_burst(result, power, progress.saved)
 
-  // The burst leaves no gap, and stays inside the update and the window.
-  claim result.first == progress.received and result.first + result.count <= progress.total
-  claim if result.count > 0 { result.first + result.count - progress.saved <= window }
+  // The burst begins at the first gap, and stays inside the update, the window and a map's reach.
+  claim result.first == progress.received and result.kept == progress.past_gap
+  claim result.end() <= progress.total
+  claim every block: Int {
+    if result.sends(block) {
+      block - progress.saved < window and block - result.first <= 63
+    }
+  }
+
   claim result.count <= max_burst
+  claim if result.ending is :save { has_work(result, progress.saved) }
   claim (result.ending is :done) == (progress.saved == progress.total)
 
   claim uses_its_charge(result, power, progress, window)
@@ -296,25 +357,25 @@ pub fn plan(power: Power, progress: Progress, window: Window, slept: Seconds = 0
   claim wakes_in_time(result, power, progress, window, slept)
 
   // The last blocks of a window, or of the update, are saved at once.
-  spec end = result.first + result.count
-  claim if result.count > 0 and (end == progress.total or end - progress.saved == window) {
+  spec end = result.end()
+  claim if result.count > 0 and (end == progress.total or end - progress.saved >= window) {
     result.ending is :save
   }
 
-  first = progress.received
+  (first, kept) = (progress.received, progress.past_gap)
   if progress.is_complete() {
-    return Plan { first, count: 0, ending: :done, sleep: sleep_when_done }
+    return Plan { first, count: 0, ending: :done, sleep: sleep_when_done, kept }
   }
 
-  next_report = if spares_a_report(power) { power.costs.report } else { 0 }
+  next_report = if spares_a_report(power, progress) { power.costs.report } else { 0 }
   sparing = burst_size(power, progress, window, next_report)
   if sparing > 0 and rest_unsaved(power, progress, window, sparing) is some(sleep) {
-    return Plan { first, count: sparing, ending: :rest, sleep }
+    return Plan { first, count: sparing, ending: :rest, sleep, kept }
   }
 
   // No report comes between this burst and its save, so it keeps nothing for one.
   count = if sparing > 0 { burst_size(power, progress, window, 0) } else { 0 }
-  after_burst = Progress { ..progress, received: first + count }
+  after_burst = progress.after_burst(count)
   charge = power.charge - power.costs.to_receive(count)
 
   // It saves even with no burst. The sun that was expected didn't come, and more reports would use
@@ -330,7 +391,7 @@ pub fn plan(power: Power, progress: Progress, window: Window, slept: Seconds = 0
   is_dark_spell = slept >= day and not is_full_burst(power, progress, window, count)
   longest = longest_rest(power, left, is_dark_spell)
   sleep = min(time_to_recharge(power, left, after, window) else longest, longest)
-  Plan { first, count, ending: if saves { :save } else { :rest }, sleep }
+  Plan { first, count, ending: if saves { :save } else { :rest }, sleep, kept }
 }
 
 // How long a station has been told to sleep since its last full burst, once it has had this plan.

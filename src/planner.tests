@@ -146,3 +146,56 @@ test "a full store that pays for a block and its save gets one, even with no rep
   small = Power { ..in_sun(1062), capacity: 1067 }
   expect plan(small, at(0, 0), 8) == Plan { first: 0, count: 1, ending: :save, sleep: 34 }
 }
+
+// ## Gaps
+
+// It has `unsaved` blocks before its gap, and those of the map past it.
+fn with_gap(unsaved: Int, bits: u64, total: Int = 100) -> Progress {
+  Progress { saved: 0, received: unsaved, total, past_gap: BlockMap { bits } }
+}
+
+fn outline(plan: Plan) -> (Int, Ending, Int) { (plan.count, plan.ending, plan.sleep) }
+
+test "a burst fills the window, or ends the update, if it leaves nothing missing there" {
+  expect outline(plan(in_sun(9000), with_gap(2, 0b1_0110), 8)) == (3, :save, 0)
+  expect outline(plan(in_sun(9000), with_gap(2, 0b1_0110, total: 7), 8)) == (2, :save, 0)
+
+  // The window has shrunk, and what the station holds beyond it is kept.
+  expect plan(in_sun(9000), with_gap(0, 0b1011_1110), 4)
+    == Plan { first: 0, count: 1, ending: :save, sleep: 0, kept: BlockMap { bits: 0b1011_1110 } }
+}
+
+test "a burst goes no more than 63 blocks past the gap" {
+  expect outline(plan(in_sun(9000), with_gap(0, (1 << 63) - 2), 200)) == (2, :rest, 0)
+}
+
+test "a burst leaves enough to save the blocks on both sides of the gap, to the microjoule" {
+  // Saving the 3 before it and the 4 past it adds 14 to the 1,067 that one block needs.
+  for (charge, count) in [(1080, 0), (1081, 1), (1092, 1), (1093, 2)] {
+    expect plan(in_sun(charge), with_gap(3, 0b1111_0000), 20).count == count
+  }
+}
+
+test "with no burst, only the blocks before a gap are saved, and with none there's no save" {
+  expect outline(plan(in_dark(1056), with_gap(3, 0b110), 8)) == (0, :save, hour)
+  expect outline(plan(in_dark(1055), with_gap(3, 0b110), 8)) == (0, :rest, hour)
+  expect outline(plan(in_dark(1056), with_gap(0, 0b110), 8)) == (0, :rest, hour)
+}
+
+test "a rest is planned as if the burst will arrive whole" {
+  // It then has 1,065, and needs 1,106 to report, get the three that are left, save and report.
+  expect outline(plan(in_sun(1075), with_gap(0, 0b10_1110), 8)) == (1, :rest, 21)
+
+  // Saving four blocks leaves 1,007. The next window lacks three, and all four have to be saved.
+  expect outline(plan(in_sun(1075), with_gap(0, 0b10_1110), 4)) == (1, :save, 46)
+}
+
+test "a store that's too small to close a gap and spare a report does without the report" {
+  // A report, the block, a save of five and another report take 1,080.
+  for (capacity, expected) in [(1080, (0, Ending.rest, 5)), (1079, (1, Ending.save, 40))] {
+    expect outline(plan(Power { ..in_sun(1070), capacity }, with_gap(0, 0b1_1110), 8)) == expected
+  }
+
+  expect outline(plan(Power { ..in_sun(1069), capacity: 1079 }, with_gap(0, 0b1_1110), 8))
+    == (0, :rest, 5)
+}
