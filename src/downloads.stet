@@ -1,6 +1,7 @@
 // Where the energy of one station's download went. The server can't measure that, so it prices
 // each plan at the costs that it was made for, once the next report shows how it turned out.
 import server/store
+import ./block_maps
 import ./energy { Blocks, Costs, Microjoules }
 import ./planner { Plan, Progress }
 
@@ -25,7 +26,7 @@ pub type Download {
 
   // Blocks that are gone count as neither useful nor unsaved.
   claim if @progress.saved == 0 { @useful == 0 }
-  claim if @progress.received == @progress.saved { @unsaved == 0 }
+  claim if @progress.received == @progress.saved and @progress.past_gap.is_empty() { @unsaved == 0 }
 
 pub Download is store.Row
 
@@ -61,11 +62,39 @@ pub spec fn is_charged_once(
   now: Download,
 ) -> Bool {
   listening = if attempt is :unheard { 0 } else { plan.count * costs.block }
-  to_write = was.progress.received - was.progress.saved + plan.count
+  to_write = was.progress.unsaved() + was.progress.past_gap.gap_after(plan.count)
   may_have_saved =
     now.progress.saved > was.progress.saved or (plan.ending is :save and attempt is not :unheard)
   saving = if may_have_saved { costs.save + to_write * costs.save_per_block } else { 0 }
   listening <= (now.spent - now.reporting) - (was.spent - was.reporting) <= listening + saving
+}
+
+// Blocks that a station still has: `earlier` ones that it held before a plan, and the `latest` from
+// that plan's burst.
+data Tally { earlier: Size, latest: Size }
+
+// As if it had lost none of those before `end`, from a burst of `listened`.
+fn tally_before(before: Progress, listened: Blocks, end: Size) -> Tally {
+  reach = max(end - before.received, 0)
+  past_gap = before.past_gap.count_before(reach)
+  Tally {
+    earlier: (end - before.saved).clamp(0, before.unsaved()) + past_gap,
+    latest: min(reach - past_gap, listened),
+  }
+}
+
+// Those that it has afterward, on both sides of any gap.
+fn tally_kept(before: Progress, listened: Blocks, after: Progress) -> Tally {
+  var kept = tally_before(before, listened, after.received)
+  for offset in 0..block_maps.width {
+    if not after.past_gap.has(offset) { continue }
+    without = tally_before(before, listened, after.received + offset)
+    with_it = tally_before(before, listened, after.received + offset + 1)
+    kept.earlier += with_it.earlier - without.earlier
+    kept.latest += with_it.latest - without.latest
+  }
+
+  kept
 }
 
 // Counts the plan that was made at the current progress, and moves on to `after`.
@@ -87,10 +116,10 @@ pub inline fn Download.settle(
 
   before = @progress
   listened = if attempt is :unheard { 0 } else { plan.count }
-  arrived = (after.received - before.received).clamp(0, listened)
-  held = before.unsaved() + arrived
-  kept = (after.received - before.saved).clamp(0, held)
-  newly_saved = (after.saved - before.saved).clamp(0, kept)
+  kept = tally_kept(before, listened, after)
+  before_gap = tally_before(before, listened, after.received)
+  savable = before_gap.earlier + before_gap.latest
+  newly_saved = (after.saved - before.saved).clamp(0, savable)
 
   // A save that took is priced by what it wrote, and one that didn't by what it had to write.
   good_save = costs.to_save(newly_saved)
@@ -99,20 +128,23 @@ pub inline fn Download.settle(
   } else {
     match attempt {
       :unheard => 0
-      :followed => costs.to_save(held)
-      :lost_memory => costs.to_save(before.unsaved() + listened)
+      :followed => costs.to_save(max(before.unsaved(), savable))
+      :lost_memory => costs.to_save(before.after_burst(listened).unsaved())
     }
   }
 
-  in_memory = @unsaved + costs.to_receive(arrived)
-  for_kept = if kept == 0 { 0 } else { share(in_memory, kept, held) }
-  for_saved = if newly_saved == 0 { 0 } else { share(for_kept, newly_saved, kept) }
+  // The latest blocks go at their own price, and earlier ones at their average.
+  for_earlier = if kept.earlier == 0 { 0 } else { share(@unsaved, kept.earlier, before.held()) }
+  for_kept = for_earlier + costs.to_receive(kept.latest)
+  for_savable =
+    share(for_earlier, before_gap.earlier, kept.earlier) + costs.to_receive(before_gap.latest)
+  for_saved = if newly_saved == 0 { 0 } else { share(for_savable, newly_saved, savable) }
   still_useful = share(@useful, min(after.saved, before.saved), before.saved)
 
   @spent += costs.to_receive(listened) + good_save + failed_save
-  @wasted += costs.to_receive(listened - arrived)
+  @wasted += costs.to_receive(listened - kept.latest)
     + failed_save
-    + (in_memory - for_kept)
+    + (@unsaved - for_earlier)
     + (@useful - still_useful)
   @useful = still_useful + for_saved + good_save
   @unsaved = for_kept - for_saved

@@ -1,3 +1,5 @@
+import ./block_maps { BlockMap }
+
 const costs = Costs { block: 10, save: 50, save_per_block: 2, report: 5 }
 
 fn at(saved: Int, received: Int) -> Progress { Progress { saved, received, total: 100 } }
@@ -9,8 +11,10 @@ fn Download.after(
   ending: planner.Ending,
   attempt: Attempt,
   progress: Progress,
+  block_cost: Int = costs.block,
 ) -> (i128, i128, i128) {
-  @settle(Plan { first: @progress.received, count, ending, sleep: 0 }, costs, attempt, progress)
+  plan = Plan { first: @progress.received, count, ending, sleep: 0, kept: @progress.past_gap }
+  @settle(plan, Costs { ..costs, block: block_cost }, attempt, progress)
   (@useful, @wasted, @unsaved)
 }
 
@@ -65,4 +69,53 @@ test "blocks that are given up are waste, at their own price if they're the late
   download.settle(Plan { first: 2, count: 3, ending: :rest, sleep: 0 }, dearer, :followed, at(0, 4))
   expect (download.wasted, download.unsaved) == (40, 100)
   expect download.after(0, :rest, :followed, at(0, 3)) == (0, 65, 75)
+}
+
+// ## Gaps
+
+fn with_gap(saved: Int, received: Int, bits: u64) -> Progress {
+  Progress { ..at(saved, received), past_gap: BlockMap { bits } }
+}
+
+// It listened for blocks 0 to 7, and lost 0 and 4.
+fn with_two_gaps() -> Download {
+  var download = Download(at(0, 0))
+  expect download.after(8, :save, :followed, with_gap(0, 0, 0b1110_1110)) == (0, 20, 60)
+  download
+}
+
+test "blocks past a gap are unsaved until a save reaches them" {
+  var download = with_two_gaps()
+  expect download.after(2, :save, :unheard, with_gap(0, 0, 0b1110_1110)) == (0, 20, 60)
+  expect download.after(2, :save, :followed, with_gap(4, 4, 0b1110)) == (40 + 58, 30, 30)
+  expect download.after(1, :save, :followed, at(8, 8)) == (80 + 2 * 58, 30, 0)
+}
+
+test "blocks past a gap are waste once they're dropped" {
+  var download = with_two_gaps()
+  expect download.after(0, :rest, :followed, with_gap(0, 0, 0b0010_1010)) == (0, 50, 30)
+  expect download.after(1, :rest, :followed, at(0, 2)) == (0, 70, 20)
+}
+
+test "a save that fails, or that a restart cuts short, is priced up to the first gap" {
+  var download = with_two_gaps()
+  if each(true, false) {
+    expect download.after(2, :save, :followed, with_gap(0, 4, 0b1110)) == (0, 30 + 58, 70)
+  } else {
+    expect download.after(1, :save, :lost_memory, at(0, 0)) == (0, 90 + 58, 0)
+  }
+}
+
+test "on both sides of a gap, the latest blocks go at their own price" {
+  var download = with_two_gaps()
+
+  // Blocks 0 and 8 arrive at the new price, and 4 is lost again.
+  expect download.after(3, :save, :followed, with_gap(4, 4, 0b1_1110), block_cost: 40)
+    == (40 + 30 + 58, 20 + 40, 30 + 40)
+}
+
+test "blocks that a saved position has gone back from are still unsaved" {
+  var download = Download(at(8, 8))
+  expect download.after(3, :rest, :followed, at(8, 11)) == (0, 0, 30)
+  expect download.after(0, :rest, :followed, with_gap(6, 6, 0b1_0100)) == (0, 10, 20)
 }

@@ -63,8 +63,8 @@ spec fn State.has_account_for(self, id: StationId, last: Exchange) -> Bool {
   download = @downloads.row(key_of(last)) else return false
   last.stamp.station == id
     and download.progress == last.progress
-    and last.plan.first == last.progress.received
-    and last.plan.first + last.plan.count <= last.progress.total
+    and (last.plan.first, last.plan.kept) == (last.progress.received, last.progress.past_gap)
+    and last.plan.end() <= last.progress.total
     and download.restarts <= last.stamp.boot
     and download.spent <= most_spent(last.stamp)
 }
@@ -72,7 +72,8 @@ spec fn State.has_account_for(self, id: StationId, last: Exchange) -> Bool {
 // A station's earlier downloads are either whole or all waste, and it has no later ones.
 spec fn State.is_in_order(self, key: DownloadKey, download: Download) -> Bool {
   last = @stations.row(key.1)?.last else return false
-  is_closed = download.progress.is_complete() or download.progress.received == 0
+  progress = download.progress
+  is_closed = progress.is_complete() or (progress.received == 0 and progress.past_gap.is_empty())
   key == key_of(last) or (key.2 < last.download and is_closed)
 }
 
