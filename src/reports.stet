@@ -1,4 +1,5 @@
 // What a station tells the server.
+import ./block_maps { BlockMap }
 import ./energy { Blocks, Power }
 import ./planner { Window }
 import ./roster { StationId }
@@ -20,6 +21,9 @@ pub data Report {
   unsaved: u16,      // how many blocks after that are in working memory
   buffer: Window,    // how many blocks its working memory can hold
   power: Power,
+
+  // The other blocks in working memory, counted from the first that's missing.
+  past_gap: BlockMap = BlockMap {},
 }
 
 // Why a station's own report gets no plan.

@@ -1,5 +1,6 @@
 // What the server remembers of one station, and how it answers that station's reports.
 import server/store
+import ./block_maps
 import ./energy { Costs }
 import ./failures { History }
 import ./planner { Plan, Progress, Seconds }
@@ -50,38 +51,53 @@ pub spec fn was_sent(station: Station, boot: u32, update: UpdateId, block: Int) 
   last = station.last else return false
   last.stamp.boot == boot
     and last.update == update
-    and last.progress.saved <= block < last.plan.first + last.plan.count
+    and last.progress.saved <= block
+    and (block < last.plan.end() or last.plan.keeps(block))
+}
+
+// Whether the report says that this block is in working memory.
+spec fn names(report: Report, block: Int) -> Bool {
+  gap = report.saved + report.unsaved
+  report.saved <= block < gap or has_bit(report.past_gap.bits, block - gap)
+}
+
+// All the blocks that it names are on record as sent, in plans that it followed.
+spec fn is_in_step(station: Station, report: Report, update: Manifest) -> Bool {
+  last = station.last else return false
+  report.update == update.id and not is_after_restart(station, report) and every block: Int {
+    if names(report, block) {
+      block < update.blocks
+        and was_sent(station, report.stamp.boot, update.id, block)
+        and (report.followed == last.stamp.sequence or not last.plan.sends(block))
+    }
+  }
 }
 
 // A plan skips no block, unless the station has saved it, or holds it and got it in this boot.
 spec fn leaves_no_gap(plan: Plan, station: Station, report: Report, update: Manifest) -> Bool {
   saved = saved_position(report, update)
   held = if report.update == update.id { report.saved + report.unsaved } else { 0 }
-  saved <= plan.first <= held
-    and every block in saved..plan.first { was_sent(station, report.stamp.boot, update.id, block) }
+  saved <= plan.first <= held and every block: Int {
+    if saved <= block < plan.first or plan.keeps(block) {
+      names(report, block) and was_sent(station, report.stamp.boot, update.id, block)
+    }
+  }
 }
 
 pub spec fn is_safe(plan: Plan, station: Station, report: Report, update: Manifest) -> Bool {
   saved = saved_position(report, update)
+  starts_from_saved = plan.first == saved and plan.kept.is_empty()
   planner.spares_reserve(plan, report.power, saved)
     and planner.can_save_burst(plan, report.power, saved)
-    and (plan.first == saved or not is_after_restart(station, report))
+    and (starts_from_saved or not is_after_restart(station, report))
+    and (starts_from_saved or is_in_step(station, report, update))
     and leaves_no_gap(plan, station, report, update)
-    and plan.first + plan.count <= update.blocks
-    and (plan.count == 0 or plan.first + plan.count - saved <= report.buffer)
+    and plan.end() <= update.blocks
+    and (every block: Int {
+      if plan.sends(block) { block - saved < report.buffer }
+    })
+    and (plan.ending is not :save or planner.has_work(plan, saved))
     and (plan.ending is :done) == (saved == update.blocks)
-}
-
-// Its working memory is just what the record says that it could be, after following plans.
-spec fn is_in_step(station: Station, report: Report, update: Manifest) -> Bool {
-  last = station.last else return false
-  held = report.saved + report.unsaved
-  report.update == update.id
-    and not is_after_restart(station, report)
-    and held <= update.blocks
-    and (report.followed == last.stamp.sequence or held <= last.plan.first)
-    and was_sent(station, report.stamp.boot, update.id, report.saved)
-    and was_sent(station, report.stamp.boot, update.id, held - 1)
 }
 
 // A plan that did nothing, or that always started again from the saved position, would be safe.
@@ -124,26 +140,46 @@ pub spec fn is_well_paced(before: Station, after: Station, report: Report) -> Bo
 // For a count that goes up by a few for each report, and so can't be filled in practice.
 pub fn one_more(count: Int) -> Int { count.checked_add(1) else panic("a count has reached 2^63") }
 
+// Whether the station may have this block in working memory, if it has all those before `end`.
+fn Exchange.allows(self, block: Size, end: Size) -> Bool {
+  @progress.saved <= block and (block < end or @plan.kept.has(block - @plan.first))
+}
+
 // Working memory only counts if it's from this boot, and holds blocks that the server sent. A
 // station that never heard the last plan has none of its burst, whatever else it may hold there.
 fn Station.trusts_working_memory(self, report: Report) -> Bool {
   last = @last else return false
-  heard = if report.followed == last.stamp.sequence { last.plan.count } else { 0 }
-  report.stamp.boot == last.stamp.boot
-    and report.followed != 0
-    and report.update == last.update
-    and report.saved >= last.progress.saved
-    and report.saved + report.unsaved <= last.plan.first + heard
+  if report.stamp.boot != last.stamp.boot or report.followed == 0 { return false }
+  if report.update != last.update { return false }
+
+  end = if report.followed == last.stamp.sequence { last.plan.end() } else { last.plan.first }
+  gap = report.saved + report.unsaved
+  if report.unsaved > 0 and report.saved < last.progress.saved { return false }
+  for block in max(report.saved, end)..gap {
+    if not last.allows(block, end) { return false }
+  }
+
+  for offset in 0..block_maps.width {
+    if report.past_gap.has(offset) and not last.allows(gap + offset, end) { return false }
+  }
+
+  true
 }
 
 fn Station.progress(self, report: Report, update: Manifest) -> Progress fails Refusal {
+  Report { saved, unsaved, past_gap, power, .. } = report
   total = update.blocks
   if report.update != update.id { return Progress { saved: 0, received: 0, total } }
-  if report.saved > total { fail :past_end }
-  fits = report.saved + report.unsaved <= total
-  unsaved = if fits and @trusts_working_memory(report) { report.unsaved } else { 0 }
-  received = report.saved + planner.worth_keeping(report.power, unsaved)
-  Progress { saved: report.saved, received, total }
+  if saved > total { fail :past_end }
+  received = saved + unsaved
+  fits = received <= total and past_gap.ends_by(total - received)
+  if not (fits and @trusts_working_memory(report)) {
+    return Progress { saved, received: saved, total }
+  }
+
+  kept = planner.worth_keeping(power, unsaved)
+  if kept < unsaved { return Progress { saved, received: saved + kept, total } }
+  Progress { saved, received, total, past_gap }
 }
 
 // Several restarts between two reports count as one failure, since only the first could lose any
@@ -176,7 +212,7 @@ pub fn Station.answer(edit self, report: Report, update: Manifest, now: Moment) 
   claim if succeeds {
     every boot: u32, id: UpdateId, block: Int {
       if was_sent(self, boot, id, block) and not was_sent(old self, boot, id, block) {
-        boot == report.stamp.boot and id == update.id and 0 <= block - result.first < result.count
+        boot == report.stamp.boot and id == update.id and result.sends(block)
       }
     }
   }
