@@ -36,9 +36,10 @@ fn is_answered(report: Fields, radio_name: Str = "radio") -> Bool {
 // ## Who gets an answer
 
 test "a stranger gets no reply, and nor does a report with any byte changed" {
+  map: u64? = each(none, some(0))
   with_server(() => {
-    expect send(Fields { station: 7 }) == Heard {}
-    whole = Fields {}.datagram()
+    expect send(Fields { station: 9, map }) == Heard {}
+    whole = Fields { map }.datagram()
     for at in 0..whole.size {
       var changed = copy whole
       changed[at] ^= 2
@@ -48,6 +49,17 @@ test "a stranger gets no reply, and nor does a report with any byte changed" {
     expect send_bytes("radio", whole[1..]).is_empty()
     expect send_bytes("radio", whole + [0]).is_empty()
     expect is_answered(Fields {})
+  })
+}
+
+test "a report of one kind with the other's size gets no reply" {
+  with_server(() => {
+    for (report, kind) in [(Fields {}, 'G'), (Fields { map: 0 }, 'R')] {
+      var message = report.datagram()
+      message.truncate(message.size - 16)
+      message[0] = u8(Int(kind))
+      expect send_bytes("radio", radio.signed(1, message)).is_empty()
+    }
   })
 }
 
@@ -102,6 +114,7 @@ test "a report that makes no sense is refused, and doesn't use up its number" {
       Fields { block_cost: 0 },
       Fields { sequence: 0 },
       Fields { saved: 0xffff_ffff },
+      Fields { map: 1 },
     ] {
       expect send(report) == Heard { refusal: 1 }
     }
@@ -126,6 +139,8 @@ test "an old report gets no reply, whatever it says" {
     Fields { buffer: 0 },
     Fields { block_cost: 0 },
     Fields { saved: 0xffff_ffff },
+    Fields { map: 0 },
+    Fields { map: 1 },
     Fields { update: firmware_id, saved: 22 },
   )
   with_server(() => {
@@ -313,6 +328,119 @@ test "after a day with no full burst, a station rests for up to a day, until it 
     expect plan_for(Fields { ..in_the_dark(27), charge: 451_500 }) == (0, 7, "save", 86_400)
     expect plan_for(Fields { ..in_the_dark(28, 7), charge: 580_000 }) == (7, 32, "save", 3600)
     expect plan_for(in_the_dark(29, 39)) == (39, 0, "rest", 3600)
+  })
+}
+
+// ## Gaps
+
+// It has a full store, and sends G reports.
+const gap_station = Fields { ..snow_station, charge: 597_000, harvest: 400, map: 0 }
+
+fn blocks(from: Int, to: Int) -> List<Int> { List.filled_by(to - from + 1, i => from + i) }
+
+// Returns the blocks that came, and the plan's map and ending, after checking that they agree.
+fn answer_to(report: Fields) -> (List<Int>, u64?, Text) {
+  heard = send(report)
+  plan = heard.plan else panic("there's no plan")
+  expect heard.blocks
+    == plan.burst().map(it => (it, copy long_firmware[it * 256..].first_items(256)))
+  (plan.burst(), plan.map, plan.ending)
+}
+
+// The next report of a station that followed its plan.
+fn Fields.then(self, unsaved: Int, map: u64?) -> Fields {
+  Fields { ..self, sequence: @sequence + 1, followed: @sequence, update: long_id, unsaved, map }
+}
+
+// The station gets its first burst. Returns the report that it sends next.
+fn after_first_burst(station: Int, unsaved: Int, map: u64, buffer: Int = 64) -> Fields {
+  first = Fields { ..gap_station, station, buffer }
+  expect answer_to(first) == (blocks(0, 31), some(0), "rest")
+  first.then(unsaved, map)
+}
+
+fn first_row() -> Text {
+  wait(10s)
+  energy_report(long_id)[0]
+}
+
+const without_3_and_10: u64 = 0x1fff_ff7e
+const without_0: u64 = 0xffff_fffe
+
+test "a G report with an empty map gets the numbers that an R would" {
+  with_server(long_firmware, () => {
+    expect plan_for(gap_station) == (0, 32, "rest", 293)
+    expect plan_for(Fields { ..gap_station, station: 2, map: none }) == (0, 32, "rest", 293)
+  })
+}
+
+test "only the blocks that were lost are sent again, even if the server restarts" {
+  with_server(long_firmware, () => {
+    second = after_first_burst(1, 3, without_3_and_10)
+    expect answer_to(second) == ([3, 10] + blocks(32, 61), some(without_3_and_10), "rest")
+    power_loss()
+    start([])
+    third = second.then(40, 0x3f_fffe)
+    expect answer_to(third) == ([40, 62, 63], some(0x3f_fffe), "save")
+    expect answer_to(Fields { ..third.then(0, 0x2), saved: 62 }).0 == [62] + blocks(64, 94)
+    expect first_row() == "1,downloading,62,118,0,299000,16000,4000,12000,331000"
+  })
+}
+
+test "a block that closes a gap waits until the long save is paid for" {
+  with_server(long_firmware, () => {
+    short = Fields { ..after_first_burst(2, 0, without_0), charge: 442_999, harvest: 0 }
+    expect send(short).plan is some(plan)
+      and (plan.map, plan.count, plan.ending, plan.sleep) == (some(without_0), 0, "rest", 3600)
+    expect answer_to(Fields { ..short.then(0, without_0), charge: 443_000 })
+      == ([0], some(without_0), "save")
+  })
+}
+
+test "no block counts if one was never sent, or after a restart, and the gap can't be named" {
+  with_server(long_firmware, () => {
+    boastful = after_first_burst(3, 3, 0x3fff_fffe)
+    expect answer_to(boastful) == (blocks(0, 31), some(0), "rest")
+    expect send(boastful.then(3, 0x1)) == Heard { refusal: 1 }
+    expect answer_to(Fields { ..after_first_burst(4, 3, without_3_and_10), boot: 2 })
+      == (blocks(0, 7), some(0), "save")
+  })
+}
+
+test "a small store keeps its blocks past a gap, and saves at once with no spare report" {
+  with_server(long_firmware, () => {
+    small = Fields {
+      ..gap_station,
+      station: 6,
+      report_cost: 50_000,
+      capacity: 524_500,
+      charge: 474_500,
+    }
+
+    expect answer_to(small) == (blocks(0, 11), some(0), "save")
+    expect answer_to(small.then(0, 0xffe)) == ([0] + blocks(12, 20), some(0xffe), "save")
+    expect first_row() == "6,downloading,0,118,0,0,4000,44000,100000,148000"
+  })
+}
+
+test "while one block keeps being lost, bursts stop 63 past it" {
+  with_server(long_firmware, () => {
+    second = after_first_burst(7, 0, without_0, buffer: 200)
+    expect answer_to(second) == ([0] + blocks(32, 62), some(without_0), "rest")
+    (up_to_62, up_to_63) = (u64.max_value() / 2 - 1, u64.max_value() - 1)
+    third = second.then(0, up_to_62)
+    expect answer_to(third) == ([0, 63], some(up_to_62), "rest")
+    expect answer_to(third.then(0, up_to_63)) == ([0], some(up_to_63), "rest")
+  })
+}
+
+test "an R report gives up what's past the gap, and shares its sequence with G reports" {
+  with_server(long_firmware, () => {
+    second = after_first_burst(8, 3, without_3_and_10)
+    expect is_answered(second)
+    expect answer_to(second.then(10, none)) == (blocks(10, 41), none, "rest")
+    expect send(second.then(10, 0x2)) == Heard {}
+    expect first_row() == "8,downloading,0,118,0,0,216000,40000,9000,265000"
   })
 }
 

@@ -61,6 +61,14 @@ pub data Plan {
 // Where the first gap is, if the burst arrives whole.
 pub fn Plan.end(self) -> Size { @first + @kept.gap_after(@count) }
 
+// The burst's blocks, in order from 0. Each fills the first gap that those before it leave.
+pub fn Plan.block(self, index: Blocks) -> Size {
+  claim if index < @count { @sends(result) }
+  claim @kept.missing_before(result - @first) == index
+
+  @first + @kept.gap_after(index)
+}
+
 pub spec fn Plan.keeps(self, block: Int) -> Bool { has_bit(@kept.bits, block - @first) }
 
 pub spec fn Plan.sends(self, block: Int) -> Bool { @first <= block < @end() and not @keeps(block) }

@@ -6,14 +6,16 @@ import server/scenarios { udp_connect_to, write_bytes }
 
 pub fn key_of(station: Int) -> [u8; 32] { sha256.sha256("station {station}") }
 
-// Stations 1 to 6 are on the roster.
+// Stations 1 to 8 are on the roster.
 pub fn roster_text() -> Text {
-  List.filled_by(6, i => "{i + 1} {codec.hex(key_of(i + 1))}\n").join("")
+  List.filled_by(8, i => "{i + 1} {codec.hex(key_of(i + 1))}\n").join("")
 }
 
 fn tag(station: Int, message: [u8]) -> List<u8> {
   copy sha256.hmac_bytes(key_of(station), message)[..16]
 }
+
+pub fn signed(station: Int, message: [u8]) -> List<u8> { concat([message, tag(station, message)]) }
 
 // The fields of a report.
 pub data Fields {
@@ -33,6 +35,7 @@ pub data Fields {
   save_cost: Int = 50,
   save_block_cost: Int = 2,
   report_cost: Int = 5,
+  map: u64? = none,  // With one it's a G report, and otherwise an R.
 }
 
 // A station with a real one's costs, which has little to spare and no sun.
@@ -55,7 +58,7 @@ fn Fields.header(self, kind: u8) -> List<u8> {
 }
 
 pub fn Fields.datagram(self) -> List<u8> {
-  var bytes = @header('R')
+  var bytes = @header(if @map is none { 'R' } else { 'G' })
   bytes.put_be32(u32(@followed))
   bytes.put_be64(@update)
   bytes.put_be32(u32(@saved))
@@ -66,10 +69,31 @@ pub fn Fields.datagram(self) -> List<u8> {
     bytes.put_be32(u32(cost))
   }
 
-  bytes + tag(@station, bytes)
+  if @map is some(map) { bytes.put_be64(map) }
+  signed(@station, bytes)
 }
 
-pub data HeardPlan { update: u64, size: Int, first: Int, count: Int, ending: Text, sleep: Int }
+pub data HeardPlan {
+  update: u64,
+  size: Int,
+  first: Int,
+  count: Int,
+  ending: Text,
+  sleep: Int,
+  map: u64?,
+}
+
+// The blocks that a map names, in order.
+pub fn named_by(map: u64?, from: Int) -> List<Int> {
+  List.filled_by(64, i => from + i).filter(it => (((map else 0) >> (it - from)) & 1) == 1)
+}
+
+pub fn HeardPlan.kept(self) -> List<Int> { named_by(@map, @first) }
+
+pub fn HeardPlan.burst(self) -> List<Int> {
+  kept = @kept()
+  copy List.filled_by(@count + kept.size, i => @first + i).filter(it => not kept.has(it))[..@count]
+}
 
 // All that came in answer to a report.
 pub data Heard { plan: HeardPlan? = none, blocks: List<(Int, List<u8>)> = [], refusal: Int? = none }
@@ -92,8 +116,8 @@ fn Heard.add(edit self, report: Fields, datagram: [u8]) {
   expect message[1..13] == report.header(0)[1..]
   var body = cursor.new(message[13..])
   match message[0] {
-    'P' => {
-      expect @plan is none
+    'P' | 'Q' => {
+      expect @plan is none and (message[0] == 'P') == (report.map is none)
       @plan = HeardPlan {
         update: body.be64(),
         size: body.be32(),
@@ -101,6 +125,7 @@ fn Heard.add(edit self, report: Fields, datagram: [u8]) {
         count: body.u8(),
         ending: ["rest", "save", "done"][body.u8()],
         sleep: body.be32(),
+        map: if message[0] == 'Q' { body.be64() } else { none },
       }
     }
     'B' => @blocks.push((body.be32(), copy body.bytes(body.remaining())))
