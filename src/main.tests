@@ -407,6 +407,17 @@ test "no block counts if one was never sent, or after a restart, and the gap can
   })
 }
 
+test "if the reserve rises too far to close a gap, as few blocks are given up as must be" {
+  with_server(long_firmware, () => {
+    cold = Fields { ..after_first_burst(5, 0, without_0), reserve: 563_000 }
+    expect answer_to(cold) == ([0], some(0xf_fffe), "save")
+    expect first_row() == "5,downloading,0,118,0,0,52000,76000,6000,134000"
+
+    // They're written off even if that plan is lost, so naming them makes the others not count.
+    expect answer_to(Fields { ..cold, sequence: 3 }) == ([0, 1], some(0), "rest")
+  })
+}
+
 test "a small store keeps its blocks past a gap, and saves at once with no spare report" {
   with_server(long_firmware, () => {
     small = Fields {

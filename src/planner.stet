@@ -132,6 +132,11 @@ pub spec fn can_afford_save(charge: Int, power: Power, unsaved: Int) -> Bool {
   charge - power.reserve >= power.costs.save + unsaved * power.costs.save_per_block
 }
 
+// Whether this charge pays for the first missing block, and for a save of it and `held` others.
+pub spec fn can_close_gap(charge: Int, power: Power, held: Int) -> Bool {
+  can_afford_save(charge - power.costs.block, power, held + 1)
+}
+
 spec fn can_go_on(charge: Int, power: Power, plan: Plan, saved: Int) -> Bool {
   unsaved = plan.first - saved
   can_afford_a_block(charge, power, unsaved + kept_past_gap(plan))
@@ -147,6 +152,15 @@ pub spec fn has_work(plan: Plan, saved: Int) -> Bool {
 // it has. One that can afford to save its blocks is never told just to sleep on them.
 pub spec fn never_stalls(plan: Plan, power: Power, saved: Int) -> Bool {
   has_work(plan, saved) or plan.ending is :done or not can_go_on(power.charge, power, plan, saved)
+}
+
+// A store that's too small to close a gap and spare a report isn't left waiting for that report.
+pub spec fn suits_a_small_store(plan: Plan, power: Power, saved: Int) -> Bool {
+  held = plan.first - saved + kept_past_gap(plan)
+  plan.kept.is_empty()
+    or can_close_gap(power.capacity - 2 * power.costs.report, power, held)
+    or not can_close_gap(power.charge, power, held)
+    or (plan.ending is :save and has_work(plan, saved))
 }
 
 // Reports don't drain a station either. One with nothing to do sleeps, and a rest is only cut
@@ -243,6 +257,17 @@ pub fn worth_keeping(power: Power, unsaved: Blocks) -> Blocks {
   if costs.to_save(unsaved) <= max(spare, spare_when_full) { return unsaved }
   if unsaved == 0 or spare < costs.to_save(1) { return unsaved }
   (spare - costs.save) / costs.save_per_block
+}
+
+// Blocks past a gap can't be saved until it's closed. If a full store wouldn't pay for the first
+// missing block and a save of everything, no rest would get that sent, so the highest ones go.
+pub fn worth_keeping_past_gap(power: Power, unsaved: Blocks, past_gap: BlockMap) -> BlockMap {
+  costs = power.costs
+  most = max(power.charge, power.capacity - costs.report)
+  spare = most - power.reserve - costs.block - costs.save - (unsaved + 1) * costs.save_per_block
+  if spare < 0 { return BlockMap {} }
+  if past_gap.size() * costs.save_per_block <= spare { return past_gap }
+  past_gap.lowest(spare / costs.save_per_block)
 }
 
 // The next burst's size, if there were no shortage of energy. It only reaches as far as a map does,
@@ -359,6 +384,7 @@ pub fn plan(power: Power, progress: Progress, window: Window, slept: Seconds = 0
 
   claim uses_its_charge(result, power, progress, window)
   claim never_stalls(result, power, progress.saved)
+  claim suits_a_small_store(result, power, progress.saved)
   claim sleeps_enough(result, power, progress.saved)
   claim gains_by_resting(result, power, progress.saved)
   claim waits_out_the_dark(result, power, progress.saved, slept)

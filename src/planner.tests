@@ -199,3 +199,18 @@ test "a store that's too small to close a gap and spare a report does without th
   expect outline(plan(Power { ..in_sun(1069), capacity: 1079 }, with_gap(0, 0b1_1110), 8))
     == (0, :rest, 5)
 }
+
+test "the highest blocks past a gap are only given up if a full store couldn't close it" {
+  // Reporting, getting the block and saving it with 2 before it and 4 past it takes 1,079.
+  past_gap = BlockMap { bits: 0b1011_0010 }
+  for (charge, capacity, bits) in [
+    (1000, 1079, 0b1011_0010),
+    (1000, 1078, 0b0011_0010),
+    (1074, 1078, 0b1011_0010),
+    (1000, 1073, 0b0000_0010),
+    (1000, 1072, 0),
+    (1000, 1000, 0),
+  ] {
+    expect worth_keeping_past_gap(Power { ..in_sun(charge), capacity }, 2, past_gap).bits == bits
+  }
+}

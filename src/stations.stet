@@ -100,6 +100,20 @@ pub spec fn is_safe(plan: Plan, station: Station, report: Report, update: Manife
     and (plan.ending is :done) == (saved == update.blocks)
 }
 
+// A block past a gap that counts is kept, and so isn't sent again, unless not even a full store
+// would pay for closing the gap and saving it with the lower ones.
+spec fn keeps_past_gap(plan: Plan, report: Report) -> Bool {
+  power = report.power
+  most = max(power.charge, power.capacity - power.costs.report)
+  every offset in 0..64 {
+    if has_bit(report.past_gap.bits, offset) {
+      up_to_it = report.unsaved + report.past_gap.held_before(offset) + 1
+      plan.keeps(report.saved + report.unsaved + offset)
+        == planner.can_close_gap(most, power, up_to_it)
+    }
+  }
+}
+
 // A plan that did nothing, or that always started again from the saved position, would be safe.
 pub spec fn makes_progress(plan: Plan, station: Station, report: Report, update: Manifest) -> Bool {
   power = report.power
@@ -109,16 +123,21 @@ pub spec fn makes_progress(plan: Plan, station: Station, report: Report, update:
     or not is_in_step(station, report, update)
     or not planner.can_afford_save(max(power.charge, when_full), power, report.unsaved)
 
-  // If blocks that it already holds are all that's in the way, sunshine will get them saved.
+  // If blocks that it already holds are all that's in the way, sunshine will get them saved, or
+  // will pay for the first block of their gap.
+  held = plan.first - saved + planner.kept_past_gap(plan)
   is_never_stuck = planner.has_work(plan, saved)
     or plan.ending is :done
     or not planner.can_afford_a_block(power.charge, power, 0)
     or (plan.first > saved and planner.can_afford_save(when_full, power, plan.first - saved))
+    or (not plan.kept.is_empty() and planner.can_close_gap(when_full, power, held))
 
   planner.never_stalls(plan, power, saved)
     and planner.sleeps_enough(plan, power, saved)
     and planner.gains_by_resting(plan, power, saved)
+    and planner.suits_a_small_store(plan, power, saved)
     and keeps_its_blocks
+    and (keeps_past_gap(plan, report) or not is_in_step(station, report, update))
     and is_never_stuck
 }
 
@@ -179,7 +198,8 @@ fn Station.progress(self, report: Report, update: Manifest) -> Progress fails Re
 
   kept = planner.worth_keeping(power, unsaved)
   if kept < unsaved { return Progress { saved, received: saved + kept, total } }
-  Progress { saved, received, total, past_gap }
+  kept_past_gap = planner.worth_keeping_past_gap(power, unsaved, past_gap)
+  Progress { saved, received, total, past_gap: kept_past_gap }
 }
 
 // Several restarts between two reports count as one failure, since only the first could lose any
