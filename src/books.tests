@@ -5,9 +5,8 @@ import ./state { Entry, Status }
 
 // What a station has really spent, since it was set up.
 pub data Meter {
-  on_plans: Int = 0,   // on listening and saving, however that turned out
-  on_saved: Int = 0,   // the part of that which got blocks into permanent memory
-  in_memory: Int = 0,  // the part that went on the blocks that are now in working memory
+  on_plans: Int = 0,  // on listening and saving, however that turned out
+  on_saved: Int = 0,  // the part of that which got blocks into permanent memory
   reports: Int = 0,
   reports_before_boot: Int = 0,
 }
@@ -46,10 +45,18 @@ fn saved_of(plan: HeardPlan, report: Fields) -> Int {
   if report.update == plan.update { report.saved } else { 0 }
 }
 
+// The blocks that a plan leaves in working memory, before its burst.
+fn kept_by(plan: HeardPlan, report: Fields) -> List<Int> {
+  saved = saved_of(plan, report)
+  List.filled_by(plan.first - saved, i => saved + i) + plan.kept()
+}
+
 // What the plan costs if every block arrives and nothing goes wrong.
 fn Answered.full_price(self) -> Int {
   report = @sent.report
-  to_write = @plan.first + @plan.count - saved_of(@plan, report)
+  held = kept_by(@plan, report) + @plan.burst()
+  var to_write = 0
+  while held.has(saved_of(@plan, report) + to_write) { to_write += 1 }
   save = if @plan.ending == "save" {
     report.save_cost + to_write * report.save_block_cost
   } else {
@@ -68,13 +75,15 @@ pub fn Books.is_new(self, sent: Sent) -> Bool {
   sent.meter.reports > (@last?.sent.meter.reports else 0)
 }
 
-// The energy that's still unsaved, if the station keeps this many blocks of its working memory. The
+// The energy that's still unsaved, if the station keeps these blocks of its working memory. The
 // latest burst's go at their own price, and earlier ones at their average.
-fn Account.price_of_kept(self, kept: Int, last: Answered, sent: Sent) -> Int {
-  if kept == 0 { return 0 }
-  earlier = last.plan.first - sent.report.saved
-  if kept < earlier { return @unsaved * kept / earlier }
-  sent.meter.in_memory - (sent.report.unsaved - kept) * last.sent.report.block_cost
+fn Account.price_of_kept(self, kept: [Int], last: Answered, saved: Int) -> Int {
+  earlier = kept_by(last.plan, last.sent.report)
+  for_latest = kept.count(it => not earlier.has(it)) * last.sent.report.block_cost
+  if earlier.is_empty() { return for_latest }
+  now_saved = earlier.count(it => it < saved)
+  not_lost = now_saved + earlier.count(it => kept.has(it))
+  for_latest + @unsaved * not_lost / earlier.size - @unsaved * now_saved / earlier.size
 }
 
 // Counts what the station did between the last report that was answered and this one.
@@ -99,7 +108,7 @@ fn Account.settle(edit self, last: Answered, sent: Sent, plan: HeardPlan) {
 
   @on_plans += if is_priced_in_full { last.full_price() } else { paid }
   @useful = if @status is :abandoned or saved == 0 { 0 } else { @useful + newly_useful }
-  @unsaved = @price_of_kept(plan.first - saved_of(plan, sent.report), last, sent)
+  @unsaved = @price_of_kept(kept_by(plan, sent.report), last, saved)
   @restarts += restarts
 }
 

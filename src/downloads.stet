@@ -97,6 +97,13 @@ fn tally_kept(before: Progress, listened: Blocks, after: Progress) -> Tally {
   kept
 }
 
+// Blocks from before the latest burst go at their average price.
+fn Download.price_of(self, earlier: Size) -> Total {
+  require earlier <= @progress.held()
+
+  if earlier == 0 { 0 } else { share(@unsaved, earlier, @progress.held()) }
+}
+
 // Counts the plan that was made at the current progress, and moves on to `after`.
 pub inline fn Download.settle(
   edit self,
@@ -133,11 +140,9 @@ pub inline fn Download.settle(
     }
   }
 
-  // The latest blocks go at their own price, and earlier ones at their average.
-  for_earlier = if kept.earlier == 0 { 0 } else { share(@unsaved, kept.earlier, before.held()) }
+  for_earlier = @price_of(kept.earlier)
   for_kept = for_earlier + costs.to_receive(kept.latest)
-  for_savable =
-    share(for_earlier, before_gap.earlier, kept.earlier) + costs.to_receive(before_gap.latest)
+  for_savable = @price_of(before_gap.earlier) + costs.to_receive(before_gap.latest)
   for_saved = if newly_saved == 0 { 0 } else { share(for_savable, newly_saved, savable) }
   still_useful = share(@useful, min(after.saved, before.saved), before.saved)
 

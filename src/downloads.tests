@@ -114,6 +114,13 @@ test "on both sides of a gap, the latest blocks go at their own price" {
     == (40 + 30 + 58, 20 + 40, 30 + 40)
 }
 
+test "earlier blocks are saved at their average, even if others are given up just then" {
+  var download = Download(at(0, 0))
+  _ = download.after(3, :rest, :followed, with_gap(0, 0, 0b110), block_cost: 1)
+  expect download.after(4, :rest, :followed, with_gap(0, 0, 0b11_0110), block_cost: 4) == (0, 9, 10)
+  expect download.after(1, :save, :followed, with_gap(3, 3, 0b10)) == (5 + 10 + 56, 9 + 3, 2)
+}
+
 test "blocks that a saved position has gone back from are still unsaved" {
   var download = Download(at(8, 8))
   expect download.after(3, :rest, :followed, at(8, 11)) == (0, 0, 30)

@@ -48,6 +48,7 @@ data Hardware {
   buffer: u8,
   storage: u16,
   reserve: u16 = 1000,
+  sends_maps: Bool = false,
 }
 
 const hour = 3600
@@ -65,7 +66,7 @@ type Model {
   now: Fields,
   permanent: List<List<u8>> = [],
   permanent_update: u64 = 0,
-  working: List<List<u8>> = [],
+  working: Map<Int, List<u8>> = Map(),  // by position
   is_done: Bool = false,
   meter: Meter = Meter {},
   sent: List<Sent> = [],
@@ -85,7 +86,7 @@ fn Model.become(edit self, hardware: Hardware) {
   capacity = least + hardware.reserve + hardware.storage
   @now = Fields {
     ..@now,
-    buffer: max(Int(hardware.buffer) + 1, @working.size),
+    buffer: max(Int(hardware.buffer), (@working.keys().max() else 0) - @permanent.size) + 1,
     charge: min(@now.charge, capacity),
     reserve: hardware.reserve,
     capacity,
@@ -93,6 +94,7 @@ fn Model.become(edit self, hardware: Hardware) {
     save_cost: hardware.save,
     save_block_cost: hardware.save_per_block,
     report_cost: hardware.report,
+    map: if hardware.sends_maps { 0 } else { none },
   }
 }
 
@@ -104,7 +106,13 @@ fn Model.spend(edit self, amount: Int) {
 
 fn Model.spent(self) -> Int { @meter.on_plans + @meter.reports * @now.report_cost }
 
-fn Model.save_cost(self) -> Int { @now.save_cost + @working.size * @now.save_block_cost }
+fn Model.save_cost(self, blocks: Int) -> Int { @now.save_cost + blocks * @now.save_block_cost }
+
+fn Model.first_gap(self) -> Int {
+  var gap = @permanent.size
+  while @working.has(gap) { gap += 1 }
+  gap
+}
 
 fn Model.die(edit self) {
   @now = Fields {
@@ -117,7 +125,6 @@ fn Model.die(edit self) {
   }
 
   @working.clear()
-  @meter.in_memory = 0
   @meter.reports_before_boot = @meter.reports
 }
 
@@ -139,13 +146,26 @@ fn Model.report(edit self) -> Sent? {
   @now.charge -= @now.report_cost
   @now.sequence += 1
   @now.saved = @permanent.size
-  @now.unsaved = @working.size
+  gap = @first_gap()
+  @now.unsaved = gap - @permanent.size
+  if @now.map is none {
+    @working.retain((index, _) => index < gap)
+  } else {
+    var map: u64 = 0
+    for index, _ in @working {
+      if index > gap { map |= u64(1) << (index - gap) }
+    }
+
+    @now.map = map
+  }
+
   @meter.reports += 1
   @sent.push(Sent { report: @now, meter: @meter })
   @sent.last()
 }
 
-fn Model.follow(edit self, heard: Heard, turn: Turn) {
+// `for_kept` is the energy that went into the blocks that the plan keeps.
+fn Model.follow(edit self, heard: Heard, turn: Turn, for_kept: Int) {
   plan = heard.plan else panic("a new report gets a plan")
   @now.followed = @now.sequence
   if plan.update != @now.update {
@@ -154,29 +174,36 @@ fn Model.follow(edit self, heard: Heard, turn: Turn) {
   }
 
   @now.update = plan.update
-  expect @permanent.size <= plan.first <= @permanent.size + @working.size
-  @working.truncate(plan.first - @permanent.size)
+  past_gap = plan.kept()
+  expect @permanent.size <= plan.first <= @first_gap() and past_gap.all(it => @working.has(it))
+  @working.retain((index, _) => index < plan.first or past_gap.has(index))
+  kept = @working.keys()
   @is_done = plan.ending == "done" and turn.trouble is not :hash_is_wrong
   if plan.ending == "done" and not @is_done { @start_over() }
 
-  expect heard.blocks.size == plan.count
+  expect heard.blocks.map(it => it.0) == plan.burst()
   for i, (index, data) in heard.blocks {
     if turn.trouble is :dies_after(n) and n % 32 == i { return @die() }
     @spend(@now.block_cost)
     is_lost = turn.trouble is :blocks_lost(bits) and ((bits >> i) & 1) == 1
-    if not is_lost and index == @permanent.size + @working.size {
-      @working.push(data)
-      @meter.in_memory += @now.block_cost
-    }
+    if not is_lost { @working[index] = data }
   }
 
   expect @working.size <= @now.buffer
-  if plan.count > 0 { expect @now.charge - @save_cost() >= @now.reserve }
-  if plan.ending == "save" and not @working.is_empty() {
-    @spend(@save_cost())
+  if plan.count > 0 {
+    expect @now.charge - @save_cost(@working.size) >= @now.reserve
+  }
+
+  gap = @first_gap()
+  to_write = gap - @permanent.size
+  if plan.ending == "save" { expect to_write > 0 or plan.count > 0 }
+  if plan.ending == "save" and to_write > 0 {
+    @spend(@save_cost(to_write))
     if turn.trouble is :dies_saving { return @die() }
-    @meter.on_saved += replace(edit @meter.in_memory, 0) + @save_cost()
-    @permanent.append(replace(edit @working, []))
+    earlier = kept.count(it => it < gap)
+    for_earlier = if earlier == 0 { 0 } else { for_kept * earlier / kept.size }
+    @meter.on_saved += for_earlier + (to_write - earlier) * @now.block_cost + @save_cost(to_write)
+    while @working.swap_remove(@permanent.size) is some(data) { @permanent.push(data) }
     @permanent_update = plan.update
   }
 
@@ -251,10 +278,7 @@ fn Site.play(edit self, index: StationIndex, turn: Turn) {
   if turn.trouble is :report_lost { return }
   heard = @deliver(sent) else panic("the latest report is new")
   if turn.trouble is :plan_lost { return }
-
-  // This only changes the meter if the plan drops some of the working memory.
-  @stations[index].meter.in_memory = @books[index].accounts.last()?.unsaved else 0
-  @stations[index].follow(heard, turn)
+  @stations[index].follow(heard, turn, @books[index].accounts.last()?.unsaved else 0)
   if @stations[index].is_done { expect @has_finished(index) }
 }
 
@@ -289,6 +313,27 @@ test "whatever the winter brings, the reserve is kept, the update arrives and th
 ) {
   var site = Site(hardware)
   for event in events { site.undergo(event) }
+  site.finish()
+}
+
+// Most of these turns leave a gap, and the hardware changes while it's open.
+data Patchy { lost: u32, sunlight: u8, is_plan_lost: Bool, becomes: Hardware? }
+
+test "gaps never leave a station stuck, whatever is lost and however its costs change" (
+  hardware: Hardware,
+  turns: List<Patchy>,
+) {
+  var site = Site([Hardware { ..hardware, sends_maps: true }])
+  for turn in turns {
+    site.stations[0].sleep(turn.lost % hour, turn.sunlight)
+    site.play(0, Turn { trouble: :blocks_lost(turn.lost), sunlight: turn.sunlight })
+    if turn.becomes is some(colder) {
+      site.stations[0].become(Hardware { ..colder, sends_maps: true })
+    }
+
+    if turn.is_plan_lost { site.play(0, Turn { ..fair_weather, trouble: :plan_lost }) }
+  }
+
   site.finish()
 }
 
