@@ -1,5 +1,6 @@
 // Whole downloads by model stations, which follow PROTOCOL.md and meter their own energy. They
 // speak to the server's real parser, state and planner, through bad weather and a bad radio.
+import random
 import ./books { Books, Meter, Sent }
 import ./radio { Fields, Heard, snow_station }
 import ./roster
@@ -23,8 +24,10 @@ type Trouble =
   | dies_asleep
   | hash_is_wrong
 
+type Sunlight = u16 where it <= 400
+
 // What happens from one report to the next. The station can't foresee the sunlight.
-data Turn { trouble: Trouble, sunlight: u8 }
+data Turn { trouble: Trouble, sunlight: Sunlight }
 
 const fair_weather = Turn { trouble: :calm, sunlight: 255 }
 
@@ -67,6 +70,7 @@ type Model {
   permanent: List<List<u8>> = [],
   permanent_update: u64 = 0,
   working: Map<Int, List<u8>> = Map(),  // by position
+  arrivals: Int = 0,                    // of blocks, whether or not it kept them
   is_done: Bool = false,
   meter: Meter = Meter {},
   sent: List<Sent> = [],
@@ -128,7 +132,7 @@ fn Model.die(edit self) {
   @meter.reports_before_boot = @meter.reports
 }
 
-fn Model.sleep(edit self, seconds: Int, sunlight: u8) {
+fn Model.sleep(edit self, seconds: Int, sunlight: Sunlight) {
   before = @sky.daylight_so_far()
   @sky.time += seconds
   @now.harvest = if @sky.is_light() { sunlight } else { 0 }
@@ -186,7 +190,9 @@ fn Model.follow(edit self, heard: Heard, turn: Turn, for_kept: Int) {
     if turn.trouble is :dies_after(n) and n % 32 == i { return @die() }
     @spend(@now.block_cost)
     is_lost = turn.trouble is :blocks_lost(bits) and ((bits >> i) & 1) == 1
-    if not is_lost { @working[index] = data }
+    if is_lost { continue }
+    @working[index] = data
+    @arrivals += 1
   }
 
   expect @working.size <= @now.buffer
@@ -492,4 +498,37 @@ test "a store that's just big enough for a spare report costs no more than a sma
 
   // That's 118 blocks, in ten bursts with a report and a save each, and then the last report.
   expect site.stations[0].spent() == 118 * 4500 + 10 * 70_000 + 50_000
+}
+
+// ## A lossy radio
+
+// Each datagram is lost with this chance in a hundred.
+fn lossy_turn(edit rng: random.Rng, loss: Int) -> Trouble {
+  if rng.below(100) < loss { return :report_lost }
+  if rng.below(100) < loss { return :plan_lost }
+  var lost: u32 = 0
+  for i in 0..32 {
+    if rng.below(100) < loss { lost |= u32(1) << i }
+  }
+
+  :blocks_lost(lost)
+}
+
+test "a lossy radio only costs a station the blocks that it lost, and its row matches its meter" {
+  (loss, most) = each((10, 6_200_000), (20, 7_000_000))
+  var rng = random.new(u64(each(0..25)))
+  var site = Site.with_one(Fields { ..snow_station, charge: 600_000, map: 0 }, 256 << 10)
+  site.stations[0].sleep(0, 400)
+
+  // The server can't count reports from before the first that it hears.
+  site.play(0, Turn { trouble: :plan_lost, sunlight: 400 })
+  while site.stations[0].permanent.size < 1024 {
+    site.play(0, Turn { trouble: lossy_turn(edit rng, loss), sunlight: 400 })
+  }
+
+  site.finish()
+  station = site.stations[0]
+  row = site.server.downloads_of(site.update.id)[0].download
+  expect station.arrivals == 1024 and station.spent() < most
+  expect row.spent == station.spent() and row.useful == station.meter.on_saved
 }
