@@ -1,8 +1,9 @@
 # Updates Between Brownouts
 A UDP server that sends an update to solar-powered snow stations. A station reports its charge, its
 costs and its saved position, and is told how many blocks to receive, whether to save them, and how
-long to sleep. One whose power has been failing saves more often. [PROTOCOL.md](PROTOCOL.md) has the
-datagrams and what a station has to do, and [NOTES.md](NOTES.md) has the rules.
+long to sleep. One whose power has been failing saves more often, and one that reports which blocks
+it holds past a gap is only sent those that it lost. [PROTOCOL.md](PROTOCOL.md) has the datagrams
+and what a station has to do, and [NOTES.md](NOTES.md) has the rules.
 
 ## Running it
 Build it with `stet build`. This gives station 7 a key, and sends a file to a pretend station:
@@ -14,9 +15,12 @@ Build it with `stet build`. This gives station 7 a key, and sends a file to a pr
     ../tmp/main --listen 127.0.0.1:7400 --stations stations --update firmware \
       --data data --reports reports &
     sleep 1
-    python3 ../demo/station.py 127.0.0.1:7400 7 "$KEY"
+    python3 ../demo/station.py 127.0.0.1:7400 7 "$KEY" --loss 10
     kill $! && wait
     cat reports/*.csv
+
+That station's radio loses 10% of all datagrams. With `--no-maps` it sends the older `R` reports,
+and so pays again for every block after a lost one.
 
 `stations` has a line for each station, and `#` begins a comment. An update may have up to 64 MiB.
 Both files are read at startup, so restart the server to add a station or to publish an update.

@@ -1,6 +1,6 @@
 #!/usr/bin/env python3
 """Runs the built server on real sockets: many stations at once, junk, a kill, replaced updates, a
-moved reports folder, and the largest update.
+moved reports folder, lossy radios, and the largest update.
 
 The test runner sets PROGRAM and PORT, and starts this in an empty folder.
 """
@@ -23,7 +23,7 @@ ADDRESS = ("127.0.0.1", int(os.environ["PORT"]))
 COMMAND = [os.environ["PROGRAM"], "--listen", "%s:%d" % ADDRESS, "--stations", "stations",
            "--update", "firmware", "--data", "data", "--reports", "reports"]
 LARGEST = 64 << 20
-KEYS = {number: os.urandom(32) for number in range(1, 134)}
+KEYS = {number: os.urandom(32) for number in range(1, 157)}
 
 
 @contextlib.contextmanager
@@ -44,6 +44,8 @@ def stop(process):
 
 
 def station(number, **options):
+    """Unless it's told otherwise, one with an even number sends G reports, and an odd one R."""
+    options.setdefault("sends_maps", number % 2 == 0)
     return Station(ADDRESS, number, KEYS[number], say=lambda _: None, **options)
 
 
@@ -61,8 +63,9 @@ def many_stations_and_a_kill():
         with server(firmware) as process:
             downloads = pool.map(Station.download, stations)
             with socket.socket(socket.AF_INET, socket.SOCK_DGRAM) as stranger:
-                for size in [0, 1, 80, 81, 82, 65_507] * 50:
-                    stranger.sendto((b"R\0\0\0\1" + os.urandom(size))[:size], ADDRESS)
+                for size in [0, 1, 80, 81, 82, 89, 90, 65_507] * 50:
+                    kind = b"G" if size in (89, 90) else b"R"
+                    stranger.sendto((kind + b"\0\0\0\1" + os.urandom(size))[:size], ADDRESS)
             assert all(data == firmware for data in downloads)
             stop(process)
     *rows, total = energy_report(firmware)
@@ -110,15 +113,57 @@ def reports_folder_moved():
     assert energy_report(b"abc")[0]["status"] == "downloading"
 
 
+def lossy_radios_and_a_kill():
+    firmware = random.Random(6).randbytes(256 << 10)
+    cases = [(0.1, 6_200_000), (0.2, 7_000_000)] * 5
+    stations = [station(number, failure_rate=0, sends_maps=True, harvests=[400])
+                for number in range(134, 144)]
+    with ThreadPoolExecutor(len(stations)) as pool:
+        with server(firmware):
+            for each, (loss, _) in zip(stations, cases):
+                # The server can't count reports from before the first that it hears.
+                each.sleep(0)
+                each.ask_for_plan()
+                each.loss = loss
+            list(pool.map(Station.step, stations))
+        assert any(each.past_gap for each in stations)
+        with server(firmware) as process:
+            list(pool.map(receive_all_then_finish, stations))
+            stop(process)
+    for each, (_, most), row in zip(stations, cases, energy_report(firmware)[:-1], strict=True):
+        assert b"".join(each.saved) == firmware
+        assert int(row["spent_uj"]) == each.spent < most
+
+
+def receive_all_then_finish(each):
+    """The last plan isn't lost, since the reports of a station that's done aren't counted."""
+    while len(each.saved) < 1024:
+        each.step()
+    each.loss = 0
+    assert each.step()
+
+
+def stations_that_switch_reports():
+    chance = random.Random(7)
+    firmware = chance.randbytes(30_000)
+    with server(firmware):
+        for number in range(144, 156):
+            each = station(number, loss=0.3)
+            while not each.step():
+                each.sends_maps = chance.random() < 0.7
+            assert b"".join(each.saved) == firmware
+
+
 def largest_update():
     firmware = random.Random(2).randbytes(LARGEST)
     with server(firmware) as process:
         assert station(101, capacity=2**32 - 1, failure_rate=0).download() == firmware
+        assert station(156, capacity=2**32 - 1, failure_rate=0, loss=0.02).download() == firmware
         stop(process)
     blocks = LARGEST // 256
-    row = energy_report(firmware)[0]
-    assert row["saved_blocks"] == str(blocks)
-    assert (int(row["useful_uj"]) - blocks * (BLOCK + SAVE_PER_BLOCK)) % SAVE == 0
+    for row in energy_report(firmware)[:2]:
+        assert row["saved_blocks"] == str(blocks)
+        assert (int(row["useful_uj"]) - blocks * (BLOCK + SAVE_PER_BLOCK)) % SAVE == 0
 
     Path("firmware").write_bytes(firmware + b"!")
     assert subprocess.run(COMMAND, timeout=30).returncode == 2
@@ -129,4 +174,6 @@ many_stations_and_a_kill()
 updates_replaced_at_random()
 update_replaced_and_put_back()
 reports_folder_moved()
+lossy_radios_and_a_kill()
+stations_that_switch_reports()
 largest_update()
