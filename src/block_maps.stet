@@ -19,13 +19,18 @@ pub fn BlockMap.has(self, offset: Int) -> Bool {
 // Whether it has no block from `end` on.
 pub fn BlockMap.ends_by(self, end: Size) -> Bool {
   claim result == every offset in 0..width { offset < end or not has_bit(@bits, offset) }
+  claim if result { @held_before(end) == @held_before(width) } by {
+    if end < width { rest_holds_nothing(self, end, width) }
+  }
 
   end >= width or (@bits >> end) == 0
 }
 
 // How many of the blocks before `end` are held, and how many are missing.
 pub spec fn BlockMap.held_before(self, end: Int) -> Int {
-  claim 0 <= result <= max(end, 0)
+  opaque
+
+  claim 0 <= result <= max(end - 1, 0)
 
   if end <= 0 { 0 } else { @held_before(end - 1) + Int(has_bit(@bits, end - 1)) }
 }
@@ -70,6 +75,8 @@ pub fn BlockMap.size(self) -> Int {
 pub fn BlockMap.gap_after(self, count: Blocks) -> Size {
   claim @missing_before(result) == count and not @has(result)
   claim count <= result <= count + width
+  claim every offset in 0..result { has_bit(@bits, offset) or @missing_before(offset) < count }
+  claim if count == 0 { result == 0 }
 
   var gap: Int = count
   for offset in 0..width {
@@ -103,6 +110,7 @@ pub fn BlockMap.past(self, gap: Size) -> BlockMap {
   require not @has(gap)
   claim every offset in 0..width { has_bit(result.bits, offset) == has_bit(@bits, gap + offset) }
   claim result.held_before(width) == @held_before(width) - @held_before(gap)
+  claim if gap == 0 { result == self }
 
   rest = BlockMap { bits: if gap < width { @bits >> gap } else { 0 } }
   proof part_counts_alike(rest, self, gap, width)

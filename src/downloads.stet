@@ -62,7 +62,7 @@ pub spec fn is_charged_once(
   now: Download,
 ) -> Bool {
   listening = if attempt is :unheard { 0 } else { plan.count * costs.block }
-  to_write = was.progress.unsaved() + was.progress.past_gap.gap_after(plan.count)
+  to_write = was.progress.held() + plan.count
   may_have_saved =
     now.progress.saved > was.progress.saved or (plan.ending is :save and attempt is not :unheard)
   saving = if may_have_saved { costs.save + to_write * costs.save_per_block } else { 0 }
@@ -75,6 +75,9 @@ data Tally { earlier: Size, latest: Size }
 
 // As if it had lost none of those before `end`, from a burst of `listened`.
 fn tally_before(before: Progress, listened: Blocks, end: Size) -> Tally {
+  claim result.earlier <= before.held() and result.latest <= listened
+  claim result.earlier + result.latest <= max(end - before.saved, 0)
+
   reach = max(end - before.received, 0)
   past_gap = before.past_gap.count_before(reach)
   Tally {
@@ -85,8 +88,21 @@ fn tally_before(before: Progress, listened: Blocks, end: Size) -> Tally {
 
 // Those that it has afterward, on both sides of any gap.
 fn tally_kept(before: Progress, listened: Blocks, after: Progress) -> Tally {
+  spec before_gap = tally_before(before, listened, after.received)
+  claim before_gap.earlier <= result.earlier <= before.held()
+  claim before_gap.latest <= result.latest <= listened
+  claim if after.past_gap.is_empty() { result == before_gap }
+
   var kept = tally_before(before, listened, after.received)
   for offset in 0..block_maps.width {
+    invariant before_gap.earlier
+      <= kept.earlier
+      <= tally_before(before, listened, after.received + offset).earlier
+    invariant before_gap.latest
+      <= kept.latest
+      <= tally_before(before, listened, after.received + offset).latest
+    invariant if after.past_gap.is_empty() { kept == before_gap }
+
     if not after.past_gap.has(offset) { continue }
     without = tally_before(before, listened, after.received + offset)
     with_it = tally_before(before, listened, after.received + offset + 1)
@@ -100,6 +116,8 @@ fn tally_kept(before: Progress, listened: Blocks, after: Progress) -> Tally {
 // Blocks from before the latest burst go at their average price.
 fn Download.price_of(self, earlier: Size) -> Total {
   require earlier <= @progress.held()
+  claim result <= @unsaved
+  claim result == if earlier == 0 { 0 } else { @unsaved * earlier / @progress.held() }
 
   if earlier == 0 { 0 } else { share(@unsaved, earlier, @progress.held()) }
 }
@@ -115,6 +133,7 @@ pub inline fn Download.settle(
   claim @progress == after and @wasted >= old @wasted
 
   claim is_charged_once(plan, costs, attempt, old self, self)
+  claim @spent - old @spent <= 1 << 52
   claim @reporting == old @reporting and @restarts == old @restarts
 
   // Energy only becomes useful by a save, and only stops being useful if saved blocks are lost.
@@ -136,13 +155,16 @@ pub inline fn Download.settle(
     match attempt {
       :unheard => 0
       :followed => costs.to_save(max(before.unsaved(), savable))
-      :lost_memory => costs.to_save(before.after_burst(listened).unsaved())
+      :lost_memory => costs.to_save(before.unsaved() + before.past_gap.gap_after(listened))
     }
   }
 
   for_earlier = @price_of(kept.earlier)
   for_kept = for_earlier + costs.to_receive(kept.latest)
   for_savable = @price_of(before_gap.earlier) + costs.to_receive(before_gap.latest)
+  prove @unsaved * before_gap.earlier <= @unsaved * kept.earlier
+  prove @price_of(before_gap.earlier) <= for_earlier
+  prove for_savable <= for_kept
   for_saved = if newly_saved == 0 { 0 } else { share(for_savable, newly_saved, savable) }
   still_useful = share(@useful, min(after.saved, before.saved), before.saved)
 

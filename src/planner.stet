@@ -33,13 +33,22 @@ pub fn Progress.unsaved(self) -> Blocks { @received - @saved }
 // All the blocks in working memory.
 pub fn Progress.held(self) -> Blocks { @unsaved() + @past_gap.size() }
 
-pub fn Progress.missing(self) -> Blocks { @total - @received - @past_gap.size() }
+pub fn Progress.missing(self) -> Blocks {
+  claim @past_gap.is_empty() or result > 0
+
+  @total - @received - @past_gap.size()
+}
 
 pub fn Progress.is_complete(self) -> Bool { @saved == @total }
 
 // Once the lowest `count` missing blocks have arrived.
 pub fn Progress.after_burst(self, count: Blocks) -> Progress {
-  require count <= @missing()
+  proved require count <= @missing()
+  claim result.saved == @saved and result.total == @total
+  claim result.received == @received + @past_gap.gap_after(count)
+  claim result.past_gap == @past_gap.past(@past_gap.gap_after(count))
+  claim result.held() == @held() + count
+  claim if count == 0 { result == self }
 
   gap = @past_gap.gap_after(count)
   Progress { ..self, received: @received + gap, past_gap: @past_gap.past(gap) }
@@ -178,17 +187,21 @@ pub spec fn has_full_burst(plan: Plan, power: Power, progress: Progress, window:
       or power.charge + power.costs.report >= power.capacity)
 }
 
-// What a station needs after the plan to report, get a full burst, save it and report again, or
-// else all that it can store.
-spec fn full_charge(plan: Plan, power: Power, progress: Progress, window: Window) -> Int {
+// What a station needs to report, get a burst of `count`, save it along with the `held` that it has
+// and report again, or else all that it can store.
+spec fn charge_for_burst(power: Power, held: Int, count: Int) -> Int {
   costs = power.costs
+  for_burst = count * costs.block + costs.save + (held + count) * costs.save_per_block
+  min(power.reserve + 2 * costs.report + for_burst, power.capacity)
+}
+
+// That, for a full burst after the plan.
+spec fn full_charge(plan: Plan, power: Power, progress: Progress, window: Window) -> Int {
   received = plan.end()
   past_gap = plan.kept.past(plan.kept.gap_after(plan.count))
   saved = if plan.ending is :save { received } else { progress.saved }
   count = max(1, most_blocks(saved, received, past_gap, progress.total, window))
-  held = received - saved + past_gap.held_before(64) + count
-  for_burst = count * costs.block + costs.save + held * costs.save_per_block
-  min(power.reserve + 2 * costs.report + for_burst, power.capacity)
+  charge_for_burst(power, received - saved + past_gap.held_before(64), count)
 }
 
 // A rest only goes on past an hour until the sun has paid for two reports. In a dark spell, which
@@ -262,6 +275,15 @@ pub fn worth_keeping(power: Power, unsaved: Blocks) -> Blocks {
 // Blocks past a gap can't be saved until it's closed. If a full store wouldn't pay for the first
 // missing block and a save of everything, no rest would get that sent, so the highest ones go.
 pub fn worth_keeping_past_gap(power: Power, unsaved: Blocks, past_gap: BlockMap) -> BlockMap {
+  spec when_full = max(power.charge, power.capacity - power.costs.report)
+  claim every offset in 0..64 {
+    has_bit(result.bits, offset)
+      == (has_bit(past_gap.bits, offset)
+        and can_close_gap(when_full, power, unsaved + past_gap.held_before(offset) + 1))
+  }
+
+  claim result.is_empty() or can_close_gap(when_full, power, unsaved + result.held_before(64))
+
   costs = power.costs
   most = max(power.charge, power.capacity - costs.report)
   spare = most - power.reserve - costs.block - costs.save - (unsaved + 1) * costs.save_per_block
@@ -273,6 +295,10 @@ pub fn worth_keeping_past_gap(power: Power, unsaved: Blocks, past_gap: BlockMap)
 // The next burst's size, if there were no shortage of energy. It only reaches as far as a map does,
 // so that the station can report whatever arrives.
 fn Progress.room(self, window: Window) -> Blocks {
+  claim result == max(0, most_blocks(@saved, @received, @past_gap, @total, window))
+  claim result <= @missing()
+  claim (result == 0) == (@unsaved() >= window or @received == @total)
+
   reach = min(min(window - @unsaved(), @total - @received), block_maps.width)
   max(0, min(reach - @past_gap.count_before(reach), max_burst))
 }
@@ -287,7 +313,7 @@ fn spares_a_report(power: Power, progress: Progress) -> Bool {
 
 // The charge that a station has to report to be given `count` more blocks, or with none, a save.
 fn charge_needed(power: Power, progress: Progress, count: Blocks) -> Int {
-  require count <= progress.missing()
+  proved require count <= progress.missing()
 
   costs = power.costs
   if count == 0 { return power.reserve + costs.to_save(progress.unsaved()) }
@@ -302,6 +328,15 @@ fn burst_size(
   window: Window,
   next_report: Microjoules,
 ) -> Blocks {
+  spec left = power.charge
+    - power.reserve
+    - next_report
+    - result * power.costs.block
+    - power.costs.save
+    - (progress.held() + result) * power.costs.save_per_block
+  claim result <= progress.room(window) and (result == 0 or left >= 0)
+  claim result == progress.room(window) or left < power.costs.block + power.costs.save_per_block
+
   costs = power.costs
   set_aside = power.reserve + next_report + costs.save + progress.held() * costs.save_per_block
   if power.charge < set_aside { return 0 }
@@ -332,6 +367,20 @@ fn longest_rest(power: Power, charge: Int, is_dark_spell: Bool) -> Seconds {
 // or else its store is full. Returns none if that will never be, or if it would be no use.
 fn time_to_recharge(power: Power, charge: Int, progress: Progress, window: Window) -> Size? {
   require charge >= 0
+  claim if result is some(seconds) {
+    on_waking = min(charge + power.harvest * seconds, power.capacity) - power.costs.report
+    on_waking >= power.reserve
+      and (progress.is_complete()
+        or can_afford_a_block(on_waking, power, progress.held())
+        or (progress.unsaved() > 0 and can_afford_save(on_waking, power, progress.unsaved())))
+  }
+
+  spec full = charge_for_burst(power, progress.held(), max(1, progress.room(window)))
+  claim if result is some(seconds) {
+    seconds == 0 or charge + power.harvest * (seconds - 1) < full
+  }
+
+  claim if result is none { power.harvest == 0 or full == power.capacity }
 
   room = progress.room(window)
   if power.costs.report + charge_needed(power, progress, min(room, 1)) > power.capacity {
@@ -354,7 +403,7 @@ fn time_to_recharge(power: Power, charge: Int, progress: Progress, window: Windo
 // Each save has a cost of its own, so it waits for more blocks, if those will come soon. Returns
 // the time until they do, or none if a burst of `count` has to be saved at once.
 fn rest_unsaved(power: Power, progress: Progress, window: Window, count: Blocks) -> Seconds? {
-  require count <= progress.missing()
+  proved require count <= progress.missing()
   require power.costs.to_receive(count) <= power.charge
 
   after_burst = progress.after_burst(count)
@@ -416,6 +465,8 @@ pub fn plan(power: Power, progress: Progress, window: Window, slept: Seconds = 0
   // up the save's charge.
   save_cost = power.costs.to_save(after_burst.unsaved())
   saves = after_burst.unsaved() > 0 and charge - save_cost >= power.reserve
+  prove save_cost <= power.costs.save + (progress.held() + count) * power.costs.save_per_block
+  prove if count > 0 { saves }
   (left, after) = if saves {
     (charge - save_cost, Progress { ..after_burst, saved: after_burst.received })
   } else {

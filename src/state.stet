@@ -186,6 +186,34 @@ pub inline fn State.answer(edit self, report: Report, update: Manifest, now: Mom
   plan = station.answer(report, update, now)
   @stations.put(report.stamp.station, station)
   @count_energy(previous, station.last else panic("the report was just answered"), report)
+  prove if (old self).is_valid() and station.last is some(last) {
+    @downloads.row(key_of(last)) is some(d) and d.progress == last.progress
+  }
+
+  prove if (old self).is_valid() and station.last is some(last) {
+    @downloads.row(key_of(last)) is some(d) and d.restarts <= last.stamp.boot
+  }
+
+  prove if (old self).is_valid() and station.last is some(last) {
+    @downloads.row(key_of(last)) is some(d) and d.spent <= most_spent(last.stamp)
+  }
+
+  prove if (old self).is_valid() and station.last is some(last) {
+    @has_account_for(report.stamp.station, last)
+  }
+
+  prove if (old self).is_valid() {
+    every id: StationId {
+      if @stations.row(id)?.last is some(last) { @has_account_for(id, last) }
+    }
+  }
+
+  prove if (old self).is_valid() {
+    every key: DownloadKey {
+      if @downloads.row(key) is some(download) { @is_in_order(key, download) }
+    }
+  }
+
   plan
 }
 

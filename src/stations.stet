@@ -61,16 +61,28 @@ spec fn names(report: Report, block: Int) -> Bool {
   report.saved <= block < gap or has_bit(report.past_gap.bits, block - gap)
 }
 
-// All the blocks that it names are on record as sent, in plans that it followed.
-spec fn is_in_step(station: Station, report: Report, update: Manifest) -> Bool {
+// Whether the record shows that this block went out in a plan that the station followed.
+spec fn counts(station: Station, report: Report, block: Int) -> Bool {
   last = station.last else return false
-  report.update == update.id and not is_after_restart(station, report) and every block: Int {
-    if names(report, block) {
-      block < update.blocks
-        and was_sent(station, report.stamp.boot, update.id, block)
-        and (report.followed == last.stamp.sequence or not last.plan.sends(block))
+  was_sent(station, report.stamp.boot, report.update, block)
+    and (report.followed == last.stamp.sequence or not last.plan.sends(block))
+}
+
+spec fn names_only_what_counts(station: Station, report: Report) -> Bool {
+  station.last?.update == report.update
+    and not is_after_restart(station, report)
+    and every block: Int {
+      if names(report, block) { counts(station, report, block) }
     }
-  }
+}
+
+// Its working memory is just what the record says that it could be, after following plans.
+spec fn is_in_step(station: Station, report: Report, update: Manifest) -> Bool {
+  gap = report.saved + report.unsaved
+  report.update == update.id
+    and gap <= update.blocks
+    and report.past_gap.ends_by(update.blocks - gap)
+    and names_only_what_counts(station, report)
 }
 
 // A plan skips no block, unless the station has saved it, or holds it and got it in this boot.
@@ -167,18 +179,29 @@ fn Exchange.allows(self, block: Size, end: Size) -> Bool {
 // Working memory only counts if it's from this boot, and holds blocks that the server sent. A
 // station that never heard the last plan has none of its burst, whatever else it may hold there.
 fn Station.trusts_working_memory(self, report: Report) -> Bool {
+  claim result == names_only_what_counts(self, report)
+
   last = @last else return false
   if report.stamp.boot != last.stamp.boot or report.followed == 0 { return false }
   if report.update != last.update { return false }
 
   end = if report.followed == last.stamp.sequence { last.plan.end() } else { last.plan.first }
   gap = report.saved + report.unsaved
+  prove if report.unsaved > 0 { names(report, report.saved) }
   if report.unsaved > 0 and report.saved < last.progress.saved { return false }
   for block in max(report.saved, end)..gap {
+    invariant every earlier in report.saved..min(block, gap) { counts(self, report, earlier) }
+
+    prove names(report, block)
     if not last.allows(block, end) { return false }
   }
 
   for offset in 0..block_maps.width {
+    invariant every block in gap..gap + offset {
+      if names(report, block) { counts(self, report, block) }
+    }
+
+    prove names(report, gap + offset) == report.past_gap.has(offset)
     if report.past_gap.has(offset) and not last.allows(gap + offset, end) { return false }
   }
 
@@ -186,6 +209,17 @@ fn Station.trusts_working_memory(self, report: Report) -> Bool {
 }
 
 fn Station.progress(self, report: Report, update: Manifest) -> Progress fails Refusal {
+  claim if succeeds {
+    if is_in_step(self, report, update) {
+      unsaved = planner.worth_keeping(report.power, report.unsaved)
+      result.received == report.saved + unsaved
+        and result.past_gap
+          == planner.worth_keeping_past_gap(report.power, report.unsaved, report.past_gap)
+    } else {
+      result.received == result.saved and result.past_gap.is_empty()
+    }
+  }
+
   Report { saved, unsaved, past_gap, power, .. } = report
   total = update.blocks
   if report.update != update.id { return Progress { saved: 0, received: 0, total } }
@@ -227,6 +261,24 @@ pub fn Station.answer(edit self, report: Report, update: Manifest, now: Moment) 
   claim if succeeds { is_new(old self, report) and not is_new(self, report) }
   claim if is_new(old self, report) and saved_position(report, update) <= update.blocks { succeeds }
   claim if succeeds { @last is some(last) and last.stamp == report.stamp }
+
+  // The plan on record is for the progress on record.
+  claim if succeeds {
+    @last is some(last)
+      and last.plan == result
+      and (result.first, result.kept) == (last.progress.received, last.progress.past_gap)
+      and result.end() <= last.progress.total
+  }
+
+  // Only a change of update begins another download.
+  claim if succeeds {
+    @last is some(last)
+      and last.update == update.id
+      and last.download == match (old self).last {
+        some(earlier) => earlier.download + Int(earlier.update != update.id)
+        none => 1
+      }
+  }
 
   // A block only comes to be on record as sent by being in a burst.
   claim if succeeds {
