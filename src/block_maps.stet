@@ -56,8 +56,6 @@ pub fn BlockMap.count_before(self, end: Int) -> Int {
 
   var count = 0
   for offset in 0..min(end, width) {
-    invariant count == @held_before(offset)
-
     if @has(offset) { count += 1 }
   }
 

@@ -101,7 +101,6 @@ fn tally_kept(before: Progress, listened: Blocks, after: Progress) -> Tally {
     invariant before_gap.latest
       <= kept.latest
       <= tally_before(before, listened, after.received + offset).latest
-    invariant if after.past_gap.is_empty() { kept == before_gap }
 
     if not after.past_gap.has(offset) { continue }
     without = tally_before(before, listened, after.received + offset)

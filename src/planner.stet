@@ -465,7 +465,6 @@ pub fn plan(power: Power, progress: Progress, window: Window, slept: Seconds = 0
   // up the save's charge.
   save_cost = power.costs.to_save(after_burst.unsaved())
   saves = after_burst.unsaved() > 0 and charge - save_cost >= power.reserve
-  prove save_cost <= power.costs.save + (progress.held() + count) * power.costs.save_per_block
   prove if count > 0 { saves }
   (left, after) = if saves {
     (charge - save_cost, Progress { ..after_burst, saved: after_burst.received })

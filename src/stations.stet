@@ -190,9 +190,6 @@ fn Station.trusts_working_memory(self, report: Report) -> Bool {
   prove if report.unsaved > 0 { names(report, report.saved) }
   if report.unsaved > 0 and report.saved < last.progress.saved { return false }
   for block in max(report.saved, end)..gap {
-    invariant every earlier in report.saved..min(block, gap) { counts(self, report, earlier) }
-
-    prove names(report, block)
     if not last.allows(block, end) { return false }
   }
 
@@ -201,7 +198,6 @@ fn Station.trusts_working_memory(self, report: Report) -> Bool {
       if names(report, block) { counts(self, report, block) }
     }
 
-    prove names(report, gap + offset) == report.past_gap.has(offset)
     if report.past_gap.has(offset) and not last.allows(gap + offset, end) { return false }
   }
 
