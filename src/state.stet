@@ -186,16 +186,18 @@ pub inline fn State.answer(edit self, report: Report, update: Manifest, now: Mom
   plan = station.answer(report, update, now)
   @stations.put(report.stamp.station, station)
   @count_energy(previous, station.last else panic("the report was just answered"), report)
+
+  // The state stays valid. That's a long search, unless it's shown a part at a time.
   prove if (old self).is_valid() and station.last is some(last) {
-    @downloads.row(key_of(last)) is some(d) and d.progress == last.progress
+    @downloads.row(key_of(last)) is some(download) and download.progress == last.progress
   }
 
   prove if (old self).is_valid() and station.last is some(last) {
-    @downloads.row(key_of(last)) is some(d) and d.restarts <= last.stamp.boot
+    @downloads.row(key_of(last)) is some(download) and download.restarts <= last.stamp.boot
   }
 
   prove if (old self).is_valid() and station.last is some(last) {
-    @downloads.row(key_of(last)) is some(d) and d.spent <= most_spent(last.stamp)
+    @downloads.row(key_of(last)) is some(download) and download.spent <= most_spent(last.stamp)
   }
 
   prove if (old self).is_valid() and station.last is some(last) {
