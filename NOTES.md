@@ -7,6 +7,9 @@
   first would let it keep 19, for the price of another save and report.
 - **Should a station keep its blocks past a gap if giving them all up still isn't enough?** It gives
   them all up, even if the reserve or the costs only rose for one report.
+- **Should a burst be shortened if a station's buffer shrinks while it holds blocks beyond it?** It
+  isn't, since the ticket counts the window from the saved position. Those blocks and the burst may
+  then not both fit, so PROTOCOL.md has the station drop the highest.
 
 ## Rules that must always hold
 1. No plan spends the energy reserved for the station's next snow measurement, whatever is lost, and

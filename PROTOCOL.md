@@ -17,9 +17,9 @@ Numbers are unsigned and big-endian. Energy is in microjoules, and a position is
 A reply repeats its report's station, boot and sequence. The server says nothing to a datagram with
 a wrong size or tag, or to a report that's no newer than one that has had a plan.
 
-A `G` report is an `R` with a map of the blocks that the station holds past a gap. It's answered by a
-`Q` plan, which is a `P` with a map. A station may send either kind at any time, and both share one
-sequence. An `R`, and the `P` that answers it, are read as if their maps were empty.
+A `G` report is an `R` with a map of the blocks that the station holds past a gap. It's answered by
+a `Q` plan, which is a `P` with a map. A station may send either kind at any time, and both share
+one sequence. An `R`, and the `P` that answers it, are read as if their maps were empty.
 
 ## A report's body
 | Bytes | Field | |
@@ -65,16 +65,17 @@ end of the update.
 1. At each start, add one to `boot` in permanent memory before the first report.
 2. Only report when the charge covers both the reserve and the report. Otherwise sleep on.
 3. Never send a report twice. If no plan comes, sleep, and then send a new one.
-4. Follow only the plan for the latest report, and only once. Ignore any datagram whose tag is wrong.
+4. Follow only the plan for the latest report, and only once. Ignore any datagram whose tag is
+   wrong.
 5. If the plan names another update, start that one with nothing saved. Drop any blocks from `first`
    on that are in working memory, except those in the plan's map, even if there's no burst.
 6. Listen for no longer than `count` blocks take. Keep every block of the burst that arrives, but
    drop those past a gap before sending an `R`, which gives them up even if its plan is lost.
 7. To save, write the blocks up to the first gap, and then the update and the position together. If
    there are none, skip the save. Those past the gap stay in working memory.
-8. In each report, count `unsaved` up to the first gap as it is now, and the map from that gap. After
-   a restart there are no blocks on either side of it. If working memory has shrunk too far for the
-   blocks that it holds and a burst, drop the highest and leave them out of the map.
+8. In each report, count `unsaved` up to the first gap as it is now, and the map from that gap.
+   After a restart there are no blocks on either side of it. If working memory has shrunk too far
+   for the blocks that it holds and a burst, drop the highest and leave them out of the map.
 9. Go on reporting until a plan says that it's done. Check the update's hash before using it, and
    if that's wrong, report that nothing is saved.
 

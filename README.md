@@ -70,15 +70,23 @@ memory. With the cost of the station's *reports*, those add up to what was *spen
 
 ## What's proved
 **Plans.** These hold for every plan, going by the numbers in the report:
-- It doesn't spend the measurement's reserve. A station that's already below that is told to spend
-  nothing.
-- A burst leaves enough, above the reserve, to save every unsaved block. Unless it's saved at once,
-  it leaves enough to report first. It fits in the station's buffer and in the update.
-- A burst is as long as that allows, up to 32 blocks and the station's window (NOTES.md).
-- After a restart, it begins at the saved position, until the station says that it has followed a
-  plan. For a station that has part of another update, that's the beginning.
+- It doesn't spend the measurement's reserve, even with the longest save that its burst could make
+  by closing gaps. A station that's already below that is told to spend nothing.
+- A burst leaves enough, above the reserve, to save every unsaved block, on both sides of any gap.
+  Unless it's saved at once, it leaves enough to report first.
+- A burst is the lowest blocks that the station neither has saved nor keeps. They're all in the
+  update, and within its buffer's length of the saved position.
+- A burst is as long as that allows, up to 32 blocks, the station's window (NOTES.md) and 63 past
+  its first block.
+- It only says to save if there's a burst, or a block before the first gap.
+- After a restart, it begins at the saved position and keeps no block, until the station says that
+  it has followed a plan. For a station that has part of another update, that's the beginning.
 - It skips no block past the saved position, unless the station says that it holds that block, and
-  it was in a burst that was planned for this boot.
+  it was in a burst that was planned for this boot. If the report names any block that isn't on
+  record as sent, or is from a last plan that it didn't follow, it skips none.
+- If the blocks that a report names all count, one past a gap is kept, and so isn't sent again,
+  exactly when a full store or the reported charge pays for the first missing block and a save of
+  all up to that one.
 - It says "done" exactly when the whole update is saved.
 
 **No stalls.**
@@ -86,10 +94,13 @@ memory. With the cost of the station's *reports*, those add up to what was *spen
   its saved position is past the update's end. The server's disk or network can still fail.
 - A station that isn't done is told to receive or to save if it can afford one more block, a report
   and a save of all that it then holds. With a full store, it needn't afford the report. One that
-  can afford to save the blocks that it keeps isn't left idle either. If those blocks are all that
-  keeps it from affording a new one, a full store would save them.
-- A station that followed its last plan isn't made to drop its working memory, if that's all on
-  record as sent and a full store could save it.
+  can afford to save the blocks before its first gap isn't left idle either. If the blocks that it
+  keeps are all that stops it affording a new one, a full store would save those before the gap, or
+  would pay for the first missing block and a save of them all.
+- One with blocks past a gap, whose store is too small for that block, that save and a spare report,
+  is told to save as soon as its charge pays for the block and the save.
+- A station that followed its last plan isn't made to drop the blocks before its first gap, if its
+  working memory is all on record as sent and a full store could save them.
 - One with nothing to do sleeps. If it has some sun and that holds, it wakes able to go on, or keeps
   at least half of what it gathered after its next report, or has slept for a day.
 - Until it's done, a sleep only goes on past an hour while the sun has yet to pay for two reports,
@@ -124,21 +135,23 @@ their downloads to fit together. That's proved of an empty data folder and after
 isn't checked of a folder that was edited by hand or written by an earlier version.
 
 ## What's only tested
-- That a download ends, with the right bytes. Two model stations go through generated weather,
-  brownouts, lost, late and repeated datagrams, changing costs and reserves, a clock that jumps,
-  damaged downloads and replaced updates. They're then given good weather to finish in, and others
-  finish in weak but steady sun, or with one spell of sun a day that pays for two reports. With
-  several short spells, a download may not end.
+- That a download ends, with the right bytes. Two model stations, which switch between `R` and `G`
+  reports, go through generated weather, brownouts, lost, late and repeated datagrams, changing
+  costs and reserves, a clock that jumps, damaged downloads and replaced updates. They're then given
+  good weather to finish in, and others finish in weak but steady sun, or with one spell of sun a
+  day that pays for two reports. With several short spells, a download may not end.
 - Each download's exact amounts, which match those stations' own meters after every report, apart
   from the estimates that NOTES.md lists. That includes the price of saves and reports, and how
   energy is split between useful, wasted and unsaved.
+- What a lossy radio costs. With `G` reports and 400 µW, a 256 KiB update that needs 5 J takes under
+  6.2 J when 10% of all datagrams are lost, and under 7 J at 20%.
 - That a report isn't answered twice across the server's own crashes and disk faults, or when copies
   arrive at once.
 - How failures narrow the window and what that costs, when a save can wait, and the exact length of
   a rest.
 - Receiving and sending on the socket, reading the list of stations, the log's line for a count of
   starts that went back, and that keys stay out of the log.
-- The CSV files, and the built server with a hundred stations at once, with replaced updates and
-  with the largest update.
+- The CSV files, and the built server with a hundred stations at once, with replaced updates,
+  with lossy radios and with the largest update.
 
 Nothing here can check that a station's numbers are true, or that it follows its plan.
