@@ -1,15 +1,7 @@
 # Notes
 
 ## Open questions
-- **Should a small store save the blocks before its gap, and only then give up any past it?** It
-  doesn't, since the ticket prices one save of both sides. A station with 3 blocks before a gap and
-  27 past it, whose full store pays for a block and a save of 20, keeps 16 of the 27. Saving the 3
-  first would let it keep 19, for the price of another save and report.
-- **Should a station keep its blocks past a gap if giving them all up still isn't enough?** It gives
-  them all up, even if the reserve or the costs only rose for one report.
-- **Should a burst be shortened if a station's buffer shrinks while it holds blocks beyond it?** It
-  isn't, since the ticket counts the window from the saved position. Those blocks and the burst may
-  then not both fit, so PROTOCOL.md has the station drop the highest.
+None.
 
 ## Rules that must always hold
 1. No plan spends the energy reserved for the station's next snow measurement, whatever is lost, and
@@ -46,7 +38,7 @@
 - A burst is the lowest blocks that a station is missing: at most 32, all inside its window, counted
   from the saved position, and none more than 63 past the first. It fills the window, or ends the
   update, if it leaves nothing missing there. Blocks that it already holds beyond a window that has
-  shrunk are kept.
+  shrunk are kept, and don't shorten the burst.
 - Saves and sleeps are planned as if the burst will arrive whole. A save only writes the blocks up
   to the first gap.
 - A burst is saved if it fills the window or ends the update, or if the sun won't pay for filling
@@ -57,7 +49,9 @@
   full store. That's also so while a station has blocks past a gap, if a full store couldn't pay for
   the first missing block, a save of all that it would then hold and a spare report.
 - If it couldn't even pay for that block and that save, and nor can the reported charge, the station
-  gives up its highest blocks past the gap at once, as few as it must.
+  gives up its highest blocks past the gap at once, as few as it must, without first saving those
+  before the gap. If giving them all up isn't enough they all go, even if the reserve or the costs
+  only rose for one report.
 - A rest lasts until a full burst is affordable or the station's store is full, and an hour at most.
   If there's sun, but an hour of it wouldn't pay for two reports, the limit is the time that would,
   up to a day. A station that's done reports once a day.
