@@ -1,7 +1,9 @@
 # Notes
 
 ## Open questions
-None.
+- **Should a key that's listed again, after another has had a plan, start from any count?** It
+  doesn't, since a copy of one of its old reports would then get a second plan, against rule 4. It
+  counts as a swap, but only for a report that's newer than the last one answered under that key.
 
 ## Rules that must always hold
 1. No plan spends the energy reserved for the station's next snow measurement, whatever is lost, and
@@ -11,7 +13,8 @@ None.
 3. After a restart, sending resumes from the saved position, whatever was acknowledged in working
    memory.
 4. A report gets at most one plan, and none once a newer report has had one, so the same charge is
-   never spent twice.
+   never spent twice. Reports are compared with the others that the same key signed, however often
+   the list has changed since.
 5. A station that can afford a block and its save is never left with nothing to do, and a download
    ends with exactly the update's bytes in permanent memory. It *can afford* them if its charge
    above the reserve pays for the block, a save of it and of any others that are unsaved, and one
@@ -25,10 +28,26 @@ None.
 9. A block that a station holds, and that counts, is never sent again, unless the station had to
    give it up. An `R` report gives up all that's past a gap.
 10. Gaps never leave a station stuck, and no plan says to save when there could be nothing to write.
+11. A new board is never taken to have the old one's working memory.
+12. A station whose key has never changed is never taken to have a new board, and another's swap
+    changes none of its answers or rows.
+13. No key is written to the data folder, the log or a CSV file.
 
 ## Other rules
 - Only stations on the list may report, each with its own key. The server has one update at a time,
   and they all get it.
+- A station's record belongs to the key of its last report that had a plan. Any other key that's
+  listed for it is a new board's, even if the station was off the list in between. If the record's
+  own key is put back before the new board has had a plan, there was no swap.
+- A record from before keys were noted belongs to the first key that's listed for it at a start,
+  whether or not it reports. If that can't be saved, the server exits with 1 before it listens.
+- A new board's first report is answered like a station's first, and its saved position is believed.
+  It inherits no failures and no dark spell, and the swap isn't a restart.
+- A swap is logged once, when the new board gets its first plan, and no row changes until then. The
+  line is lost if the server fails between saving that report and answering it.
+- The old board's download ends then. A finished one stays as it is. Any other is all waste, with
+  its last plan priced in full, even if that plan would have finished it. The new board's row
+  follows it.
 - Every restart that a station's count of starts shows is taken for a power failure.
 - A station's window is how many blocks it may hold unsaved. With no recent failures, that's its
   whole buffer. After one it's at most 8, and after five with no save between them it's 1. It grows
