@@ -7,6 +7,7 @@ import settings
 import system
 import tasks
 import server/config
+import server/rules
 import server/saved_state
 import ./roster { Roster }
 import ./state { database }
@@ -39,8 +40,18 @@ fn read_update(file: cli.File) -> Update {
   updates.of(bytes) else fail settings.invalid("--update", "the file is empty")
 }
 
+// An older release's records are given the keys that are listed now, so that a later change of key
+// shows even if the station hasn't reported. It takes batches, since a change's size is limited.
+fn adopt_keys(listed: Roster) {
+  keys = database.state().stations_without_keys().filter_map(id => (id, try listed.key(id)?.id()))
+  for batch in keys.chunks(1000) {
+    database.change(rules.no_caller(), (state, _) => state.adopt_keys(batch))
+  }
+}
+
 fn serve_until_stopped(options: Options, service: Service) {
   _serving = serving.begin()
+  adopt_keys(service.roster)
   var writer = summaries.Writer(options.reports.path())
   socket = net.listen_udp(options.listen.host, options.listen.port)
   Console.line("listening on {options.listen} with update {service.update.id.hex(16)}")

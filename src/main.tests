@@ -29,6 +29,14 @@ fn with_server(update: [u8] = firmware, scenario: fn()) {
   )
 }
 
+// Restarts the server with another list of stations.
+fn relist(text: Str) {
+  send_sigterm()
+  scenarios.write_file("stations", text)
+  start([])
+  wait(1s)  // The server logs other things as it starts.
+}
+
 fn is_answered(report: Fields, radio_name: Str = "radio") -> Bool {
   send(report, radio_name).plan is not none
 }
@@ -58,7 +66,7 @@ test "a report of one kind with the other's size gets no reply" {
       var message = report.datagram()
       message.truncate(message.size - 16)
       message[0] = u8(Int(kind))
-      expect send_bytes("radio", radio.signed(1, message)).is_empty()
+      expect send_bytes("radio", report.signed(message)).is_empty()
     }
   })
 }
@@ -669,6 +677,18 @@ test "a station's key isn't logged or printed, even when its report can't be sav
     for form in [key_in_hex, "{radio.key_of(1).map(byte => Int(byte))}"] {
       expect since.places_reached(form[..12]).is_empty()
     }
+  })
+}
+
+test "a station's key isn't written to any file" {
+  // This key's bytes can be searched for as text.
+  key = "thirty-two bytes that are secret"
+  with_server(() => {
+    relist("1 {codec.hex(key)}")
+    expect is_answered(Fields { key: copy key.bytes })
+    send_sigterm()
+    expect scenarios.count_writes_containing("downloading") > 0
+    for form in [key, codec.hex(key)] { expect scenarios.count_writes_containing(form[..8]) == 0 }
   })
 }
 

@@ -11,12 +11,6 @@ pub fn roster_text() -> Text {
   List.filled_by(8, i => "{i + 1} {codec.hex(key_of(i + 1))}\n").join("")
 }
 
-fn tag(station: Int, message: [u8]) -> List<u8> {
-  copy sha256.hmac_bytes(key_of(station), message)[..16]
-}
-
-pub fn signed(station: Int, message: [u8]) -> List<u8> { concat([message, tag(station, message)]) }
-
 // The fields of a report.
 pub data Fields {
   station: Int = 1,
@@ -35,8 +29,16 @@ pub data Fields {
   save_cost: Int = 50,
   save_block_cost: Int = 2,
   report_cost: Int = 5,
-  map: u64? = none,  // With one it's a G report, and otherwise an R.
+  map: u64? = none,       // With one it's a G report, and otherwise an R.
+  key: List<u8>? = none,  // if it isn't the station's first
 }
+
+fn Fields.tag(self, message: [u8]) -> List<u8> {
+  key = @key else copy key_of(@station)[..]
+  copy sha256.hmac_bytes(key, message)[..16]
+}
+
+pub fn Fields.signed(self, message: [u8]) -> List<u8> { concat([message, @tag(message)]) }
 
 // A station with a real one's costs, which has little to spare and no sun.
 pub const snow_station = Fields {
@@ -70,7 +72,7 @@ pub fn Fields.datagram(self) -> List<u8> {
   }
 
   if @map is some(map) { bytes.put_be64(map) }
-  signed(@station, bytes)
+  @signed(bytes)
 }
 
 pub data HeardPlan {
@@ -112,7 +114,7 @@ pub fn send_bytes(radio: Str, bytes: [u8]) -> List<List<u8>> {
 
 fn Heard.add(edit self, report: Fields, datagram: [u8]) {
   message = datagram[..datagram.size - 16]
-  expect datagram[message.size..] == tag(report.station, message)
+  expect datagram[message.size..] == report.tag(message)
   expect message[1..13] == report.header(0)[1..]
   var body = cursor.new(message[13..])
   match message[0] {

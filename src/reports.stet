@@ -2,7 +2,7 @@
 import ./block_maps { BlockMap }
 import ./energy { Blocks, Power }
 import ./planner { Window }
-import ./roster { StationId }
+import ./roster { KeyId, StationId }
 import ./updates { UpdateId }
 
 // Names one report. A station counts its starts in `boot`, and its reports since the last start in
@@ -15,6 +15,7 @@ pub fn Stamp.is_after(self, other: Stamp) -> Bool {
 
 pub data Report {
   stamp: Stamp,
+  key: KeyId,        // the key that signed it
   followed: u32,     // the sequence of the latest plan that it followed in this boot, or 0
   update: UpdateId,  // the update that `saved` and `unsaved` are about
   saved: Blocks,     // the position that's in permanent memory

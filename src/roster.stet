@@ -1,11 +1,22 @@
 // The stations that may report, and the key that each one signs with.
 import codec
+import sha256
 
 const key_size = 32
 
 pub type StationId = u32
 pub type Key { pub readonly bytes: List<u8> } where bytes.size == key_size
 pub type Roster { keys: Map<StationId, Key> }
+
+// Tells one of a station's keys from another, and can be saved, since the key can't be worked out
+// from it.
+pub type KeyId = u64
+
+// No datagram begins as this text does, so an id is no part of any tag. Ids are on disk, and if
+// they were worked out another way, every station would seem to have a new key.
+pub fn Key.id(self) -> KeyId {
+  sha256.hmac_bytes(@bytes, "key id").be64(0) else panic("a hash has 32 bytes")
+}
 
 // These leave out the line itself, since it may hold a key.
 pub type Invalid = bad_line(Int) | listed_twice(StationId)

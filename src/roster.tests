@@ -13,3 +13,8 @@ test "a line that isn't a number and a whole key is refused" {
 }
 
 expect parse("7 {hex_key}\n7 {hex_key}") fails :listed_twice(7)
+
+test "a key has the id that data folders know it by, however it's spelled" {
+  spelling = each(hex_key, hex_key.upper_ascii())
+  expect parse("7 {spelling}").key(7)?.id() == 0xecc58cff3a65d71e
+}

@@ -4,7 +4,7 @@ import server/store
 import ./downloads { Attempt, Download }
 import ./planner { Plan, Progress }
 import ./reports { Refusal, Report, Stamp }
-import ./roster { StationId }
+import ./roster { KeyId, StationId }
 import ./stations { Exchange, Stale, Station }
 import ./updates { Manifest, UpdateId }
 
@@ -87,6 +87,24 @@ spec fn State.is_valid(self) -> Bool {
 }
 
 pub proof fn new_state_is_valid() { claim State {}.is_valid() }
+
+// ## Records from before keys were noted
+
+pub fn State.stations_without_keys(self) -> List<StationId> {
+  var ids = List<StationId>()
+  @stations.scan_from(0, (id, station) => {
+    if station.key is none { ids.push(id) }
+    true
+  })
+
+  ids
+}
+
+pub inline fn State.adopt_keys(edit self, keys: [(StationId, KeyId)]) {
+  for (id, key) in keys {
+    _ = @stations.update(id, (edit station) => station.adopt_key(key))
+  }
+}
 
 // ## Answering
 

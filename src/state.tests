@@ -15,7 +15,7 @@ const power = Power {
 
 fn report(sequence: u32, update: UpdateId, saved: Int, boot: u32 = 1) -> Report {
   stamp = Stamp { station: 7, boot, sequence }
-  Report { stamp, followed: sequence - 1, update, saved, unsaved: 0, buffer: 8, power }
+  Report { stamp, key: 1, followed: sequence - 1, update, saved, unsaved: 0, buffer: 8, power }
 }
 
 fn State.hear(edit self, heard: Report, update: Manifest = first_update) {
@@ -142,4 +142,11 @@ test "no change can take a station's latest report back, or forget it" {
 
   expect not keeps_rules(before, (edit state) => state.stations.put(7, Station()))
   expect not keeps_rules(before, (edit state) => state.stations.remove(7))
+}
+
+test "a record keeps the key of its report, and a station that hasn't reported gets no record" {
+  var state = after_hearing(report(1, 0, 0))
+  state.adopt_keys([(7, 2), (8, 2)])
+  expect state.station(7).key == 1 and not state.stations.has(8)
+  expect state.stations_without_keys().is_empty()
 }

@@ -5,6 +5,7 @@ import ./energy { Costs }
 import ./failures { History }
 import ./planner { Plan, Progress, Seconds }
 import ./reports { Refusal, Report, Stamp }
+import ./roster { KeyId }
 import ./updates { Manifest, UpdateId }
 
 // The latest report that was answered, and its answer.
@@ -18,11 +19,18 @@ pub data Exchange {
   slept: Seconds = 0,  // the download's sleeps from its last full burst on, as far as a day
 }
 
-pub type Station { pub readonly last: Exchange? = none, history: History = History() }
+pub type Station {
+  pub readonly last: Exchange? = none,
+  history: History = History(),
+  pub readonly key: KeyId? = none,  // the one that signed `last`, which older releases didn't note
+}
 
 pub Station is store.Row
 
 pub fn Station.new() -> Station { Station {} }
+
+// A record that has no key belongs to the first that it's given.
+pub fn Station.adopt_key(edit self, key: KeyId) { @key = @key else key }
 
 // The report is a copy of one that was answered, or a newer one has overtaken it.
 pub data Stale {}
@@ -298,6 +306,7 @@ pub fn Station.answer(edit self, report: Report, update: Manifest, now: Moment) 
   window = @history.window(costs, report.buffer)
   plan = planner.plan(report.power, progress, window, slept_before)
   slept = plan.slept_after(report.power, progress, window, slept_before)
+  @key = report.key
   @last = Exchange {
     stamp: report.stamp,
     update: update.id,

@@ -29,6 +29,7 @@ fn first_blocks(claims: [Claimed]) -> List<Int> {
     charge = 1055 + 12 * claimed.affords
     report = Report {
       stamp: Stamp { station: 7, boot, sequence: u32(i + 1) },
+      key: 1,
       followed: if claimed.has_followed { u32(i) } else { 0 },
       update: if claimed.is_of_other_update { 2 } else { 1 },
       saved: claimed.saved,
@@ -108,6 +109,7 @@ fn bursts(steps: [Step]) -> List<List<Int>> {
     charge = 1055 + 12 * step.affords + 2 * named.size
     report = Report {
       stamp: Stamp { station: 7, boot, sequence: u32(i + 1) },
+      key: 1,
       followed,
       update: 1,
       saved,
@@ -151,4 +153,13 @@ test "blocks past a gap outlast a lost plan, but that plan's own don't count" {
 test "if the saved position goes back, the blocks in working memory are past a gap" {
   steps = [Step { saved_moves_to: 8, affords: 2 }, Step { saved_moves_to: 7, affords: 2 }]
   expect bursts(steps) == [[8, 9], [7, 10]]
+}
+
+// ## Keys
+
+test "a record with no key belongs to the first that it's given" {
+  var station = Station()
+  station.adopt_key(1)
+  station.adopt_key(2)
+  expect station.key == 1
 }

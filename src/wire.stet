@@ -5,7 +5,7 @@ import ./block_maps { BlockMap }
 import ./energy { Blocks, Costs, Power }
 import ./planner { Ending, Plan, Window }
 import ./reports { Refusal, Report, Stamp }
-import ./roster { Key, Roster }
+import ./roster { Key, KeyId, Roster }
 import ./updates { Update }
 
 const tag_size = 16
@@ -65,6 +65,8 @@ fn seal(key: Key, kind: Kind, stamp: Stamp, body: [u8]) -> List<u8> {
 // A report that a station on the roster really sent. `body` is what follows the header.
 pub type Signed { key: Key, pub readonly stamp: Stamp, has_map: Bool, body: List<u8> }
 
+pub fn Signed.key_id(self) -> KeyId { @key.id() }
+
 pub fn verify(stations: Roster, datagram: [u8]) -> Signed? {
   claim if result is some(signed) {
     datagram.size == (if signed.has_map { 89 } else { 81 })
@@ -95,7 +97,7 @@ pub fn verify(stations: Roster, datagram: [u8]) -> Signed? {
   Signed { key, stamp, has_map, body: copy fields.rest }
 }
 
-fn read_report(stamp: Stamp, has_map: Bool, edit fields: cursor.Cursor) -> Report? {
+fn read_report(stamp: Stamp, key: KeyId, has_map: Bool, edit fields: cursor.Cursor) -> Report? {
   followed = fields.be32()
   update = fields.be64()
   saved = try Blocks.of(fields.be32())
@@ -111,7 +113,17 @@ fn read_report(stamp: Stamp, has_map: Bool, edit fields: cursor.Cursor) -> Repor
   power = Power { charge, reserve, capacity, harvest, costs }
   bits = if has_map { fields.be64() } else { 0 }
   if bits % 2 == 1 { return none }  // Bit 0 is the gap itself.
-  Report { stamp, followed, update, saved, unsaved, buffer, power, past_gap: BlockMap { bits } }
+  Report {
+    stamp,
+    key,
+    followed,
+    update,
+    saved,
+    unsaved,
+    buffer,
+    power,
+    past_gap: BlockMap { bits },
+  }
 }
 
 // The body's fields, where PROTOCOL.md has them.
@@ -135,6 +147,7 @@ spec fn spells(body: [u8], has_map: Bool, report: Report) -> Bool {
 
 pub fn Signed.report(self) -> Report fails Refusal {
   claim if succeeds { result.stamp == @stamp and spells(@body, @has_map, result) }
+  claim if succeeds { result.key == @key.id() }
   claim succeeds
     == (@stamp.sequence > 0
       and field(@body, 12, 4) <= energy.max_blocks
@@ -143,7 +156,7 @@ pub fn Signed.report(self) -> Report fails Refusal {
       and (not @has_map or field(@body, 52, 8) % 2 == 0))
 
   var fields = cursor.new(@body)
-  report = read_report(@stamp, @has_map, edit fields) catch _ {
+  report = read_report(@stamp, @key_id(), @has_map, edit fields) catch _ {
     panic("the report's size was checked")
   }
 
