@@ -169,7 +169,7 @@ fn with_wrong_tag(report: Fields) -> List<u8> {
   datagram
 }
 
-test "a station with a new board gets no reply, but one line in the log" {
+test "a new board with the old one's key gets no reply, but one line in the log" {
   with_server(() => {
     expect is_answered(Fields { station: 6, boot: 40 }) and is_answered(Fields { boot: 9 })
     (since, rows) = (checkpoint(), scenarios.stored_rows())
@@ -460,6 +460,157 @@ test "an R report gives up what's past the gap, and shares its sequence with G r
     expect answer_to(second.then(10, none)) == (blocks(10, 41), none, "rest")
     expect send(second.then(10, 0x2)) == Heard {}
     expect first_row() == "8,downloading,0,118,0,0,216000,40000,9000,265000"
+  })
+}
+
+// ## New boards
+
+fn second_key(station: Int) -> List<u8> { copy sha256.sha256("station {station} again")[..] }
+
+// Lists a new key for the station and restarts the server. Returns its new board's first report.
+fn swap_board(station: Int) -> Fields {
+  key = second_key(station)
+  relist(radio.roster_text().replace(codec.hex(radio.key_of(station)), codec.hex(key)))
+  Fields { ..gap_station, station, key }
+}
+
+fn old_board(station: Int) -> Fields { Fields { ..gap_station, station, boot: 40 } }
+
+// The long update's rows, without their total.
+fn rows() -> List<Text> {
+  wait(10s)
+  energy_report(long_id).filter(it => not it.starts_with("total"))
+}
+
+const first_burst = (blocks(0, 31), some(u64(0)), Text("rest"))
+const second_burst = (blocks(32, 63), some(u64(0)), Text("save"))
+
+test "a new board starts a row of its own, and the old one's unfinished download is waste" {
+  with_server(long_firmware, () => {
+    second = old_board(1).then(32, 0)
+    expect answer_to(old_board(1)) == first_burst and answer_to(second) == second_burst
+    expect answer_to(Fields { ..second.then(0, 0), saved: 64 }).0 == blocks(64, 95)
+    expect rows() == ["1,downloading,64,118,0,308000,0,0,9000,317000"]
+    board = swap_board(1)
+    expect rows() == ["1,downloading,64,118,0,308000,0,0,9000,317000"]
+
+    expect plan_for(board) == (0, 32, "rest", 293)
+    abandoned = "1,abandoned,0,118,0,0,436000,0,9000,445000"
+    expect rows() == [abandoned, "1,downloading,0,118,0,0,0,0,3000,3000"]
+
+    kill()
+    start([])
+    expect answer_to(board.then(32, 0)) == second_burst
+    expect rows() == [abandoned, "1,downloading,0,118,0,0,0,128000,6000,134000"]
+  })
+}
+
+test "an old board's finished download stays as it is, even if the update is replaced too" {
+  is_replaced = each(false, true)
+  with_server(long_firmware, () => {
+    var report = old_board(2)
+    for (saved, unsaved) in [(0, 32), (64, 0), (64, 32), (118, 0)] {
+      expect is_answered(report)
+      report = Fields { ..report.then(unsaved, 0), saved }
+    }
+
+    expect answer_to(report).2 == "done"
+    finished = "2,complete,118,118,0,571000,0,0,15000,586000"
+    expect rows() == [finished]
+    if is_replaced {
+      io.save("firmware", firmware)
+      expect burst(swap_board(2)) == (0, 21, "save")
+      expect rows() == [finished] and energy_report()[0] == "2,downloading,0,21,0,0,0,0,3000,3000"
+    } else {
+      expect answer_to(swap_board(2)) == first_burst
+      expect rows() == [finished, "2,downloading,0,118,0,0,0,0,3000,3000"]
+    }
+  })
+}
+
+test "a new board inherits no failures, and the swap isn't a restart" {
+  with_server(long_firmware, () => {
+    after_one_failure = (blocks(0, 7), some(u64(0)), Text("save"))
+    expect is_answered(Fields { ..gap_station, station: 3 })
+    expect answer_to(Fields { ..gap_station, station: 3, boot: 2 }) == after_one_failure
+    board = swap_board(3)
+    expect answer_to(Fields { ..board, boot: 7 }) == first_burst
+    expect answer_to(Fields { ..board, boot: 8 }) == after_one_failure
+    expect rows() == [
+      "3,abandoned,0,118,1,0,184000,0,6000,190000",
+      "3,downloading,0,118,1,0,128000,0,6000,134000",
+    ]
+  })
+}
+
+test "a new board doesn't have the old one's working memory, even if it reports just as that would" {
+  with_server(long_firmware, () => {
+    (up_to_62, up_to_63) = (u64.max_value() / 2 - 1, u64.max_value() - 1)
+    second = after_first_burst(4, 0, without_0, buffer: 200)
+    third = second.then(0, up_to_62)
+    fourth = third.then(0, up_to_63)
+    expect is_answered(second) and is_answered(third)
+    expect answer_to(fourth) == ([0], some(up_to_63), "rest")
+    expect rows() == ["4,downloading,0,118,0,0,12000,252000,12000,276000"]
+    expect answer_to(Fields { ..fourth.then(0, up_to_63), key: swap_board(4).key }) == first_burst
+    expect rows() == [
+      "4,abandoned,0,118,0,0,268000,0,12000,280000",
+      "4,downloading,0,118,0,0,0,0,3000,3000",
+    ]
+  })
+}
+
+test "a swap waits for a report that gets a plan, and that one's saved position is believed" {
+  with_server(long_firmware, () => {
+    expect is_answered(old_board(5))
+    board = swap_board(5)
+    (since, stored) = (checkpoint(), scenarios.stored_rows())
+    expect send(Fields { ..old_board(5), boot: 41 }) == Heard {}
+    expect send(Fields { ..board, buffer: 0 }) == Heard { refusal: 1 }
+    expect send(Fields { ..board, update: long_id, saved: 119 }) == Heard { refusal: 2 }
+    expect rows() == ["5,downloading,0,118,0,0,0,0,3000,3000"]
+    expect since.log_lines().is_empty() and scenarios.stored_rows() == stored
+
+    expect answer_to(Fields { ..board, sequence: 2, update: long_id, saved: 118 }).2 == "done"
+    expect rows() == [
+      "5,abandoned,0,118,0,0,128000,0,3000,131000",
+      "5,complete,118,118,0,0,0,0,3000,3000",
+    ]
+  })
+}
+
+test "the same key written another way is no swap, and nor is a new one before any report" {
+  with_server(long_firmware, () => {
+    expect is_answered(old_board(6))
+    (six, nine) = (codec.hex(radio.key_of(6)), codec.hex(radio.key_of(9)))
+    relist("9 {nine}\n6 {six}")
+    relist("6 {six.upper_ascii()}  # the col\n9 {codec.hex(second_key(9))}")
+    since = checkpoint()
+    expect send(Fields { ..gap_station, station: 6 }) == Heard {}
+    expect answer_to(Fields { ..gap_station, station: 9, key: second_key(9) }) == first_burst
+    expect since.log_lines() == [went_back(6, 1, 40)]
+  })
+}
+
+test "a key that's put back before the new board has had a plan is no swap" {
+  with_server(long_firmware, () => {
+    expect is_answered(old_board(1))
+    _ = swap_board(1)
+    relist(radio.roster_text())
+    expect not is_answered(old_board(1))
+    expect answer_to(old_board(1).then(32, 0)) == second_burst and rows().size == 1
+  })
+}
+
+test "a key that's put back later is a swap, but its old reports get no second plan" {
+  with_server(long_firmware, () => {
+    expect is_answered(old_board(1)) and is_answered(swap_board(1))
+    relist(radio.roster_text())
+    since = checkpoint()
+    expect send(old_board(1)) == Heard {} and send(gap_station) == Heard {}
+    expect since.log_lines() == [went_back(1, 1, 40)]
+    expect answer_to(old_board(1).then(32, 0)) == first_burst and rows().size == 3
+    expect send(swap_board(1)) == Heard {}
   })
 }
 

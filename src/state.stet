@@ -29,9 +29,7 @@ pub State is saved_state.Stored {
   fn rules(before: State, after: State, edit tx: saved_state.Tx) {
     // Otherwise a report that has had its plan could get another.
     only_moves_on = after.stations.all_changes(before.stations, (_, was, now) => {
-      earlier = was?.last?.stamp else return true
-      now?.last?.stamp is some(later)
-        and (later.boot, later.sequence) >= (earlier.boot, earlier.sequence)
+      (now else Station()).moves_on_from(was else Station())
     })
 
     kept_only_moves_on = tx.keeps_rule("a station's latest report never goes back", only_moves_on)
@@ -112,17 +110,19 @@ spec fn State.is_stale(self, report: Report) -> Bool {
   not stations.is_new(@station(report.stamp.station), report)
 }
 
-// Whether this report, or a newer one from its station, has had a plan.
-pub fn State.has_answered(self, stamp: Stamp) -> Bool {
+// Whether this report, or a newer one that the same key signed, has had a plan.
+pub fn State.has_answered(self, key: KeyId, stamp: Stamp) -> Bool {
   claim every report: Report {
-    if report.stamp == stamp { result == @is_stale(report) }
+    if report.key == key and report.stamp == stamp { result == @is_stale(report) }
   }
 
-  @station(stamp.station).last is some(last) and not stamp.is_after(last.stamp)
+  @station(stamp.station).has_answered(key, stamp)
 }
 
-// The station's count of starts, as of its latest report that had a plan.
-pub fn State.boot_on_record(self, id: StationId) -> u32? { @station(id).last?.stamp.boot }
+// The station's count of starts, as of its latest report under this key that had a plan.
+pub fn State.boot_on_record(self, id: StationId, key: KeyId) -> u32? {
+  @station(id).latest(key)?.boot
+}
 
 // A report only charges a download for the last plan of the station that sent it. It changes no
 // other download that was there, and one that it begins has had nothing but that report.
@@ -136,7 +136,8 @@ spec fn is_settled(
   later = now else return was is none
   earlier = was else return later.spent == later.reporting == report.power.costs.report
   if before.last is some(last) and key == key_of(last) {
-    attempt: Attempt = if report.stamp.boot > last.stamp.boot
+    attempt: Attempt = if stations.is_swapped(before, report.key)
+        or report.stamp.boot > last.stamp.boot
         or report.followed == last.stamp.sequence {
       :followed
     } else {
@@ -162,12 +163,17 @@ pub inline fn State.answer(edit self, report: Report, update: Manifest, now: Mom
     == (stations.is_new(before, report)
       and stations.saved_position(report, update) <= update.blocks)
 
-  // Once a report has had a plan, it and all that it overtook are stale, and they stay so.
+  // Once a report has had a plan, it and all that it overtook are stale, and they stay so. A record
+  // with no key stands for every key, until it's given one.
   claim if succeeds {
     every other: Report {
       is_overtaken = other.stamp.station == report.stamp.station
+        and other.key == report.key
         and (other.stamp.boot, other.stamp.sequence) <= (report.stamp.boot, report.stamp.sequence)
-      @is_stale(other) == (is_overtaken or (old self).is_stale(other))
+      is_disowned = other.stamp.station == report.stamp.station
+        and other.key != report.key
+        and before.key is none
+      @is_stale(other) == (is_overtaken or ((old self).is_stale(other) and not is_disowned))
     }
   }
 
@@ -201,9 +207,15 @@ pub inline fn State.answer(edit self, report: Report, update: Manifest, now: Mom
 
   var station = @station(report.stamp.station)
   previous = station.last
+  is_new_board = station.has_new_board(report.key)
   plan = station.answer(report, update, now)
   @stations.put(report.stamp.station, station)
-  @count_energy(previous, station.last else panic("the report was just answered"), report)
+  @count_energy(
+    previous,
+    station.last else panic("the report was just answered"),
+    report,
+    is_new_board,
+  )
 
   // The state stays valid. That's a long search, unless it's shown a part at a time.
   prove if (old self).is_valid() and station.last is some(last) {
@@ -282,8 +294,23 @@ inline fn State.end_download(edit self, last: Exchange, report: Report) {
   @settle(last, attempt, Progress { saved, received: saved, total }, report)
 }
 
+// The old board can't say how its last plan went, and the new one's report says nothing about it.
+inline fn State.end_old_boards_download(edit self, last: Exchange) {
+  if last.progress.is_complete() { return }
+  nothing = Progress { saved: 0, received: 0, total: last.progress.total }
+  @edit_download(last, (edit download) => {
+    download.settle(last.plan, last.costs, :lost_memory, nothing)
+  })
+}
+
 // `current` is the exchange that `report` began, and `previous` is the one before it.
-inline fn State.count_energy(edit self, previous: Exchange?, current: Exchange, report: Report) {
+inline fn State.count_energy(
+  edit self,
+  previous: Exchange?,
+  current: Exchange,
+  report: Report,
+  is_new_board: Bool,
+) {
   count: u32 = if previous is some(last) and last.download == current.download {
     // The daily reports of a station that's done are no part of its download.
     if last.progress.is_complete() and current.progress == last.progress { return }
@@ -293,7 +320,10 @@ inline fn State.count_energy(edit self, previous: Exchange?, current: Exchange, 
     counted = if last.stamp.boot == report.stamp.boot { last.stamp.sequence } else { 0 }
     report.stamp.sequence - counted
   } else {
-    if previous is some(last) { @end_download(last, report) }
+    if previous is some(last) {
+      if is_new_board { @end_old_boards_download(last) } else { @end_download(last, report) }
+    }
+
     @downloads.insert(key_of(current), Download(current.progress))
     1
   }

@@ -150,3 +150,53 @@ test "a record keeps the key of its report, and a station that hasn't reported g
   expect state.station(7).key == 1 and not state.stations.has(8)
   expect state.stations_without_keys().is_empty()
 }
+
+// ## New boards
+
+fn new_board(heard: Report, key: KeyId = 2) -> Report { Report { ..heard, key } }
+
+test "an old board's download is all waste, even if its last plan would have finished it" {
+  var state = after_hearing(report(1, 0, 0))
+  state.hear(report(2, 1, 8))
+  state.hear(new_board(report(3, 1, 16)))
+  expect state.energy() == [(0, 292, 10), (0, 0, 5)]
+  expect state.downloads_of(1).map(it => it.status) == [:abandoned, :complete]
+}
+
+test "an old board's last plan is priced in full, whatever the new board says that it followed" {
+  var state = after_hearing(report(5, 0, 0))
+  state.hear(new_board(report(1, 0, 0)), second_update)
+  expect state.energy() == [(0, 146, 5)] and state.energy(second_update) == [(0, 0, 5)]
+}
+
+test "a new board inherits no dark spell" {
+  dark = Power { ..power, charge: 1000, harvest: 0 }
+  var state = State {}, sleeps = List<Int>()
+  for i, key in List.filled(25, u64(1)) + List.filled(25, u64(2)) {
+    heard = Report { ..report(u32(i + 1), 0, 0), key, power: dark }
+    sleeps.push(state.answer(heard, first_update, Moment.epoch()).sleep)
+  }
+
+  expect sleeps == List.filled(24, 3600) + [86_400] + List.filled(24, 3600) + [86_400]
+}
+
+// Station 7's record, once it has sent a report with each key and sequence.
+fn after_keys(reports: [(KeyId, u32)]) -> State {
+  var state = State {}
+  for (key, sequence) in reports { state.hear(new_board(report(sequence, 0, 0), key)) }
+  state
+}
+
+test "no change can take an earlier key's latest report back, or forget it" {
+  before = after_keys([(1, 5), (2, 3)])
+  (reports, is_allowed): (List<(KeyId, u32)>, Bool) = each(
+    ([(1, 5), (2, 3), (3, 1)], true),
+    ([(1, 5), (2, 3), (1, 6)], true),
+    ([(1, 4), (2, 4)], false),
+    ([(2, 4)], false),
+    ([(1, 6)], false),
+    ([(1, 5), (2, 2), (3, 9)], false),
+  )
+  record = after_keys(reports).station(7)
+  expect keeps_rules(before, (edit state) => state.stations.put(7, record)) == is_allowed
+}

@@ -23,7 +23,10 @@ pub type Station {
   pub readonly last: Exchange? = none,
   history: History = History(),
   pub readonly key: KeyId? = none,  // the one that signed `last`, which older releases didn't note
-}
+
+  // For each key that it has stopped using, the latest report that was answered.
+  retired: Map<KeyId, Stamp> = Map(),
+} where key is not none or retired.is_empty()
 
 pub Station is store.Row
 
@@ -31,6 +34,31 @@ pub fn Station.new() -> Station { Station {} }
 
 // A record that has no key belongs to the first that it's given.
 pub fn Station.adopt_key(edit self, key: KeyId) { @key = @key else key }
+
+// Whether a report under this key is from another board than the one on record.
+pub fn Station.has_new_board(self, key: KeyId) -> Bool { @key is some(own) and own != key }
+
+// The latest report that this key signed, of those that were answered.
+pub fn Station.latest(self, key: KeyId) -> Stamp? {
+  if @has_new_board(key) { @retired.get(key) } else { @last?.stamp }
+}
+
+pub fn Station.has_answered(self, key: KeyId, stamp: Stamp) -> Bool {
+  @latest(key) is some(latest) and not stamp.is_after(latest)
+}
+
+// Whether no key's latest report has gone back or been forgotten since `before`.
+pub fn Station.moves_on_from(self, before: Station) -> Bool {
+  own = before.key else return is_as_late(@last?.stamp, before.last?.stamp)
+  @key is not none
+    and is_as_late(@latest(own), before.latest(own))
+    and before.retired.all((key, _) => is_as_late(@latest(key), before.latest(key)))
+}
+
+fn is_as_late(now: Stamp?, was: Stamp?) -> Bool {
+  earlier = was else return true
+  now is some(later) and (later.boot, later.sequence) >= (earlier.boot, earlier.sequence)
+}
 
 // The report is a copy of one that was answered, or a newer one has overtaken it.
 pub data Stale {}
@@ -42,22 +70,41 @@ pub spec fn saved_position(report: Report, update: Manifest) -> Int {
   if report.update == update.id { report.saved } else { 0 }
 }
 
+// The record belongs to another key. One that has no key yet belongs to any.
+pub spec fn is_swapped(station: Station, key: KeyId) -> Bool {
+  station.key is not none and station.key != key
+}
+
 pub spec fn is_new(station: Station, report: Report) -> Bool {
-  last = station.last else return true
-  report.stamp.boot > last.stamp.boot
-    or (report.stamp.boot == last.stamp.boot and report.stamp.sequence > last.stamp.sequence)
+  on_record = if is_swapped(station, report.key) {
+    station.retired.get(report.key)
+  } else {
+    station.last?.stamp
+  }
+
+  latest = on_record else return true
+  report.stamp.boot > latest.boot
+    or (report.stamp.boot == latest.boot and report.stamp.sequence > latest.sequence)
 }
 
 // A restart lasts until the station has followed a plan, since the first one after it may be lost.
+// A new board has no more in working memory than one that has restarted.
 spec fn is_after_restart(station: Station, report: Report) -> Bool {
   last = station.last else return true
-  report.stamp.boot != last.stamp.boot or report.followed == 0
+  is_swapped(station, report.key) or report.stamp.boot != last.stamp.boot or report.followed == 0
 }
 
-// Whether the record shows that this block went out in this boot.
-pub spec fn was_sent(station: Station, boot: u32, update: UpdateId, block: Int) -> Bool {
+// Whether the record shows that this block went out to this board, in this boot.
+pub spec fn was_sent(
+  station: Station,
+  key: KeyId,
+  boot: u32,
+  update: UpdateId,
+  block: Int,
+) -> Bool {
   last = station.last else return false
-  last.stamp.boot == boot
+  not is_swapped(station, key)
+    and last.stamp.boot == boot
     and last.update == update
     and last.progress.saved <= block
     and (block < last.plan.end() or last.plan.keeps(block))
@@ -72,7 +119,7 @@ spec fn names(report: Report, block: Int) -> Bool {
 // Whether the record shows that this block went out in a plan that the station followed.
 spec fn counts(station: Station, report: Report, block: Int) -> Bool {
   last = station.last else return false
-  was_sent(station, report.stamp.boot, report.update, block)
+  was_sent(station, report.key, report.stamp.boot, report.update, block)
     and (report.followed == last.stamp.sequence or not last.plan.sends(block))
 }
 
@@ -99,7 +146,7 @@ spec fn leaves_no_gap(plan: Plan, station: Station, report: Report, update: Mani
   held = if report.update == update.id { report.saved + report.unsaved } else { 0 }
   saved <= plan.first <= held and every block: Int {
     if saved <= block < plan.first or plan.keeps(block) {
-      names(report, block) and was_sent(station, report.stamp.boot, update.id, block)
+      names(report, block) and was_sent(station, report.key, report.stamp.boot, update.id, block)
     }
   }
 }
@@ -162,12 +209,24 @@ pub spec fn makes_progress(plan: Plan, station: Station, report: Report, update:
 }
 
 // The plan on record has the burst and the sleep that the station's window and the download's
-// earlier sleeps call for, and its own sleep has been added to those.
+// earlier sleeps call for, and its own sleep has been added to those. A new board has had no
+// failures and no sleeps.
 pub spec fn is_well_paced(before: Station, after: Station, report: Report) -> Bool {
   now = after.last else return false
   (plan, power, progress) = (now.plan, report.power, now.progress)
-  window = after.history.window(power.costs, report.buffer)
-  slept = if before.last is some(last) and last.update == now.update { last.slept } else { 0 }
+  is_same_board = not is_swapped(before, report.key)
+  window = if is_same_board {
+    after.history.window(power.costs, report.buffer)
+  } else {
+    report.buffer
+  }
+
+  slept = if is_same_board and before.last is some(last) and last.update == now.update {
+    last.slept
+  } else {
+    0
+  }
+
   planner.uses_its_charge(plan, power, progress, window)
     and planner.waits_out_the_dark(plan, power, progress.saved, slept)
     and planner.wakes_in_time(plan, power, progress, window, slept)
@@ -184,14 +243,15 @@ fn Exchange.allows(self, block: Size, end: Size) -> Bool {
   @progress.saved <= block and (block < end or @plan.kept.has(block - @plan.first))
 }
 
-// Working memory only counts if it's from this boot, and holds blocks that the server sent. A
-// station that never heard the last plan has none of its burst, whatever else it may hold there.
+// Working memory only counts if it's from this boot, and holds blocks that the server sent to this
+// board. A station that never heard the last plan has none of its burst, whatever else it may hold
+// there.
 fn Station.trusts_working_memory(self, report: Report) -> Bool {
   claim result == names_only_what_counts(self, report)
 
   last = @last else return false
   if report.stamp.boot != last.stamp.boot or report.followed == 0 { return false }
-  if report.update != last.update { return false }
+  if report.update != last.update or @has_new_board(report.key) { return false }
 
   end = if report.followed == last.stamp.sequence { last.plan.end() } else { last.plan.first }
   gap = report.saved + report.unsaved
@@ -256,6 +316,12 @@ fn Station.learn_from(edit self, report: Report, now: Moment) {
   }
 }
 
+// The old key may be listed again, and the reports that it signed still mustn't get a second plan.
+fn Station.retire_board(edit self) {
+  if @key is some(key) and @last is some(last) { @retired[key] = last.stamp }
+  @history = History()
+}
+
 pub fn Station.answer(edit self, report: Report, update: Manifest, now: Moment) -> Plan {
   claim if succeeds { is_safe(result, old self, report, update) }
   claim if succeeds { makes_progress(result, old self, report, update) }
@@ -266,6 +332,10 @@ pub fn Station.answer(edit self, report: Report, update: Manifest, now: Moment) 
   claim if is_new(old self, report) and saved_position(report, update) <= update.blocks { succeeds }
   claim if succeeds { @last is some(last) and last.stamp == report.stamp }
 
+  // The record is the report's key's, and a new board inherits no failures.
+  claim if succeeds { @key == report.key }
+  claim if succeeds and is_swapped(old self, report.key) { @history == History() }
+
   // The plan on record is for the progress on record.
   claim if succeeds {
     @last is some(last)
@@ -274,30 +344,32 @@ pub fn Station.answer(edit self, report: Report, update: Manifest, now: Moment) 
       and result.end() <= last.progress.total
   }
 
-  // Only a change of update begins another download.
+  // Only a change of update or of board begins another download.
   claim if succeeds {
     @last is some(last)
       and last.update == update.id
       and last.download == match (old self).last {
-        some(earlier) => earlier.download + Int(earlier.update != update.id)
+        some(earlier) =>
+          earlier.download + Int(earlier.update != update.id or is_swapped(old self, report.key))
         none => 1
       }
   }
 
   // A block only comes to be on record as sent by being in a burst.
   claim if succeeds {
-    every boot: u32, id: UpdateId, block: Int {
-      if was_sent(self, boot, id, block) and not was_sent(old self, boot, id, block) {
-        boot == report.stamp.boot and id == update.id and result.sends(block)
+    every key: KeyId, boot: u32, id: UpdateId, block: Int {
+      if was_sent(self, key, boot, id, block) and not was_sent(old self, key, boot, id, block) {
+        key == report.key and boot == report.stamp.boot and id == update.id and result.sends(block)
       }
     }
   }
 
-  if @last is some(last) and not report.stamp.is_after(last.stamp) { fail Stale {} }
+  if @has_answered(report.key, report.stamp) { fail Stale {} }
   progress = @progress(report, update)
-  @learn_from(report, now)
+  is_new_board = @has_new_board(report.key)
+  if is_new_board { @retire_board() } else { @learn_from(report, now) }
   (download, slept_before) = match @last {
-    some(last) if last.update == update.id => (last.download, last.slept)
+    some(last) if last.update == update.id and not is_new_board => (last.download, last.slept)
     some(last) => (one_more(last.download), 0)
     none => (1, 0)
   }

@@ -36,11 +36,11 @@ fn Logged.is_first(edit self, station: StationId) -> Bool { @stations.add(statio
 
 shared port Warnings = Logged { is_first }
 
-// A station with a new board counts its starts from 1 again, so its reports look like replays.
-// Anyone can send those, so a station only gets one line.
-fn log_if_boot_went_back(stamp: Stamp) {
-  Stamp { station, boot, .. } = stamp
-  known = database.state().boot_on_record(station) else return
+// A new board counts its starts from 1 again, so under the old one's key its reports look like
+// replays. Anyone can send those, so a station only gets one line.
+fn log_if_boot_went_back(signed: wire.Signed) {
+  Stamp { station, boot, .. } = signed.stamp
+  known = database.state().boot_on_record(station, signed.key_id()) else return
   if boot < known and Warnings.is_first(station) {
     Log.line("ignoring station {station}: its count of starts is {boot}, but {known} is on record")
   }
@@ -67,8 +67,8 @@ fn answer(signed: wire.Signed, update: Update) -> List<List<u8>> {
 
   // Anyone can replay an old report, so it gets no refusal and no turn at the store. Copies that
   // arrive together are told apart inside the change.
-  if database.state().has_answered(signed.stamp) {
-    log_if_boot_went_back(signed.stamp)
+  if database.state().has_answered(signed.key_id(), signed.stamp) {
+    log_if_boot_went_back(signed)
     return []
   }
 
@@ -79,7 +79,7 @@ fn answer(signed: wire.Signed, update: Update) -> List<List<u8>> {
   } catch e {
     match e {
       Refusal(refusal) => return [signed.refusal_datagram(refusal)]
-      Stale(_) => log_if_boot_went_back(signed.stamp)
+      Stale(_) => log_if_boot_went_back(signed)
       error.Error(failure) => Log.line("can't save station {signed.stamp.station}: {failure}")
     }
 
