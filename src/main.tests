@@ -494,7 +494,9 @@ test "a new board starts a row of its own, and the old one's unfinished download
     board = swap_board(1)
     expect rows() == ["1,downloading,64,118,0,308000,0,0,9000,317000"]
 
+    since = checkpoint()
     expect plan_for(board) == (0, 32, "rest", 293)
+    expect since.log_lines() == ["station 1 has a new board"]
     abandoned = "1,abandoned,0,118,0,0,436000,0,9000,445000"
     expect rows() == [abandoned, "1,downloading,0,118,0,0,0,0,3000,3000"]
 
@@ -502,6 +504,7 @@ test "a new board starts a row of its own, and the old one's unfinished download
     start([])
     expect answer_to(board.then(32, 0)) == second_burst
     expect rows() == [abandoned, "1,downloading,0,118,0,0,0,128000,6000,134000"]
+    expect since.log_lines().count(it => it.contains("new board")) == 1
   })
 }
 
@@ -572,6 +575,7 @@ test "a swap waits for a report that gets a plan, and that one's saved position 
     expect since.log_lines().is_empty() and scenarios.stored_rows() == stored
 
     expect answer_to(Fields { ..board, sequence: 2, update: long_id, saved: 118 }).2 == "done"
+    expect since.log_lines() == ["station 5 has a new board"]
     expect rows() == [
       "5,abandoned,0,118,0,0,128000,0,3000,131000",
       "5,complete,118,118,0,0,0,0,3000,3000",
@@ -611,6 +615,49 @@ test "a key that's put back later is a swap, but its old reports get no second p
     expect since.log_lines() == [went_back(1, 1, 40)]
     expect answer_to(old_board(1).then(32, 0)) == first_burst and rows().size == 3
     expect send(swap_board(1)) == Heard {}
+  })
+}
+
+test "a new board's first reports that arrive at once make one row and one line in the log" {
+  with_server(long_firmware, () => {
+    expect is_answered(old_board(1))
+    board = swap_board(1)
+    since = checkpoint()
+    reports = [board, board, Fields { ..board, sequence: 2 }, old_board(1).then(32, 0)]
+    answered = simulate(only: [], () => tasks.map_index(4, i => is_answered(reports[i], "r{i}")))
+    expect not (answered[0] and answered[1]) and answered[2] and not answered[3]
+    expect since.log_lines() == ["station 1 has a new board"] and rows().size == 2
+  })
+}
+
+test "a swap that can't be saved isn't logged until it is" {
+  with_server(long_firmware, () => {
+    expect is_answered(old_board(1))
+    board = swap_board(1)
+    since = checkpoint()
+    set_disk_fault(:full)
+    expect not is_answered(board) and not since.was_logged("new board")
+    set_disk_fault(:ok)
+    wait(10s)
+    expect is_answered(Fields { ..board, sequence: 2 }) and since.was_logged("new board")
+  })
+}
+
+test "whatever fails on the server, a swap happens once" {
+  with_server(long_firmware, () => {
+    expect is_answered(old_board(1))
+    board = swap_board(1)
+    since = checkpoint()
+
+    // The network may repeat this reply later, so it goes to an address of its own.
+    was_answered = simulate(() => is_answered(board, "first"))
+    expect not (is_answered(board) and was_answered)
+    expect answer_to(Fields { ..board, sequence: 2 }) == first_burst
+    expect Int(was_answered) <= since.log_lines().count(it => it.contains("new board")) <= 1
+    expect rows() == [
+      "1,abandoned,0,118,0,0,128000,0,3000,131000",
+      "1,downloading,0,118,0,0,0,0,6000,6000",
+    ]
   })
 }
 
@@ -831,15 +878,24 @@ test "a station's key isn't logged or printed, even when its report can't be sav
   })
 }
 
-test "a station's key isn't written to any file" {
-  // This key's bytes can be searched for as text.
-  key = "thirty-two bytes that are secret"
+test "neither board's key is written to any file, or logged" {
+  // These keys' bytes can be searched for as text.
+  keys = ["thirty-two bytes that are secret", "another thirty-two for the swap!"]
   with_server(() => {
-    relist("1 {codec.hex(key)}")
-    expect is_answered(Fields { key: copy key.bytes })
+    since = checkpoint()
+    for key in keys {
+      relist("1 {codec.hex(key)}")
+      expect is_answered(Fields { key: copy key.bytes })
+    }
+
     send_sigterm()
-    expect scenarios.count_writes_containing("downloading") > 0
-    for form in [key, codec.hex(key)] { expect scenarios.count_writes_containing(form[..8]) == 0 }
+    expect scenarios.count_writes_containing("abandoned") > 0 and since.was_logged("new board")
+    for key in keys {
+      for form in [key, codec.hex(key)] {
+        expect scenarios.count_writes_containing(form[..8]) == 0
+        expect since.places_reached(form[..8]).is_empty()
+      }
+    }
   })
 }
 

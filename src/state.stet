@@ -119,6 +119,13 @@ pub fn State.has_answered(self, key: KeyId, stamp: Stamp) -> Bool {
   @station(stamp.station).has_answered(key, stamp)
 }
 
+// Whether this report is from another board than its station's record.
+pub fn State.is_from_new_board(self, report: Report) -> Bool {
+  claim result == stations.is_swapped(@station(report.stamp.station), report.key)
+
+  @station(report.stamp.station).has_new_board(report.key)
+}
+
 // The station's count of starts, as of its latest report under this key that had a plan.
 pub fn State.boot_on_record(self, id: StationId, key: KeyId) -> u32? {
   @station(id).latest(key)?.boot

@@ -75,7 +75,14 @@ fn answer(signed: wire.Signed, update: Update) -> List<List<u8>> {
   manifest = update.manifest()
   plan = {
     report = signed.report()
-    database.change(rules.no_caller(), (state, tx) => state.answer(report, manifest, tx.now))
+    database.change(rules.no_caller(), (state, tx) => {
+      // Nothing is logged if the report is then refused, or can't be saved.
+      if state.is_from_new_board(report) {
+        tx.log_after_commit("station {report.stamp.station} has a new board")
+      }
+
+      state.answer(report, manifest, tx.now)
+    })
   } catch e {
     match e {
       Refusal(refusal) => return [signed.refusal_datagram(refusal)]
