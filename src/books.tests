@@ -112,15 +112,26 @@ fn Account.settle(edit self, last: Answered, sent: Sent, plan: HeardPlan) {
   @restarts += restarts
 }
 
+// The old board is never heard from again, so only a download that's known to be whole is kept.
+fn Account.end_at_swap(edit self, last: Answered) {
+  if @status is :complete { return }
+  @status = :abandoned
+  @on_plans += last.full_price()
+  @useful = 0
+  @unsaved = 0
+}
+
 // Enters a report that got a plan.
 pub fn Books.enter(edit self, sent: Sent, plan: HeardPlan) {
   Sent { report, meter } = sent
   previous = replace(edit @last, Answered { sent, plan })
-  is_new_download = previous?.plan.update != plan.update
+  is_swap = previous is some(last) and last.sent.report.key != report.key
+  is_new_download = is_swap or previous?.plan.update != plan.update
   is_done = plan.ending == "done"
   if previous is some(last) {
     if not is_new_download and last.plan.ending == "done" and is_done { return }
-    @accounts[@accounts.size - 1].settle(last, sent, plan)
+    edit account = @accounts[@accounts.size - 1]
+    if is_swap { account.end_at_swap(last) } else { account.settle(last, sent, plan) }
   }
 
   if is_new_download {

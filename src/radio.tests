@@ -33,9 +33,10 @@ pub data Fields {
   key: List<u8>? = none,  // if it isn't the station's first
 }
 
+pub fn Fields.signing_key(self) -> List<u8> { @key else copy key_of(@station)[..] }
+
 fn Fields.tag(self, message: [u8]) -> List<u8> {
-  key = @key else copy key_of(@station)[..]
-  copy sha256.hmac_bytes(key, message)[..16]
+  copy sha256.hmac_bytes(@signing_key(), message)[..16]
 }
 
 pub fn Fields.signed(self, message: [u8]) -> List<u8> { concat([message, @tag(message)]) }

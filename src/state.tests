@@ -200,3 +200,24 @@ test "no change can take an earlier key's latest report back, or forget it" {
   record = after_keys(reports).station(7)
   expect keeps_rules(before, (edit state) => state.stations.put(7, record)) == is_allowed
 }
+
+type Small = Int where 1 <= it <= 3
+
+test "however keys come and go, a report gets a plan just if it's the newest that its key signed" (
+  arrivals: List<(Small, Small, Small)>,
+) {
+  var state = State {}, answered = List<(Int, Int, Int)>(), boards = 0
+  for (key, boot, sequence) in arrivals {
+    heard = new_board(report(u32(sequence), 0, 0, u32(boot)), u64(key))
+    if answered.any(it => it.0 == key and (it.1, it.2) >= (boot, sequence)) {
+      expect state.hear(heard) fails Stale {}
+    } else {
+      expect keeps_rules(state, (edit after) => after.hear(heard) catch _ { panic("it's new") })
+      state.hear(heard)
+      boards += Int(answered.last()?.0 != key)
+      answered.push((key, boot, sequence))
+    }
+
+    expect state.energy().size == boards
+  }
+}

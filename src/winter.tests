@@ -1,6 +1,8 @@
 // Whole downloads by model stations, which follow PROTOCOL.md and meter their own energy. They
 // speak to the server's real parser, state and planner, through bad weather and a bad radio.
+import codec
 import random
+import sha256
 import ./books { Books, Meter, Sent }
 import ./radio { Fields, Heard, snow_station }
 import ./roster
@@ -39,6 +41,8 @@ type Event =
   | spell(StationIndex, Turn, Few)  // the same turn, once and then this many times more
   | echo(StationIndex, Few)         // a recent report arrives, late or for a second time
   | hardware_changes(StationIndex, Hardware)
+  | board_swapped(StationIndex)
+  | key_changed(StationIndex)  // on a board that stays
   | update_replaced
   | clock_moves(i8)  // by this many hours
 
@@ -142,6 +146,14 @@ fn Model.sleep(edit self, seconds: Int, sunlight: Sunlight) {
 fn Model.start_over(edit self) {
   @permanent.clear()
   @permanent_update = 0
+}
+
+// It has nothing of the old one's but its number, and counts its starts from 1.
+fn Model.replace_board(edit self) {
+  @start_over()
+  @die()
+  @now.boot = 1
+  @is_done = false
 }
 
 // Returns none if it can't afford a report.
@@ -257,10 +269,19 @@ fn Site.audit(self) {
   }
 }
 
-// Hands a report to the server, and returns its answer if the report is new.
+// Lists a key that the station hasn't had before.
+fn Site.change_key(edit self, index: StationIndex) {
+  @stations[index].now.key = copy sha256.sha256(@stations[index].now.signing_key())[..]
+  lines = @stations.map(it => "{it.now.station} {codec.hex(it.now.signing_key())}\n")
+  @roster = roster.parse(lines.join("")) catch _ { panic("the roster is valid") }
+}
+
+// Hands a report to the server, and returns its answer if the report is new and its key is listed.
 fn Site.deliver(edit self, sent: Sent) -> Heard? {
   index = sent.report.station - 1
-  signed = wire.verify(@roster, sent.report.datagram()) else panic("the report is signed")
+  verified = wire.verify(@roster, sent.report.datagram())
+  expect (verified is not none) == (sent.report.key == @stations[index].now.key)
+  signed = try verified
   plan = @server.answer(signed.report(), @update.manifest(), @now) catch Stale(_) {
     expect not @books[index].is_new(sent)
     @audit()
@@ -297,6 +318,11 @@ fn Site.undergo(edit self, event: Event) {
       _ = @deliver(sent)
     }
     :hardware_changes(index, hardware) => @stations[index].become(hardware)
+    :board_swapped(index) => {
+      @stations[index].replace_board()
+      @change_key(index)
+    }
+    :key_changed(index) => @change_key(index)
     :update_replaced => swap(edit @update, edit @other_update)
     :clock_moves(hours) => @now += 1h * Int(hours)
   }
@@ -319,6 +345,21 @@ test "whatever the winter brings, the reserve is kept, the update arrives and th
 ) {
   var site = Site(hardware)
   for event in events { site.undergo(event) }
+  site.finish()
+}
+
+test "whenever a station gets a new key or board, it finishes and each row adds up" (
+  hardware: Hardware,
+  spells: List<(Turn, Few, Bool)>,
+) {
+  var site = Site([hardware])
+  for (turn, repeats, board_stays) in spells {
+    site.stations[0].sleep(hour, turn.sunlight)
+    site.undergo(:spell(0, turn, repeats))
+    site.undergo(if board_stays { :key_changed(0) } else { :board_swapped(0) })
+    site.undergo(:echo(0, repeats))
+  }
+
   site.finish()
 }
 
