@@ -661,6 +661,69 @@ test "whatever fails on the server, a swap happens once" {
   })
 }
 
+// The release before keys were noted wrote this folder. Stations 7 and 8 have each had their first
+// plan for the long update, in boot 40.
+const data_before_keys = embed "../test/data_before_keys/"
+
+// The server hasn't been started yet.
+fn with_old_data(listed: Str, scenario: fn()) {
+  scenarios.run(
+    main,
+    autostart: false,
+    settings: arguments.words().list(),
+    files: [("stations", listed), ("firmware", long_firmware)],
+    () => {
+      io.make_folders("data") catch e { panic("{e}") }
+      for (name, bytes) in data_before_keys { scenarios.write_file("data/{name}", bytes) }
+      scenario()
+    },
+  )
+}
+
+test "an older release's records belong to the first keys listed, even if nobody reports" {
+  with_old_data(radio.roster_text(), () => {
+    start([])
+    if each(true, false) { send_sigterm() } else { power_loss() }
+    start([])
+    board = swap_board(7)
+    since = checkpoint()
+    expect answer_to(board) == first_burst
+    expect answer_to(old_board(8).then(32, 0)) == second_burst
+    expect since.log_lines() == ["station 7 has a new board"]
+    expect rows() == [
+      "7,abandoned,0,118,0,0,128000,0,3000,131000",
+      "7,downloading,0,118,0,0,0,0,3000,3000",
+      "8,downloading,0,118,0,0,0,128000,6000,134000",
+    ]
+  })
+}
+
+test "an older release's record waits for its station to be listed, and then keeps that key" {
+  with_old_data("", () => {
+    start([])
+    board = swap_board(7)
+    expect send(board) == Heard {}
+    relist("")
+    relist(radio.roster_text())
+    expect answer_to(Fields { ..gap_station, station: 7 }) == first_burst
+    expect answer_to(old_board(8).then(32, 0)) == second_burst and rows().size == 3
+  })
+}
+
+test "the server doesn't start if it can't give an older release's records their keys" {
+  with_old_data("", () => {
+    start([])
+    send_sigterm()
+    scenarios.write_file("stations", radio.roster_text())
+    set_disk_fault(:full)
+    outcome = run_command(arguments)
+    expect outcome.exit_code == 1 and outcome.stdout.is_empty()
+    set_disk_fault(:ok)
+    start([])
+    expect answer_to(swap_board(7)) == first_burst
+  })
+}
+
 // ## Power failures
 
 test "a station that keeps failing gets shorter bursts, until it has been steady for a while" {

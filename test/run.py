@@ -1,6 +1,6 @@
 #!/usr/bin/env python3
 """Runs the built server on real sockets: many stations at once, junk, a kill, replaced updates, a
-moved reports folder, lossy radios, and the largest update.
+moved reports folder, lossy radios, new boards, and the largest update.
 
 The test runner sets PROGRAM and PORT, and starts this in an empty folder.
 """
@@ -23,7 +23,7 @@ ADDRESS = ("127.0.0.1", int(os.environ["PORT"]))
 COMMAND = [os.environ["PROGRAM"], "--listen", "%s:%d" % ADDRESS, "--stations", "stations",
            "--update", "firmware", "--data", "data", "--reports", "reports"]
 LARGEST = 64 << 20
-KEYS = {number: os.urandom(32) for number in range(1, 157)}
+KEYS = {number: os.urandom(32) for number in range(1, 177)}
 
 
 @contextlib.contextmanager
@@ -36,6 +36,10 @@ def server(firmware):
     finally:
         process.kill()
         process.wait()
+
+
+def write_list():
+    Path("stations").write_text("".join(f"{number} {key.hex()}\n" for number, key in KEYS.items()))
 
 
 def stop(process):
@@ -154,6 +158,30 @@ def stations_that_switch_reports():
             assert b"".join(each.saved) == firmware
 
 
+def boards_swapped():
+    firmware = random.Random(8).randbytes(30_000)
+    numbers = range(157, 177)
+    old_keys = [KEYS[number] for number in numbers]
+    with ThreadPoolExecutor(len(numbers)) as pool:
+        with server(firmware):
+            old_boards = [station(number) for number in numbers]
+            for each in old_boards:
+                each.boot = 40
+            list(pool.map(Station.step, old_boards))
+        KEYS.update({number: os.urandom(32) for number in numbers})
+        write_list()
+        with server(firmware) as process:
+            downloads = pool.map(Station.download, [station(number) for number in numbers])
+            assert all(data == firmware for data in downloads)
+            stop(process)
+    assert [(int(row["station"]), row["status"]) for row in energy_report(firmware)[:-1]] == [
+        (number, status) for number in numbers for status in ("abandoned", "complete")]
+    for file in [*Path("data").iterdir(), *Path("reports").iterdir()]:
+        written = file.read_bytes()
+        for key in [*old_keys, *KEYS.values()]:
+            assert key[:8] not in written and key[:8].hex().encode() not in written
+
+
 def largest_update():
     firmware = random.Random(2).randbytes(LARGEST)
     with server(firmware) as process:
@@ -169,11 +197,12 @@ def largest_update():
     assert subprocess.run(COMMAND, timeout=30).returncode == 2
 
 
-Path("stations").write_text("".join(f"{number} {key.hex()}\n" for number, key in KEYS.items()))
+write_list()
 many_stations_and_a_kill()
 updates_replaced_at_random()
 update_replaced_and_put_back()
 reports_folder_moved()
 lossy_radios_and_a_kill()
 stations_that_switch_reports()
+boards_swapped()
 largest_update()

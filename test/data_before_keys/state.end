@@ -1,0 +1,2 @@
+
+4245289141 2734 6 2 2205
