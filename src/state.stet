@@ -131,6 +131,14 @@ pub fn State.boot_on_record(self, id: StationId, key: KeyId) -> u32? {
   @station(id).latest(key)?.boot
 }
 
+// An old board's download stays as it is if it's finished. Otherwise none of it is useful or
+// unsaved, and the new board adds no restart and no report to it.
+spec fn is_ended_by_swap(was: Download, now: Download) -> Bool {
+  if was.progress.is_complete() { return now == was }
+  (now.progress.saved, now.useful, now.unsaved) == (0, 0, 0)
+    and (now.restarts, now.reporting) == (was.restarts, was.reporting)
+}
+
 // A report only charges a download for the last plan of the station that sent it. It changes no
 // other download that was there, and one that it begins has had nothing but that report.
 spec fn is_settled(
@@ -152,6 +160,7 @@ spec fn is_settled(
     }
 
     downloads.is_charged_once(last.plan, last.costs, attempt, earlier, later)
+      and (is_ended_by_swap(earlier, later) or not stations.is_swapped(before, report.key))
   } else {
     later == earlier
   }

@@ -26,14 +26,16 @@ pub type Station {
 
   // For each key that it has stopped using, the latest report that was answered.
   retired: Map<KeyId, Stamp> = Map(),
-} where key is not none or retired.is_empty()
+} where if key is none { retired.is_empty() } else { last is not none }
 
 pub Station is store.Row
 
 pub fn Station.new() -> Station { Station {} }
 
 // A record that has no key belongs to the first that it's given.
-pub fn Station.adopt_key(edit self, key: KeyId) { @key = @key else key }
+pub fn Station.adopt_key(edit self, key: KeyId) {
+  if @last is not none and @key is none { @key = key }
+}
 
 // Whether a report under this key is from another board than the one on record.
 pub fn Station.has_new_board(self, key: KeyId) -> Bool { @key is some(own) and own != key }
@@ -75,14 +77,12 @@ pub spec fn is_swapped(station: Station, key: KeyId) -> Bool {
   station.key is not none and station.key != key
 }
 
-pub spec fn is_new(station: Station, report: Report) -> Bool {
-  on_record = if is_swapped(station, report.key) {
-    station.retired.get(report.key)
-  } else {
-    station.last?.stamp
-  }
+spec fn latest_under(station: Station, key: KeyId) -> Stamp? {
+  if is_swapped(station, key) { station.retired.get(key) } else { station.last?.stamp }
+}
 
-  latest = on_record else return true
+pub spec fn is_new(station: Station, report: Report) -> Bool {
+  latest = latest_under(station, report.key) else return true
   report.stamp.boot > latest.boot
     or (report.stamp.boot == latest.boot and report.stamp.sequence > latest.sequence)
 }
@@ -332,9 +332,22 @@ pub fn Station.answer(edit self, report: Report, update: Manifest, now: Moment) 
   claim if is_new(old self, report) and saved_position(report, update) <= update.blocks { succeeds }
   claim if succeeds { @last is some(last) and last.stamp == report.stamp }
 
-  // The record is the report's key's, and a new board inherits no failures.
+  // The record now belongs to the report's key, and no other key's latest report has changed.
   claim if succeeds { @key == report.key }
-  claim if succeeds and is_swapped(old self, report.key) { @history == History() }
+  claim if succeeds {
+    every key: KeyId {
+      key == report.key
+        or latest_under(self, key)
+          == if old @key is none { none } else { latest_under(old self, key) }
+    }
+  }
+
+  // A new board inherits no working memory and no failures.
+  claim if succeeds and old @key is some(key) and key != report.key {
+    result.first == saved_position(report, update)
+      and result.kept.is_empty()
+      and @history == History()
+  }
 
   // The plan on record is for the progress on record.
   claim if succeeds {
@@ -378,7 +391,6 @@ pub fn Station.answer(edit self, report: Report, update: Manifest, now: Moment) 
   window = @history.window(costs, report.buffer)
   plan = planner.plan(report.power, progress, window, slept_before)
   slept = plan.slept_after(report.power, progress, window, slept_before)
-  @key = report.key
   @last = Exchange {
     stamp: report.stamp,
     update: update.id,
@@ -389,5 +401,6 @@ pub fn Station.answer(edit self, report: Report, update: Manifest, now: Moment) 
     slept,
   }
 
+  @key = report.key
   plan
 }

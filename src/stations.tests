@@ -158,7 +158,16 @@ test "if the saved position goes back, the blocks in working memory are past a g
 // ## Keys
 
 test "a record with no key belongs to the first that it's given" {
-  var station = Station()
+  last = Exchange {
+    stamp: Stamp { station: 7, boot: 1, sequence: 1 },
+    update: 1,
+    download: 1,
+    progress: Progress { saved: 0, received: 0, total: 12 },
+    costs,
+    plan: Plan { first: 0, count: 0, ending: :rest, sleep: 60 },
+  }
+
+  var station = Station { last }
   station.adopt_key(1)
   station.adopt_key(2)
   expect station.key == 1
