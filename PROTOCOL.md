@@ -15,7 +15,8 @@ Numbers are unsigned and big-endian. Energy is in microjoules, and a position is
 | 16 | tag | The start of the HMAC-SHA-256 of all the bytes above, under the station's key |
 
 A reply repeats its report's station, boot and sequence. The server says nothing to a datagram with
-a wrong size or tag, or to a report that's no newer than one that has had a plan.
+a wrong size or tag, or to a report that's no newer than one under the same key that has had a
+plan. A station with a new key is taken to have a new board, whose `boot` may start again.
 
 A `G` report is an `R` with a map of the blocks that the station holds past a gap. It's answered by
 a `Q` plan, which is a `P` with a map. A station may send either kind at any time, and both share

@@ -24,8 +24,9 @@ and so pays again for every block after a lost one.
 
 `stations` has a line for each station, and `#` begins a comment. An update may have up to 64 MiB.
 Both files are read at startup, so restart the server to add a station or to publish an update.
-Datagrams are signed, but not encrypted. A new release opens an older one's data, but going back
-takes a copy of the folder from before.
+Datagrams are signed, but not encrypted. The data folder has an 8-byte hash of each key, and never
+the key. A new release opens an older one's data, but going back takes a copy of the folder from
+before.
 
 ## How much sun a station needs
 After a day of sleeps with no full burst, a station is in a *dark spell*. It then reports once a
@@ -43,21 +44,36 @@ day, or sooner if the sun that it reports will pay for a full burst or fill its 
   its reports only get a block or two. With 50 mJ reports, a 400 mJ reserve and 400 µW, 30,000 bytes
   cost 1.3 J with a capacity of 524,500 µJ, and 3.6 J with 531,900.
 
-## A station with a new board
-If a station's count of starts goes back, its reports look like replays. They get no reply and
-change no record. The first one with a right tag is logged, once for each station in each run of the
-server:
+## Swapping a station's board
+A new board keeps its station's number, and gets a new key:
+1. Make a key as above, and load it and the number onto the board. Its count of starts can be
+   anything.
+2. Put that key in place of the old one on the station's line in `stations`.
+3. Restart the server. The old key gets no reply from then on.
+4. When the board gets its first plan, the log says `station 6 has a new board`.
+
+No row changes until step 4. The old board's download then ends, and is `abandoned` and all waste
+unless it's `complete`. The new board gets a row of its own, and goes on from whatever it has saved.
+
+**A new key for a board that stays counts as a swap too.** That board keeps its saved blocks, but
+its working memory is sent again, and the energy of its unfinished download counts as waste.
+
+**After upgrading from a release without swaps,** start the server once with the list as it was,
+before you change any key. An old record belongs to the first key that's listed for it.
+
+**Don't give a new board a key that its station has used.** If the count of starts under a key goes
+back, its reports look like replays. They get no reply and change no record. The first one with a
+right tag is logged, once for each station in each run of the server:
 
     ignoring station 6: its count of starts is 1, but 40 is on record
 
-Either set the station's count above the one on record, or give it a new number and key, add those
-to `stations` and restart the server. A late or replayed report from before a station's last restart
-is logged in the same way, so if that station still gets plans, there's nothing to do.
+Give that board a new key. A late or replayed report from before a station's last restart is logged
+in the same way, so if that station still gets plans, there's nothing to do.
 
 ## Energy reports
 Each update has a file in `reports`, named by the first 16 hex digits of its SHA-256. It's brought
 up to date every ten seconds and at shutdown, when a missing file or folder is also made again. It
-has a row for each download:
+has a row for each download, in order of station and then of time:
 
     station,status,saved_blocks,blocks,restarts,useful_uj,wasted_uj,unsaved_uj,reports_uj,spent_uj
     7,complete,118,118,2,671000,68000,0,39000,778000
@@ -82,16 +98,17 @@ memory. With the cost of the station's *reports*, those add up to what was *spen
 - After a restart, it begins at the saved position and keeps no block, until the station says that
   it has followed a plan. For a station that has part of another update, that's the beginning.
 - It skips no block past the saved position, unless the station says that it holds that block, and
-  it was in a burst that was planned for this boot. If the report names any block that isn't on
-  record as sent, or is from a last plan that it didn't follow, it skips none.
+  it was in a burst that was planned for this board and this boot. If the report names any block
+  that isn't on record as sent, or is from a last plan that it didn't follow, it skips none.
 - If the blocks that a report names all count, one past a gap is kept, and so isn't sent again,
   exactly when a full store or the reported charge pays for the first missing block and a save of
   all up to that one.
 - It says "done" exactly when the whole update is saved.
 
 **No stalls.**
-- A report that's newer than the station's last one gets a plan, unless a field is out of range or
-  its saved position is past the update's end. The server's disk or network can still fail.
+- A report that's the first under its key, or newer than the last, gets a plan, unless a field is
+  out of range or its saved position is past the update's end. The server's disk or network can
+  still fail.
 - A station that isn't done is told to receive or to save if it can afford one more block, a report
   and a save of all that it then holds. With a full store, it needn't afford the report. One that
   can afford to save the blocks before its first gap isn't left idle either. If the blocks that it
@@ -110,11 +127,19 @@ memory. With the cost of the station's *reports*, those add up to what was *spen
   fills its store sooner. The sleeps that make a dark spell are added up as NOTES.md says.
 
 **One plan for each report.**
-- Once a report has had a plan, neither it nor an older one gets another. No change to the server's
-  records can take a station's latest report back, which is also checked as each is saved.
+- Once a report has had a plan, neither it nor an older one under the same key gets another, even if
+  that key is replaced and then listed again. No change to the server's records can take a key's
+  latest report back, which is also checked as each is saved.
 - A plan is only sent after the store says that it's on record.
 - A stale or refused report changes nothing, and no report changes another station's record or
   accounts.
+
+**New boards.**
+- A new board's first plan begins at its saved position and keeps no block. It has no failures on
+  record, and no earlier sleeps count toward a dark spell.
+- That plan begins another download. The old board's stays as it is if it's finished. Otherwise it's
+  left with nothing useful or unsaved, and gains no restart and no report.
+- Only a change of key or of update begins another download.
 
 **Accounts.**
 - Useful, wasted, unsaved and reporting energy add up to what was spent.
@@ -130,28 +155,32 @@ those of each reply, are where PROTOCOL.md says, and each block has the update's
 goes into no part of a reply but its tag.
 
 **Where the proofs stop.** They take the store's word that it keeps rows and reads them back, and
-don't show that HMAC is hard to forge. Most of those about accounts need the stations' records and
-their downloads to fit together. That's proved of an empty data folder and after every change, but
-isn't checked of a folder that was edited by hand or written by an earlier version.
+don't show that HMAC is hard to forge. They know a key by its 8-byte hash, and take an older
+release's record to have been given the right one. Most of those about accounts need the stations'
+records and their downloads to fit together. That's proved of an empty data folder and after every
+change, but isn't checked of a folder that was edited by hand or written by an earlier version.
 
 ## What's only tested
 - That a download ends, with the right bytes. Two model stations, which switch between `R` and `G`
   reports, go through generated weather, brownouts, lost, late and repeated datagrams, changing
-  costs and reserves, a clock that jumps, damaged downloads and replaced updates. They're then given
-  good weather to finish in, and others finish in weak but steady sun, or with one spell of sun a
-  day that pays for two reports. With several short spells, a download may not end.
+  costs and reserves, a clock that jumps, damaged downloads, and replaced updates, boards and keys.
+  They're then given good weather to finish in, and others finish in weak but steady sun, or with
+  one spell of sun a day that pays for two reports. With several short spells, a download may not
+  end.
 - Each download's exact amounts, which match those stations' own meters after every report, apart
-  from the estimates that NOTES.md lists. That includes the price of saves and reports, and how
-  energy is split between useful, wasted and unsaved.
+  from the estimates that NOTES.md lists. That includes the price of saves, of reports and of an old
+  board's last plan, and how energy is split between useful, wasted and unsaved.
 - What a lossy radio costs. With `G` reports and 400 µW, a 256 KiB update that needs 5 J takes under
   6.2 J when 10% of all datagrams are lost, and under 7 J at 20%.
 - That a report isn't answered twice across the server's own crashes and disk faults, or when copies
   arrive at once.
 - How failures narrow the window and what that costs, when a save can wait, and the exact length of
   a rest.
-- Receiving and sending on the socket, reading the list of stations, the log's line for a count of
-  starts that went back, and that keys stay out of the log.
+- Receiving and sending on the socket, reading the list of stations, and the log's lines for a new
+  board and for a count of starts that went back.
+- That keys stay out of the log, the data folder and the CSV files.
+- That an older release's records get the first keys that are listed for them.
 - The CSV files, and the built server with a hundred stations at once, with replaced updates,
-  with lossy radios and with the largest update.
+  with lossy radios, with new boards and with the largest update.
 
 Nothing here can check that a station's numbers are true, or that it follows its plan.

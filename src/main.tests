@@ -546,7 +546,7 @@ test "a new board inherits no failures, and the swap isn't a restart" {
   })
 }
 
-test "a new board doesn't have the old one's working memory, even if it reports just as that would" {
+test "a new board doesn't have the old one's working memory, even if it names just those blocks" {
   with_server(long_firmware, () => {
     (up_to_62, up_to_63) = (u64.max_value() / 2 - 1, u64.max_value() - 1)
     second = after_first_burst(4, 0, without_0, buffer: 200)
