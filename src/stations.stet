@@ -19,13 +19,14 @@ pub data Exchange {
   slept: Seconds = 0,  // the download's sleeps from its last full burst on, as far as a day
 }
 
+// A key that a station stopped using, and the latest report that was answered under it by then.
+data Retired { key: KeyId, latest: Stamp }
+
 pub type Station {
   pub readonly last: Exchange? = none,
   history: History = History(),
   pub readonly key: KeyId? = none,  // the one that signed `last`, which older releases didn't note
-
-  // For each key that it has stopped using, the latest report that was answered.
-  retired: Map<KeyId, Stamp> = Map(),
+  retired: List<Retired> = [],      // one for each swap, with the oldest first
 } where if key is none { retired.is_empty() } else { last is not none }
 
 pub Station is store.Row
@@ -42,7 +43,7 @@ pub fn Station.has_new_board(self, key: KeyId) -> Bool { @key is some(own) and o
 
 // The latest report that this key signed, of those that were answered.
 pub fn Station.latest(self, key: KeyId) -> Stamp? {
-  if @has_new_board(key) { @retired.get(key) } else { @last?.stamp }
+  if @has_new_board(key) { @retired.last_where(it => it.key == key)?.latest } else { @last?.stamp }
 }
 
 pub fn Station.has_answered(self, key: KeyId, stamp: Stamp) -> Bool {
@@ -54,7 +55,7 @@ pub fn Station.moves_on_from(self, before: Station) -> Bool {
   own = before.key else return is_as_late(@last?.stamp, before.last?.stamp)
   @key is not none
     and is_as_late(@latest(own), before.latest(own))
-    and before.retired.all((key, _) => is_as_late(@latest(key), before.latest(key)))
+    and before.retired.all(it => is_as_late(@latest(it.key), before.latest(it.key)))
 }
 
 fn is_as_late(now: Stamp?, was: Stamp?) -> Bool {
@@ -78,7 +79,11 @@ pub spec fn is_swapped(station: Station, key: KeyId) -> Bool {
 }
 
 spec fn latest_under(station: Station, key: KeyId) -> Stamp? {
-  if is_swapped(station, key) { station.retired.get(key) } else { station.last?.stamp }
+  if is_swapped(station, key) {
+    station.retired.last_where(it => it.key == key)?.latest
+  } else {
+    station.last?.stamp
+  }
 }
 
 pub spec fn is_new(station: Station, report: Report) -> Bool {
@@ -318,7 +323,10 @@ fn Station.learn_from(edit self, report: Report, now: Moment) {
 
 // The old key may be listed again, and the reports that it signed still mustn't get a second plan.
 fn Station.retire_board(edit self) {
-  if @key is some(key) and @last is some(last) { @retired[key] = last.stamp }
+  if @key is some(key) and @last is some(last) {
+    @retired.push(Retired { key, latest: last.stamp })
+  }
+
   @history = History()
 }
 
