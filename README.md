@@ -92,34 +92,34 @@ memory. With the cost of the station's *reports*, those add up to what was *spen
   Unless it's saved at once, it leaves enough to report first.
 - A burst is the lowest blocks that the station neither has saved nor keeps. They're all in the
   update, and within its buffer's length of the saved position.
-- A burst is as long as that allows, up to 32 blocks, the station's window (NOTES.md) and 63 past
-  its first block.
+- A burst is as long as the charge allows, up to 32 blocks, the station's window (NOTES.md) and 63
+  past its first block. The window's size is only tested.
 - It only says to save if there's a burst, or a block before the first gap.
 - After a restart, it begins at the saved position and keeps no block, until the station says that
   it has followed a plan. For a station that has part of another update, that's the beginning.
-- It skips no block past the saved position, unless the station says that it holds that block, and
-  it was in a burst that was planned for this board and this boot. If the report names any block
-  that isn't on record as sent, or is from a last plan that it didn't follow, it skips none.
-- If the blocks that a report names all count, one past a gap is kept, and so isn't sent again,
-  exactly when a full store or the reported charge pays for the first missing block and a save of
-  all up to that one.
+- It only skips an unsaved block if the station says that it holds it, and the block *counts*: it's
+  on record as sent to this board in this boot, and isn't from a last plan that the station didn't
+  follow. If any block that the report names doesn't count, the plan skips none.
+- If they all count, a block past a gap is kept, and so isn't sent again, exactly when a full store
+  or the reported charge pays for the first missing block and a save of all up to that one.
 - It says "done" exactly when the whole update is saved.
 
-**No stalls.**
-- A report that's the first under its key, or newer than the last, gets a plan, unless a field is
-  out of range or its saved position is past the update's end. The server's disk or network can
-  still fail.
+**Work and rest.** These are about one plan at a time, and take the reported sun to last through the
+sleep. They don't prove that a download ends.
+- A report that's the first under its key, or newer than the last, can always be planned for, unless
+  a field is out of range or its saved position is past the update's end. That the server then sends
+  the plan is only tested.
 - A station that isn't done is told to receive or to save if it can afford one more block, a report
-  and a save of all that it then holds. With a full store, it needn't afford the report. One that
-  can afford to save the blocks before its first gap isn't left idle either. If the blocks that it
-  keeps are all that stops it affording a new one, a full store would save those before the gap, or
-  would pay for the first missing block and a save of them all.
-- One with blocks past a gap, whose store is too small for that block, that save and a spare report,
-  is told to save as soon as its charge pays for the block and the save.
-- A station that followed its last plan isn't made to drop the blocks before its first gap, if its
-  working memory is all on record as sent and a full store could save them.
-- One with nothing to do sleeps. If it has some sun and that holds, it wakes able to go on, or keeps
-  at least half of what it gathered after its next report, or has slept for a day.
+  and a save of all that it then holds. With a full store, it needn't afford the report.
+- One that can afford to save the blocks before its first gap isn't left idle either.
+- If it could afford a block but for those that it keeps, a full store would get it going again, by
+  saving those before the gap, or by paying for the first missing block and a save of them all.
+- A store may be too small for the first block of a gap, a save of everything and a spare report.
+  Its station is then told to save as soon as its charge pays for the block and the save.
+- A station isn't made to drop the blocks before its first gap, if all that it names count and a
+  full store could save them.
+- One with nothing to do sleeps. If it has any sun, it sleeps at least until it can go on, or the
+  sun has paid for two reports, or a day has passed.
 - Until it's done, a sleep only goes on past an hour while the sun has yet to pay for two reports,
   or in a dark spell, while it has yet to fill the store or to pay for a full burst, its save and a
   report before and after.
@@ -137,47 +137,53 @@ memory. With the cost of the station's *reports*, those add up to what was *spen
 **New boards.**
 - A new board's first plan begins at its saved position and keeps no block. It has no failures on
   record, and no earlier sleeps count toward a dark spell.
-- That plan begins another download. The old board's stays as it is if it's finished. Otherwise it's
-  left with nothing useful or unsaved, and gains no restart and no report.
+- That plan begins another download. The old board's stays as it is if its last report showed it
+  finished. Otherwise it's left with nothing useful or unsaved, and gains no restart and no report.
 - Only a change of key or of update begins another download.
 
 **Accounts.**
 - Useful, wasted, unsaved and reporting energy add up to what was spent.
-- A plan is charged once, to its own download: for all of its listening unless the station never
-  heard it, and for one save at most.
+- A plan is charged once, to its own download, when the station's next report is answered. It's
+  charged for all of its listening, unless that report shows that it wasn't followed.
+- A plan is charged for one save at most. That a save is charged at all is only tested.
 - A download begins with the cost of one report, and nothing else.
-- None is useful while nothing is saved. A station's earlier downloads are whole, or have nothing
-  useful or unsaved, and they never change again.
+- No energy is useful while nothing is saved. A station's earlier downloads are whole, or have
+  nothing useful or unsaved, and they never change again.
 - Planning and accounting can't panic or overflow on any report, short of a count reaching 2^63.
 
 **Datagrams.** A report is read only if it has the tag of a listed station's key. Its fields, and
 those of each reply, are where PROTOCOL.md says, and each block has the update's own bytes. The key
 goes into no part of a reply but its tag.
 
-**Where the proofs stop.** They take the store's word that it keeps rows and reads them back, and
-don't show that HMAC is hard to forge. They know a key by its 8-byte hash, and take an older
-release's record to have been given the right one. Most of those about accounts need the stations'
-records and their downloads to fit together. That's proved of an empty data folder and after every
-change, but isn't checked of a folder that was edited by hand or written by an earlier version.
+**Where the proofs stop.**
+- They trust the data folder to keep what's saved in it. One that's restored from a copy, or cut
+  short after a crash, forgets the later reports, and those can then get a second plan.
+- They don't show that HMAC is hard to forge.
+- They know a key by its 8-byte hash, and take it that a new key has a new hash, and that an older
+  release's record was given the right one.
+- Most of those about accounts need the stations' records and their downloads to fit together.
+  That's proved of an empty data folder and after every change, but isn't checked of a folder that
+  was edited by hand or written by an earlier version.
 
 ## What's only tested
 - That a download ends, with the right bytes. Two model stations, which switch between `R` and `G`
   reports, go through generated weather, brownouts, lost, late and repeated datagrams, changing
   costs and reserves, a clock that jumps, damaged downloads, and replaced updates, boards and keys.
   They're then given good weather to finish in, and others finish in weak but steady sun, or with
-  one spell of sun a day that pays for two reports. With several short spells, a download may not
-  end.
+  one spell of even sun a day that pays for two reports. With several short spells, a download may
+  not end. Nor may it with one spell that fades, which is bug 1 in [REVIEWS.md](REVIEWS.md).
 - Each download's exact amounts, which match those stations' own meters after every report, apart
   from the estimates that NOTES.md lists. That includes the price of saves, of reports and of an old
-  board's last plan, and how energy is split between useful, wasted and unsaved.
+  board's last plan, and how energy is split between useful, wasted and unsaved. A save whose blocks
+  aren't kept can be priced too low, which is bug 2 in REVIEWS.md.
 - What a lossy radio costs. With `G` reports and 400 µW, a 256 KiB update that needs 5 J takes under
   6.2 J when 10% of all datagrams are lost, and under 7 J at 20%.
 - That a report isn't answered twice across the server's own crashes and disk faults, or when copies
   arrive at once.
 - How failures narrow the window and what that costs, when a save can wait, and the exact length of
   a rest.
-- Receiving and sending on the socket, reading the list of stations, and the log's lines for a new
-  board and for a count of starts that went back.
+- Receiving and sending on the socket, reading the list of stations, reading and hashing the update,
+  and the log's lines for a new board and for a count of starts that went back.
 - That keys stay out of the log, the data folder and the CSV files.
 - That an older release's records get the first keys that are listed for them.
 - The CSV files, and the built server with a hundred stations at once, with replaced updates,
