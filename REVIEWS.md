@@ -94,3 +94,69 @@ Two more that no page names:
   long, 200 copies of a report at once, and two servers on one data folder.
 - Lists with CRLF, a byte-order mark, tabs, leading zeros, Latin-1 and a station twice. The reports
   folder in the data folder, and the reverse. Data files cut short or removed after a clean stop.
+
+## 2027-01-08, a second review, of 009ee4e
+Two more bugs, both seen in the built server over UDP. They're numbered on from those above, which
+are still open, and the cases use the same station unless they say otherwise.
+
+### Bug 3: a station that takes its snow measurements can stall for good, even in strong sun
+**Input.** A station follows every plan, loses nothing and never restarts. It takes its measurements
+on its own schedule, as PROTOCOL.md says, and pays for them from its store. It begins with its
+reserve and one report's worth, and if it can't afford a report, it sleeps another 600 s. The sun is
+even from 06:00 to 18:00, and there's none at night.
+- (a) The capacity is 450,000, and a measurement costs 5,000 on every hour. The station begins at
+  09:30. The sun is 5 µW for two days, and then **400 µW every day**.
+- (b) Reports cost 50,000, and a measurement costs 100,000 at 00:00, 06:00, 12:00 and 18:00. The
+  station begins at 00:30, and the sun is 13 µW every day.
+
+**Right answer.** Both finish, by rule 7 in NOTES.md. After the measurements, the dullest day's sun
+pays for 32 reports in (a) and three in (b), and a full store pays for a report, a block and its
+save. With no measurements, (a) finishes on its fourth day, and with no dull days, within an hour.
+README.md says that a station may sleep through a day's sun, but not through every day's.
+
+**What it did.** (a) saves 8 blocks in the dull days, and then none up to day 1,000, though its
+store is full every day. Each day it reports once, at 21:30, with a charge of 427,000 and a harvest
+of 0, and gets no burst and a sleep of 86,400 s. Its row is
+`downloading,8,118,0,116000,0,0,3069000,3185000`, and nothing is logged. It's no better if the
+station wakes 5 s late each time.
+
+(b) saves 64 blocks, and then none for 992 days. Each day it reports at 18:26, with a charge of
+450,000 and a harvest of 0, and gets the same plan. It spends 51 J on reports.
+
+Of 24,000 drawn stations that take measurements and meet rule 7, 457 saved nothing in the last 150
+of their 200 days. That includes 117 of the 18,029 that had 400 µW every day after two to five dull
+ones. Most had 50 mJ reports, but 50 had 3 mJ ones. Unlike bug 1, this needs no fading sun.
+
+### Bug 4: energy stays useful when none of the blocks that it paid for is saved
+**Input.** A station's first report has 64 blocks of this update saved, as for a board that was
+loaded beforehand or given a new key. It has a harvest of 0, and gets blocks 64 to 95 and a save.
+It reports 96 saved, and its row is `downloading,96,118,0,164000,0,0,6000,170000`. Its saved
+position then goes back, which NOTES.md allows: sequence 3, `followed` 2, 64 saved and 0 unsaved.
+
+**Right answer.** `downloading,64,118,0,0,164000,0,9000,173000`. This download only paid for blocks
+64 to 95, and they're all gone. Rule 6 only counts energy as useful while its blocks are saved, and
+NOTES.md lists no estimate for saved blocks that are lost.
+
+**What it did.** `downloading,64,118,0,109333,54667,0,9000,173000`.
+
+### Gaps, for the owner to decide
+- **A slow disk loses plans, and nothing is logged.** When a sync took 4.5 s, a report went on
+  record and into its row, but got no reply. At 2.5 s, so did three of five reports that were sent
+  0.3 s apart. At 3 s, a lone report got its plan. No page names this limit.
+- **Failures are forgotten after three days** (NOTES.md), which is sooner than a station in weak sun
+  can recover from one. Take README.md's station with 50 mJ reports and six hours of 5 µW, and let
+  any burst of more than one block cause a brownout that empties its store. After 1,000 days it had
+  64 blocks, and had restarted 68 times and spent 74 J.
+
+### What else was tried, and held
+- The accounts across restarts, swaps and replaced updates, which the first review didn't compare
+  with meters. That was about 110,000 reports from 1,200 stations, with lost datagrams and a killed
+  server. In all 4,140 rows the sum was right and no less than the meter, every complete row's
+  useful energy was exact, and every station finished.
+- A full disk, syncs that fail, and errors in sending and receiving. No report got a plan while it
+  couldn't be saved, and the server went on by itself afterward.
+- The data folder moved, removed, replaced or emptied while the server ran. Each was logged, and
+  plans stopped. After a move, or an emptied journal, two more were sent first.
+- The update and the list through pipes, and emptied while in use. Links for the update, both
+  folders and a CSV file, an empty list and one cut short, IPv6, and updates of 1 to 16,385 bytes
+  at the edges of a block, a burst and the buffer.
