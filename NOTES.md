@@ -1,9 +1,7 @@
 # Notes
 
 ## Open questions
-- **Should a key that's listed again, after another has had a plan, start from any count?** It
-  doesn't, since a copy of one of its old reports would then get a second plan, against rule 4. It
-  counts as a swap, but only for a report that's newer than the last one answered under that key.
+None.
 
 ## Rules that must always hold
 1. No plan spends the energy reserved for the station's next snow measurement, whatever is lost, and
@@ -39,6 +37,8 @@
 - A station's record belongs to the key of its last report that had a plan. Any other key that's
   listed for it is a new board's, even if the station was off the list in between. If the record's
   own key is put back before the new board has had a plan, there was no swap.
+- A key that's listed again, after another has had a plan, counts as a swap, but only for a report
+  that's newer than the last one answered under that key.
 - A record from before keys were noted belongs to the first key that's listed for it at a start,
   whether or not it reports. If that can't be saved, the server exits with 1 before it listens.
 - A new board's first report is answered like a station's first, and its saved position is believed.
