@@ -61,12 +61,24 @@ data Hardware {
 const hour = 3600
 const day = 24 * hour
 
-// The sun is up for the first `daylight` seconds of each day.
-data Sky { daylight: Int = day, time: Int = 0 }
+// The sun is up for the first `daylight` seconds of each day, and is weak in the first `dull_days`.
+data Sky { daylight: Int = day, time: Int = 0, dull_days: Int = 0 }
 
-fn Sky.is_light(self) -> Bool { @time % day < @daylight }
+const dull_sunlight = 5
 
-fn Sky.daylight_so_far(self) -> Int { @time / day * @daylight + min(@time % day, @daylight) }
+fn Sky.harvest(self, sunlight: Sunlight) -> Int {
+  if @time % day >= @daylight { return 0 }
+  if @time / day < @dull_days { dull_sunlight } else { sunlight }
+}
+
+fn Sky.energy_so_far(self, sunlight: Sunlight) -> Int {
+  light = @time / day * @daylight + min(@time % day, @daylight)
+  dull = min(light, @dull_days * @daylight)
+  dull * dull_sunlight + (light - dull) * sunlight
+}
+
+// A station pays for one of these at each multiple of `interval`, whatever its plans say.
+data Measurement { interval: Int, cost: Int }
 
 type Model {
   // The next report, which has the station's costs and its true charge.
@@ -79,6 +91,7 @@ type Model {
   meter: Meter = Meter {},
   sent: List<Sent> = [],
   sky: Sky = Sky {},
+  measurement: Measurement? = none,
 }
 
 fn Model.new(index: StationIndex, hardware: Hardware) -> Model {
@@ -136,11 +149,23 @@ fn Model.die(edit self) {
   @meter.reports_before_boot = @meter.reports
 }
 
+fn Model.gather_until(edit self, time: Int, sunlight: Sunlight) {
+  before = @sky.energy_so_far(sunlight)
+  @sky.time = time
+  @now.harvest = @sky.harvest(sunlight)
+  @now.charge = min(@now.capacity, @now.charge + @sky.energy_so_far(sunlight) - before)
+}
+
 fn Model.sleep(edit self, seconds: Int, sunlight: Sunlight) {
-  before = @sky.daylight_so_far()
-  @sky.time += seconds
-  @now.harvest = if @sky.is_light() { sunlight } else { 0 }
-  @now.charge = min(@now.capacity, @now.charge + (@sky.daylight_so_far() - before) * sunlight)
+  end = @sky.time + seconds
+  if @measurement is some(Measurement { interval, cost }) {
+    for number in @sky.time / interval + 1..=end / interval {
+      @gather_until(number * interval, sunlight)
+      @now.charge = max(@now.charge - cost, 0)
+    }
+  }
+
+  @gather_until(end, sunlight)
 }
 
 fn Model.start_over(edit self) {
@@ -451,7 +476,7 @@ test "any station finishes in weak but steady sun" (hardware: Hardware, sunlight
 }
 
 // Whether the first station has the update within this many days.
-fn Site.finishes_under(edit self, sky: Sky, sunlight: u8, days: Int) -> Bool {
+fn Site.finishes_under(edit self, sky: Sky, sunlight: Sunlight, days: Int) -> Bool {
   @stations[0].sky = sky
   @stations[0].sleep(0, sunlight)
   while @stations[0].sky.time <= sky.time + days * day {
@@ -488,6 +513,29 @@ test "any station finishes if each day's sun pays for two reports, however long 
   daily = max(2 * Int(hardware.report), site.stations[0].now.capacity.ceil_div(20))
   daylight = min(daily.ceil_div(sunlight) + spare_daylight, day)
   expect site.finishes_under(Sky { daylight, time }, sunlight, 150)
+}
+
+// One station that begins with its reserve and one report's worth.
+fn Site.measuring(station: Fields, interval: Int, cost: Int) -> Site {
+  charge = station.reserve + station.report_cost
+  var site = Site.with_one(Fields { ..station, charge, map: 0 }, 30_000)
+  site.stations[0].measurement = Measurement { interval, cost }
+  site
+}
+
+// The sun is up from 06:00 to 18:00.
+fn half_past(hours: Int) -> Sky {
+  Sky { daylight: 12 * hour, time: ((hours + 18) * hour + 1800) % day }
+}
+
+test "a station that measures every hour finishes in strong sun, after two dull days" {
+  var site = Site.measuring(Fields { ..snow_station, capacity: 450_000 }, hour, 5000)
+  expect site.finishes_under(Sky { ..half_past(9), dull_days: 2 }, 400, 12)
+}
+
+test "a station that measures at sunset isn't always woken just after that" {
+  var site = Site.measuring(Fields { ..snow_station, report_cost: 50_000 }, 6 * hour, 100_000)
+  expect site.finishes_under(half_past(0), 13, 40)
 }
 
 // All that a download takes in fair weather, by the station's own meter.
