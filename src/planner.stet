@@ -234,6 +234,12 @@ pub spec fn waits_out_the_dark(plan: Plan, power: Power, saved: Int, slept: Seco
     or (power.harvest > 0 and on_waking >= power.capacity)
 }
 
+// Whatever leaves a station short at one time of night may do so every night, so one that reports
+// no sun isn't woken at the same time tomorrow.
+pub spec fn tries_another_time_of_day(plan: Plan, power: Power) -> Bool {
+  plan.ending is :done or power.harvest > 0 or plan.sleep != day
+}
+
 // The sleeps are added up afresh from each plan with a full burst, as far as a day.
 pub spec fn sum_of_sleeps(
   plan: Plan,
@@ -437,6 +443,7 @@ pub fn plan(power: Power, progress: Progress, window: Window, slept: Seconds = 0
   claim sleeps_enough(result, power, progress.saved)
   claim gains_by_resting(result, power, progress.saved)
   claim waits_out_the_dark(result, power, progress.saved, slept)
+  claim tries_another_time_of_day(result, power)
   claim wakes_in_time(result, power, progress, window, slept)
 
   // The last blocks of a window, or of the update, are saved at once.

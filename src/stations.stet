@@ -207,6 +207,7 @@ pub spec fn makes_progress(plan: Plan, station: Station, report: Report, update:
   planner.never_stalls(plan, power, saved)
     and planner.sleeps_enough(plan, power, saved)
     and planner.gains_by_resting(plan, power, saved)
+    and planner.tries_another_time_of_day(plan, power)
     and planner.suits_a_small_store(plan, power, saved)
     and keeps_its_blocks
     and (keeps_past_gap(plan, report) or not is_in_step(station, report, update))

@@ -538,6 +538,29 @@ test "a station that measures at sunset isn't always woken just after that" {
   expect site.finishes_under(half_past(0), 13, 40)
 }
 
+test "even a measurement of a few microjoules doesn't stall a small store" {
+  station = Fields { ..snow_station, report_cost: 13_780, capacity: 438_285 }
+  var site = Site.measuring(station, hour, 5)
+  expect site.finishes_under(Sky { daylight: 12 * hour, dull_days: 2 }, 400, 60)
+}
+
+type Hours = Int where 1 <= it <= 12
+
+test "in strong sun, any station that takes measurements finishes, whenever its dark spell began" (
+  report_cost: u16,
+  storage: u16,
+  hours_apart: Hours,
+  measurement_cost: u16,
+  dull_days: Few,
+  time: TimeOfDay,
+) {
+  // Its store pays for the reserve, a report, a block and its save, and `storage` more.
+  capacity = 424_500 + Int(report_cost) + storage
+  station = Fields { ..snow_station, report_cost, capacity }
+  var site = Site.measuring(station, hours_apart * hour, measurement_cost)
+  expect site.finishes_under(Sky { daylight: 12 * hour, time, dull_days }, 400, 60)
+}
+
 // All that a download takes in fair weather, by the station's own meter.
 fn energy_to_finish(hardware: Hardware, after_a_failure: Bool) -> Int {
   var site = Site([hardware])
