@@ -30,6 +30,8 @@ None.
 12. A station whose key has never changed is never taken to have a new board, and another's swap
     changes none of its answers or rows.
 13. No key is written to the data folder, the log or a CSV file.
+14. In a dark spell with no sun reported, a station that isn't done is never told to sleep exactly a
+    day.
 
 ## Other rules
 - Only stations on the list may report, each with its own key. The server has one update at a time,
@@ -79,8 +81,9 @@ None.
   burst, whose own sleep counts. So does that of a plan that's lost or says "done". No restart
   resets the sum, and a download in data from before it was kept starts at zero.
 - Once the earlier plans' sum is a day, a plan with no full burst is in a *dark spell*, and its
-  longest rest is a day. It still ends when the reported sun has paid for a full burst or filled the
-  store. If a full store wouldn't pay for another block, it's no shorter than outside a dark spell.
+  longest rest is 25 hours. It still ends when the reported sun has paid for a full burst or filled
+  the store. If a full store wouldn't pay for another block, it's no shorter than outside a dark
+  spell.
 - Blocks in working memory only count if the server sent them in this boot, in plans that the
   station followed, and hasn't given them up since, even in a plan that was lost. If any that a
   report names doesn't count, none does, and sending resumes from the saved position, even if that

@@ -29,8 +29,9 @@ the key. A new release opens an older one's data, but going back takes a copy of
 before.
 
 ## How much sun a station needs
-After a day of sleeps with no full burst, a station is in a *dark spell*. It then reports once a
-day, or sooner if the sun that it reports will pay for a full burst or fill its store.
+After a day of sleeps with no full burst, a station is in a *dark spell*. It then reports every 25
+hours, so that it tries each time of day in turn, or sooner if the sun that it reports will pay for
+a full burst or fill its store.
 - Each day's sun should pay for two reports, and a full store has to pay for a report, a block and
   its save above the reserve. With less sun a download is very slow, and if it pays for no more than
   one report a day, it may never end. For 50 mJ reports, two is about six hours of 5 µW, in which
@@ -123,8 +124,10 @@ sleep. They don't prove that a download ends.
 - Until it's done, a sleep only goes on past an hour while the sun has yet to pay for two reports,
   or in a dark spell, while it has yet to fill the store or to pay for a full burst, its save and a
   report before and after.
-- In a dark spell, one with nothing to do sleeps for a day, unless its reported sun lets it go on or
-  fills its store sooner. The sleeps that make a dark spell are added up as NOTES.md says.
+- In a dark spell, one with nothing to do sleeps for 25 hours, unless its reported sun lets it go on
+  or fills its store sooner. The sleeps that make a dark spell are added up as NOTES.md says.
+- No sleep is over 25 hours, or over a day outside a dark spell. A station that's done sleeps for a
+  day, and no other that reports no sun is told to sleep exactly that long.
 
 **One plan for each report.**
 - Once a report has had a plan, neither it nor an older one under the same key gets another, even if

@@ -320,7 +320,7 @@ fn in_the_dark(sequence: Int, saved: Int = 0) -> Fields {
   Fields { ..snow_station, sequence, followed: sequence - 1, update: long_id, saved }
 }
 
-test "after a day with no full burst, a station rests for up to a day, until it has had one" {
+test "after a day with no full burst, a station rests for up to 25 hours, until it has had one" {
   is_restarted = each(false, true)
   with_server(long_firmware, () => {
     for sequence in 1..=24 {
@@ -331,11 +331,32 @@ test "after a day with no full burst, a station rests for up to a day, until it 
       }
     }
 
-    expect plan_for(in_the_dark(25)) == (0, 0, "rest", 86_400)
+    expect plan_for(in_the_dark(25)) == (0, 0, "rest", 90_000)
     expect plan_for(Fields { ..in_the_dark(26), harvest: 4 }) == (0, 0, "rest", 40_000)
-    expect plan_for(Fields { ..in_the_dark(27), charge: 451_500 }) == (0, 7, "save", 86_400)
+    expect plan_for(Fields { ..in_the_dark(27), charge: 451_500 }) == (0, 7, "save", 90_000)
     expect plan_for(Fields { ..in_the_dark(28, 7), charge: 580_000 }) == (7, 32, "save", 3600)
     expect plan_for(in_the_dark(29, 39)) == (39, 0, "rest", 3600)
+  })
+}
+
+test "25 hours limit a rest in a dark spell, but a station that's done still reports daily" {
+  with_server(long_firmware, () => {
+    drained = Fields { ..snow_station, charge: 400_000, map: 0 }
+    for sequence in 1..=24 {
+      expect plan_for(Fields { ..drained, sequence }) == (0, 0, "rest", 3600)
+    }
+
+    for (sequence, harvest, charge, sleep) in [
+      (25, 0, 400_000, 90_000),
+      (26, 1, 400_000, 90_000),
+      (27, 2, 400_000, 85_000),
+      (28, 2, 394_000, 88_000),
+    ] {
+      expect plan_for(Fields { ..drained, sequence, harvest, charge }) == (0, 0, "rest", sleep)
+    }
+
+    finished = Fields { ..drained, sequence: 29, update: long_id, saved: 118 }
+    expect plan_for(finished) == (118, 0, "done", 86_400)
   })
 }
 

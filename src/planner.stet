@@ -13,7 +13,10 @@ const hour = 3600
 const day = 24 * hour
 const sleep_when_done = 24 * 3600
 
-pub type Seconds = Int where 0 <= it <= sleep_when_done
+// No report says when the sun comes, so a station in a dark spell tries an hour later each day.
+const longest_dark_rest = 25 * hour
+
+pub type Seconds = Int where 0 <= it <= longest_dark_rest
 
 // The most blocks that a station should hold in working memory before it saves them.
 pub type Window = Int where 1 <= it <= 0xffff
@@ -205,7 +208,8 @@ spec fn full_charge(plan: Plan, power: Power, progress: Progress, window: Window
 }
 
 // A rest only goes on past an hour until the sun has paid for two reports. In a dark spell, which
-// is a day of sleep with no full burst, it may go on until the sun has paid for such a burst.
+// is a day of sleep with no full burst, it may go on until the sun has paid for such a burst. Only
+// then may it go on past a day.
 pub spec fn wakes_in_time(
   plan: Plan,
   power: Power,
@@ -216,20 +220,21 @@ pub spec fn wakes_in_time(
   gathered = power.harvest * (plan.sleep - 1)
   charge = charge_left(plan, power, progress.saved, plan.ending is :save) + gathered
   is_dark_spell = slept >= day and not has_full_burst(plan, power, progress, window)
-  plan.ending is :done
-    or plan.sleep <= hour
-    or 0 < gathered < 2 * power.costs.report
-    or (is_dark_spell
-      and (power.harvest == 0 or charge < full_charge(plan, power, progress, window)))
+  if plan.ending is :done { return plan.sleep == day }
+  plan.sleep <= (if is_dark_spell { day + hour } else { day })
+    and (plan.sleep <= hour
+      or 0 < gathered < 2 * power.costs.report
+      or (is_dark_spell
+        and (power.harvest == 0 or charge < full_charge(plan, power, progress, window))))
 }
 
 // In a dark spell, reports don't eat the day's sun. A station with nothing to do only reports again
-// within a day if the sun that it reported will let it go on by then, or has filled its store.
+// within 25 hours if the sun that it reported will let it go on by then, or has filled its store.
 pub spec fn waits_out_the_dark(plan: Plan, power: Power, saved: Int, slept: Seconds) -> Bool {
   on_waking = power.charge + power.harvest * plan.sleep
   slept < day
     or has_work(plan, saved)
-    or plan.sleep == day
+    or plan.sleep == day + hour
     or can_go_on(on_waking - power.costs.report, power, plan, saved)
     or (power.harvest > 0 and on_waking >= power.capacity)
 }
@@ -253,7 +258,7 @@ pub spec fn sum_of_sleeps(
 }
 
 // Waiting gets a station somewhere. If it has nothing to do and there's any sun, then it wakes able
-// to go on, or it keeps at least half of what it gathers, or it sleeps for a whole day.
+// to go on, or it keeps at least half of what it gathers, or it sleeps for a day or more.
 pub spec fn gains_by_resting(plan: Plan, power: Power, saved: Int) -> Bool {
   gathered = power.harvest * plan.sleep
   next_charge = min(power.charge + gathered, power.capacity) - power.costs.report
@@ -261,7 +266,7 @@ pub spec fn gains_by_resting(plan: Plan, power: Power, saved: Int) -> Bool {
     or power.harvest == 0
     or can_go_on(next_charge, power, plan, saved)
     or gathered >= 2 * power.costs.report
-    or plan.sleep == day
+    or plan.sleep >= day
 }
 
 // ## Planning
@@ -356,17 +361,22 @@ fn is_full_burst(power: Power, progress: Progress, window: Window, count: Blocks
 }
 
 // A station reports every hour, in case the weather has changed. In weak sun that would use up all
-// that it gathers, so it waits until it can keep half. In a dark spell it only reports once a day,
-// unless its store would fill sooner.
+// that it gathers, so it waits until it can keep half. In a dark spell it only reports every 25
+// hours, unless its store would fill sooner.
 fn longest_rest(power: Power, charge: Int, is_dark_spell: Bool) -> Seconds {
   require charge >= 0
 
   if power.harvest == 0 {
-    return if is_dark_spell { day } else { hour }
+    return if is_dark_spell { longest_dark_rest } else { hour }
   }
 
-  to_fill = if is_dark_spell { power.capacity - charge } else { 0 }
-  max(2 * power.costs.report, to_fill).ceil_div(power.harvest).clamp(hour, day)
+  (to_fill, limit) = if is_dark_spell {
+    (power.capacity - charge, longest_dark_rest)
+  } else {
+    (0, day)
+  }
+
+  max(2 * power.costs.report, to_fill).ceil_div(power.harvest).clamp(hour, limit)
 }
 
 // How long a station with this charge has to sleep before it can afford a report and a full burst,

@@ -91,12 +91,12 @@ test "blocks aren't left unsaved for a rest of over an hour" {
 
 test "in a dark spell, only a burst that's full keeps the usual rest" {
   for (charge, capacity, count, sleep) in [
-    (1066, 9000, 0, day),
-    (1145, 9000, 7, day),
+    (1066, 9000, 0, 25 * hour),
+    (1145, 9000, 7, 25 * hour),
     (1146, 9000, 8, hour),  // It's only full because it keeps no spare report.
-    (1100, 1106, 4, day),
+    (1100, 1106, 4, 25 * hour),
     (1100, 1105, 4, hour),
-    (1061, 1066, 0, day),  // A full store with no burst doesn't count.
+    (1061, 1066, 0, 25 * hour),  // A full store with no burst doesn't count.
   ] {
     power = Power { ..in_dark(charge), capacity }
     expect plan(power, at(0, 0), 8, day) is Plan { count: got, sleep: rest, .. }

@@ -104,7 +104,7 @@ test "a download's sleeps outlast a station's restart, and another update's begi
     sleeps.push(state.answer(heard, update, Moment.epoch()).sleep)
   }
 
-  expect sleeps == List.filled(24, 3600) + [86_400, 3600, 3600]
+  expect sleeps == List.filled(24, 3600) + [90_000, 3600, 3600]
 }
 
 test "the largest numbers that a report can hold are counted exactly" {
@@ -177,7 +177,7 @@ test "a new board inherits no dark spell" {
     sleeps.push(state.answer(heard, first_update, Moment.epoch()).sleep)
   }
 
-  expect sleeps == List.filled(24, 3600) + [86_400] + List.filled(24, 3600) + [86_400]
+  expect sleeps == List.filled(24, 3600) + [90_000] + List.filled(24, 3600) + [90_000]
 }
 
 // Station 7's record, once it has sent a report with each key and sequence.
