@@ -6,7 +6,7 @@ import tasks
 import server/scenarios {
   checkpoint, kill, move_clock, power_loss, run_command, send_sigterm, set_disk_fault, start, wait,
 }
-import ./radio { Fields, Heard, send, send_bytes, snow_station }
+import ./radio { Fields, Heard, HeardPlan, send, send_bytes, snow_station }
 
 with scenarios
 
@@ -742,6 +742,90 @@ test "the server doesn't start if it can't give an older release's records their
     set_disk_fault(:ok)
     start([])
     expect answer_to(swap_board(7)) == first_burst
+  })
+}
+
+// ## Stalls
+
+const stall_line = "station 6 has saved nothing for 7 days"
+const day_in_seconds = 24 * 3600
+const week_in_seconds = 7 * day_in_seconds
+
+// Sets the server's clock to this many seconds after `origin`, and has station 6 report. Returns
+// its plan, and whether it was logged as stalled.
+fn report_at(origin: scenarios.Checkpoint, seconds: Int, report: Fields) -> (HeardPlan, Bool) {
+  move_clock(1s * seconds - Duration.from_ms(checkpoint().at - origin.at))
+  since = checkpoint()
+  plan = send(Fields { ..report, station: 6 }).plan else panic("there's no plan")
+  lines = since.log_lines().filter(it => it.contains("saved nothing"))
+  expect lines.is_empty() or lines == [stall_line]
+  (plan, not lines.is_empty())
+}
+
+// Six hours a day, which fall evenly from 18.5 µW to 0, or else are 9.25 µW throughout.
+type Sun = fading | even
+
+const daylight = 6 * 3600
+
+fn Sun.harvest(self, time: Int) -> Int {
+  left = daylight - time % day_in_seconds
+  if left <= 0 { 0 } else if self is :even { 9 } else { 37 * left / (2 * daylight) }
+}
+
+fn Sun.energy_so_far(self, time: Int) -> Int {
+  light = min(time % day_in_seconds, daylight)
+  today = if self is :even { light } else { 2 * light - light * light / daylight }
+  37 * (time / day_in_seconds * daylight + today) / 4
+}
+
+// A small store with dear reports begins with its reserve, four hours after sunrise, and the server
+// restarts on days 4 and 10. Returns how many blocks it saves, and for each of its reports, the
+// seconds since its first and whether it was logged.
+fn download_in(sun: Sun, days: Int) -> (Int, List<(Int, Bool)>) {
+  var station = Fields { ..gap_station, report_cost: 50_000, capacity: 474_500, charge: 400_000 }
+  var time = 4 * 3600, restarts: List<Int> = [4, 10], reports = List<(Int, Bool)>()
+  origin = checkpoint()
+  while time < days * day_in_seconds {
+    if restarts.first() is some(number) and time >= number * day_in_seconds {
+      _ = restarts.remove(0)
+      kill()
+      start([])
+    }
+
+    var sleep = 600
+    if station.charge >= station.reserve + station.report_cost {
+      station.charge -= station.report_cost
+      station.harvest = sun.harvest(time)
+      (plan, is_logged) = report_at(origin, time, station)
+      reports.push((time, is_logged))
+      if plan.ending == "done" { break }
+
+      // Its store is so small that each burst is saved at once.
+      if plan.count > 0 { station.charge -= 20_000 + 4500 * plan.count }
+      station = Fields { ..station.then(0, 0), saved: station.saved + plan.count }
+      sleep = plan.sleep
+    }
+
+    gathered = sun.energy_so_far(time + sleep) - sun.energy_so_far(time)
+    station.charge = min(station.charge + gathered, station.capacity)
+    time += sleep
+  }
+
+  (station.saved, reports.map(it => (it.0 - reports[0].0, it.1)))
+}
+
+test "a download that stalls in fading sun is logged after a week, once, despite restarts" {
+  with_server(long_firmware, () => {
+    (saved, reports) = download_in(:fading, 30)
+    due = reports.first_where(it => it.0 >= week_in_seconds) else panic("it goes on reporting")
+    expect saved == 0 and reports.filter(it => it.1) == [(due.0, true)]
+  })
+}
+
+test "with the same energy in even sun, that station finishes and is never logged" {
+  with_server(long_firmware, () => {
+    (saved, reports) = download_in(:even, 100)
+    expect saved == 118 and not reports.any(it => it.1)
   })
 }
 
