@@ -829,6 +829,61 @@ test "with the same energy in even sun, that station finishes and is never logge
   })
 }
 
+// What may happen just before a report.
+type Upset = calm | server_restarts | station_restarts | board_swapped | update_replaced
+type Wait = Int where -1 <= it <= 8
+type Third = Int where 0 <= it <= 3
+
+// The clock moves by `days`. The station then has `moves_to` thirds of the update, or what it had.
+data Visit { days: Wait, upset: Upset, moves_to: Third? }
+
+test "whatever the cause, each week-long stall is logged at its first report, and nothing else is" (
+  visits: [Visit; 10],
+) {
+  // Each has three blocks.
+  updates = [firmware[..768], long_firmware[..768]]
+  with_server(updates[0], () => {
+    origin = checkpoint()
+    var report = gap_station, today = 0, swaps = 0, replacements = 0
+
+    // The day and the saved position of the download's reports, from its last rise on.
+    var since_rise = List<(Int, Int)>()
+    for visit in visits {
+      match visit.upset {
+        :calm => {}
+        :server_restarts => {
+          power_loss()
+          start([])
+        }
+        :station_restarts => report.boot += 1
+        :board_swapped => {
+          swaps += 1
+          report.key = second_key(swaps)
+          relist("6 {codec.hex(second_key(swaps))}")
+        }
+        :update_replaced => {
+          replacements += 1
+          kill()
+          scenarios.write_file("firmware", updates[replacements % 2])
+          start([])
+        }
+      }
+
+      today += visit.days
+      report.sequence += 1
+      report.update = sha256.sha256(updates[replacements % 2]).be64(0) else panic("it's a hash")
+      report.saved = visit.moves_to else report.saved
+      has_risen = since_rise.last() is some((_, before)) and report.saved > before
+      if has_risen or visit.upset is :board_swapped | :update_replaced { since_rise.clear() }
+      since_rise.push((today, report.saved))
+
+      first_overdue = since_rise.find_where(it => it.0 - since_rise[0].0 >= 7 and it.1 < 3)
+      is_logged = report_at(origin, today * day_in_seconds, report).1
+      expect is_logged == (first_overdue == since_rise.size - 1)
+    }
+  })
+}
+
 // ## Power failures
 
 test "a station that keeps failing gets shorter bursts, until it has been steady for a while" {
