@@ -45,6 +45,15 @@ a full burst or fill its store.
   its reports only get a block or two. With 50 mJ reports, a 400 mJ reserve and 400 µW, 30,000 bytes
   cost 1.3 J with a capacity of 524,500 µJ, and 3.6 J with 531,900.
 
+## Stalled downloads
+If an unfinished download's saved position hasn't risen for seven days by the server's clock, the
+station's next report is logged:
+
+    station 6 has saved nothing for 7 days
+
+That's said once, until the position rises or another download begins. Restarting the server neither
+resets the count nor repeats the line. A station that stops reporting isn't logged.
+
 ## Swapping a station's board
 A new board keeps its station's number, and gets a new key:
 1. Make a key as above, and load it and the number onto the board. Its count of starts can be
@@ -186,7 +195,7 @@ goes into no part of a reply but its tag.
 - How failures narrow the window and what that costs, when a save can wait, and the exact length of
   a rest.
 - Receiving and sending on the socket, reading the list of stations, reading and hashing the update,
-  and the log's lines for a new board and for a count of starts that went back.
+  and the log's lines for a new board, a stalled download and a count of starts that went back.
 - That keys stay out of the log, the data folder and the CSV files.
 - That an older release's records get the first keys that are listed for them.
 - The CSV files, and the built server with a hundred stations at once, with replaced updates,

@@ -829,6 +829,63 @@ test "with the same energy in even sun, that station finishes and is never logge
   })
 }
 
+// Its store is too small for a block.
+fn stuck(sequence: Int, saved: Int = 0) -> Fields {
+  Fields { ..gap_station, sequence, update: long_id, saved, capacity: 420_000, charge: 417_000 }
+}
+
+test "a stall is logged at seven days to the second, and again seven days after a rise" {
+  with_server(long_firmware, () => {
+    origin = checkpoint()
+    for i, (seconds, saved, is_logged) in [
+      (0, 0, false),
+      (week_in_seconds - 1, 0, false),
+      (week_in_seconds, 0, true),
+      (week_in_seconds + 60, 32, false),
+      (2 * week_in_seconds + 59, 32, false),
+      (2 * week_in_seconds + 60, 32, true),
+    ] {
+      expect report_at(origin, seconds, stuck(i + 1, saved)).1 == is_logged
+    }
+  })
+}
+
+test "a station that's done is never logged as stalled" {
+  with_server(long_firmware, () => {
+    origin = checkpoint()
+    for days in 0..=10 {
+      expect not report_at(origin, days * day_in_seconds, stuck(days + 1, 118)).1
+    }
+  })
+}
+
+test "a stall is logged once, after reports that are refused or can't be saved, or arrive at once" {
+  with_server(long_firmware, () => {
+    expect is_answered(stuck(1))
+    move_clock(7 * 24h)
+    since = checkpoint()
+    expect send(stuck(1)) == Heard {} and send(stuck(2, 119)) == Heard { refusal: 2 }
+    set_disk_fault(:full)
+    expect not is_answered(stuck(2)) and not since.was_logged("saved nothing")
+    set_disk_fault(:ok)
+    wait(10s)
+    _ = simulate(only: [], () => tasks.map_index(3, i => is_answered(stuck(i + 3), "r{i}")))
+    expect since.log_lines().count(it => it.contains("saved nothing")) == 1
+  })
+}
+
+test "in an older release's data, a stall counts from the station's first report to this one" {
+  with_old_data(radio.roster_text(), () => {
+    start([])
+    for i, (days, is_logged) in [(30, false), (6, false), (1, true)] {
+      move_clock(days * 24h)
+      since = checkpoint()
+      expect is_answered(Fields { ..stuck(i + 2), station: 7, boot: 40 })
+      expect since.was_logged("station 7 has saved nothing for 7 days") == is_logged
+    }
+  })
+}
+
 // What may happen just before a report.
 type Upset = calm | server_restarts | station_restarts | board_swapped | update_replaced
 type Wait = Int where -1 <= it <= 8

@@ -126,6 +126,9 @@ pub fn State.is_from_new_board(self, report: Report) -> Bool {
   @station(report.stamp.station).has_new_board(report.key)
 }
 
+// Whether the station's download has been found to save nothing for too long.
+pub fn State.is_stalled(self, id: StationId) -> Bool { @station(id).is_stalled() }
+
 // The station's count of starts, as of its latest report under this key that had a plan.
 pub fn State.boot_on_record(self, id: StationId, key: KeyId) -> u32? {
   @station(id).latest(key)?.boot

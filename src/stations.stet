@@ -8,6 +8,12 @@ import ./reports { Refusal, Report, Stamp }
 import ./roster { KeyId }
 import ./updates { Manifest, UpdateId }
 
+pub const stall_days = 7
+
+// `since` is when a report last showed that a download's saved position had risen, or else the time
+// of its first. It's `stalled` from the report that finds that too long ago, until the next rise.
+pub type Headway = unknown | since(Moment) | stalled
+
 // The latest report that was answered, and its answer.
 pub data Exchange {
   stamp: Stamp,
@@ -17,6 +23,7 @@ pub data Exchange {
   costs: Costs,
   plan: Plan,
   slept: Seconds = 0,  // the download's sleeps from its last full burst on, as far as a day
+  headway: Headway = :unknown,  // which older releases didn't note
 }
 
 // A key that a station stopped using, and the latest report that was answered under it by then.
@@ -40,6 +47,8 @@ pub fn Station.adopt_key(edit self, key: KeyId) {
 
 // Whether a report under this key is from another board than the one on record.
 pub fn Station.has_new_board(self, key: KeyId) -> Bool { @key is some(own) and own != key }
+
+pub fn Station.is_stalled(self) -> Bool { @last?.headway is some(:stalled) }
 
 // The latest report that this key signed, of those that were answered.
 pub fn Station.latest(self, key: KeyId) -> Stamp? {
@@ -322,6 +331,13 @@ fn Station.learn_from(edit self, report: Report, now: Moment) {
   }
 }
 
+// Once the download's next report has shown this progress.
+fn Exchange.headway_after(self, progress: Progress, now: Moment) -> Headway {
+  if progress.saved > @progress.saved or @headway is :unknown { return :since(now) }
+  is_overdue = @headway is :since(then) and now - then >= stall_days * 24h
+  if is_overdue and not progress.is_complete() { :stalled } else { @headway }
+}
+
 // The old key may be listed again, and the reports that it signed still mustn't get a second plan.
 fn Station.retire_board(edit self) {
   if @key is some(key) and @last is some(last) {
@@ -390,10 +406,11 @@ pub fn Station.answer(edit self, report: Report, update: Manifest, now: Moment) 
   progress = @progress(report, update)
   is_new_board = @has_new_board(report.key)
   if is_new_board { @retire_board() } else { @learn_from(report, now) }
-  (download, slept_before) = match @last {
-    some(last) if last.update == update.id and not is_new_board => (last.download, last.slept)
-    some(last) => (one_more(last.download), 0)
-    none => (1, 0)
+  (download, slept_before, headway) = match @last {
+    some(last) if last.update == update.id and not is_new_board =>
+      (last.download, last.slept, last.headway_after(progress, now))
+    some(last) => (one_more(last.download), 0, Headway.since(now))
+    none => (1, 0, Headway.since(now))
   }
 
   costs = report.power.costs
@@ -408,6 +425,7 @@ pub fn Station.answer(edit self, report: Report, update: Manifest, now: Moment) 
     costs,
     plan,
     slept,
+    headway,
   }
 
   @key = report.key

@@ -9,7 +9,7 @@ import ./planner { Plan }
 import ./reports { Refusal, Stamp }
 import ./roster { Roster, StationId }
 import ./state { State, database }
-import ./stations { Stale }
+import ./stations { Stale, stall_days }
 import ./updates { Update }
 import ./wire
 
@@ -77,11 +77,18 @@ fn answer(signed: wire.Signed, update: Update) -> List<List<u8>> {
     report = signed.report()
     database.change(rules.no_caller(), (state, tx) => {
       // Nothing is logged if the report is then refused, or can't be saved.
+      station = report.stamp.station
       if state.is_from_new_board(report) {
-        tx.log_after_commit("station {report.stamp.station} has a new board")
+        tx.log_after_commit("station {station} has a new board")
       }
 
-      state.answer(report, manifest, tx.now)
+      was_stalled = state.is_stalled(station)
+      planned = state.answer(report, manifest, tx.now)
+      if state.is_stalled(station) and not was_stalled {
+        tx.log_after_commit("station {station} has saved nothing for {stall_days} days")
+      }
+
+      planned
     })
   } catch e {
     match e {
