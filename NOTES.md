@@ -19,8 +19,9 @@ None.
    more report. The report is left out if its store is too small ever to have that much.
 6. Energy that was spent on an update is counted once, and only counts as useful while its blocks
    are saved.
-7. If one spell of sun each day pays for at least two reports, and a full store pays for a report, a
-   block and its save above the reserve, a station that follows its plans finishes.
+7. If one spell of even sun each day pays for at least two reports, and a store that no measurement
+   draws on pays, when full, for a report, a block and its save above the reserve, a station that
+   follows its plans finishes.
 8. A sleep only goes past an hour in weak sun, in a dark spell, or when the station is done, as
    below.
 9. A block that a station holds, and that counts, is never sent again, unless the station had to

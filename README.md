@@ -36,9 +36,10 @@ a full burst or fill its store.
   its save above the reserve. With less sun a download is very slow, and if it pays for no more than
   one report a day, it may never end. For 50 mJ reports, two is about six hours of 5 µW, in which
   30,000 bytes take some 15 days.
-- The promise to finish is for one spell of sun a day. Sun that comes in several short, bright
-  spells may have to pay for more than two reports. A station that reports during one is woken too
-  soon, and can spend all that it gathers on reports.
+- The promise to finish is for one spell of *even* sun a day, and a store that no measurement draws
+  on. **Fading sun or measurements can stall a download in weak sun,** and so can sun that comes in
+  several short, bright spells. A station that reports sun that doesn't last is woken too soon, and
+  can spend all that it gathers on reports. A stall is logged, as below.
 - After a dark spell, a station may sleep through a whole day's sun, and loses what its store can't
   hold.
 - A store with little room beyond its spare report can cost more than a smaller one, since most of
@@ -182,8 +183,8 @@ goes into no part of a reply but its tag.
   reports, go through generated weather, brownouts, lost, late and repeated datagrams, changing
   costs and reserves, a clock that jumps, damaged downloads, and replaced updates, boards and keys.
   They're then given good weather to finish in, and others finish in weak but steady sun, or with
-  one spell of even sun a day that pays for two reports. With several short spells, a download may
-  not end. Nor may it with one spell that fades, which is bug 1 in [REVIEWS.md](REVIEWS.md).
+  one spell of even sun a day that pays for two reports. Those that pay for their measurements are
+  tried in strong sun after dull days, and one of them in weak sun.
 - Each download's exact amounts, which match those stations' own meters after every report, apart
   from the estimates that NOTES.md lists. That includes the price of saves, of reports and of an old
   board's last plan, and how energy is split between useful, wasted and unsaved. A save whose blocks

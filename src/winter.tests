@@ -499,7 +499,7 @@ test "with six hours of weak sun a day, reports in the dark don't eat what a sta
 type Sun = u8 where it >= 2
 type TimeOfDay = Int where 0 <= it < day
 
-test "any station finishes if each day's sun pays for two reports, however long the night" (
+test "any station finishes if each day's even sun pays for two reports, however long the night" (
   hardware: Hardware,
   sunlight: Sun,
   spare_daylight: u16,
