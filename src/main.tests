@@ -1046,6 +1046,43 @@ test "a download isn't charged for reports from before it began" {
   })
 }
 
+test "a save is waste in full if the hash is found wrong just after it" {
+  update = each(long_id, 0)
+  (buffer, followed, row) = each(
+    (64, 4, "1,downloading,0,118,0,0,571000,0,15000,586000"),
+    (64, 3, "1,downloading,0,118,0,0,436000,0,15000,451000"),
+    (32, 4, "1,downloading,0,118,0,0,611000,0,15000,626000"),
+  )
+  with_server(long_firmware, () => {
+    var report = Fields { ..gap_station, buffer }
+    for first in [0, 32, 64, 96] {
+      (sent, _, ending) = answer_to(report)
+      end = min(first + 32, 118)
+      expect sent == blocks(first, end - 1)
+      saved = if ending == "save" { end } else { report.saved }
+      report = Fields { ..report.then(end - saved, 0), saved }
+    }
+
+    expect report.saved == 118 and is_answered(Fields { ..report, update, followed, saved: 0 })
+    expect first_row() == row
+  })
+}
+
+test "a failed save costs what it had to write, even if its blocks are then given up" {
+  (unsaved, kept, row) = each(
+    (32, 17, "1,downloading,0,118,0,0,96000,68000,6000,170000"),
+    (0, 0, "1,downloading,0,118,0,0,128000,0,6000,134000"),  // It looks as if nothing arrived.
+  )
+  with_server(long_firmware, () => {
+    first = Fields { ..gap_station, harvest: 0 }
+    expect answer_to(first) == (blocks(0, 31), some(0), "save")
+    expect plan_for(Fields { ..first.then(unsaved, 0), save_block_cost: 10_000 })
+        is (from, _, "save", _)
+      and from == kept
+    expect first_row() == row
+  })
+}
+
 // A report changes both updates' accounts, while there's a folder in the place of one's file.
 fn with_blocked_file(blocked: u64, scenario: fn()) {
   with_server(() => {
