@@ -51,13 +51,13 @@ fn kept_by(plan: HeardPlan, report: Fields) -> List<Int> {
   List.filled_by(plan.first - saved, i => saved + i) + plan.kept()
 }
 
-// What the plan costs if every block arrives and nothing goes wrong.
-fn Answered.full_price(self) -> Int {
+// What the plan costs if these blocks of its burst arrive, and nothing else goes wrong.
+fn Answered.price(self, arrived: [Int]) -> Int {
   report = @sent.report
-  held = kept_by(@plan, report) + @plan.burst()
+  held = kept_by(@plan, report) + arrived
   var to_write = 0
   while held.has(saved_of(@plan, report) + to_write) { to_write += 1 }
-  save = if @plan.ending == "save" {
+  save = if @plan.ending == "save" and to_write > 0 {
     report.save_cost + to_write * report.save_block_cost
   } else {
     0
@@ -65,6 +65,8 @@ fn Answered.full_price(self) -> Int {
 
   @plan.count * report.block_cost + save
 }
+
+fn Answered.full_price(self) -> Int { @price(@plan.burst()) }
 
 pub type Books { pub readonly accounts: List<Account> = [], last: Answered? = none }
 
@@ -100,13 +102,23 @@ fn Account.settle(edit self, last: Answered, sent: Sent, plan: HeardPlan) {
   expect paid <= last.full_price()
 
   // These are the only cases in which the accounts may overstate what was spent.
-  is_priced_in_full = if @status is :abandoned {
+  was_saved = saved_of(last.plan, last.sent.report)
+  is_priced_in_full = if @status is :abandoned or saved < was_saved {
     restarts > 0 or sent.report.followed == last.sent.report.sequence
   } else {
-    restarts > 0 and newly_useful == 0
+    restarts > 0 and saved == was_saved
   }
 
-  @on_plans += if is_priced_in_full { last.full_price() } else { paid }
+  // This is the only one in which they may understate it.
+  looks_empty = saved == was_saved and sent.report.unsaved == 0 and paid > 0
+  @on_plans += if is_priced_in_full {
+    last.full_price()
+  } else if looks_empty {
+    last.price([])
+  } else {
+    paid
+  }
+
   @useful = if @status is :abandoned or saved == 0 { 0 } else { @useful + newly_useful }
   @unsaved = @price_of_kept(kept_by(plan, sent.report), last, saved)
   @restarts += restarts

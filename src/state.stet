@@ -142,6 +142,37 @@ spec fn is_ended_by_swap(was: Download, now: Download) -> Bool {
     and (now.restarts, now.reporting) == (was.restarts, was.reporting)
 }
 
+// What a save that the station was told to make had to write, going by its next report and not by
+// what the server keeps of that. If the saved position has gone back, it's all that was planned.
+spec fn written_by_save(last: Exchange, report: Report) -> Int {
+  (saved, gap) = if report.update == last.update {
+    (report.saved, report.saved + report.unsaved)
+  } else {
+    (0, 0)
+  }
+
+  was = last.progress.saved
+  end = if saved > was {
+    saved
+  } else if saved == was {
+    max(gap, last.plan.first)
+  } else {
+    last.plan.end()
+  }
+
+  min(end, last.plan.end()) - was
+}
+
+// A plan that the station followed is charged at least for its listening, and for such a save.
+spec fn pays_for_save(last: Exchange, report: Report, was: Download, now: Download) -> Bool {
+  (plan, costs, written) = (last.plan, last.costs, written_by_save(last, report))
+  (report.stamp.boot, report.followed) != (last.stamp.boot, last.stamp.sequence)
+    or plan.ending is not :save
+    or written <= 0
+    or (now.spent - now.reporting) - (was.spent - was.reporting)
+      >= plan.count * costs.block + costs.save + written * costs.save_per_block
+}
+
 // A report only charges a download for the last plan of the station that sent it. It changes no
 // other download that was there, and one that it begins has had nothing but that report.
 spec fn is_settled(
@@ -163,6 +194,7 @@ spec fn is_settled(
     }
 
     downloads.is_charged_once(last.plan, last.costs, attempt, earlier, later)
+      and pays_for_save(last, report, earlier, later)
       and (is_ended_by_swap(earlier, later) or not stations.is_swapped(before, report.key))
   } else {
     later == earlier

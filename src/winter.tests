@@ -24,6 +24,8 @@ type Trouble =
   | dies_after(u8)
   | dies_saving
   | dies_asleep
+  | save_fails
+  | memory_is_damaged  // It finds that out before its next report, and starts again.
   | hash_is_wrong
 
 type Sunlight = u16 where it <= 400
@@ -240,14 +242,20 @@ fn Model.follow(edit self, heard: Heard, turn: Turn, for_kept: Int) {
   gap = @first_gap()
   to_write = gap - @permanent.size
   if plan.ending == "save" { expect to_write > 0 or plan.count > 0 }
-  if plan.ending == "save" and to_write > 0 {
-    @spend(@save_cost(to_write))
+  saves = plan.ending == "save" and to_write > 0
+  if saves { @spend(@save_cost(to_write)) }
+  if saves and turn.trouble is not :save_fails {
     if turn.trouble is :dies_saving { return @die() }
     earlier = kept.count(it => it < gap)
     for_earlier = if earlier == 0 { 0 } else { for_kept * earlier / kept.size }
     @meter.on_saved += for_earlier + (to_write - earlier) * @now.block_cost + @save_cost(to_write)
     while @working.swap_remove(@permanent.size) is some(data) { @permanent.push(data) }
     @permanent_update = plan.update
+  }
+
+  if turn.trouble is :memory_is_damaged and not @is_done {
+    @start_over()
+    @working.clear()
   }
 
   if turn.trouble is :dies_asleep { @die() } else { @sleep(plan.sleep, turn.sunlight) }
@@ -383,6 +391,26 @@ test "whenever a station gets a new key or board, it finishes and each row adds 
     site.undergo(:spell(0, turn, repeats))
     site.undergo(if board_stays { :key_changed(0) } else { :board_swapped(0) })
     site.undergo(:echo(0, repeats))
+  }
+
+  site.finish()
+}
+
+table Mishap | trouble: Trouble {
+  calm       | :calm
+  failed     | :save_fails
+  damaged    | :memory_is_damaged
+}
+
+test "whenever saves fail or are undone, and however costs then change, each one is paid for" (
+  hardware: Hardware,
+  turns: List<(Mishap, Sunlight, Hardware?)>,
+) {
+  var site = Site([hardware])
+  for (mishap, sunlight, becomes) in turns {
+    site.stations[0].sleep(hour, sunlight)
+    site.play(0, Turn { trouble: mishap.trouble, sunlight })
+    if becomes is some(colder) { site.stations[0].become(colder) }
   }
 
   site.finish()
