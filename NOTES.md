@@ -33,6 +33,7 @@ None.
 13. No key is written to the data folder, the log or a CSV file.
 14. In a dark spell with no sun reported, a station that isn't done is never told to sleep exactly a
     day.
+15. Blocks that the server gives up never make a save cheaper.
 
 ## Other rules
 - Only stations on the list may report, each with its own key. The server has one update at a time,
@@ -100,7 +101,11 @@ None.
   they're dropped or lost in a restart. Either way, those from the latest burst go at their own
   price, and earlier ones at their average. Listening for a lost block is waste.
 - A plan that a restart interrupted is priced as if all of it was carried out, so waste may be
-  overstated. So is the last plan of a download that another update replaced.
+  overstated. So is the last plan of a download that another update replaced, and a followed plan
+  after which the saved position has gone back.
+- Any other save that didn't take costs what it had to write. That's the blocks up to the first gap
+  in the station's report, whether or not they count or are kept, but no fewer than it held before
+  the burst and no more than were planned.
 - An unfinished download is all waste once its station is given another update. A finished one stays
   useful, unless the station's report at that point shows that it no longer has it all.
 - Putting an update back doesn't resume its account. If a station never heard of the update in

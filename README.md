@@ -95,6 +95,11 @@ the station reported. It's *useful* if it went into receiving and saving blocks 
 *wasted* if the blocks were lost or the save didn't take, and *unsaved* while they're in working
 memory. With the cost of the station's *reports*, those add up to what was *spent*.
 
+The server only knows what reports show. One with the same saved position as before and nothing
+unsaved looks as if no block of the burst arrived, so no save of the burst is charged. The waste is
+then too low if the station did save those blocks, or tried to, and then lost them. That happens
+when a download's only save is followed at once by a wrong hash.
+
 ## What's proved
 **Plans.** These hold for every plan, going by the numbers in the report:
 - It doesn't spend the measurement's reserve, even with the longest save that its burst could make
@@ -158,7 +163,9 @@ sleep. They don't prove that a download ends.
 - Useful, wasted, unsaved and reporting energy add up to what was spent.
 - A plan is charged once, to its own download, when the station's next report is answered. It's
   charged for all of its listening, unless that report shows that it wasn't followed.
-- A plan is charged for one save at most. That a save is charged at all is only tested.
+- A plan is charged for one save at most. If it was followed, its save is charged for at least the
+  blocks that the next report shows it had to write, whichever of them the server gives up, and for
+  all that were planned if the saved position has gone back.
 - A download begins with the cost of one report, and nothing else.
 - No energy is useful while nothing is saved. A station's earlier downloads are whole, or have
   nothing useful or unsaved, and they never change again.
@@ -186,9 +193,8 @@ goes into no part of a reply but its tag.
   one spell of even sun a day that pays for two reports. Those that pay for their measurements are
   tried in strong sun after dull days, and one of them in weak sun.
 - Each download's exact amounts, which match those stations' own meters after every report, apart
-  from the estimates that NOTES.md lists. That includes the price of saves, of reports and of an old
-  board's last plan, and how energy is split between useful, wasted and unsaved. A save whose blocks
-  aren't kept can be priced too low, which is bug 2 in REVIEWS.md.
+  from the estimates above and in NOTES.md. That includes the exact price of saves, of reports and
+  of an old board's last plan, and how energy is split between useful, wasted and unsaved.
 - What a lossy radio costs. With `G` reports and 400 µW, a 256 KiB update that needs 5 J takes under
   6.2 J when 10% of all datagrams are lost, and under 7 J at 20%.
 - That a report isn't answered twice across the server's own crashes and disk faults, or when copies

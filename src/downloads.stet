@@ -121,13 +121,30 @@ fn Download.price_of(self, earlier: Size) -> Total {
   if earlier == 0 { 0 } else { share(@unsaved, earlier, @progress.held()) }
 }
 
-// Counts the plan that was made at the current progress, and moves on to `after`.
+// How many blocks a save that didn't take had to write. If they're gone from the station, along
+// with its working memory or with saved ones, there's no telling how much of the burst had arrived.
+fn unwritten(
+  before: Progress,
+  plan: Plan,
+  attempt: Attempt,
+  saved: Blocks,
+  reported_gap: Size,
+) -> Blocks {
+  if plan.ending is not :save or attempt is :unheard { return 0 }
+  planned = before.unsaved() + before.past_gap.gap_after(plan.count)
+  if attempt is :lost_memory or saved < before.saved { return planned }
+  (reported_gap - before.saved).clamp(before.unsaved(), planned)
+}
+
+// Counts the plan that was made at the current progress, and moves on to `after`. That only has the
+// blocks that the server keeps, so `reported_gap` is where the station itself put its first gap.
 pub inline fn Download.settle(
   edit self,
   plan: Plan,
   costs: Costs,
   attempt: Attempt,
   after: Progress,
+  reported_gap: Size,
 ) {
   claim @progress == after and @wasted >= old @wasted
 
@@ -144,18 +161,15 @@ pub inline fn Download.settle(
   kept = tally_kept(before, listened, after)
   before_gap = tally_before(before, listened, after.received)
   savable = before_gap.earlier + before_gap.latest
-  newly_saved = (after.saved - before.saved).clamp(0, savable)
+  written = tally_before(before, listened, after.saved)
+  newly_saved = written.earlier + written.latest
 
   // A save that took is priced by what it wrote, and one that didn't by what it had to write.
   good_save = costs.to_save(newly_saved)
-  failed_save = if plan.ending is not :save or newly_saved > 0 {
+  failed_save = if newly_saved > 0 {
     0
   } else {
-    match attempt {
-      :unheard => 0
-      :followed => costs.to_save(max(before.unsaved(), savable))
-      :lost_memory => costs.to_save(before.unsaved() + before.past_gap.gap_after(listened))
-    }
+    costs.to_save(unwritten(before, plan, attempt, after.saved, reported_gap))
   }
 
   for_earlier = @price_of(kept.earlier)

@@ -14,7 +14,7 @@ fn Download.after(
   block_cost: Int = costs.block,
 ) -> (i128, i128, i128) {
   plan = Plan { first: @progress.received, count, ending, sleep: 0, kept: @progress.past_gap }
-  @settle(plan, Costs { ..costs, block: block_cost }, attempt, progress)
+  @settle(plan, Costs { ..costs, block: block_cost }, attempt, progress, progress.received)
   (@useful, @wasted, @unsaved)
 }
 
@@ -66,7 +66,13 @@ test "blocks that are given up are waste, at their own price if they're the late
   var download = Download(at(0, 0))
   dearer = Costs { ..costs, block: 40 }
   expect download.after(2, :rest, :followed, at(0, 2)) == (0, 0, 20)
-  download.settle(Plan { first: 2, count: 3, ending: :rest, sleep: 0 }, dearer, :followed, at(0, 4))
+  download.settle(
+    Plan { first: 2, count: 3, ending: :rest, sleep: 0 },
+    dearer,
+    :followed,
+    at(0, 4),
+    5,
+  )
   expect (download.wasted, download.unsaved) == (40, 100)
   expect download.after(0, :rest, :followed, at(0, 3)) == (0, 65, 75)
 }

@@ -328,8 +328,9 @@ inline fn State.settle(
   after: Progress,
   report: Report,
 ) {
+  reported_gap = if report.update == last.update { report.saved + report.unsaved } else { 0 }
   @edit_download(last, (edit download) => {
-    download.settle(last.plan, last.costs, attempt, after)
+    download.settle(last.plan, last.costs, attempt, after, reported_gap)
     download.add_restarts(report.stamp.boot - last.stamp.boot)
   })
 }
@@ -350,7 +351,7 @@ inline fn State.end_old_boards_download(edit self, last: Exchange) {
   if last.progress.is_complete() { return }
   nothing = Progress { saved: 0, received: 0, total: last.progress.total }
   @edit_download(last, (edit download) => {
-    download.settle(last.plan, last.costs, :lost_memory, nothing)
+    download.settle(last.plan, last.costs, :lost_memory, nothing, reported_gap: 0)
   })
 }
 

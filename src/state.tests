@@ -1,3 +1,4 @@
+import ./block_maps { BlockMap }
 import ./energy { Costs, Power }
 import ./reports { Stamp }
 
@@ -87,6 +88,19 @@ test "blocks that were written off aren't taken for those of a plan that was los
     holding = Report { ..report(u32(i + 2), 1, 0), followed: 1, unsaved: 3 }
     expect state.answer(holding, update, Moment.epoch()).first == 0
   }
+}
+
+test "a failed save costs the same if its blocks are given up because another doesn't count" {
+  (unsaved, bits, wasted) = each((8, 0, 66), (8, 0b10, 66 + 80), (9, 0, 66 + 80))
+  var state = State {}
+  state.hear(report(1, 0, 0))
+  state.hear(Report {
+    ..report(2, 1, 0),
+    unsaved: u16(unsaved),
+    past_gap: BlockMap { bits: u64(bits) },
+  })
+
+  expect state.energy() == [(0, wasted, 10)]
 }
 
 test "working memory past the update's end doesn't count, even if a longer one had the same id" {
