@@ -1083,6 +1083,32 @@ test "a failed save costs what it had to write, even if its blocks are then give
   })
 }
 
+test "a download that began with blocks saved loses its useful energy with those that it paid for" {
+  // Each later report has a saved position and a charge.
+  (later, row): (List<(Int, Int)>, Text) = each(
+    ([(64, 400_000)], "1,downloading,64,118,0,0,164000,0,9000,173000"),
+    ([(80, 400_000)], "1,downloading,80,118,0,82000,82000,0,9000,173000"),
+    (
+      [(32, 597_000), (64, 400_000), (48, 400_000)],
+      "1,downloading,48,118,0,82000,246000,0,15000,343000",
+    ),
+  )
+  with_server(long_firmware, () => {
+    first = Fields { ..gap_station, harvest: 0, update: long_id, saved: 64 }
+    expect answer_to(first) == (blocks(64, 95), some(0), "save")
+    var report = Fields { ..first.then(0, 0), saved: 96, charge: 400_000 }
+    expect answer_to(report).0.is_empty()
+    send_sigterm()
+    start([])
+    for (saved, charge) in later {
+      report = Fields { ..report.then(0, 0), saved, charge }
+      expect is_answered(report)
+    }
+
+    expect first_row() == row
+  })
+}
+
 // A report changes both updates' accounts, while there's a folder in the place of one's file.
 fn with_blocked_file(blocked: u64, scenario: fn()) {
   with_server(() => {
