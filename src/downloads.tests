@@ -132,3 +132,47 @@ test "blocks that a saved position has gone back from are still unsaved" {
   expect download.after(3, :rest, :followed, at(8, 11)) == (0, 0, 30)
   expect download.after(0, :rest, :followed, with_gap(6, 6, 0b1_0100)) == (0, 10, 20)
 }
+
+// ## Saved positions that move
+
+type Position = Int where 0 <= it <= 12
+
+// What a station does with a plan of `count` blocks and a save.
+type Move =
+  | saves(Position)
+  | holds_past_gap(Position)  // It loses the burst's first block, and so saves nothing.
+  | goes_to(Position)         // It never hears the plan, and its saved position moves by itself.
+
+test "useful energy is spread from the lowest saved block that was paid for, and goes with them" (
+  start: Position,
+  moves: List<Move>,
+) {
+  var download = Download(at(start, start)), paid = List<Int>(), held = List<Int>()
+  for move in moves.first_items(7) {
+    (was, useful) = (download.progress.saved, download.useful)
+    lowest = paid.min()
+    match move {
+      :saves(count) => {
+        end = was + download.progress.past_gap.gap_after(count)
+        rest = download.progress.past_gap.past(end - was)
+        _ = download.after(count, :save, :followed, Progress { ..at(end, end), past_gap: rest })
+        paid += List.filled_by(end - was, i => was + i)
+        held.retain(it => it >= end)
+      }
+      :holds_past_gap(count) => if held.is_empty() and count > 0 {
+        _ = download.after(count, :save, :followed, with_gap(was, was, (u64(1) << count) - 2))
+        held = List.filled_by(count - 1, i => was + 1 + i)
+      }
+      :goes_to(saved) => {
+        _ = download.after(8, :save, :unheard, at(saved, saved))
+        paid = (paid + held).filter(it => it < saved)
+        held = []
+        if saved <= was and lowest is some(from) {
+          expect download.useful == useful * max(saved - from, 0) / (was - from)
+        }
+      }
+    }
+
+    if paid.is_empty() { expect download.useful == 0 }
+  }
+}
