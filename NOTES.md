@@ -34,6 +34,7 @@ None.
 14. In a dark spell with no sun reported, a station that isn't done is never told to sleep exactly a
     day.
 15. Blocks that the server gives up never make a save cheaper.
+16. A download has no useful energy once every block that it paid for is gone.
 
 ## Other rules
 - Only stations on the list may report, each with its own key. The server has one update at a time,
@@ -106,6 +107,9 @@ None.
 - Any other save that didn't take costs what it had to write. That's the blocks up to the first gap
   in the station's report, whether or not they count or are kept, but no fewer than it held before
   the burst and no more than were planned.
+- Useful energy is spread evenly from the lowest saved block that the download paid for, up to the
+  saved position. When that goes back, the lost blocks' part is waste. For useful energy in data
+  from before that block was noted, it's block 0.
 - An unfinished download is all waste once its station is given another update. A finished one stays
   useful, unless the station's report at that point shows that it no longer has it all.
 - Putting an update back doesn't resume its account. If a station never heard of the update in

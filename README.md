@@ -167,8 +167,10 @@ sleep. They don't prove that a download ends.
   blocks that the next report shows it had to write, whichever of them the server gives up, and for
   all that were planned if the saved position has gone back.
 - A download begins with the cost of one report, and nothing else.
-- No energy is useful while nothing is saved. A station's earlier downloads are whole, or have
-  nothing useful or unsaved, and they never change again.
+- No energy is useful while nothing is saved, or once the saved position has gone back to the lowest
+  block that's on record as paid for. That the right block is on record is only tested.
+- A station's earlier downloads are whole, or have nothing useful or unsaved, and they never change
+  again.
 - Planning and accounting can't panic or overflow on any report, short of a count reaching 2^63.
 
 **Datagrams.** A report is read only if it has the tag of a listed station's key. Its fields, and

@@ -16,6 +16,11 @@ pub fn BlockMap.has(self, offset: Int) -> Bool {
   0 <= offset < width and ((@bits >> offset) & 1) == 1
 }
 
+// The offset of its lowest block.
+pub fn BlockMap.first(self) -> Size? {
+  if @is_empty() { none } else { @bits.trailing_zeros() }
+}
+
 // Whether it has no block from `end` on.
 pub fn BlockMap.ends_by(self, end: Size) -> Bool {
   claim result == every offset in 0..width { offset < end or not has_bit(@bits, offset) }

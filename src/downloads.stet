@@ -20,12 +20,16 @@ pub type Download {
   pub readonly wasted: Total = 0,     // on blocks that were lost, and saves that didn't take
   pub readonly unsaved: Total = 0,    // on the blocks in working memory, which may end up as either
   pub readonly reporting: Total = 0,  // on reports
+
+  // The lowest saved block that it paid for, which older releases didn't note.
+  paid_from: Blocks? = none,
 }
   // Each microjoule is counted once.
   claim @spent - @useful - @wasted - @unsaved == @reporting
 
   // Blocks that are gone count as neither useful nor unsaved.
   claim if @progress.saved == 0 { @useful == 0 }
+  claim if @paid_from is some(block) { block < @progress.saved }
   claim if @progress.received == @progress.saved and @progress.past_gap.is_empty() { @unsaved == 0 }
 
 pub Download is store.Row
@@ -121,6 +125,17 @@ fn Download.price_of(self, earlier: Size) -> Total {
   if earlier == 0 { 0 } else { share(@unsaved, earlier, @progress.held()) }
 }
 
+// Useful energy is spread evenly from this block up to the saved position.
+fn Download.lowest_paid(self) -> Blocks? {
+  if @paid_from is none and @useful > 0 { 0 } else { @paid_from }
+}
+
+// The lowest block before `end` that a station held before a plan, or got in a burst of `listened`.
+fn lowest_before(before: Progress, listened: Blocks, end: Blocks) -> Blocks? {
+  skipped = if before.unsaved() > 0 or listened > 0 { 0 } else { try before.past_gap.first() }
+  if before.saved + skipped < end { before.saved + skipped } else { none }
+}
+
 // How many blocks a save that didn't take had to write. If they're gone from the station, along
 // with its working memory or with saved ones, there's no telling how much of the burst had arrived.
 fn unwritten(
@@ -156,6 +171,9 @@ pub inline fn Download.settle(
   claim if after.saved <= old @progress.saved { @useful <= old @useful }
   claim if after.saved >= old @progress.saved { @useful >= old @useful }
 
+  // None is left once they're all lost.
+  claim if after.saved <= ((old self).lowest_paid() else old @progress.saved) { @useful == 0 }
+
   before = @progress
   listened = if attempt is :unheard { 0 } else { plan.count }
   kept = tally_kept(before, listened, after)
@@ -179,7 +197,11 @@ pub inline fn Download.settle(
   prove @price_of(before_gap.earlier) <= for_earlier
   prove for_savable <= for_kept
   for_saved = if newly_saved == 0 { 0 } else { share(for_savable, newly_saved, savable) }
-  still_useful = share(@useful, min(after.saved, before.saved), before.saved)
+  (still_useful, paid_from) = if @lowest_paid() is some(lowest) and lowest < after.saved {
+    (share(@useful, min(after.saved, before.saved) - lowest, before.saved - lowest), some(lowest))
+  } else {
+    (0, lowest_before(before, listened, after.saved))
+  }
 
   @spent += costs.to_receive(listened) + good_save + failed_save
   @wasted += costs.to_receive(listened - kept.latest)
@@ -188,5 +210,6 @@ pub inline fn Download.settle(
     + (@useful - still_useful)
   @useful = still_useful + for_saved + good_save
   @unsaved = for_kept - for_saved
+  @paid_from = paid_from
   @progress = after
 }

@@ -176,3 +176,16 @@ test "useful energy is spread from the lowest saved block that was paid for, and
     if paid.is_empty() { expect download.useful == 0 }
   }
 }
+
+test "a block past a gap may be the lowest that was paid for" {
+  var download = with_two_gaps()
+  expect download.after(0, :rest, :unheard, at(4, 4)) == (30 + 56, 20 + 30, 0)
+  expect download.after(0, :rest, :unheard, at(1, 1)) == (0, 86 + 50, 0)
+}
+
+test "an older release's useful energy is spread from block 0, but any that's new isn't" {
+  (earlier, expected) = each((134, (210, 70, 0)), (0, (73, 73, 0)))
+  var download = Download { progress: at(8, 8), useful: earlier, spent: earlier }
+  _ = download.after(8, :save, :followed, at(16, 16))
+  expect download.after(0, :rest, :followed, at(12, 12)) == expected
+}
