@@ -1201,6 +1201,27 @@ test "whatever is taken from the reports, the next round leaves what a fresh sta
   })
 }
 
+// ## A slow disk
+
+fn too_slow(station: Int) -> Text { "station {station} got no plan: saving took too long" }
+
+test "a report that's saved too late for its plan is logged once, and the next one is answered" {
+  with_server(long_firmware, () => {
+    wait(1s)  // The server logs other things as it starts.
+    since = checkpoint()
+    first = Fields { ..gap_station, station: 6 }
+    set_disk_fault(:slow(4500ms))
+    expect send(first) == Heard {} and since.log_lines() == [too_slow(6)]
+    expect send(first) == Heard {}
+    set_disk_fault(:ok)
+    expect answer_to(Fields { ..first, sequence: 2 }) == first_burst
+    wait(30s)
+    set_disk_fault(:slow(3s))
+    expect is_answered(Fields { ..first, sequence: 3 })
+    expect since.log_lines() == [too_slow(6)]
+  })
+}
+
 // ## Keys
 
 const key_in_hex = codec.hex(radio.key_of(1))
