@@ -1222,6 +1222,45 @@ test "a report that's saved too late for its plan is logged once, and the next o
   })
 }
 
+type Tenths = Int where 0 <= it <= 90
+
+// A station's first report, which may name more blocks than there are.
+data Caller { station: Small, delay: Tenths, is_past_end: Bool }
+
+test "however slow the disk, each report on record gets either its plan or a line in the log" (
+  slowness: Tenths,
+  callers: [Caller; 5],
+  is_stopped: Bool,
+) {
+  with_server(() => {
+    wait(1s)  // The server logs other things as it starts.
+    since = checkpoint()
+    set_disk_fault(:slow(100ms * slowness))
+    (planned, _) = tasks.all(
+      () => tasks.map_index(callers.size, i => {
+        Caller { station, delay, is_past_end } = callers[i]
+        wait(10ms * delay)
+        report = Fields { station, update: firmware_id, saved: if is_past_end { 22 } else { 0 } }
+        if is_answered(report, "r{i}") { station } else { 0 }
+      }),
+      () => {
+        wait(1s)
+        if is_stopped { send_sigterm() }
+      },
+    )
+
+    wait(30s)
+    for station in 1..=3 {
+      is_on_record = callers.any(it => it.station == station and not it.is_past_end)
+      lines = since.log_lines().count(it => it == too_slow(station))
+      expect planned.count(it => it == station) + lines == Int(is_on_record)
+    }
+
+    expect scenarios.stored_rows("stations").size
+      == Set.of(callers.filter(it => not it.is_past_end).map(it => it.station)).size
+  })
+}
+
 // ## Keys
 
 const key_in_hex = codec.hex(radio.key_of(1))
