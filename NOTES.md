@@ -56,7 +56,8 @@ None.
 - A stall is counted from the download's last report that showed more saved than the one before it,
   or else from its first, or in older data from the station's first report to this release. A saved
   position that goes back doesn't begin the count again, even in a download that was finished.
-- A stall's line is written once its report is on record, and is lost if the server fails just then.
+- A stall's line, like a swap's, is written once its report is on record, even if that's too late
+  for the plan to be sent. It's lost if the server fails just then.
 - Every restart that a station's count of starts shows is taken for a power failure.
 - A station's window is how many blocks it may hold unsaved. With no recent failures, that's its
   whole buffer. After one it's at most 8, and after five with no save between them it's 1. It grows

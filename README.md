@@ -55,6 +55,18 @@ station's next report is logged:
 That's said once, until the position rises or another download begins. Restarting the server neither
 resets the count nor repeats the line. A station that stops reporting isn't logged.
 
+## A slow disk
+A report is saved before it's answered, and **its plan has to go out within 4 seconds** of the
+report's arrival. That includes waiting for the save before it, so a disk that takes over 2 s for
+each can lose plans when stations report close together. A report that's saved too late still goes
+into its row, and is logged:
+
+    station 6 got no plan: saving took too long
+
+A copy of it gets no plan either. The station sleeps and sends a new report, as after any lost plan.
+If the server is stopped during such a save, it may not wait to see how that ends. Every report that
+was still waiting, even a copy, then gets this line after one that says `can't save station 6`.
+
 ## Swapping a station's board
 A new board keeps its station's number, and gets a new key:
 1. Make a key as above, and load it and the number onto the board. Its count of starts can be
@@ -204,7 +216,8 @@ goes into no part of a reply but its tag.
 - How failures narrow the window and what that costs, when a save can wait, and the exact length of
   a rest.
 - Receiving and sending on the socket, reading the list of stations, reading and hashing the update,
-  and the log's lines for a new board, a stalled download and a count of starts that went back.
+  and the log's lines for a new board, a stalled download, a slow disk and a count of starts that
+  went back.
 - That keys stay out of the log, the data folder and the CSV files.
 - That an older release's records get the first keys that are listed for them.
 - The CSV files, and the built server with a hundred stations at once, with replaced updates,

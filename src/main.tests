@@ -1211,7 +1211,9 @@ test "a report that's saved too late for its plan is logged once, and the next o
     since = checkpoint()
     first = Fields { ..gap_station, station: 6 }
     set_disk_fault(:slow(4500ms))
-    expect send(first) == Heard {} and since.log_lines() == [too_slow(6)]
+    expect send(first) == Heard {}
+    wait(10s)  // The simulated disk begins its delay again at the time limit.
+    expect since.log_lines() == [too_slow(6)]
     expect send(first) == Heard {}
     set_disk_fault(:ok)
     expect answer_to(Fields { ..first, sequence: 2 }) == first_burst
@@ -1219,6 +1221,25 @@ test "a report that's saved too late for its plan is logged once, and the next o
     set_disk_fault(:slow(3s))
     expect is_answered(Fields { ..first, sequence: 3 })
     expect since.log_lines() == [too_slow(6)]
+  })
+}
+
+test "a report whose save outlasts a shutdown is logged too" {
+  with_server(() => {
+    wait(1s)  // The server logs other things as it starts.
+    since = checkpoint()
+    set_disk_fault(:slow(5s))
+    (was_answered, _) = tasks.all(
+      () => is_answered(Fields {}),
+      () => {
+        wait(1s)
+        send_sigterm()
+      },
+    )
+    expect not was_answered and since.log_lines().count(it => it == too_slow(1)) == 1
+    set_disk_fault(:ok)
+    start([])
+    expect not is_answered(Fields {})
   })
 }
 
@@ -1253,7 +1274,13 @@ test "however slow the disk, each report on record gets either its plan or a lin
     for station in 1..=3 {
       is_on_record = callers.any(it => it.station == station and not it.is_past_end)
       lines = since.log_lines().count(it => it == too_slow(station))
-      expect planned.count(it => it == station) + lines == Int(is_on_record)
+
+      // A shutdown may give up on a save that's past the limit. It can't tell which of the waiting
+      // reports are on record, so each gets a line.
+      given_up = since.log_lines().count(it => it.starts_with("can't save station {station}"))
+      expect given_up == 0 or (is_stopped and slowness >= 40)
+      others = planned.count(it => it == station) + lines - given_up
+      expect others == Int(is_on_record) or (others == 0 and given_up > 0)
     }
 
     expect scenarios.stored_rows("stations").size

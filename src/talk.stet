@@ -13,6 +13,7 @@ import ./stations { Stale, stall_days }
 import ./updates { Update }
 import ./wire
 
+// A plan that's any later may find that its station has stopped listening.
 const answer_timeout = 4s
 
 // What the server was started with.
@@ -46,9 +47,16 @@ fn log_if_boot_went_back(signed: wire.Signed) {
   }
 }
 
-// Returns the datagrams to send. A report is on disk before it's answered, so that a copy of it
-// gets no second plan even after a crash.
-fn answer(signed: wire.Signed, update: Update) -> List<List<u8>> {
+fn log_too_slow(signed: wire.Signed) {
+  Log.line("station {signed.stamp.station} got no plan: saving took too long")
+}
+
+// The datagrams to send. With `has_plan`, the first is a plan, and its report is on record.
+data Answer { datagrams: List<List<u8>> = [], has_plan: Bool = false }
+
+// A report is on disk before it's answered, so that a copy of it gets no second plan even after a
+// crash.
+fn answer(signed: wire.Signed, update: Update) -> Answer {
   claim before wire.Signed.plan_datagrams(_, sent, _) {
     any saved_state.Database<State>.change<Plan>(_, _) returned saved { saved == sent }
   }
@@ -69,7 +77,7 @@ fn answer(signed: wire.Signed, update: Update) -> List<List<u8>> {
   // arrive together are told apart inside the change.
   if database.state().has_answered(signed.key_id(), signed.stamp) {
     log_if_boot_went_back(signed)
-    return []
+    return Answer {}
   }
 
   manifest = update.manifest()
@@ -92,15 +100,20 @@ fn answer(signed: wire.Signed, update: Update) -> List<List<u8>> {
     })
   } catch e {
     match e {
-      Refusal(refusal) => return [signed.refusal_datagram(refusal)]
+      Refusal(refusal) => return Answer { datagrams: [signed.refusal_datagram(refusal)] }
       Stale(_) => log_if_boot_went_back(signed)
-      error.Error(failure) => Log.line("can't save station {signed.stamp.station}: {failure}")
+      error.Error(failure) => {
+        Log.line("can't save station {signed.stamp.station}: {failure}")
+
+        // A shutdown stops waiting for a slow save, which may still end up on record.
+        if tasks.is_canceled() and not failure.had_no_effect() { log_too_slow(signed) }
+      }
     }
 
-    return []
+    return Answer {}
   }
 
-  signed.plan_datagrams(plan, update)
+  Answer { datagrams: signed.plan_datagrams(plan, update), has_plan: true }
 }
 
 fn handle_datagram(socket: net.Socket, service: Service, datagram: Datagram) {
@@ -109,9 +122,14 @@ fn handle_datagram(socket: net.Socket, service: Service, datagram: Datagram) {
 
   // The station paid for this report, so a shutdown waits for its answer.
   tasks.uncanceled(answer_timeout, () => {
-    for bytes in answer(signed, service.update) {
+    Answer { datagrams, has_plan } = answer(signed, service.update)
+    for i, bytes in datagrams {
+      // A save can outlast the time limit, and then its plan isn't sent.
+      outcome = Udp.reply(socket, datagram.sender, bytes)
+      if has_plan and i == 0 and outcome is :canceled | :timed_out { log_too_slow(signed) }
+
       // To the station, a datagram that couldn't be sent is one that was lost.
-      if Udp.reply(socket, datagram.sender, bytes) is not :sent { return }
+      if outcome is not :sent { return }
     }
   })
 }
