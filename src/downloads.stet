@@ -73,6 +73,29 @@ pub spec fn is_charged_once(
   listening <= (now.spent - now.reporting) - (was.spent - was.reporting) <= listening + saving
 }
 
+// A plan that was carried out is charged at least for its listening, and for a save of the blocks
+// before `end`, if it had one.
+pub spec fn pays_for_save(
+  plan: Plan,
+  costs: Costs,
+  end: Int,
+  was: Download,
+  now: Download,
+) -> Bool {
+  written = min(end, plan.end()) - was.progress.saved
+  plan.ending is not :save
+    or written <= 0
+    or (now.spent - now.reporting) - (was.spent - was.reporting)
+      >= plan.count * costs.block + costs.save + written * costs.save_per_block
+}
+
+// Where that save ended, going by the saved position and the first gap in the next report, and not
+// by what the server keeps. If the position has gone back, it's as far as was planned.
+pub spec fn end_of_save(plan: Plan, was_saved: Int, saved: Int, gap: Int) -> Int {
+  if saved > was_saved { return saved }
+  if saved == was_saved { max(gap, plan.first) } else { plan.end() }
+}
+
 // Blocks that a station still has: `earlier` ones that it held before a plan, and the `latest` from
 // that plan's burst.
 data Tally { earlier: Size, latest: Size }
@@ -81,6 +104,8 @@ data Tally { earlier: Size, latest: Size }
 fn tally_before(before: Progress, listened: Blocks, end: Size) -> Tally {
   claim result.earlier <= before.held() and result.latest <= listened
   claim result.earlier + result.latest <= max(end - before.saved, 0)
+  claim result.earlier + result.latest
+    >= min(end, before.received + before.past_gap.gap_after(listened)) - before.saved
 
   reach = max(end - before.received, 0)
   past_gap = before.past_gap.count_before(reach)
@@ -125,9 +150,22 @@ fn Download.price_of(self, earlier: Size) -> Total {
   if earlier == 0 { 0 } else { share(@unsaved, earlier, @progress.held()) }
 }
 
-// Useful energy is spread evenly from this block up to the saved position.
-fn Download.lowest_paid(self) -> Blocks? {
-  if @paid_from is none and @useful > 0 { 0 } else { @paid_from }
+// The lowest saved block that it paid for, if that's before `end`.
+fn Download.paid_before(self, end: Blocks) -> Blocks? {
+  lowest = if @paid_from is none and @useful > 0 { 0 } else { try @paid_from }
+  if lowest < end { lowest } else { none }
+}
+
+// The useful energy of the blocks before `end`. It's spread evenly from the lowest that was paid
+// for, up to the saved position.
+fn Download.useful_before(self, end: Blocks) -> Total {
+  claim never panics
+  claim result <= @useful
+  claim if end >= @progress.saved { result == @useful }
+  claim if @paid_before(end) is none { result == 0 }
+
+  lowest = @paid_before(end) else return 0
+  share(@useful, min(end, @progress.saved) - lowest, @progress.saved - lowest)
 }
 
 // The lowest block before `end` that a station held before a plan, or got in a burst of `listened`.
@@ -138,7 +176,7 @@ fn lowest_before(before: Progress, listened: Blocks, end: Blocks) -> Blocks? {
 
 // How many blocks a save that didn't take had to write. If they're gone from the station, along
 // with its working memory or with saved ones, there's no telling how much of the burst had arrived.
-fn unwritten(
+inline fn unwritten(
   before: Progress,
   plan: Plan,
   attempt: Attempt,
@@ -164,6 +202,12 @@ pub inline fn Download.settle(
   claim @progress == after and @wasted >= old @wasted
 
   claim is_charged_once(plan, costs, attempt, old self, self)
+  spec was = old @progress
+  claim if (plan.first, plan.kept) == (was.received, was.past_gap) and attempt is not :unheard {
+    gap = if attempt is :followed { reported_gap } else { plan.end() }
+    pays_for_save(plan, costs, end_of_save(plan, was.saved, after.saved, gap), old self, self)
+  }
+
   claim @spent - old @spent <= 1 << 52
   claim @reporting == old @reporting and @restarts == old @restarts
 
@@ -171,8 +215,8 @@ pub inline fn Download.settle(
   claim if after.saved <= old @progress.saved { @useful <= old @useful }
   claim if after.saved >= old @progress.saved { @useful >= old @useful }
 
-  // None is left once they're all lost.
-  claim if after.saved <= ((old self).lowest_paid() else old @progress.saved) { @useful == 0 }
+  // None is left once the lowest block that was paid for is lost.
+  claim if after.saved <= (old @paid_from else 0) { @useful == 0 }
 
   before = @progress
   listened = if attempt is :unheard { 0 } else { plan.count }
@@ -190,6 +234,24 @@ pub inline fn Download.settle(
     costs.to_save(unwritten(before, plan, attempt, after.saved, reported_gap))
   }
 
+  spec gap = if attempt is :followed { reported_gap } else { plan.end() }
+  spec least = min(end_of_save(plan, was.saved, after.saved, gap), plan.end()) - was.saved
+  spec priced = if newly_saved > 0 {
+    newly_saved
+  } else {
+    unwritten(before, plan, attempt, after.saved, reported_gap)
+  }
+
+  prove if (plan.first, plan.kept) == (was.received, was.past_gap)
+      and attempt is not :unheard
+      and plan.ending is :save {
+    least <= priced
+  }
+
+  prove if 0 < least <= priced {
+    good_save + failed_save >= costs.save + least * costs.save_per_block
+  }
+
   for_earlier = @price_of(kept.earlier)
   for_kept = for_earlier + costs.to_receive(kept.latest)
   for_savable = @price_of(before_gap.earlier) + costs.to_receive(before_gap.latest)
@@ -197,11 +259,8 @@ pub inline fn Download.settle(
   prove @price_of(before_gap.earlier) <= for_earlier
   prove for_savable <= for_kept
   for_saved = if newly_saved == 0 { 0 } else { share(for_savable, newly_saved, savable) }
-  (still_useful, paid_from) = if @lowest_paid() is some(lowest) and lowest < after.saved {
-    (share(@useful, min(after.saved, before.saved) - lowest, before.saved - lowest), some(lowest))
-  } else {
-    (0, lowest_before(before, listened, after.saved))
-  }
+  still_useful = @useful_before(after.saved)
+  paid_from = @paid_before(after.saved) else lowest_before(before, listened, after.saved)
 
   @spent += costs.to_receive(listened) + good_save + failed_save
   @wasted += costs.to_receive(listened - kept.latest)

@@ -234,6 +234,7 @@ pub spec fn waits_out_the_dark(plan: Plan, power: Power, saved: Int, slept: Seco
   on_waking = power.charge + power.harvest * plan.sleep
   slept < day
     or has_work(plan, saved)
+    or plan.ending is :done
     or plan.sleep == day + hour
     or can_go_on(on_waking - power.costs.report, power, plan, saved)
     or (power.harvest > 0 and on_waking >= power.capacity)

@@ -142,35 +142,17 @@ spec fn is_ended_by_swap(was: Download, now: Download) -> Bool {
     and (now.restarts, now.reporting) == (was.restarts, was.reporting)
 }
 
-// What a save that the station was told to make had to write, going by its next report and not by
-// what the server keeps of that. If the saved position has gone back, it's all that was planned.
-spec fn written_by_save(last: Exchange, report: Report) -> Int {
+// A save in a plan that the station followed is paid for, as far as its report shows that it went.
+spec fn has_paid_for_save(last: Exchange, report: Report, was: Download, now: Download) -> Bool {
   (saved, gap) = if report.update == last.update {
     (report.saved, report.saved + report.unsaved)
   } else {
     (0, 0)
   }
 
-  was = last.progress.saved
-  end = if saved > was {
-    saved
-  } else if saved == was {
-    max(gap, last.plan.first)
-  } else {
-    last.plan.end()
-  }
-
-  min(end, last.plan.end()) - was
-}
-
-// A plan that the station followed is charged at least for its listening, and for such a save.
-spec fn pays_for_save(last: Exchange, report: Report, was: Download, now: Download) -> Bool {
-  (plan, costs, written) = (last.plan, last.costs, written_by_save(last, report))
+  end = downloads.end_of_save(last.plan, last.progress.saved, saved, gap)
   (report.stamp.boot, report.followed) != (last.stamp.boot, last.stamp.sequence)
-    or plan.ending is not :save
-    or written <= 0
-    or (now.spent - now.reporting) - (was.spent - was.reporting)
-      >= plan.count * costs.block + costs.save + written * costs.save_per_block
+    or downloads.pays_for_save(last.plan, last.costs, end, was, now)
 }
 
 // A report only charges a download for the last plan of the station that sent it. It changes no
@@ -194,7 +176,7 @@ spec fn is_settled(
     }
 
     downloads.is_charged_once(last.plan, last.costs, attempt, earlier, later)
-      and pays_for_save(last, report, earlier, later)
+      and has_paid_for_save(last, report, earlier, later)
       and (is_ended_by_swap(earlier, later) or not stations.is_swapped(before, report.key))
   } else {
     later == earlier
