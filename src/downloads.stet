@@ -174,8 +174,8 @@ fn lowest_before(before: Progress, listened: Blocks, end: Blocks) -> Blocks? {
   if before.saved + skipped < end { before.saved + skipped } else { none }
 }
 
-// How many blocks a save that didn't take had to write. If they're gone from the station, along
-// with its working memory or with saved ones, there's no telling how much of the burst had arrived.
+// How many blocks a save that didn't take had to write. A station that has lost its working memory,
+// or some of its saved blocks, can't show how much of the burst arrived, so all of it counts.
 inline fn unwritten(
   before: Progress,
   plan: Plan,
@@ -201,13 +201,17 @@ pub inline fn Download.settle(
 ) {
   claim @progress == after and @wasted >= old @wasted
 
-  claim is_charged_once(plan, costs, attempt, old self, self)
   spec was = old @progress
-  claim if (plan.first, plan.kept) == (was.received, was.past_gap) and attempt is not :unheard {
-    gap = if attempt is :followed { reported_gap } else { plan.end() }
-    pays_for_save(plan, costs, end_of_save(plan, was.saved, after.saved, gap), old self, self)
-  }
-
+  spec was_carried_out =
+    attempt is not :unheard and (plan.first, plan.kept) == (was.received, was.past_gap)
+  spec save_end = end_of_save(
+    plan,
+    was.saved,
+    after.saved,
+    if attempt is :followed { reported_gap } else { plan.end() },
+  )
+  claim is_charged_once(plan, costs, attempt, old self, self)
+  claim if was_carried_out { pays_for_save(plan, costs, save_end, old self, self) }
   claim @spent - old @spent <= 1 << 52
   claim @reporting == old @reporting and @restarts == old @restarts
 
@@ -227,28 +231,16 @@ pub inline fn Download.settle(
   newly_saved = written.earlier + written.latest
 
   // A save that took is priced by what it wrote, and one that didn't by what it had to write.
-  good_save = costs.to_save(newly_saved)
-  failed_save = if newly_saved > 0 {
+  not_saved = if newly_saved > 0 {
     0
-  } else {
-    costs.to_save(unwritten(before, plan, attempt, after.saved, reported_gap))
-  }
-
-  spec gap = if attempt is :followed { reported_gap } else { plan.end() }
-  spec least = min(end_of_save(plan, was.saved, after.saved, gap), plan.end()) - was.saved
-  spec priced = if newly_saved > 0 {
-    newly_saved
   } else {
     unwritten(before, plan, attempt, after.saved, reported_gap)
   }
 
-  prove if (plan.first, plan.kept) == (was.received, was.past_gap)
-      and attempt is not :unheard
-      and plan.ending is :save {
-    least <= priced
-  }
-
-  prove if 0 < least <= priced {
+  (good_save, failed_save) = (costs.to_save(newly_saved), costs.to_save(not_saved))
+  spec least = min(save_end, plan.end()) - was.saved
+  prove if was_carried_out and plan.ending is :save { least <= newly_saved + not_saved }
+  prove if 0 < least <= newly_saved + not_saved {
     good_save + failed_save >= costs.save + least * costs.save_per_block
   }
 
