@@ -106,8 +106,8 @@ None.
   overstated. So is the last plan of a download that another update replaced, and a followed plan
   after which the saved position has gone back.
 - Any other save that didn't take costs what it had to write. That's the blocks up to the first gap
-  in the station's report, whether or not they count or are kept, but no fewer than it held before
-  the burst and no more than were planned.
+  in the station's report, whether or not they count or are kept, but no fewer than it would write
+  if none of the burst had arrived, and no more than if all had.
 - Useful energy is spread evenly from the lowest saved block that the download paid for, up to the
   saved position. When that goes back, the lost blocks' part is waste. For useful energy in data
   from before that block was noted, it's block 0.

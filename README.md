@@ -35,7 +35,7 @@ a full burst or fill its store.
 - Each day's sun should pay for two reports, and a full store has to pay for a report, a block and
   its save above the reserve. With less sun a download is very slow, and if it pays for no more than
   one report a day, it may never end. For 50 mJ reports, two is about six hours of 5 µW, in which
-  30,000 bytes take some 15 days.
+  30,000 bytes take up to 20 days.
 - The promise to finish is for one spell of *even* sun a day, and a store that no measurement draws
   on. **Fading sun or measurements can stall a download in weak sun,** and so can sun that comes in
   several short, bright spells. A station that reports sun that doesn't last is woken too soon, and

@@ -1,4 +1,6 @@
 # Reviews
+Each says what the program did at the time. Bugs 2, 3 and 4 have since been mended. Bug 1's stall
+remains, but it's logged and the promise to finish leaves it out. A slow disk is logged too.
 
 ## 2027-01-08, of af2b0f5
 Two bugs, both seen in the built server over UDP. Energy is in microjoules. Unless a case says
