@@ -905,7 +905,7 @@ test "whatever the cause, each week-long stall is logged at its first report, an
 
     // The day and the saved position of the download's reports, from its last rise on.
     var since_rise = List<(Int, Int)>()
-    for visit in visits {
+    for i, visit in visits {
       match visit.upset {
         :calm => {}
         :server_restarts => {
@@ -935,7 +935,10 @@ test "whatever the cause, each week-long stall is logged at its first report, an
       since_rise.push((today, report.saved))
 
       first_overdue = since_rise.find_where(it => it.0 - since_rise[0].0 >= 7 and it.1 < 3)
-      is_logged = report_at(origin, today * day_in_seconds, report).1
+
+      // Each is a minute later in its day than the last. A restart takes time, and the store's
+      // clock stands still if it's only set back a little.
+      is_logged = report_at(origin, today * day_in_seconds + 60 * (i + 1), report).1
       expect is_logged == (first_overdue == since_rise.size - 1)
     }
   })
