@@ -22,6 +22,9 @@ Build it with `stet build`. This gives station 7 a key, and sends a file to a pr
 That station's radio loses 10% of all datagrams. With `--no-maps` it sends the older `R` reports,
 and so pays again for every block after a lost one.
 
+Only stations on the list may report, each with its own key. The server has one update at a time,
+and they all get it. A station that's done reports once a day.
+
 `stations` has a line for each station, and `#` begins a comment. An update may have up to 64 MiB.
 Both files are read at startup, so restart the server to add a station or to publish an update.
 Datagrams are signed, but not encrypted. The data folder has an 8-byte hash of each key, and never
