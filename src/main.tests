@@ -41,6 +41,22 @@ fn is_answered(report: Fields, radio_name: Str = "radio") -> Bool {
   send(report, radio_name).plan is not none
 }
 
+// The id and the bytes of the update on the server's disk.
+fn served_update() -> (u64, List<u8>) {
+  bytes = scenarios.read_file_bytes("firmware") else panic("there's no update")
+  (sha256.sha256(bytes).be64(0) else panic("a hash has 32 bytes"), bytes)
+}
+
+// Sends a report and returns its plan, after checking that just the plan's blocks came with it.
+fn plan_for(report: Fields) -> HeardPlan {
+  (id, bytes) = served_update()
+  heard = send(report)
+  plan = heard.plan else panic("there's no plan")
+  expect plan.update == id and plan.size == bytes.size
+  expect heard.blocks == plan.burst().map(it => (it, copy bytes[it * 256..].first_items(256)))
+  plan
+}
+
 // ## Who gets an answer
 
 test "a stranger gets no reply, and nor does a report with any byte changed" {
@@ -238,78 +254,63 @@ fn next(sequence: Int, saved: Int, unsaved: Int = 0) -> Fields {
   Fields { sequence, followed: sequence - 1, update: firmware_id, saved, unsaved }
 }
 
-// Returns the plan's first block, count and ending, after checking that just those blocks came.
-fn burst(report: Fields) -> (Int, Int, Text) {
-  heard = send(report)
-  plan = heard.plan else panic("there's no plan")
-  expect plan.update == firmware_id and plan.size == firmware.size
-  expect heard.blocks == List.filled_by(plan.count, i => {
-    (plan.first + i, copy firmware[(plan.first + i) * 256..].first_items(256))
-  })
-
-  (plan.first, plan.count, plan.ending)
-}
-
 test "an update arrives in bursts, until it's all saved" {
   with_server(() => {
-    expect burst(Fields {}) == (0, 8, "save")
-    expect burst(next(2, saved: 8)) == (8, 8, "save")
-    expect burst(next(3, saved: 16)) == (16, 5, "save")
-    expect burst(next(4, saved: 21)) == (21, 0, "done")
+    expect plan_for(Fields {}).outline() == "get 0-7, save"
+    expect plan_for(next(2, saved: 8)).outline() == "get 8-15, save"
+    expect plan_for(next(3, saved: 16)).outline() == "get 16-20, save"
+    expect plan_for(next(4, saved: 21)).outline() == "get none from 21, done"
   })
 }
 
 test "a weak station gets a short burst and a rest, and goes on from its working memory" {
   with_server(() => {
-    expect send(Fields { charge: 1091 }).plan is some(plan)
-      and (plan.count, plan.ending, plan.sleep) == (3, "rest", 22)
+    expect plan_for(Fields { charge: 1091 }).outline_and_sleep() == "get 0-2, rest, sleep 22"
 
     // The third block was lost on the way, and the server restarts too.
     power_loss()
     start([])
-    expect burst(next(2, saved: 0, unsaved: 2)) == (2, 6, "save")
+    expect plan_for(next(2, saved: 0, unsaved: 2)).outline() == "get 2-7, save"
   })
 }
 
 test "after a restart, sending resumes from the saved position" {
   with_server(() => {
-    expect burst(Fields { update: firmware_id, saved: 8, charge: 1091 }) == (8, 3, "rest")
-    expect burst(Fields { ..next(2, saved: 8, unsaved: 3), charge: 1073 }) == (11, 1, "rest")
+    expect plan_for(Fields { update: firmware_id, saved: 8, charge: 1091 }).outline()
+      == "get 8-10, rest"
+    expect plan_for(Fields { ..next(2, saved: 8, unsaved: 3), charge: 1073 }).outline()
+      == "get 11, rest"
 
     // Even if the station still claims those blocks, and even if the first plan is lost.
-    expect burst(Fields { ..next(3, saved: 8, unsaved: 4), boot: 2 }).0 == 8
-    expect burst(Fields { ..next(4, saved: 8, unsaved: 4), boot: 2, followed: 0 }).0 == 8
+    expect plan_for(Fields { ..next(3, saved: 8, unsaved: 4), boot: 2 }).first == 8
+    expect plan_for(Fields { ..next(4, saved: 8, unsaved: 4), boot: 2, followed: 0 }).first == 8
   })
 }
 
 test "blocks that were never sent can't be acknowledged" {
   with_server(() => {
-    expect burst(Fields { charge: 1091 }) == (0, 3, "rest")
-    expect burst(next(2, saved: 0, unsaved: 4)) == (0, 8, "save")
-    expect burst(next(3, saved: 8, unsaved: 0xffff)) == (8, 8, "save")
+    expect plan_for(Fields { charge: 1091 }).outline() == "get 0-2, rest"
+    expect plan_for(next(2, saved: 0, unsaved: 4)).outline() == "get 0-7, save"
+    expect plan_for(next(3, saved: 8, unsaved: 0xffff)).outline() == "get 8-15, save"
   })
 }
 
 test "a station that has part of another update starts this one from the beginning" {
   with_server(() => {
-    expect burst(Fields { update: 77, saved: 500, unsaved: 3 }) == (0, 8, "save")
+    expect plan_for(Fields { update: 77, saved: 500, unsaved: 3 }).outline() == "get 0-7, save"
   })
 }
 
 // ## Short of energy
 
-// Returns the plan's first block, count, ending and sleep.
-fn plan_for(report: Fields) -> (Int, Int, Text, Int) {
-  plan = send(report).plan else panic("there's no plan")
-  (plan.first, plan.count, plan.ending, plan.sleep)
-}
-
 test "a burst only keeps a spare report if it's left unsaved" {
   with_server(long_firmware, () => {
     sunny = Fields { ..snow_station, harvest: 400 }
     dear_reports = Fields { ..sunny, report_cost: 50_000, capacity: 524_500, charge: 474_500 }
-    expect plan_for(Fields { ..dear_reports, station: 3 }) == (0, 12, "save", 310)
-    expect plan_for(Fields { ..sunny, station: 4, charge: 451_500 }) == (0, 6, "rest", 364)
+    expect plan_for(Fields { ..dear_reports, station: 3 }).outline_and_sleep()
+      == "get 0-11, save, sleep 310"
+    expect plan_for(Fields { ..sunny, station: 4, charge: 451_500 }).outline_and_sleep()
+      == "get 0-5, rest, sleep 364"
   })
 }
 
@@ -324,18 +325,22 @@ test "after a day with no full burst, a station rests for up to 25 hours, until 
   is_restarted = each(false, true)
   with_server(long_firmware, () => {
     for sequence in 1..=24 {
-      expect plan_for(in_the_dark(sequence)) == (0, 0, "rest", 3600)
+      expect plan_for(in_the_dark(sequence)).outline_and_sleep()
+        == "get none from 0, rest, sleep 3600"
       if sequence == 12 and is_restarted {
         power_loss()
         start([])
       }
     }
 
-    expect plan_for(in_the_dark(25)) == (0, 0, "rest", 90_000)
-    expect plan_for(Fields { ..in_the_dark(26), harvest: 4 }) == (0, 0, "rest", 40_000)
-    expect plan_for(Fields { ..in_the_dark(27), charge: 451_500 }) == (0, 7, "save", 90_000)
-    expect plan_for(Fields { ..in_the_dark(28, 7), charge: 580_000 }) == (7, 32, "save", 3600)
-    expect plan_for(in_the_dark(29, 39)) == (39, 0, "rest", 3600)
+    expect plan_for(in_the_dark(25)).outline_and_sleep() == "get none from 0, rest, sleep 90000"
+    expect plan_for(Fields { ..in_the_dark(26), harvest: 4 }).outline_and_sleep()
+      == "get none from 0, rest, sleep 40000"
+    expect plan_for(Fields { ..in_the_dark(27), charge: 451_500 }).outline_and_sleep()
+      == "get 0-6, save, sleep 90000"
+    expect plan_for(Fields { ..in_the_dark(28, 7), charge: 580_000 }).outline_and_sleep()
+      == "get 7-38, save, sleep 3600"
+    expect plan_for(in_the_dark(29, 39)).outline_and_sleep() == "get none from 39, rest, sleep 3600"
   })
 }
 
@@ -343,7 +348,8 @@ test "25 hours limit a rest in a dark spell, but a station that's done still rep
   with_server(long_firmware, () => {
     drained = Fields { ..snow_station, charge: 400_000, map: 0 }
     for sequence in 1..=24 {
-      expect plan_for(Fields { ..drained, sequence }) == (0, 0, "rest", 3600)
+      expect plan_for(Fields { ..drained, sequence }).outline_and_sleep()
+        == "get none from 0, rest, sleep 3600"
     }
 
     for (sequence, harvest, charge, sleep) in [
@@ -352,11 +358,12 @@ test "25 hours limit a rest in a dark spell, but a station that's done still rep
       (27, 2, 400_000, 85_000),
       (28, 2, 394_000, 88_000),
     ] {
-      expect plan_for(Fields { ..drained, sequence, harvest, charge }) == (0, 0, "rest", sleep)
+      expect plan_for(Fields { ..drained, sequence, harvest, charge }).outline_and_sleep()
+        == "get none from 0, rest, sleep {sleep}"
     }
 
     finished = Fields { ..drained, sequence: 29, update: long_id, saved: 118 }
-    expect plan_for(finished) == (118, 0, "done", 86_400)
+    expect plan_for(finished).outline_and_sleep() == "get none from 118, done, sleep 86400"
   })
 }
 
@@ -364,17 +371,6 @@ test "25 hours limit a rest in a dark spell, but a station that's done still rep
 
 // It has a full store, and sends G reports.
 const gap_station = Fields { ..snow_station, charge: 597_000, harvest: 400, map: 0 }
-
-fn blocks(from: Int, to: Int) -> List<Int> { List.filled_by(to - from + 1, i => from + i) }
-
-// Returns the blocks that came, and the plan's map and ending, after checking that they agree.
-fn answer_to(report: Fields) -> (List<Int>, u64?, Text) {
-  heard = send(report)
-  plan = heard.plan else panic("there's no plan")
-  expect heard.blocks
-    == plan.burst().map(it => (it, copy long_firmware[it * 256..].first_items(256)))
-  (plan.burst(), plan.map, plan.ending)
-}
 
 // The next report of a station that followed its plan.
 fn Fields.then(self, unsaved: Int, map: u64?) -> Fields {
@@ -384,7 +380,7 @@ fn Fields.then(self, unsaved: Int, map: u64?) -> Fields {
 // The station gets its first burst. Returns the report that it sends next.
 fn after_first_burst(station: Int, unsaved: Int, map: u64, buffer: Int = 64) -> Fields {
   first = Fields { ..gap_station, station, buffer }
-  expect answer_to(first) == (blocks(0, 31), some(0), "rest")
+  expect plan_for(first).outline() == "get 0-31, rest"
   first.then(unsaved, map)
 }
 
@@ -398,20 +394,22 @@ const without_0: u64 = 0xffff_fffe
 
 test "a G report with an empty map gets the numbers that an R would" {
   with_server(long_firmware, () => {
-    expect plan_for(gap_station) == (0, 32, "rest", 293)
-    expect plan_for(Fields { ..gap_station, station: 2, map: none }) == (0, 32, "rest", 293)
+    expect plan_for(gap_station).outline_and_sleep() == "get 0-31, rest, sleep 293"
+    expect plan_for(Fields { ..gap_station, station: 2, map: none }).outline_and_sleep()
+      == "get 0-31, rest, sleep 293"
   })
 }
 
 test "only the blocks that were lost are sent again, even if the server restarts" {
   with_server(long_firmware, () => {
     second = after_first_burst(1, 3, without_3_and_10)
-    expect answer_to(second) == ([3, 10] + blocks(32, 61), some(without_3_and_10), "rest")
+    expect plan_for(second).outline() == "get 3 10 32-61, keep 4-9 11-31, rest"
     power_loss()
     start([])
     third = second.then(40, 0x3f_fffe)
-    expect answer_to(third) == ([40, 62, 63], some(0x3f_fffe), "save")
-    expect answer_to(Fields { ..third.then(0, 0x2), saved: 62 }).0 == [62] + blocks(64, 94)
+    expect plan_for(third).outline() == "get 40 62-63, keep 41-61, save"
+    expect plan_for(Fields { ..third.then(0, 0x2), saved: 62 }).outline()
+      == "get 62 64-94, keep 63, rest"
     expect first_row() == "1,downloading,62,118,0,299000,16000,4000,12000,331000"
   })
 }
@@ -419,31 +417,30 @@ test "only the blocks that were lost are sent again, even if the server restarts
 test "a block that closes a gap waits until the long save is paid for" {
   with_server(long_firmware, () => {
     short = Fields { ..after_first_burst(2, 0, without_0), charge: 442_999, harvest: 0 }
-    expect send(short).plan is some(plan)
-      and (plan.map, plan.count, plan.ending, plan.sleep) == (some(without_0), 0, "rest", 3600)
-    expect answer_to(Fields { ..short.then(0, without_0), charge: 443_000 })
-      == ([0], some(without_0), "save")
+    expect plan_for(short).outline_and_sleep() == "get none from 0, keep 1-31, rest, sleep 3600"
+    expect plan_for(Fields { ..short.then(0, without_0), charge: 443_000 }).outline()
+      == "get 0, keep 1-31, save"
   })
 }
 
 test "no block counts if one was never sent, or after a restart, and the gap can't be named" {
   with_server(long_firmware, () => {
     boastful = after_first_burst(3, 3, 0x3fff_fffe)
-    expect answer_to(boastful) == (blocks(0, 31), some(0), "rest")
+    expect plan_for(boastful).outline() == "get 0-31, rest"
     expect send(boastful.then(3, 0x1)) == Heard { refusal: 1 }
-    expect answer_to(Fields { ..after_first_burst(4, 3, without_3_and_10), boot: 2 })
-      == (blocks(0, 7), some(0), "save")
+    expect plan_for(Fields { ..after_first_burst(4, 3, without_3_and_10), boot: 2 }).outline()
+      == "get 0-7, save"
   })
 }
 
 test "if the reserve rises too far to close a gap, as few blocks are given up as must be" {
   with_server(long_firmware, () => {
     cold = Fields { ..after_first_burst(5, 0, without_0), reserve: 563_000 }
-    expect answer_to(cold) == ([0], some(0xf_fffe), "save")
+    expect plan_for(cold).outline() == "get 0, keep 1-19, save"
     expect first_row() == "5,downloading,0,118,0,0,52000,76000,6000,134000"
 
     // They're written off even if that plan is lost, so naming them makes the others not count.
-    expect answer_to(Fields { ..cold, sequence: 3 }) == ([0, 1], some(0), "rest")
+    expect plan_for(Fields { ..cold, sequence: 3 }).outline() == "get 0-1, rest"
   })
 }
 
@@ -457,8 +454,8 @@ test "a small store keeps its blocks past a gap, and saves at once with no spare
       charge: 474_500,
     }
 
-    expect answer_to(small) == (blocks(0, 11), some(0), "save")
-    expect answer_to(small.then(0, 0xffe)) == ([0] + blocks(12, 20), some(0xffe), "save")
+    expect plan_for(small).outline() == "get 0-11, save"
+    expect plan_for(small.then(0, 0xffe)).outline() == "get 0 12-20, keep 1-11, save"
     expect first_row() == "6,downloading,0,118,0,0,4000,44000,100000,148000"
   })
 }
@@ -466,11 +463,11 @@ test "a small store keeps its blocks past a gap, and saves at once with no spare
 test "while one block keeps being lost, bursts stop 63 past it" {
   with_server(long_firmware, () => {
     second = after_first_burst(7, 0, without_0, buffer: 200)
-    expect answer_to(second) == ([0] + blocks(32, 62), some(without_0), "rest")
+    expect plan_for(second).outline() == "get 0 32-62, keep 1-31, rest"
     (up_to_62, up_to_63) = (u64.max_value() / 2 - 1, u64.max_value() - 1)
     third = second.then(0, up_to_62)
-    expect answer_to(third) == ([0, 63], some(up_to_62), "rest")
-    expect answer_to(third.then(0, up_to_63)) == ([0], some(up_to_63), "rest")
+    expect plan_for(third).outline() == "get 0 63, keep 1-62, rest"
+    expect plan_for(third.then(0, up_to_63)).outline() == "get 0, keep 1-63, rest"
   })
 }
 
@@ -478,7 +475,7 @@ test "an R report gives up what's past the gap, and shares its sequence with G r
   with_server(long_firmware, () => {
     second = after_first_burst(8, 3, without_3_and_10)
     expect is_answered(second)
-    expect answer_to(second.then(10, none)) == (blocks(10, 41), none, "rest")
+    expect plan_for(second.then(10, none)).outline() == "get 10-41, rest"
     expect send(second.then(10, 0x2)) == Heard {}
     expect first_row() == "8,downloading,0,118,0,0,216000,40000,9000,265000"
   })
@@ -503,27 +500,28 @@ fn rows() -> List<Text> {
   energy_report(long_id).filter(it => not it.starts_with("total"))
 }
 
-const first_burst = (blocks(0, 31), some(u64(0)), Text("rest"))
-const second_burst = (blocks(32, 63), some(u64(0)), Text("save"))
+const first_burst = "get 0-31, rest"
+const second_burst = "get 32-63, save"
 
 test "a new board starts a row of its own, and the old one's unfinished download is waste" {
   with_server(long_firmware, () => {
     second = old_board(1).then(32, 0)
-    expect answer_to(old_board(1)) == first_burst and answer_to(second) == second_burst
-    expect answer_to(Fields { ..second.then(0, 0), saved: 64 }).0 == blocks(64, 95)
+    expect plan_for(old_board(1)).outline() == first_burst
+      and plan_for(second).outline() == second_burst
+    expect plan_for(Fields { ..second.then(0, 0), saved: 64 }).outline() == "get 64-95, rest"
     expect rows() == ["1,downloading,64,118,0,308000,0,0,9000,317000"]
     board = swap_board(1)
     expect rows() == ["1,downloading,64,118,0,308000,0,0,9000,317000"]
 
     since = checkpoint()
-    expect plan_for(board) == (0, 32, "rest", 293)
+    expect plan_for(board).outline_and_sleep() == "get 0-31, rest, sleep 293"
     expect since.log_lines() == ["station 1 has a new board"]
     abandoned = "1,abandoned,0,118,0,0,436000,0,9000,445000"
     expect rows() == [abandoned, "1,downloading,0,118,0,0,0,0,3000,3000"]
 
     kill()
     start([])
-    expect answer_to(board.then(32, 0)) == second_burst
+    expect plan_for(board.then(32, 0)).outline() == second_burst
     expect rows() == [abandoned, "1,downloading,0,118,0,0,0,128000,6000,134000"]
     expect since.log_lines().count(it => it.contains("new board")) == 1
   })
@@ -538,15 +536,15 @@ test "an old board's finished download stays as it is, even if the update is rep
       report = Fields { ..report.then(unsaved, 0), saved }
     }
 
-    expect answer_to(report).2 == "done"
+    expect plan_for(report).ending == "done"
     finished = "2,complete,118,118,0,571000,0,0,15000,586000"
     expect rows() == [finished]
     if is_replaced {
       io.save("firmware", firmware)
-      expect burst(swap_board(2)) == (0, 21, "save")
+      expect plan_for(swap_board(2)).outline() == "get 0-20, save"
       expect rows() == [finished] and energy_report()[0] == "2,downloading,0,21,0,0,0,0,3000,3000"
     } else {
-      expect answer_to(swap_board(2)) == first_burst
+      expect plan_for(swap_board(2)).outline() == first_burst
       expect rows() == [finished, "2,downloading,0,118,0,0,0,0,3000,3000"]
     }
   })
@@ -554,12 +552,12 @@ test "an old board's finished download stays as it is, even if the update is rep
 
 test "a new board inherits no failures, and the swap isn't a restart" {
   with_server(long_firmware, () => {
-    after_one_failure = (blocks(0, 7), some(u64(0)), Text("save"))
+    after_one_failure = "get 0-7, save"
     expect is_answered(Fields { ..gap_station, station: 3 })
-    expect answer_to(Fields { ..gap_station, station: 3, boot: 2 }) == after_one_failure
+    expect plan_for(Fields { ..gap_station, station: 3, boot: 2 }).outline() == after_one_failure
     board = swap_board(3)
-    expect answer_to(Fields { ..board, boot: 7 }) == first_burst
-    expect answer_to(Fields { ..board, boot: 8 }) == after_one_failure
+    expect plan_for(Fields { ..board, boot: 7 }).outline() == first_burst
+    expect plan_for(Fields { ..board, boot: 8 }).outline() == after_one_failure
     expect rows() == [
       "3,abandoned,0,118,1,0,184000,0,6000,190000",
       "3,downloading,0,118,1,0,128000,0,6000,134000",
@@ -574,9 +572,10 @@ test "a new board doesn't have the old one's working memory, even if it names ju
     third = second.then(0, up_to_62)
     fourth = third.then(0, up_to_63)
     expect is_answered(second) and is_answered(third)
-    expect answer_to(fourth) == ([0], some(up_to_63), "rest")
+    expect plan_for(fourth).outline() == "get 0, keep 1-63, rest"
     expect rows() == ["4,downloading,0,118,0,0,12000,252000,12000,276000"]
-    expect answer_to(Fields { ..fourth.then(0, up_to_63), key: swap_board(4).key }) == first_burst
+    expect plan_for(Fields { ..fourth.then(0, up_to_63), key: swap_board(4).key }).outline()
+      == first_burst
     expect rows() == [
       "4,abandoned,0,118,0,0,268000,0,12000,280000",
       "4,downloading,0,118,0,0,0,0,3000,3000",
@@ -595,7 +594,7 @@ test "a swap waits for a report that gets a plan, and that one's saved position 
     expect rows() == ["5,downloading,0,118,0,0,0,0,3000,3000"]
     expect since.log_lines().is_empty() and scenarios.stored_rows() == stored
 
-    expect answer_to(Fields { ..board, sequence: 2, update: long_id, saved: 118 }).2 == "done"
+    expect plan_for(Fields { ..board, sequence: 2, update: long_id, saved: 118 }).ending == "done"
     expect since.log_lines() == ["station 5 has a new board"]
     expect rows() == [
       "5,abandoned,0,118,0,0,128000,0,3000,131000",
@@ -612,7 +611,8 @@ test "the same key written another way is no swap, and nor is a new one before a
     relist("6 {six.upper_ascii()}  # the col\n9 {codec.hex(second_key(9))}")
     since = checkpoint()
     expect send(Fields { ..gap_station, station: 6 }) == Heard {}
-    expect answer_to(Fields { ..gap_station, station: 9, key: second_key(9) }) == first_burst
+    expect plan_for(Fields { ..gap_station, station: 9, key: second_key(9) }).outline()
+      == first_burst
     expect since.log_lines() == [went_back(6, 1, 40)]
   })
 }
@@ -623,7 +623,7 @@ test "a key that's put back before the new board has had a plan is no swap" {
     _ = swap_board(1)
     relist(radio.roster_text())
     expect not is_answered(old_board(1))
-    expect answer_to(old_board(1).then(32, 0)) == second_burst and rows().size == 1
+    expect plan_for(old_board(1).then(32, 0)).outline() == second_burst and rows().size == 1
   })
 }
 
@@ -634,7 +634,7 @@ test "a key that's put back later is a swap, but its old reports get no second p
     since = checkpoint()
     expect send(old_board(1)) == Heard {} and send(gap_station) == Heard {}
     expect since.log_lines() == [went_back(1, 1, 40)]
-    expect answer_to(old_board(1).then(32, 0)) == first_burst and rows().size == 3
+    expect plan_for(old_board(1).then(32, 0)).outline() == first_burst and rows().size == 3
     expect send(swap_board(1)) == Heard {}
   })
 }
@@ -673,7 +673,7 @@ test "whatever fails on the server, a swap happens once" {
     // The network may repeat this reply later, so it goes to an address of its own.
     was_answered = simulate(() => is_answered(board, "first"))
     expect not (is_answered(board) and was_answered)
-    expect answer_to(Fields { ..board, sequence: 2 }) == first_burst
+    expect plan_for(Fields { ..board, sequence: 2 }).outline() == first_burst
     expect Int(was_answered) <= since.log_lines().count(it => it.contains("new board")) <= 1
     expect rows() == [
       "1,abandoned,0,118,0,0,128000,0,3000,131000",
@@ -708,8 +708,8 @@ test "an older release's records belong to the first keys listed, even if nobody
     start([])
     board = swap_board(7)
     since = checkpoint()
-    expect answer_to(board) == first_burst
-    expect answer_to(old_board(8).then(32, 0)) == second_burst
+    expect plan_for(board).outline() == first_burst
+    expect plan_for(old_board(8).then(32, 0)).outline() == second_burst
     expect since.log_lines() == ["station 7 has a new board"]
     expect rows() == [
       "7,abandoned,0,118,0,0,128000,0,3000,131000",
@@ -726,8 +726,8 @@ test "an older release's record waits for its station to be listed, and then kee
     expect send(board) == Heard {}
     relist("")
     relist(radio.roster_text())
-    expect answer_to(Fields { ..gap_station, station: 7 }) == first_burst
-    expect answer_to(old_board(8).then(32, 0)) == second_burst and rows().size == 3
+    expect plan_for(Fields { ..gap_station, station: 7 }).outline() == first_burst
+    expect plan_for(old_board(8).then(32, 0)).outline() == second_burst and rows().size == 3
   })
 }
 
@@ -741,7 +741,7 @@ test "the server doesn't start if it can't give an older release's records their
     expect outcome.exit_code == 1 and outcome.stdout.is_empty()
     set_disk_fault(:ok)
     start([])
-    expect answer_to(swap_board(7)) == first_burst
+    expect plan_for(swap_board(7)).outline() == first_burst
   })
 }
 
@@ -756,7 +756,7 @@ const week_in_seconds = 7 * day_in_seconds
 fn report_at(origin: scenarios.Checkpoint, seconds: Int, report: Fields) -> (HeardPlan, Bool) {
   move_clock(1s * seconds - Duration.from_ms(checkpoint().at - origin.at))
   since = checkpoint()
-  plan = send(Fields { ..report, station: 6 }).plan else panic("there's no plan")
+  plan = plan_for(Fields { ..report, station: 6 })
   lines = since.log_lines().filter(it => it.contains("saved nothing"))
   expect lines.is_empty() or lines == [stall_line]
   (plan, not lines.is_empty())
@@ -928,7 +928,7 @@ test "whatever the cause, each week-long stall is logged at its first report, an
 
       today += visit.days
       report.sequence += 1
-      report.update = sha256.sha256(updates[replacements % 2]).be64(0) else panic("it's a hash")
+      report.update = served_update().0
       report.saved = visit.moves_to else report.saved
       has_risen = since_rise.last() is some((_, before)) and report.saved > before
       if has_risen or visit.upset is :board_swapped | :update_replaced { since_rise.clear() }
@@ -948,23 +948,25 @@ test "whatever the cause, each week-long stall is logged at its first report, an
 
 test "a station that keeps failing gets shorter bursts, until it has been steady for a while" {
   with_server(() => {
-    counts = List.filled_by(6, i => burst(Fields { boot: i + 1, buffer: 20 }).1)
+    counts = List.filled_by(6, i => plan_for(Fields { boot: i + 1, buffer: 20 }).count)
     expect counts == [20, 8, 4, 2, 2, 1]
-    expect burst(Fields { station: 2, buffer: 20 }) == (0, 20, "save")
+    expect plan_for(Fields { station: 2, buffer: 20 }).outline() == "get 0-19, save"
 
     kill()
     start([])
-    expect burst(Fields { ..next(2, saved: 1), boot: 6, buffer: 20 }) == (1, 1, "save")
-    expect burst(Fields { ..next(3, saved: 2), boot: 6, buffer: 20 }) == (2, 2, "save")
+    expect plan_for(Fields { ..next(2, saved: 1), boot: 6, buffer: 20 }).outline() == "get 1, save"
+    expect plan_for(Fields { ..next(3, saved: 2), boot: 6, buffer: 20 }).outline()
+      == "get 2-3, save"
     move_clock(72h)
-    expect burst(Fields { ..next(4, saved: 4), boot: 6, buffer: 20 }) == (4, 17, "save")
+    expect plan_for(Fields { ..next(4, saved: 4), boot: 6, buffer: 20 }).outline()
+      == "get 4-20, save"
   })
 }
 
 test "a restart between downloads isn't held against a station" {
   with_server(() => {
-    expect burst(Fields { update: firmware_id, saved: 21 }) == (21, 0, "done")
-    expect burst(Fields { boot: 2, buffer: 20 }) == (0, 20, "save")
+    expect plan_for(Fields { update: firmware_id, saved: 21 }).outline() == "get none from 21, done"
+    expect plan_for(Fields { boot: 2, buffer: 20 }).outline() == "get 0-19, save"
   })
 }
 
@@ -1059,10 +1061,10 @@ test "a save is waste in full if the hash is found wrong just after it" {
   with_server(long_firmware, () => {
     var report = Fields { ..gap_station, buffer }
     for first in [0, 32, 64, 96] {
-      (sent, _, ending) = answer_to(report)
+      plan = plan_for(report)
       end = min(first + 32, 118)
-      expect sent == blocks(first, end - 1)
-      saved = if ending == "save" { end } else { report.saved }
+      expect plan.outline() == "get {first}-{end - 1}, {plan.ending}"
+      saved = if plan.ending == "save" { end } else { report.saved }
       report = Fields { ..report.then(end - saved, 0), saved }
     }
 
@@ -1078,10 +1080,9 @@ test "a failed save costs what it had to write, even if its blocks are then give
   )
   with_server(long_firmware, () => {
     first = Fields { ..gap_station, harvest: 0 }
-    expect answer_to(first) == (blocks(0, 31), some(0), "save")
-    expect plan_for(Fields { ..first.then(unsaved, 0), save_block_cost: 10_000 })
-        is (from, _, "save", _)
-      and from == kept
+    expect plan_for(first).outline() == "get 0-31, save"
+    plan = plan_for(Fields { ..first.then(unsaved, 0), save_block_cost: 10_000 })
+    expect plan.first == kept and plan.ending == "save"
     expect first_row() == row
   })
 }
@@ -1098,9 +1099,9 @@ test "a download that began with blocks saved loses its useful energy with those
   )
   with_server(long_firmware, () => {
     first = Fields { ..gap_station, harvest: 0, update: long_id, saved: 64 }
-    expect answer_to(first) == (blocks(64, 95), some(0), "save")
+    expect plan_for(first).outline() == "get 64-95, save"
     var report = Fields { ..first.then(0, 0), saved: 96, charge: 400_000 }
-    expect answer_to(report).0.is_empty()
+    expect plan_for(report).count == 0
     send_sigterm()
     start([])
     for (saved, charge) in later {
@@ -1219,7 +1220,7 @@ test "a report that's saved too late for its plan is logged once, and the next o
     expect since.log_lines() == [too_slow(6)]
     expect send(first) == Heard {}
     set_disk_fault(:ok)
-    expect answer_to(Fields { ..first, sequence: 2 }) == first_burst
+    expect plan_for(Fields { ..first, sequence: 2 }).outline() == first_burst
     wait(30s)
     set_disk_fault(:slow(3s))
     expect is_answered(Fields { ..first, sequence: 3 })

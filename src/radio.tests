@@ -98,6 +98,27 @@ pub fn HeardPlan.burst(self) -> List<Int> {
   copy List.filled_by(@count + kept.size, i => @first + i).filter(it => not kept.has(it))[..@count]
 }
 
+// Writes blocks that are in order, such as 3, 10, 11 and 12, as "3 10-12".
+fn as_runs(blocks: [Int]) -> Text {
+  firsts = blocks.filter(it => not blocks.has(it - 1))
+  lasts = blocks.filter(it => not blocks.has(it + 1))
+  List
+    .filled_by(firsts.size, i => {
+      if firsts[i] == lasts[i] { "{firsts[i]}" } else { "{firsts[i]}-{lasts[i]}" }
+    })
+    .join(" ")
+}
+
+// The plan's burst, the blocks that it keeps past a gap and its ending, as in
+// "get 3 32-61, keep 4-31, rest" or "get none from 118, done".
+pub fn HeardPlan.outline(self) -> Text {
+  burst = if @count == 0 { "none from {@first}" } else { as_runs(@burst()) }
+  kept = if @kept().is_empty() { "" } else { ", keep {as_runs(@kept())}" }
+  "get {burst}{kept}, {@ending}"
+}
+
+pub fn HeardPlan.outline_and_sleep(self) -> Text { "{@outline()}, sleep {@sleep}" }
+
 // All that came in answer to a report.
 pub data Heard { plan: HeardPlan? = none, blocks: List<(Int, List<u8>)> = [], refusal: Int? = none }
 
