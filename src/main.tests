@@ -6,19 +6,33 @@ import tasks
 import server/scenarios {
   checkpoint, kill, move_clock, power_loss, run_command, send_sigterm, set_disk_fault, start, wait,
 }
-import ./radio { Fields, Heard, HeardPlan, send, send_bytes, snow_station }
+import ./radio { Fields, Heard, HeardPlan, send, send_bytes, full_station, snow_station }
 
 with scenarios
 
 const arguments =
   "--listen 127.0.0.1:8090 --stations stations --update firmware --data data --reports reports"
 
+// ## The server
+
 // Twenty whole blocks and a short one, no two of them alike.
 const firmware = List.filled_by(20 * 256 + 7, i => u8(i % 251))
-const firmware_id = sha256.sha256(firmware).be64(0) else 0
+const firmware_id = id_of(firmware)
 
 // This has 118 blocks.
 const long_firmware = List.filled_by(30_000, i => u8(i % 241))
+const long_id = id_of(long_firmware)
+
+// The id of the update "abc".
+const abc_id: u64 = 0xba7816bf8f01cfea
+
+fn id_of(update: [u8]) -> u64 {
+  sha256.sha256(update).be64(0) else panic("a hash has 32 bytes")
+}
+
+fn served_update() -> List<u8> {
+  scenarios.read_file_bytes("firmware") else panic("there's no update")
+}
 
 fn with_server(update: [u8] = firmware, scenario: fn()) {
   scenarios.run(
@@ -26,6 +40,25 @@ fn with_server(update: [u8] = firmware, scenario: fn()) {
     settings: arguments.words().list(),
     files: [("stations", radio.roster_text()), ("firmware", update)],
     scenario,
+  )
+}
+
+// The release before keys were noted wrote this folder. Stations 7 and 8 have each had their first
+// plan for the long update, in boot 40.
+const data_before_keys = embed "../test/data_before_keys/"
+
+// The server hasn't been started yet.
+fn with_old_data(listed: Str, scenario: fn()) {
+  scenarios.run(
+    main,
+    autostart: false,
+    settings: arguments.words().list(),
+    files: [("stations", listed), ("firmware", long_firmware)],
+    () => {
+      io.make_folders("data") catch e { panic("{e}") }
+      for (name, bytes) in data_before_keys { scenarios.write_file("data/{name}", bytes) }
+      scenario()
+    },
   )
 }
 
@@ -37,24 +70,71 @@ fn relist(text: Str) {
   wait(1s)  // The server logs other things as it starts.
 }
 
+fn second_key(station: Int) -> List<u8> { copy sha256.sha256("station {station} again")[..] }
+
+// Lists a new key for the station and restarts the server. Returns its new board's first report.
+fn swap_board(station: Int) -> Fields {
+  key = second_key(station)
+  relist(radio.roster_text().replace(codec.hex(radio.key_of(station)), codec.hex(key)))
+  Fields { ..full_station, station, key }
+}
+
+// ## Reports and plans
+
 fn is_answered(report: Fields, radio_name: Str = "radio") -> Bool {
   send(report, radio_name).plan is not none
 }
 
-// The id and the bytes of the update on the server's disk.
-fn served_update() -> (u64, List<u8>) {
-  bytes = scenarios.read_file_bytes("firmware") else panic("there's no update")
-  (sha256.sha256(bytes).be64(0) else panic("a hash has 32 bytes"), bytes)
-}
-
 // Sends a report and returns its plan, after checking that just the plan's blocks came with it.
 fn plan_for(report: Fields) -> HeardPlan {
-  (id, bytes) = served_update()
+  bytes = served_update()
   heard = send(report)
   plan = heard.plan else panic("there's no plan")
-  expect plan.update == id and plan.size == bytes.size
+  expect plan.update == id_of(bytes) and plan.size == bytes.size
   expect heard.blocks == plan.burst().map(it => (it, copy bytes[it * 256..].first_items(256)))
   plan
+}
+
+// The outlines of the first two plans that a full station gets for the long update.
+const first_burst = "get 0-31, rest"
+const second_burst = "get 32-63, save"
+
+// This station's report number `sequence`, once it has followed the plan for the one before, which
+// was for the update that's being served now. Only a G report has room for `past_gap`.
+fn Fields.later(
+  self,
+  sequence: Int,
+  saved: Int = 0,
+  unsaved: Int = 0,
+  past_gap: u64 = 0,
+) -> Fields {
+  Fields {
+    ..self,
+    sequence,
+    followed: sequence - 1,
+    update: id_of(served_update()),
+    saved,
+    unsaved,
+    map: @map.map(_ => past_gap),
+  }
+}
+
+// ## CSV files and the log
+
+// What an update's CSV file has after its header, just now.
+fn csv_lines(update: u64) -> List<Text> {
+  text = io.read_text("reports/{update.hex(16)}.csv") catch e { panic("{e}") }
+  text.lines()[1..].map(line => Text(line))
+}
+
+// Waits for the CSV files to catch up, and returns the served update's rows without their total.
+fn rows() -> List<Text> {
+  wait(10s)
+  csv_lines(id_of(served_update())).filter(it => not it.starts_with("total"))
+}
+
+fn went_back(station: Int, sent: Int, on_record: Int) -> Text {
+  "ignoring station {station}: its count of starts is {sent}, but {on_record} is on record"
 }
 
 // ## Who gets an answer
@@ -114,7 +194,7 @@ test "reports that overtake each other are each counted once, beside another sta
     expect answered[2] and answered[3]
     for report in reports { expect not is_answered(report) }
     wait(10s)
-    expect energy_report()[..2]
+    expect csv_lines(firmware_id)[..2]
       == ["1,downloading,0,21,0,0,0,0,20,20", "2,downloading,0,21,0,0,0,0,5,5"]
   })
 }
@@ -174,10 +254,6 @@ test "an old report gets no reply, whatever it says" {
 }
 
 // ## A count of starts that goes back
-
-fn went_back(station: Int, sent: Int, on_record: Int) -> Text {
-  "ignoring station {station}: its count of starts is {sent}, but {on_record} is on record"
-}
 
 fn with_wrong_tag(report: Fields) -> List<u8> {
   var datagram = report.datagram()
@@ -249,17 +325,12 @@ test "a report that loses a race to a higher count is logged, and several at onc
 
 // ## Sending the update
 
-// The report after one that got a plan, which the station followed.
-fn next(sequence: Int, saved: Int, unsaved: Int = 0) -> Fields {
-  Fields { sequence, followed: sequence - 1, update: firmware_id, saved, unsaved }
-}
-
 test "an update arrives in bursts, until it's all saved" {
   with_server(() => {
     expect plan_for(Fields {}).outline() == "get 0-7, save"
-    expect plan_for(next(2, saved: 8)).outline() == "get 8-15, save"
-    expect plan_for(next(3, saved: 16)).outline() == "get 16-20, save"
-    expect plan_for(next(4, saved: 21)).outline() == "get none from 21, done"
+    expect plan_for(Fields {}.later(2, saved: 8)).outline() == "get 8-15, save"
+    expect plan_for(Fields {}.later(3, saved: 16)).outline() == "get 16-20, save"
+    expect plan_for(Fields {}.later(4, saved: 21)).outline() == "get none from 21, done"
   })
 }
 
@@ -270,7 +341,7 @@ test "a weak station gets a short burst and a rest, and goes on from its working
     // The third block was lost on the way, and the server restarts too.
     power_loss()
     start([])
-    expect plan_for(next(2, saved: 0, unsaved: 2)).outline() == "get 2-7, save"
+    expect plan_for(Fields {}.later(2, unsaved: 2)).outline() == "get 2-7, save"
   })
 }
 
@@ -278,20 +349,24 @@ test "after a restart, sending resumes from the saved position" {
   with_server(() => {
     expect plan_for(Fields { update: firmware_id, saved: 8, charge: 1091 }).outline()
       == "get 8-10, rest"
-    expect plan_for(Fields { ..next(2, saved: 8, unsaved: 3), charge: 1073 }).outline()
+    expect plan_for(Fields { charge: 1073 }.later(2, saved: 8, unsaved: 3)).outline()
       == "get 11, rest"
 
     // Even if the station still claims those blocks, and even if the first plan is lost.
-    expect plan_for(Fields { ..next(3, saved: 8, unsaved: 4), boot: 2 }).first == 8
-    expect plan_for(Fields { ..next(4, saved: 8, unsaved: 4), boot: 2, followed: 0 }).first == 8
+    expect plan_for(Fields { boot: 2 }.later(3, saved: 8, unsaved: 4)).first == 8
+    expect plan_for(Fields {
+      ..Fields {}.later(4, saved: 8, unsaved: 4),
+      boot: 2,
+      followed: 0,
+    }).first == 8
   })
 }
 
 test "blocks that were never sent can't be acknowledged" {
   with_server(() => {
     expect plan_for(Fields { charge: 1091 }).outline() == "get 0-2, rest"
-    expect plan_for(next(2, saved: 0, unsaved: 4)).outline() == "get 0-7, save"
-    expect plan_for(next(3, saved: 8, unsaved: 0xffff)).outline() == "get 8-15, save"
+    expect plan_for(Fields {}.later(2, unsaved: 4)).outline() == "get 0-7, save"
+    expect plan_for(Fields {}.later(3, saved: 8, unsaved: 0xffff)).outline() == "get 8-15, save"
   })
 }
 
@@ -314,18 +389,11 @@ test "a burst only keeps a spare report if it's left unsaved" {
   })
 }
 
-const long_id = sha256.sha256(long_firmware).be64(0) else 0
-
-// A report by a station that has followed all its plans, and has no blocks unsaved.
-fn in_the_dark(sequence: Int, saved: Int = 0) -> Fields {
-  Fields { ..snow_station, sequence, followed: sequence - 1, update: long_id, saved }
-}
-
 test "after a day with no full burst, a station rests for up to 25 hours, until it has had one" {
   is_restarted = each(false, true)
   with_server(long_firmware, () => {
     for sequence in 1..=24 {
-      expect plan_for(in_the_dark(sequence)).outline_and_sleep()
+      expect plan_for(snow_station.later(sequence)).outline_and_sleep()
         == "get none from 0, rest, sleep 3600"
       if sequence == 12 and is_restarted {
         power_loss()
@@ -333,14 +401,17 @@ test "after a day with no full burst, a station rests for up to 25 hours, until 
       }
     }
 
-    expect plan_for(in_the_dark(25)).outline_and_sleep() == "get none from 0, rest, sleep 90000"
-    expect plan_for(Fields { ..in_the_dark(26), harvest: 4 }).outline_and_sleep()
+    expect plan_for(snow_station.later(25)).outline_and_sleep()
+      == "get none from 0, rest, sleep 90000"
+    expect plan_for(Fields { ..snow_station.later(26), harvest: 4 }).outline_and_sleep()
       == "get none from 0, rest, sleep 40000"
-    expect plan_for(Fields { ..in_the_dark(27), charge: 451_500 }).outline_and_sleep()
+    expect plan_for(Fields { ..snow_station.later(27), charge: 451_500 }).outline_and_sleep()
       == "get 0-6, save, sleep 90000"
-    expect plan_for(Fields { ..in_the_dark(28, 7), charge: 580_000 }).outline_and_sleep()
+    expect plan_for(Fields { ..snow_station.later(28, saved: 7), charge: 580_000 })
+        .outline_and_sleep()
       == "get 7-38, save, sleep 3600"
-    expect plan_for(in_the_dark(29, 39)).outline_and_sleep() == "get none from 39, rest, sleep 3600"
+    expect plan_for(snow_station.later(29, saved: 39)).outline_and_sleep()
+      == "get none from 39, rest, sleep 3600"
   })
 }
 
@@ -369,24 +440,11 @@ test "25 hours limit a rest in a dark spell, but a station that's done still rep
 
 // ## Gaps
 
-// It has a full store, and sends G reports.
-const gap_station = Fields { ..snow_station, charge: 597_000, harvest: 400, map: 0 }
-
-// The next report of a station that followed its plan.
-fn Fields.then(self, unsaved: Int, map: u64?) -> Fields {
-  Fields { ..self, sequence: @sequence + 1, followed: @sequence, update: long_id, unsaved, map }
-}
-
 // The station gets its first burst. Returns the report that it sends next.
 fn after_first_burst(station: Int, unsaved: Int, map: u64, buffer: Int = 64) -> Fields {
-  first = Fields { ..gap_station, station, buffer }
+  first = Fields { ..full_station, station, buffer }
   expect plan_for(first).outline() == "get 0-31, rest"
-  first.then(unsaved, map)
-}
-
-fn first_row() -> Text {
-  wait(10s)
-  energy_report(long_id)[0]
+  first.later(2, unsaved: unsaved, past_gap: map)
 }
 
 const without_3_and_10: u64 = 0x1fff_ff7e
@@ -394,8 +452,8 @@ const without_0: u64 = 0xffff_fffe
 
 test "a G report with an empty map gets the numbers that an R would" {
   with_server(long_firmware, () => {
-    expect plan_for(gap_station).outline_and_sleep() == "get 0-31, rest, sleep 293"
-    expect plan_for(Fields { ..gap_station, station: 2, map: none }).outline_and_sleep()
+    expect plan_for(full_station).outline_and_sleep() == "get 0-31, rest, sleep 293"
+    expect plan_for(Fields { ..full_station, station: 2, map: none }).outline_and_sleep()
       == "get 0-31, rest, sleep 293"
   })
 }
@@ -406,11 +464,11 @@ test "only the blocks that were lost are sent again, even if the server restarts
     expect plan_for(second).outline() == "get 3 10 32-61, keep 4-9 11-31, rest"
     power_loss()
     start([])
-    third = second.then(40, 0x3f_fffe)
+    third = second.later(3, unsaved: 40, past_gap: 0x3f_fffe)
     expect plan_for(third).outline() == "get 40 62-63, keep 41-61, save"
-    expect plan_for(Fields { ..third.then(0, 0x2), saved: 62 }).outline()
+    expect plan_for(third.later(4, saved: 62, past_gap: 0x2)).outline()
       == "get 62 64-94, keep 63, rest"
-    expect first_row() == "1,downloading,62,118,0,299000,16000,4000,12000,331000"
+    expect rows() == ["1,downloading,62,118,0,299000,16000,4000,12000,331000"]
   })
 }
 
@@ -418,7 +476,7 @@ test "a block that closes a gap waits until the long save is paid for" {
   with_server(long_firmware, () => {
     short = Fields { ..after_first_burst(2, 0, without_0), charge: 442_999, harvest: 0 }
     expect plan_for(short).outline_and_sleep() == "get none from 0, keep 1-31, rest, sleep 3600"
-    expect plan_for(Fields { ..short.then(0, without_0), charge: 443_000 }).outline()
+    expect plan_for(Fields { ..short.later(3, past_gap: without_0), charge: 443_000 }).outline()
       == "get 0, keep 1-31, save"
   })
 }
@@ -427,7 +485,7 @@ test "no block counts if one was never sent, or after a restart, and the gap can
   with_server(long_firmware, () => {
     boastful = after_first_burst(3, 3, 0x3fff_fffe)
     expect plan_for(boastful).outline() == "get 0-31, rest"
-    expect send(boastful.then(3, 0x1)) == Heard { refusal: 1 }
+    expect send(boastful.later(3, unsaved: 3, past_gap: 0x1)) == Heard { refusal: 1 }
     expect plan_for(Fields { ..after_first_burst(4, 3, without_3_and_10), boot: 2 }).outline()
       == "get 0-7, save"
   })
@@ -437,7 +495,7 @@ test "if the reserve rises too far to close a gap, as few blocks are given up as
   with_server(long_firmware, () => {
     cold = Fields { ..after_first_burst(5, 0, without_0), reserve: 563_000 }
     expect plan_for(cold).outline() == "get 0, keep 1-19, save"
-    expect first_row() == "5,downloading,0,118,0,0,52000,76000,6000,134000"
+    expect rows() == ["5,downloading,0,118,0,0,52000,76000,6000,134000"]
 
     // They're written off even if that plan is lost, so naming them makes the others not count.
     expect plan_for(Fields { ..cold, sequence: 3 }).outline() == "get 0-1, rest"
@@ -447,7 +505,7 @@ test "if the reserve rises too far to close a gap, as few blocks are given up as
 test "a small store keeps its blocks past a gap, and saves at once with no spare report" {
   with_server(long_firmware, () => {
     small = Fields {
-      ..gap_station,
+      ..full_station,
       station: 6,
       report_cost: 50_000,
       capacity: 524_500,
@@ -455,8 +513,8 @@ test "a small store keeps its blocks past a gap, and saves at once with no spare
     }
 
     expect plan_for(small).outline() == "get 0-11, save"
-    expect plan_for(small.then(0, 0xffe)).outline() == "get 0 12-20, keep 1-11, save"
-    expect first_row() == "6,downloading,0,118,0,0,4000,44000,100000,148000"
+    expect plan_for(small.later(2, past_gap: 0xffe)).outline() == "get 0 12-20, keep 1-11, save"
+    expect rows() == ["6,downloading,0,118,0,0,4000,44000,100000,148000"]
   })
 }
 
@@ -465,9 +523,9 @@ test "while one block keeps being lost, bursts stop 63 past it" {
     second = after_first_burst(7, 0, without_0, buffer: 200)
     expect plan_for(second).outline() == "get 0 32-62, keep 1-31, rest"
     (up_to_62, up_to_63) = (u64.max_value() / 2 - 1, u64.max_value() - 1)
-    third = second.then(0, up_to_62)
+    third = second.later(3, past_gap: up_to_62)
     expect plan_for(third).outline() == "get 0 63, keep 1-62, rest"
-    expect plan_for(third.then(0, up_to_63)).outline() == "get 0, keep 1-63, rest"
+    expect plan_for(third.later(4, past_gap: up_to_63)).outline() == "get 0, keep 1-63, rest"
   })
 }
 
@@ -475,40 +533,23 @@ test "an R report gives up what's past the gap, and shares its sequence with G r
   with_server(long_firmware, () => {
     second = after_first_burst(8, 3, without_3_and_10)
     expect is_answered(second)
-    expect plan_for(second.then(10, none)).outline() == "get 10-41, rest"
-    expect send(second.then(10, 0x2)) == Heard {}
-    expect first_row() == "8,downloading,0,118,0,0,216000,40000,9000,265000"
+    expect plan_for(Fields { ..second, map: none }.later(3, unsaved: 10)).outline()
+      == "get 10-41, rest"
+    expect send(second.later(3, unsaved: 10, past_gap: 0x2)) == Heard {}
+    expect rows() == ["8,downloading,0,118,0,0,216000,40000,9000,265000"]
   })
 }
 
 // ## New boards
 
-fn second_key(station: Int) -> List<u8> { copy sha256.sha256("station {station} again")[..] }
-
-// Lists a new key for the station and restarts the server. Returns its new board's first report.
-fn swap_board(station: Int) -> Fields {
-  key = second_key(station)
-  relist(radio.roster_text().replace(codec.hex(radio.key_of(station)), codec.hex(key)))
-  Fields { ..gap_station, station, key }
-}
-
-fn old_board(station: Int) -> Fields { Fields { ..gap_station, station, boot: 40 } }
-
-// The long update's rows, without their total.
-fn rows() -> List<Text> {
-  wait(10s)
-  energy_report(long_id).filter(it => not it.starts_with("total"))
-}
-
-const first_burst = "get 0-31, rest"
-const second_burst = "get 32-63, save"
+fn old_board(station: Int) -> Fields { Fields { ..full_station, station, boot: 40 } }
 
 test "a new board starts a row of its own, and the old one's unfinished download is waste" {
   with_server(long_firmware, () => {
-    second = old_board(1).then(32, 0)
+    second = old_board(1).later(2, unsaved: 32)
     expect plan_for(old_board(1)).outline() == first_burst
       and plan_for(second).outline() == second_burst
-    expect plan_for(Fields { ..second.then(0, 0), saved: 64 }).outline() == "get 64-95, rest"
+    expect plan_for(second.later(3, saved: 64)).outline() == "get 64-95, rest"
     expect rows() == ["1,downloading,64,118,0,308000,0,0,9000,317000"]
     board = swap_board(1)
     expect rows() == ["1,downloading,64,118,0,308000,0,0,9000,317000"]
@@ -521,7 +562,7 @@ test "a new board starts a row of its own, and the old one's unfinished download
 
     kill()
     start([])
-    expect plan_for(board.then(32, 0)).outline() == second_burst
+    expect plan_for(board.later(2, unsaved: 32)).outline() == second_burst
     expect rows() == [abandoned, "1,downloading,0,118,0,0,0,128000,6000,134000"]
     expect since.log_lines().count(it => it.contains("new board")) == 1
   })
@@ -533,7 +574,7 @@ test "an old board's finished download stays as it is, even if the update is rep
     var report = old_board(2)
     for (saved, unsaved) in [(0, 32), (64, 0), (64, 32), (118, 0)] {
       expect is_answered(report)
-      report = Fields { ..report.then(unsaved, 0), saved }
+      report = report.later(report.sequence + 1, saved, unsaved)
     }
 
     expect plan_for(report).ending == "done"
@@ -542,7 +583,8 @@ test "an old board's finished download stays as it is, even if the update is rep
     if is_replaced {
       io.save("firmware", firmware)
       expect plan_for(swap_board(2)).outline() == "get 0-20, save"
-      expect rows() == [finished] and energy_report()[0] == "2,downloading,0,21,0,0,0,0,3000,3000"
+      expect rows() == ["2,downloading,0,21,0,0,0,0,3000,3000"]
+      expect csv_lines(long_id) == [finished, "total,,118,118,0,571000,0,0,15000,586000"]
     } else {
       expect plan_for(swap_board(2)).outline() == first_burst
       expect rows() == [finished, "2,downloading,0,118,0,0,0,0,3000,3000"]
@@ -553,8 +595,8 @@ test "an old board's finished download stays as it is, even if the update is rep
 test "a new board inherits no failures, and the swap isn't a restart" {
   with_server(long_firmware, () => {
     after_one_failure = "get 0-7, save"
-    expect is_answered(Fields { ..gap_station, station: 3 })
-    expect plan_for(Fields { ..gap_station, station: 3, boot: 2 }).outline() == after_one_failure
+    expect is_answered(Fields { ..full_station, station: 3 })
+    expect plan_for(Fields { ..full_station, station: 3, boot: 2 }).outline() == after_one_failure
     board = swap_board(3)
     expect plan_for(Fields { ..board, boot: 7 }).outline() == first_burst
     expect plan_for(Fields { ..board, boot: 8 }).outline() == after_one_failure
@@ -569,12 +611,13 @@ test "a new board doesn't have the old one's working memory, even if it names ju
   with_server(long_firmware, () => {
     (up_to_62, up_to_63) = (u64.max_value() / 2 - 1, u64.max_value() - 1)
     second = after_first_burst(4, 0, without_0, buffer: 200)
-    third = second.then(0, up_to_62)
-    fourth = third.then(0, up_to_63)
+    third = second.later(3, past_gap: up_to_62)
+    fourth = third.later(4, past_gap: up_to_63)
     expect is_answered(second) and is_answered(third)
     expect plan_for(fourth).outline() == "get 0, keep 1-63, rest"
     expect rows() == ["4,downloading,0,118,0,0,12000,252000,12000,276000"]
-    expect plan_for(Fields { ..fourth.then(0, up_to_63), key: swap_board(4).key }).outline()
+    expect plan_for(Fields { ..fourth.later(5, past_gap: up_to_63), key: swap_board(4).key })
+        .outline()
       == first_burst
     expect rows() == [
       "4,abandoned,0,118,0,0,268000,0,12000,280000",
@@ -610,8 +653,8 @@ test "the same key written another way is no swap, and nor is a new one before a
     relist("9 {nine}\n6 {six}")
     relist("6 {six.upper_ascii()}  # the col\n9 {codec.hex(second_key(9))}")
     since = checkpoint()
-    expect send(Fields { ..gap_station, station: 6 }) == Heard {}
-    expect plan_for(Fields { ..gap_station, station: 9, key: second_key(9) }).outline()
+    expect send(Fields { ..full_station, station: 6 }) == Heard {}
+    expect plan_for(Fields { ..full_station, station: 9, key: second_key(9) }).outline()
       == first_burst
     expect since.log_lines() == [went_back(6, 1, 40)]
   })
@@ -623,7 +666,8 @@ test "a key that's put back before the new board has had a plan is no swap" {
     _ = swap_board(1)
     relist(radio.roster_text())
     expect not is_answered(old_board(1))
-    expect plan_for(old_board(1).then(32, 0)).outline() == second_burst and rows().size == 1
+    expect plan_for(old_board(1).later(2, unsaved: 32)).outline() == second_burst
+      and rows().size == 1
   })
 }
 
@@ -632,9 +676,10 @@ test "a key that's put back later is a swap, but its old reports get no second p
     expect is_answered(old_board(1)) and is_answered(swap_board(1))
     relist(radio.roster_text())
     since = checkpoint()
-    expect send(old_board(1)) == Heard {} and send(gap_station) == Heard {}
+    expect send(old_board(1)) == Heard {} and send(full_station) == Heard {}
     expect since.log_lines() == [went_back(1, 1, 40)]
-    expect plan_for(old_board(1).then(32, 0)).outline() == first_burst and rows().size == 3
+    expect plan_for(old_board(1).later(2, unsaved: 32)).outline() == first_burst
+      and rows().size == 3
     expect send(swap_board(1)) == Heard {}
   })
 }
@@ -644,7 +689,7 @@ test "a new board's first reports that arrive at once make one row and one line 
     expect is_answered(old_board(1))
     board = swap_board(1)
     since = checkpoint()
-    reports = [board, board, Fields { ..board, sequence: 2 }, old_board(1).then(32, 0)]
+    reports = [board, board, Fields { ..board, sequence: 2 }, old_board(1).later(2, unsaved: 32)]
     answered = simulate(only: [], () => tasks.map_index(4, i => is_answered(reports[i], "r{i}")))
     expect not (answered[0] and answered[1]) and answered[2] and not answered[3]
     expect since.log_lines() == ["station 1 has a new board"] and rows().size == 2
@@ -682,25 +727,6 @@ test "whatever fails on the server, a swap happens once" {
   })
 }
 
-// The release before keys were noted wrote this folder. Stations 7 and 8 have each had their first
-// plan for the long update, in boot 40.
-const data_before_keys = embed "../test/data_before_keys/"
-
-// The server hasn't been started yet.
-fn with_old_data(listed: Str, scenario: fn()) {
-  scenarios.run(
-    main,
-    autostart: false,
-    settings: arguments.words().list(),
-    files: [("stations", listed), ("firmware", long_firmware)],
-    () => {
-      io.make_folders("data") catch e { panic("{e}") }
-      for (name, bytes) in data_before_keys { scenarios.write_file("data/{name}", bytes) }
-      scenario()
-    },
-  )
-}
-
 test "an older release's records belong to the first keys listed, even if nobody reports" {
   with_old_data(radio.roster_text(), () => {
     start([])
@@ -709,7 +735,7 @@ test "an older release's records belong to the first keys listed, even if nobody
     board = swap_board(7)
     since = checkpoint()
     expect plan_for(board).outline() == first_burst
-    expect plan_for(old_board(8).then(32, 0)).outline() == second_burst
+    expect plan_for(old_board(8).later(2, unsaved: 32)).outline() == second_burst
     expect since.log_lines() == ["station 7 has a new board"]
     expect rows() == [
       "7,abandoned,0,118,0,0,128000,0,3000,131000",
@@ -726,8 +752,9 @@ test "an older release's record waits for its station to be listed, and then kee
     expect send(board) == Heard {}
     relist("")
     relist(radio.roster_text())
-    expect plan_for(Fields { ..gap_station, station: 7 }).outline() == first_burst
-    expect plan_for(old_board(8).then(32, 0)).outline() == second_burst and rows().size == 3
+    expect plan_for(Fields { ..full_station, station: 7 }).outline() == first_burst
+    expect plan_for(old_board(8).later(2, unsaved: 32)).outline() == second_burst
+      and rows().size == 3
   })
 }
 
@@ -782,7 +809,7 @@ fn Sun.energy_so_far(self, time: Int) -> Int {
 // restarts on days 4 and 10. Returns how many blocks it saves, and for each of its reports, the
 // seconds since its first and whether it was logged.
 fn download_in(sun: Sun, days: Int) -> (Int, List<(Int, Bool)>) {
-  var station = Fields { ..gap_station, report_cost: 50_000, capacity: 474_500, charge: 400_000 }
+  var station = Fields { ..full_station, report_cost: 50_000, capacity: 474_500, charge: 400_000 }
   var time = 4 * 3600, restarts: List<Int> = [4, 10], reports = List<(Int, Bool)>()
   origin = checkpoint()
   while time < days * day_in_seconds {
@@ -802,7 +829,7 @@ fn download_in(sun: Sun, days: Int) -> (Int, List<(Int, Bool)>) {
 
       // Its store is so small that each burst is saved at once.
       if plan.count > 0 { station.charge -= 20_000 + 4500 * plan.count }
-      station = Fields { ..station.then(0, 0), saved: station.saved + plan.count }
+      station = station.later(station.sequence + 1, station.saved + plan.count)
       sleep = plan.sleep
     }
 
@@ -830,9 +857,7 @@ test "with the same energy in even sun, that station finishes and is never logge
 }
 
 // Its store is too small for a block.
-fn stuck(sequence: Int, saved: Int = 0) -> Fields {
-  Fields { ..gap_station, sequence, update: long_id, saved, capacity: 420_000, charge: 417_000 }
-}
+const stuck_station = Fields { ..full_station, capacity: 420_000, charge: 417_000 }
 
 test "a stall is logged at seven days to the second, and again seven days after a rise" {
   with_server(long_firmware, () => {
@@ -845,7 +870,7 @@ test "a stall is logged at seven days to the second, and again seven days after 
       (2 * week_in_seconds + 59, 32, false),
       (2 * week_in_seconds + 60, 32, true),
     ] {
-      expect report_at(origin, seconds, stuck(i + 1, saved)).1 == is_logged
+      expect report_at(origin, seconds, stuck_station.later(i + 1, saved)).1 == is_logged
     }
   })
 }
@@ -854,22 +879,30 @@ test "a station that's done is never logged as stalled" {
   with_server(long_firmware, () => {
     origin = checkpoint()
     for days in 0..=10 {
-      expect not report_at(origin, days * day_in_seconds, stuck(days + 1, 118)).1
+      expect not report_at(
+        origin,
+        days * day_in_seconds,
+        stuck_station.later(days + 1, saved: 118),
+      ).1
     }
   })
 }
 
 test "a stall is logged once, after reports that are refused or can't be saved, or arrive at once" {
   with_server(long_firmware, () => {
-    expect is_answered(stuck(1))
+    expect is_answered(stuck_station.later(1))
     move_clock(7 * 24h)
     since = checkpoint()
-    expect send(stuck(1)) == Heard {} and send(stuck(2, 119)) == Heard { refusal: 2 }
+    expect send(stuck_station.later(1)) == Heard {}
+      and send(stuck_station.later(2, saved: 119)) == Heard { refusal: 2 }
     set_disk_fault(:full)
-    expect not is_answered(stuck(2)) and not since.was_logged("saved nothing")
+    expect not is_answered(stuck_station.later(2)) and not since.was_logged("saved nothing")
     set_disk_fault(:ok)
     wait(10s)
-    _ = simulate(only: [], () => tasks.map_index(3, i => is_answered(stuck(i + 3), "r{i}")))
+    _ = simulate(
+      only: [],
+      () => tasks.map_index(3, i => is_answered(stuck_station.later(i + 3), "r{i}")),
+    )
     expect since.log_lines().count(it => it.contains("saved nothing")) == 1
   })
 }
@@ -880,7 +913,7 @@ test "in an older release's data, a stall counts from the station's first report
     for i, (days, is_logged) in [(30, false), (6, false), (1, true)] {
       move_clock(days * 24h)
       since = checkpoint()
-      expect is_answered(Fields { ..stuck(i + 2), station: 7, boot: 40 })
+      expect is_answered(Fields { ..stuck_station.later(i + 2), station: 7, boot: 40 })
       expect since.was_logged("station 7 has saved nothing for 7 days") == is_logged
     }
   })
@@ -901,7 +934,7 @@ test "whatever the cause, each week-long stall is logged at its first report, an
   updates = [firmware[..768], long_firmware[..768]]
   with_server(updates[0], () => {
     origin = checkpoint()
-    var report = gap_station, today = 0, swaps = 0, replacements = 0
+    var report = full_station, today = 0, swaps = 0, replacements = 0
 
     // The day and the saved position of the download's reports, from its last rise on.
     var since_rise = List<(Int, Int)>()
@@ -928,7 +961,7 @@ test "whatever the cause, each week-long stall is logged at its first report, an
 
       today += visit.days
       report.sequence += 1
-      report.update = served_update().0
+      report.update = id_of(served_update())
       report.saved = visit.moves_to else report.saved
       has_risen = since_rise.last() is some((_, before)) and report.saved > before
       if has_risen or visit.upset is :board_swapped | :update_replaced { since_rise.clear() }
@@ -954,12 +987,10 @@ test "a station that keeps failing gets shorter bursts, until it has been steady
 
     kill()
     start([])
-    expect plan_for(Fields { ..next(2, saved: 1), boot: 6, buffer: 20 }).outline() == "get 1, save"
-    expect plan_for(Fields { ..next(3, saved: 2), boot: 6, buffer: 20 }).outline()
-      == "get 2-3, save"
+    expect plan_for(Fields { boot: 6, buffer: 20 }.later(2, saved: 1)).outline() == "get 1, save"
+    expect plan_for(Fields { boot: 6, buffer: 20 }.later(3, saved: 2)).outline() == "get 2-3, save"
     move_clock(72h)
-    expect plan_for(Fields { ..next(4, saved: 4), boot: 6, buffer: 20 }).outline()
-      == "get 4-20, save"
+    expect plan_for(Fields { boot: 6, buffer: 20 }.later(4, saved: 4)).outline() == "get 4-20, save"
   })
 }
 
@@ -970,23 +1001,17 @@ test "a restart between downloads isn't held against a station" {
   })
 }
 
-// ## Energy reports
+// ## CSV files
 
-// The lines of an update's report, after its header.
-fn energy_report(update: u64 = firmware_id) -> List<Text> {
-  text = io.read_text("reports/{update.hex(16)}.csv") catch e { panic("{e}") }
-  text.lines()[1..].map(line => Text(line))
-}
-
-test "an update's report has each station's energy, and their total" {
+test "an update's CSV file has each station's energy, and their total" {
   with_server(() => {
     _ = send(Fields { buffer: 21 })
-    _ = send(next(2, saved: 21))
+    _ = send(Fields {}.later(2, saved: 21))
     _ = send(Fields { station: 2 })
     _ = send(Fields { station: 2, boot: 2, charge: 1091 })
-    _ = send(Fields { ..next(2, saved: 0, unsaved: 3), station: 2, boot: 2 })
+    _ = send(Fields { station: 2, boot: 2 }.later(2, unsaved: 3))
     wait(10s)
-    expect energy_report() == [
+    expect csv_lines(firmware_id) == [
       "1,complete,21,21,0,302,0,0,10,312",
       "2,downloading,0,21,1,0,146,30,15,191",
       "total,,21,42,1,302,146,30,25,503",
@@ -994,10 +1019,10 @@ test "an update's report has each station's energy, and their total" {
   })
 }
 
-test "a report catches up after a shutdown, a power failure or a full disk" {
+test "a CSV file catches up after a shutdown, a power failure or a full disk" {
   with_server(() => {
     _ = send(Fields {})
-    _ = send(next(2, saved: 8))
+    _ = send(Fields {}.later(2, saved: 8))
     match each("shutdown", "power", "disk") {
       "shutdown" => send_sigterm()
       "power" => {
@@ -1013,41 +1038,40 @@ test "a report catches up after a shutdown, a power failure or a full disk" {
       }
     }
 
-    expect energy_report()[0] == "1,downloading,8,21,0,146,0,0,10,156"
+    expect csv_lines(firmware_id)[0] == "1,downloading,8,21,0,146,0,0,10,156"
   })
 }
 
-test "when the file is replaced, stations start again and the old report says what was lost" {
+test "when the update is replaced, stations start again and the old CSV file says what was lost" {
   with_server(() => {
     _ = send(Fields {})
-    _ = send(next(2, saved: 8))
+    _ = send(Fields {}.later(2, saved: 8))
+    third = Fields {}.later(3, saved: 16)
     send_sigterm()
     io.save("firmware", "abc")
     start([])
-    expect send(next(3, saved: 16)).blocks == [(0, copy "abc".bytes)]
+    expect send(third).blocks == [(0, copy "abc".bytes)]
     wait(10s)
-    expect energy_report()[0] == "1,abandoned,0,21,0,0,292,0,10,302"
-    expect energy_report(abc_id)[0] == "1,downloading,0,1,0,0,0,0,5,5"
+    expect csv_lines(firmware_id)[0] == "1,abandoned,0,21,0,0,292,0,10,302"
+    expect csv_lines(abc_id)[0] == "1,downloading,0,1,0,0,0,0,5,5"
   })
 }
-
-const abc_id: u64 = 0xba7816bf8f01cfea
 
 test "a download isn't charged for reports from before it began" {
   with_server(() => {
     expect is_answered(Fields { ..snow_station, station: 5, sequence: 5000 })
     wait(10s)
-    expect energy_report()[0] == "5,downloading,0,21,0,0,0,0,3000,3000"
+    expect csv_lines(firmware_id)[0] == "5,downloading,0,21,0,0,0,0,3000,3000"
     expect is_answered(Fields { ..snow_station, station: 5, sequence: 5003 })
     send_sigterm()
-    expect energy_report()[0] == "5,downloading,0,21,0,0,0,0,12000,12000"
+    expect csv_lines(firmware_id)[0] == "5,downloading,0,21,0,0,0,0,12000,12000"
 
     io.save("firmware", "abc")
     start([])
     expect is_answered(Fields { ..snow_station, station: 5, sequence: 5100 })
     wait(10s)
-    expect energy_report()[0] == "5,abandoned,0,21,0,0,0,0,12000,12000"
-    expect energy_report(abc_id)[0] == "5,downloading,0,1,0,0,0,0,3000,3000"
+    expect csv_lines(firmware_id)[0] == "5,abandoned,0,21,0,0,0,0,12000,12000"
+    expect csv_lines(abc_id)[0] == "5,downloading,0,1,0,0,0,0,3000,3000"
   })
 }
 
@@ -1059,17 +1083,17 @@ test "a save is waste in full if the hash is found wrong just after it" {
     (32, 4, "1,downloading,0,118,0,0,611000,0,15000,626000"),
   )
   with_server(long_firmware, () => {
-    var report = Fields { ..gap_station, buffer }
+    var report = Fields { ..full_station, buffer }
     for first in [0, 32, 64, 96] {
       plan = plan_for(report)
       end = min(first + 32, 118)
       expect plan.outline() == "get {first}-{end - 1}, {plan.ending}"
       saved = if plan.ending == "save" { end } else { report.saved }
-      report = Fields { ..report.then(end - saved, 0), saved }
+      report = report.later(report.sequence + 1, saved, unsaved: end - saved)
     }
 
     expect report.saved == 118 and is_answered(Fields { ..report, update, followed, saved: 0 })
-    expect first_row() == row
+    expect rows() == [row]
   })
 }
 
@@ -1079,11 +1103,11 @@ test "a failed save costs what it had to write, even if its blocks are then give
     (0, 0, "1,downloading,0,118,0,0,128000,0,6000,134000"),  // It looks as if nothing arrived.
   )
   with_server(long_firmware, () => {
-    first = Fields { ..gap_station, harvest: 0 }
+    first = Fields { ..full_station, harvest: 0 }
     expect plan_for(first).outline() == "get 0-31, save"
-    plan = plan_for(Fields { ..first.then(unsaved, 0), save_block_cost: 10_000 })
+    plan = plan_for(Fields { ..first.later(2, unsaved: unsaved), save_block_cost: 10_000 })
     expect plan.first == kept and plan.ending == "save"
-    expect first_row() == row
+    expect rows() == [row]
   })
 }
 
@@ -1098,18 +1122,18 @@ test "a download that began with blocks saved loses its useful energy with those
     ),
   )
   with_server(long_firmware, () => {
-    first = Fields { ..gap_station, harvest: 0, update: long_id, saved: 64 }
+    first = Fields { ..full_station, harvest: 0, update: long_id, saved: 64 }
     expect plan_for(first).outline() == "get 64-95, save"
-    var report = Fields { ..first.then(0, 0), saved: 96, charge: 400_000 }
+    var report = Fields { ..first.later(2, saved: 96), charge: 400_000 }
     expect plan_for(report).count == 0
     send_sigterm()
     start([])
     for (saved, charge) in later {
-      report = Fields { ..report.then(0, 0), saved, charge }
+      report = Fields { ..report.later(report.sequence + 1, saved), charge }
       expect is_answered(report)
     }
 
-    expect first_row() == row
+    expect rows() == [row]
   })
 }
 
@@ -1118,10 +1142,11 @@ fn with_blocked_file(blocked: u64, scenario: fn()) {
   with_server(() => {
     io.make_folders("reports/{blocked.hex(16)}.csv")
     _ = send(Fields {})
+    second = Fields {}.later(2, saved: 8)
     kill()
     io.save("firmware", "abc")
     start([])
-    _ = send(next(2, saved: 8))
+    _ = send(second)
     scenario()
   })
 }
@@ -1129,7 +1154,7 @@ fn with_blocked_file(blocked: u64, scenario: fn()) {
 test "a file that can't be written doesn't hold up another update's" {
   with_blocked_file(abc_id, () => {
     wait(10s)
-    expect energy_report()[0] == "1,abandoned,0,21,0,0,146,0,5,151"
+    expect csv_lines(firmware_id)[0] == "1,abandoned,0,21,0,0,146,0,5,151"
   })
 }
 
@@ -1147,7 +1172,7 @@ test "whichever file is blocked, the other is written, and the failure is logged
       wait(10s)
     }
 
-    expect energy_report(other)[0] == row and since.was_logged(blocked.hex(16))
+    expect csv_lines(other)[0] == row and since.was_logged(blocked.hex(16))
   })
 }
 
@@ -1155,10 +1180,11 @@ test "whichever file is blocked, the other is written, and the failure is logged
 fn with_two_files(scenario: fn()) {
   with_server(() => {
     _ = send(Fields {})
+    second = Fields {}.later(2, saved: 8)
     send_sigterm()
     io.save("firmware", "abc")
     start([])
-    _ = send(next(2, saved: 8))
+    _ = send(second)
     wait(10s)
     scenario()
   })
@@ -1171,17 +1197,17 @@ test "if the reports folder is moved, a new one gets every update's file" {
     expect is_answered(Fields { station: 2 })
     send_sigterm()
     expect since.exit_codes() == [0]
-    expect energy_report()[0] == "1,abandoned,0,21,0,0,146,0,5,151"
-    expect energy_report(abc_id)[1] == "2,downloading,0,1,0,0,0,0,5,5"
+    expect csv_lines(firmware_id)[0] == "1,abandoned,0,21,0,0,146,0,5,151"
+    expect csv_lines(abc_id)[1] == "2,downloading,0,1,0,0,0,0,5,5"
   })
 }
 
-fn report_files() -> List<(Text, Text?)> {
+fn csv_files() -> List<(Text, Text?)> {
   names = io.list_names("reports") catch e { panic("{e}") }
   names.map(name => (name, scenarios.read_file("reports/{name}")))
 }
 
-test "whatever is taken from the reports, the next round leaves what a fresh start would write" {
+test "whatever is taken from the CSV files, the next round leaves what a fresh start would write" {
   loss = each("the folder", "every file", "the old update's file", "the new update's file")
   (has_news, is_stopped) = (each(false, true), each(false, true))
   with_two_files(() => {
@@ -1195,13 +1221,13 @@ test "whatever is taken from the reports, the next round leaves what a fresh sta
     if loss == "every file" { io.make_folders("reports") }
     if has_news { expect is_answered(Fields { station: 2 }) }
     if is_stopped { send_sigterm() } else { wait(10s) }
-    files = report_files()
+    files = csv_files()
     if not is_stopped { send_sigterm() }
     expect since.exit_codes() == [0] and not since.was_logged("can't write")
 
     start([])
     wait(1s)
-    expect files.size == 2 and files == report_files()
+    expect files.size == 2 and files == csv_files()
   })
 }
 
@@ -1213,7 +1239,7 @@ test "a report that's saved too late for its plan is logged once, and the next o
   with_server(long_firmware, () => {
     wait(1s)  // The server logs other things as it starts.
     since = checkpoint()
-    first = Fields { ..gap_station, station: 6 }
+    first = Fields { ..full_station, station: 6 }
     set_disk_fault(:slow(4500ms))
     expect send(first) == Heard {}
     wait(10s)  // The simulated disk begins its delay again at the time limit.

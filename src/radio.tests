@@ -54,6 +54,9 @@ pub const snow_station = Fields {
   report_cost: 3000,
 }
 
+// The same station with a full store, in strong sun. It sends G reports.
+pub const full_station = Fields { ..snow_station, charge: 597_000, harvest: 400, map: 0 }
+
 fn Fields.header(self, kind: u8) -> List<u8> {
   var bytes: List<u8> = [kind]
   for number in [@station, @boot, @sequence] { bytes.put_be32(u32(number)) }

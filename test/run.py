@@ -53,7 +53,7 @@ def station(number, **options):
     return Station(ADDRESS, number, KEYS[number], say=lambda _: None, **options)
 
 
-def energy_report(firmware):
+def csv_rows(firmware):
     with open(f"reports/{hashlib.sha256(firmware).hexdigest()[:16]}.csv") as file:
         return list(csv.DictReader(file))
 
@@ -72,7 +72,7 @@ def many_stations_and_a_kill():
                     stranger.sendto((kind + b"\0\0\0\1" + os.urandom(size))[:size], ADDRESS)
             assert all(data == firmware for data in downloads)
             stop(process)
-    *rows, total = energy_report(firmware)
+    *rows, total = csv_rows(firmware)
     assert [row["status"] for row in rows] == ["complete"] * len(stations)
     assert [int(row["restarts"]) for row in rows] == [each.boot - 1 for each in stations]
     assert int(total["wasted_uj"]) > 0 and int(total["unsaved_uj"]) == 0
@@ -114,7 +114,7 @@ def reports_folder_moved():
         station(133, failure_rate=0).step()
         stop(process)
     assert {file.name for file in Path("moved").glob("*.csv")} <= set(os.listdir("reports"))
-    assert energy_report(b"abc")[0]["status"] == "downloading"
+    assert csv_rows(b"abc")[0]["status"] == "downloading"
 
 
 def lossy_radios_and_a_kill():
@@ -134,7 +134,7 @@ def lossy_radios_and_a_kill():
         with server(firmware) as process:
             list(pool.map(receive_all_then_finish, stations))
             stop(process)
-    for each, (_, most), row in zip(stations, cases, energy_report(firmware)[:-1], strict=True):
+    for each, (_, most), row in zip(stations, cases, csv_rows(firmware)[:-1], strict=True):
         assert b"".join(each.saved) == firmware
         assert int(row["spent_uj"]) == each.spent < most
 
@@ -174,7 +174,7 @@ def boards_swapped():
             downloads = pool.map(Station.download, [station(number) for number in numbers])
             assert all(data == firmware for data in downloads)
             stop(process)
-    assert [(int(row["station"]), row["status"]) for row in energy_report(firmware)[:-1]] == [
+    assert [(int(row["station"]), row["status"]) for row in csv_rows(firmware)[:-1]] == [
         (number, status) for number in numbers for status in ("abandoned", "complete")]
     for file in [*Path("data").iterdir(), *Path("reports").iterdir()]:
         written = file.read_bytes()
@@ -189,7 +189,7 @@ def largest_update():
         assert station(156, capacity=2**32 - 1, failure_rate=0, loss=0.02).download() == firmware
         stop(process)
     blocks = LARGEST // 256
-    for row in energy_report(firmware)[:2]:
+    for row in csv_rows(firmware)[:2]:
         assert row["saved_blocks"] == str(blocks)
         assert (int(row["useful_uj"]) - blocks * (BLOCK + SAVE_PER_BLOCK)) % SAVE == 0
 
