@@ -125,6 +125,35 @@ pub fn HeardPlan.outline_and_sleep(self) -> Text { "{@outline()}, sleep {@sleep}
 // All that came in answer to a report.
 pub data Heard { plan: HeardPlan? = none, blocks: List<(Int, List<u8>)> = [], refusal: Int? = none }
 
+pub fn id_of(update: [u8]) -> u64 {
+  sha256.sha256(update).be64(0) else panic("a hash has 32 bytes")
+}
+
+// The update on the simulated server's disk.
+pub fn served_update() -> List<u8> {
+  scenarios.read_file_bytes("firmware") else panic("there's no update")
+}
+
+// This station's report number `sequence`, once it has followed the plan for the one before, which
+// was for the update that's being served now. Only a G report has room for `past_gap`.
+pub fn Fields.later(
+  self,
+  sequence: Int,
+  saved: Int = 0,
+  unsaved: Int = 0,
+  past_gap: u64 = 0,
+) -> Fields {
+  Fields {
+    ..self,
+    sequence,
+    followed: sequence - 1,
+    update: id_of(served_update()),
+    saved,
+    unsaved,
+    map: @map.map(_ => past_gap),
+  }
+}
+
 // Sends a datagram, and returns those that arrive until there's a pause.
 pub fn send_bytes(radio: Str, bytes: [u8]) -> List<List<u8>> {
   udp_connect_to(radio, 8090)
