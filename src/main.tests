@@ -34,23 +34,28 @@ pub fn with_server(update: [u8] = firmware, scenario: fn()) {
   )
 }
 
-// The release before keys were noted wrote this folder. Stations 7 and 8 have each had their first
-// plan for the long update, in boot 40.
-const data_before_keys = embed "../test/data_before_keys/"
-
 // The server hasn't been started yet.
-pub fn with_old_data(listed: Str, scenario: fn()) {
+pub fn before_start(listed: Str, update: [u8], scenario: fn()) {
   scenarios.run(
     main,
     autostart: false,
     settings: arguments.words().list(),
-    files: [("stations", listed), ("firmware", long_firmware)],
-    () => {
-      io.make_folders("data") catch e { panic("{e}") }
-      for (name, bytes) in data_before_keys { scenarios.write_file("data/{name}", bytes) }
-      scenario()
-    },
+    files: [("stations", listed), ("firmware", update)],
+    scenario,
   )
+}
+
+// The release before keys were noted wrote this folder. Stations 7 and 8 have each had their first
+// plan for the long update, in boot 40.
+const data_before_keys = embed "../test/data_before_keys/"
+
+// The server hasn't been started on it yet.
+pub fn with_old_data(listed: Str, scenario: fn()) {
+  before_start(listed, long_firmware, () => {
+    io.make_folders("data") catch e { panic("{e}") }
+    for (name, bytes) in data_before_keys { scenarios.write_file("data/{name}", bytes) }
+    scenario()
+  })
 }
 
 // Restarts the server with another list of stations.
@@ -147,5 +152,63 @@ test "a bad roster's error doesn't show a key" {
 test "the server doesn't start with an empty update" {
   scenarios.run(main, autostart: false, files: [("stations", ""), ("firmware", "")], () => {
     expect run_command(arguments).exit_code == 2
+  })
+}
+
+test "the server doesn't start with a station that's listed twice" {
+  before_start("7 {codec.hex(radio.key_of(7))}\n".repeat(2), firmware, () => {
+    since = checkpoint()
+    expect run_command(arguments).exit_code == 2
+    expect since.was_logged("--stations: station 7 is listed twice")
+  })
+}
+
+test "the server doesn't start if a file is missing, and names its option" {
+  (file, option) = each(("firmware", "--update"), ("stations", "--stations"))
+  before_start(radio.roster_text(), firmware, () => {
+    scenarios.remove_file(file)
+    since = checkpoint()
+    expect run_command(arguments).exit_code == 2 and since.was_logged(option)
+  })
+}
+
+// ## The data folder
+
+test "a second server on the same data folder doesn't start, and the first goes on" {
+  with_server(long_firmware, () => {
+    expect plan_for(full_station).outline() == first_burst
+    second = run_command(arguments.replace("8090", "8091"))
+    expect second.exit_code == 3 and second.stdout.is_empty()
+    expect plan_for(full_station.later(2, unsaved: 32)).outline() == second_burst
+  })
+}
+
+test "the server doesn't start if its data was cut short after a clean stop" {
+  with_server(long_firmware, () => {
+    expect is_answered(full_station)
+    send_sigterm()
+    files = ["data/state.0", "data/state.1"].map(
+      path => (path, scenarios.read_file_bytes(path) else panic("it exists"))
+    )
+    (path, bytes) = files.max_by(it => it.1.size) else panic("there are two")
+    scenarios.write_file(path, bytes[..100])
+    outcome = run_command(arguments)
+    expect outcome.exit_code == 4 and outcome.stdout.is_empty()
+  })
+}
+
+test "with DATA_THERE and BACKUP_SENT set, the log is quiet, and missing data stops the server" {
+  with_server(long_firmware, () => {
+    expect is_answered(full_station)
+    send_sigterm()
+    since = checkpoint()
+    start(["DATA_THERE=1", "BACKUP_SENT=none"])
+    wait(1s)
+    send_sigterm()
+    expect since.exit_codes() == [0] and since.log_lines().is_empty()
+
+    io.rename("data", "elsewhere")
+    outcome = run_command("DATA_THERE=1 BACKUP_SENT=none {arguments}")
+    expect outcome.exit_code == 2 and outcome.stdout.is_empty()
   })
 }

@@ -158,6 +158,13 @@ test "no change can take a station's latest report back, or forget it" {
   expect not keeps_rules(before, (edit state) => state.stations.remove(7))
 }
 
+// Answers a station's first report as a release from before keys were noted did.
+pub fn answer_without_noting_key(edit state: State, first: Report, update: Manifest, now: Moment) {
+  _ = state.answer(first, update, now)
+  id = first.stamp.station
+  state.stations.put(id, stations.without_key(state.station(id)))
+}
+
 test "a record keeps the key of its report, and a station that hasn't reported gets no record" {
   var state = after_hearing(report(1, 0, 0))
   state.adopt_keys([(7, 2), (8, 2)])

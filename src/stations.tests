@@ -157,6 +157,9 @@ test "if the saved position goes back, the blocks in working memory are past a g
 
 // ## Keys
 
+// This record as a release from before keys were noted would have it.
+pub fn without_key(station: Station) -> Station { Station { ..station, key: none } }
+
 test "a record with no key belongs to the first that it's given" {
   last = Exchange {
     stamp: Stamp { station: 7, boot: 1, sequence: 1 },

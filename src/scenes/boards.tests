@@ -2,14 +2,21 @@
 import codec
 import io
 import tasks
+import server/rules
+import server/saved_state
 import server/scenarios {
   checkpoint, kill, power_loss, run_command, send_sigterm, set_disk_fault, start, wait,
 }
 import ../main {
-  arguments, csv_lines, firmware, first_burst, is_answered, long_firmware, long_id, plan_for,
-  relist, rows, second_burst, second_key, swap_board, went_back, with_old_data, with_server,
+  arguments, before_start, csv_lines, firmware, first_burst, is_answered, long_firmware, long_id,
+  plan_for, relist, rows, second_burst, second_key, swap_board, went_back, with_old_data,
+  with_server,
 }
 import ../radio { Fields, Heard, full_station, send, send_bytes }
+import ../roster
+import ../state { database }
+import ../updates { Manifest }
+import ../wire
 
 with scenarios
 
@@ -111,6 +118,23 @@ test "the same key written another way is no swap, and nor is a new one before a
     expect plan_for(Fields { ..full_station, station: 9, key: second_key(9) }).outline()
       == first_burst
     expect since.log_lines() == [went_back(6, 1, 40)]
+  })
+}
+
+test "a station that's taken off the list and put back with the same key goes on where it was" {
+  with_server(long_firmware, () => {
+    station = Fields { ..full_station, station: 2 }
+    expect plan_for(station).outline() == first_burst
+    since = checkpoint()
+    relist("1 {codec.hex(radio.key_of(1))}")
+    expect send(station.later(2, unsaved: 32)) == Heard {}
+    expect rows() == ["2,downloading,0,118,0,0,0,0,3000,3000"]
+
+    relist(radio.roster_text())
+    expect plan_for(Fields { ..station.later(3, unsaved: 32), followed: 1 }).outline()
+      == second_burst
+    expect rows() == ["2,downloading,0,118,0,0,0,128000,9000,137000"]
+    expect not since.was_logged("new board")
   })
 }
 
@@ -225,6 +249,43 @@ test "the server doesn't start if it can't give an older release's records their
     set_disk_fault(:ok)
     start([])
     expect plan_for(swap_board(7)).outline() == first_burst
+  })
+}
+
+// Writes a data folder in which each of these reports has had its plan, but no key is noted.
+fn write_data_without_keys(listed: Str, reports: [Fields]) {
+  stations = roster.parse(listed)
+  with saved_state.Store = database.open_in("data") {
+    for fields in reports {
+      signed = wire.verify(stations, fields.datagram()) else panic("the station is listed")
+      report = signed.report()
+      database.change(rules.no_caller(), (stored, tx) => {
+        state.answer_without_noting_key(
+          edit stored,
+          report,
+          Manifest { id: long_id, blocks: 118 },
+          tx.now,
+        )
+      })
+    }
+  }
+}
+
+test "an older release's records all get their keys, even if there are over a thousand" {
+  boards = List.filled_by(1001, i => old_board(i + 1))
+  listed = boards.map(it => "{it.station} {codec.hex(it.signing_key())}\n").join("")
+  before_start(listed, long_firmware, () => {
+    write_data_without_keys(listed, boards) catch e { panic("{e}") }
+    start([])
+    key = second_key(1001)
+    relist(listed.replace(codec.hex(radio.key_of(1001)), codec.hex(key)))
+    since = checkpoint()
+    expect plan_for(Fields { ..full_station, station: 1001, key }).outline() == first_burst
+    expect since.log_lines() == ["station 1001 has a new board"]
+    expect rows()[1000..] == [
+      "1001,abandoned,0,118,0,0,128000,0,3000,131000",
+      "1001,downloading,0,118,0,0,0,0,3000,3000",
+    ]
   })
 }
 

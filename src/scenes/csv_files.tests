@@ -1,8 +1,10 @@
 // What the CSV files say, and when they're written.
+import codec
 import io
 import server/scenarios { checkpoint, kill, power_loss, send_sigterm, set_disk_fault, start, wait }
 import ../main {
-  abc_id, csv_lines, firmware_id, is_answered, long_firmware, long_id, plan_for, rows, with_server,
+  abc_id, before_start, csv_lines, firmware_id, is_answered, long_firmware, long_id, plan_for, rows,
+  with_server,
 }
 import ../radio { Fields, full_station, send, snow_station }
 
@@ -21,6 +23,30 @@ test "an update's CSV file has each station's energy, and their total" {
       "2,downloading,0,21,1,0,146,30,15,191",
       "total,,21,42,1,302,146,30,25,503",
     ]
+  })
+}
+
+test "a CSV file is named by all 16 digits of its update's id, and is in order of station" {
+  stations = [4294967295, 10, 0, 9]
+  listed = stations.map(it => "{it} {codec.hex(radio.key_of(it))}\n").join("")
+  before_start(listed, "286", () => {
+    since = checkpoint()
+    start([])
+    expect since.output() == "listening on 127.0.0.1:8090 with update 00328ce57bbc14b3\n"
+    for station in stations {
+      expect plan_for(Fields { ..full_station, station }).outline() == "get 0, save"
+    }
+
+    send_sigterm()
+    expect scenarios.read_file("reports/00328ce57bbc14b3.csv") == """
+      station,status,saved_blocks,blocks,restarts,useful_uj,wasted_uj,unsaved_uj,reports_uj,spent_uj
+      0,downloading,0,1,0,0,0,0,3000,3000
+      9,downloading,0,1,0,0,0,0,3000,3000
+      10,downloading,0,1,0,0,0,0,3000,3000
+      4294967295,downloading,0,1,0,0,0,0,3000,3000
+      total,,0,4,0,0,0,0,12000,12000
+
+      """
   })
 }
 

@@ -27,6 +27,18 @@ test "a report that's saved too late for its plan is logged once, and the next o
   })
 }
 
+test "a lone report gets its plan if it's saved in 3.8 s, and a line in the log if in 4.2 s" {
+  (delay, is_in_time) = each((3800ms, true), (4200ms, false))
+  with_server(long_firmware, () => {
+    wait(1s)  // The server logs other things as it starts.
+    since = checkpoint()
+    set_disk_fault(:slow(delay))
+    expect is_answered(full_station) == is_in_time
+    wait(10s)
+    expect since.log_lines() == if is_in_time { [] } else { [too_slow(1)] }
+  })
+}
+
 test "a report whose save outlasts a shutdown is logged too" {
   with_server(() => {
     wait(1s)  // The server logs other things as it starts.
