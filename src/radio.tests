@@ -57,6 +57,13 @@ pub const snow_station = Fields {
 // The same station with a full store, in strong sun. It sends G reports.
 pub const full_station = Fields { ..snow_station, charge: 597_000, harvest: 400, map: 0 }
 
+// The same station with no charge, in a store that pays for the reserve, a report, a block and its
+// save, and has this much room to spare.
+pub fn Fields.with_empty_store(self, spare_room: Int) -> Fields {
+  least = @reserve + @report_cost + @block_cost + @save_cost + @save_block_cost
+  Fields { ..self, charge: 0, capacity: least + spare_room }
+}
+
 fn Fields.header(self, kind: u8) -> List<u8> {
   var bytes: List<u8> = [kind]
   for number in [@station, @boot, @sequence] { bytes.put_be32(u32(number)) }

@@ -11,8 +11,6 @@ import ./stations { Stale }
 import ./updates
 import ./wire
 
-const firmware = List.filled_by(40 * 256 + 9, i => u8(i % 251))
-
 // This one is short, so that a download of it often ends before the winter does.
 const patch = List.filled_by(3 * 256, i => u8(i % 241))
 
@@ -48,16 +46,32 @@ type Event =
   | update_replaced
   | clock_moves(i8)  // by this many hours
 
-// What a station reports of itself, all of which may change with the cold.
+// For a count of blocks or a block's cost, neither of which can be 0.
+type Positive = Int where 1 <= it <= 256
+
+// What's drawn for a station, all of which may change with the cold.
 data Hardware {
-  block: u8,
-  save: u16,
-  save_per_block: u8,
-  report: u16,
-  buffer: u8,
-  storage: u16,
-  reserve: u16 = 1000,
-  sends_maps: Bool = false,
+  block_cost: Positive,
+  save_cost: u16,
+  save_block_cost: u8,
+  report_cost: u16,
+  buffer: Positive,
+  reserve: u16,
+  spare_room: u16,
+  sends_maps: Bool,
+}
+
+// Such a station, with an empty store.
+fn Hardware.station(self) -> Fields {
+  Fields {
+    block_cost: @block_cost,
+    save_cost: @save_cost,
+    save_block_cost: @save_block_cost,
+    report_cost: @report_cost,
+    buffer: @buffer,
+    reserve: @reserve,
+    map: if @sends_maps { 0 } else { none },
+  }.with_empty_store(@spare_room)
 }
 
 const hour = 3600
@@ -96,28 +110,23 @@ type Model {
   measurement: Measurement? = none,
 }
 
-fn Model.new(index: StationIndex, hardware: Hardware) -> Model {
-  var model = Model { now: Fields { station: index + 1, sequence: 0, charge: 0 } }
-  model.become(hardware)
-  model
-}
+// It's about to send its first report.
+fn Model.new(station: Fields) -> Model { Model { now: Fields { ..station, sequence: 0 } } }
 
-// Its store is at least just large enough for the reserve, a report, a block and a save.
-fn Model.become(edit self, hardware: Hardware) {
-  block_cost = Int(hardware.block) + 1
-  least = Int(hardware.report) + block_cost + hardware.save + hardware.save_per_block
-  capacity = least + hardware.reserve + hardware.storage
+// Takes on another station's costs, reserve, store, buffer and kind of report. Its buffer still has
+// room for the blocks that it holds.
+fn Model.become(edit self, other: Fields) {
   @now = Fields {
     ..@now,
-    buffer: max(Int(hardware.buffer), (@working.keys().max() else 0) - @permanent.size) + 1,
-    charge: min(@now.charge, capacity),
-    reserve: hardware.reserve,
-    capacity,
-    block_cost,
-    save_cost: hardware.save,
-    save_block_cost: hardware.save_per_block,
-    report_cost: hardware.report,
-    map: if hardware.sends_maps { 0 } else { none },
+    buffer: max(other.buffer, (@working.keys().max() else 0) - @permanent.size + 1),
+    charge: min(@now.charge, other.capacity),
+    reserve: other.reserve,
+    capacity: other.capacity,
+    block_cost: other.block_cost,
+    save_cost: other.save_cost,
+    save_block_cost: other.save_block_cost,
+    report_cost: other.report_cost,
+    map: other.map,
   }
 }
 
@@ -271,23 +280,15 @@ type Site {
   now: Moment = Moment.epoch(),
 }
 
-fn Site.new(hardware: [Hardware]) -> Site {
+// The stations are numbered from 1.
+fn Site.new(stations: [Fields], update_size: Int = 40 * 256 + 9) -> Site {
+  firmware = List.filled_by(update_size, i => u8(i % 251))
   Site {
-    stations: List.filled_by(hardware.size, i => Model(i, hardware[i])),
-    books: List.filled(hardware.size, Books()),
+    stations: List.filled_by(stations.size, i => Model(Fields { ..stations[i], station: i + 1 })),
+    books: List.filled(stations.size, Books()),
     roster: roster.parse(radio.roster_text()) catch _ { panic("the roster is valid") },
     update: updates.of(firmware) else panic("the update is valid"),
     other_update: updates.of(patch) else panic("the update is valid"),
-  }
-}
-
-// One station that's about to send its first report, and an update of `size` bytes.
-fn Site.with_one(station: Fields, size: Int) -> Site {
-  Site {
-    ..Site([]),
-    stations: [Model { now: Fields { ..station, sequence: 0 } }],
-    books: [Books()],
-    update: updates.of(List.filled_by(size, i => u8(i % 251))) else panic("the update is valid"),
   }
 }
 
@@ -350,7 +351,7 @@ fn Site.undergo(edit self, event: Event) {
       sent = copy @stations[index].sent.last_items(age + 1).first() else return
       _ = @deliver(sent)
     }
-    :hardware_changes(index, hardware) => @stations[index].become(hardware)
+    :hardware_changes(index, hardware) => @stations[index].become(hardware.station())
     :board_swapped(index) => {
       @stations[index].replace_board()
       @change_key(index)
@@ -376,7 +377,7 @@ test "whatever the winter brings, the reserve is kept, the update arrives and th
   hardware: [Hardware; station_count],
   events: List<Event>,
 ) {
-  var site = Site(hardware)
+  var site = Site(hardware.map(it => it.station()))
   for event in events { site.undergo(event) }
   site.finish()
 }
@@ -385,7 +386,7 @@ test "whenever a station gets a new key or board, it finishes and each row adds 
   hardware: Hardware,
   spells: List<(Turn, Few, Bool)>,
 ) {
-  var site = Site([hardware])
+  var site = Site([hardware.station()])
   for (turn, repeats, board_stays) in spells {
     site.stations[0].sleep(hour, turn.sunlight)
     site.undergo(:spell(0, turn, repeats))
@@ -406,11 +407,11 @@ test "whenever saves fail or are undone, and however costs then change, each one
   hardware: Hardware,
   turns: List<(Mishap, Sunlight, Hardware?)>,
 ) {
-  var site = Site([hardware])
+  var site = Site([hardware.station()])
   for (mishap, sunlight, becomes) in turns {
     site.stations[0].sleep(hour, sunlight)
     site.play(0, Turn { trouble: mishap.trouble, sunlight })
-    if becomes is some(colder) { site.stations[0].become(colder) }
+    if becomes is some(colder) { site.stations[0].become(colder.station()) }
   }
 
   site.finish()
@@ -423,12 +424,12 @@ test "gaps never leave a station stuck, whatever is lost and however its costs c
   hardware: Hardware,
   turns: List<Patchy>,
 ) {
-  var site = Site([Hardware { ..hardware, sends_maps: true }])
+  var site = Site([Fields { ..hardware.station(), map: 0 }])
   for turn in turns {
     site.stations[0].sleep(turn.lost % hour, turn.sunlight)
     site.play(0, Turn { trouble: :blocks_lost(turn.lost), sunlight: turn.sunlight })
     if turn.becomes is some(colder) {
-      site.stations[0].become(Hardware { ..colder, sends_maps: true })
+      site.stations[0].become(Fields { ..colder.station(), map: 0 })
     }
 
     if turn.is_plan_lost { site.play(0, Turn { ..fair_weather, trouble: :plan_lost }) }
@@ -438,24 +439,30 @@ test "gaps never leave a station stuck, whatever is lost and however its costs c
 }
 
 test "a station that dies partway through any burst of over a few blocks still finishes" {
-  hardware = Hardware {
-    block: 9,
-    save: 5000,
-    save_per_block: 2,
-    report: 5,
-    buffer: 255,
-    storage: 60_000,
-  }
+  station = Fields {
+    block_cost: 10,
+    save_cost: 5000,
+    save_block_cost: 2,
+    report_cost: 5,
+    buffer: 256,
+  }.with_empty_store(60_000)
 
-  var site = Site([hardware])
+  var site = Site([station])
   trouble = Trouble.dies_after(u8(each(1..6)))
   for _ in 0..300 { site.play(0, Turn { trouble, sunlight: 255 }) }
   expect site.has_finished(0)
 }
 
 test "a report that's only sent because the last plan was lost isn't counted" {
-  var site =
-    Site([Hardware { block: 0, save: 0, save_per_block: 0, report: 1, buffer: 40, storage: 99 }])
+  var site = Site([
+    Fields {
+      block_cost: 1,
+      save_cost: 0,
+      save_block_cost: 0,
+      report_cost: 1,
+      buffer: 41,
+    }.with_empty_store(99),
+  ])
   while site.stations[0].permanent.size < 41 { site.play(0, Turn { trouble: :calm, sunlight: 2 }) }
   site.play(0, Turn { trouble: :plan_lost, sunlight: 2 })
   site.finish()
@@ -464,17 +471,24 @@ test "a report that's only sent because the last plan was lost isn't counted" {
 }
 
 test "a station finishes even if the cold makes the blocks that it holds too dear to save" {
-  mild = Hardware { block: 0, save: 0, save_per_block: 0, report: 0, buffer: 255, storage: 99 }
+  mild = Fields {
+    block_cost: 1,
+    save_cost: 0,
+    save_block_cost: 0,
+    report_cost: 0,
+    buffer: 256,
+  }.with_empty_store(99)
+
   var site = Site([mild])
   while site.stations[0].working.is_empty() { site.play(0, fair_weather) }
-  site.undergo(:hardware_changes(0, Hardware { ..mild, save_per_block: 10 }))
+  site.stations[0].become(Fields { ..mild, save_block_cost: 10 }.with_empty_store(99))
   site.play(0, Turn { trouble: each(Trouble.calm, :plan_lost), sunlight: 255 })
   site.finish()
 }
 
 // The station gets the short update, and this much sun day and night.
-fn finishes_in_steady_sun(hardware: Hardware, sunlight: u8) -> Bool {
-  var site = Site([hardware])
+fn finishes_in_steady_sun(station: Fields, sunlight: u8) -> Bool {
+  var site = Site([station])
   site.undergo(:update_replaced)
   while not site.has_finished(0) and site.stations[0].meter.reports < 200 {
     site.play(0, Turn { trouble: :calm, sunlight })
@@ -484,14 +498,13 @@ fn finishes_in_steady_sun(hardware: Hardware, sunlight: u8) -> Bool {
 }
 
 test "a station finishes even if an hour's sun doesn't pay for a report" {
-  dear_reports = Hardware {
-    block: 99,
-    save: 500,
-    save_per_block: 5,
-    report: 5000,
-    buffer: 8,
-    storage: 9000,
-  }
+  dear_reports = Fields {
+    block_cost: 100,
+    save_cost: 500,
+    save_block_cost: 5,
+    report_cost: 5000,
+    buffer: 9,
+  }.with_empty_store(9000)
 
   expect finishes_in_steady_sun(dear_reports, 1)
 }
@@ -500,7 +513,7 @@ test "a station finishes even if an hour's sun doesn't pay for a report" {
 type WeakSun = u8 where 1 <= it <= 37
 
 test "any station finishes in weak but steady sun" (hardware: Hardware, sunlight: WeakSun) {
-  expect finishes_in_steady_sun(hardware, sunlight)
+  expect finishes_in_steady_sun(hardware.station(), sunlight)
 }
 
 // Whether the first station has the update within this many days.
@@ -518,7 +531,7 @@ fn Site.finishes_under(edit self, sky: Sky, sunlight: Sunlight, days: Int) -> Bo
 test "with six hours of weak sun a day, reports in the dark don't eat what a station gathers" {
   (report_cost, size, days, most) =
     each((50_000, 30_000, 20, 2_500_000), (3000, 256 << 10, 65, 7_000_000))
-  var site = Site.with_one(Fields { ..snow_station, report_cost, charge: 450_000 }, size)
+  var site = Site([Fields { ..snow_station, report_cost, charge: 450_000 }], size)
   expect site.finishes_under(Sky { daylight: 6 * hour, time: each(0, 3, 6, 18) * hour }, 5, days)
   expect site.stations[0].spent() < most
 }
@@ -533,12 +546,12 @@ test "any station finishes if each day's even sun pays for two reports, however 
   spare_daylight: u16,
   time: TimeOfDay,
 ) {
-  var site = Site([hardware])
+  var site = Site([hardware.station()])
   site.undergo(:update_replaced)
 
   // If reports are nearly free, it gets more than that, or it could take years to fill its store.
   // Keeping half of each day's sun then fills it in 40 days, and the update has three blocks.
-  daily = max(2 * Int(hardware.report), site.stations[0].now.capacity.ceil_div(20))
+  daily = max(2 * Int(hardware.report_cost), site.stations[0].now.capacity.ceil_div(20))
   daylight = min(daily.ceil_div(sunlight) + spare_daylight, day)
   expect site.finishes_under(Sky { daylight, time }, sunlight, 150)
 }
@@ -546,7 +559,7 @@ test "any station finishes if each day's even sun pays for two reports, however 
 // One station that begins with its reserve and one report's worth.
 fn Site.measuring(station: Fields, interval: Int, cost: Int) -> Site {
   charge = station.reserve + station.report_cost
-  var site = Site.with_one(Fields { ..station, charge, map: 0 }, 30_000)
+  var site = Site([Fields { ..station, charge, map: 0 }], 30_000)
   site.stations[0].measurement = Measurement { interval, cost }
   site
 }
@@ -576,22 +589,20 @@ type Hours = Int where 1 <= it <= 12
 
 test "in strong sun, any station that takes measurements finishes, whenever its dark spell began" (
   report_cost: u16,
-  storage: u16,
+  spare_room: u16,
   hours_apart: Hours,
   measurement_cost: u16,
   dull_days: Few,
   time: TimeOfDay,
 ) {
-  // Its store pays for the reserve, a report, a block and its save, and `storage` more.
-  capacity = 424_500 + Int(report_cost) + storage
-  station = Fields { ..snow_station, report_cost, capacity }
+  station = Fields { ..snow_station, report_cost }.with_empty_store(spare_room)
   var site = Site.measuring(station, hours_apart * hour, measurement_cost)
   expect site.finishes_under(Sky { daylight: 12 * hour, time, dull_days }, 400, 60)
 }
 
 // All that a download takes in fair weather, by the station's own meter.
-fn energy_to_finish(hardware: Hardware, after_a_failure: Bool) -> Int {
-  var site = Site([hardware])
+fn energy_to_finish(station: Fields, after_a_failure: Bool) -> Int {
+  var site = Site([station])
 
   // It hears no plan for its first report, so the failure itself loses no blocks.
   while site.stations[0].meter.reports == 0 {
@@ -604,36 +615,34 @@ fn energy_to_finish(hardware: Hardware, after_a_failure: Bool) -> Int {
 }
 
 test "one failure doesn't cost a station with cheap saves a report for every block" {
-  cheap_saves = Hardware {
-    block: 39,
-    save: 0,
-    save_per_block: 5,
-    report: 500,
-    buffer: 63,
-    storage: 9000,
-  }
+  cheap_saves = Fields {
+    block_cost: 40,
+    save_cost: 0,
+    save_block_cost: 5,
+    report_cost: 500,
+    buffer: 64,
+  }.with_empty_store(9000)
 
   expect energy_to_finish(cheap_saves, true) <= 2 * energy_to_finish(cheap_saves, false)
 }
 
 // At worst it gets 8, 16 and 17 blocks, with three saves where one would have done.
 test "whichever cost is the dear one, a failure's shorter bursts don't triple a download's" {
-  hardware = Hardware {
-    block: each(0, 39, 255),
-    save: each(0, 30, 500, 60_000),
-    save_per_block: 5,
-    report: each(0, 30, 500, 20_000),
-    buffer: each(7, 63),
-    storage: each(0, 3000, 60_000),
-  }
+  station = Fields {
+    block_cost: each(1, 40, 256),
+    save_cost: each(0, 30, 500, 60_000),
+    save_block_cost: 5,
+    report_cost: each(0, 30, 500, 20_000),
+    buffer: each(8, 64),
+  }.with_empty_store(each(0, 3000, 60_000))
 
-  expect energy_to_finish(hardware, true) <= 3 * energy_to_finish(hardware, false)
+  expect energy_to_finish(station, true) <= 3 * energy_to_finish(station, false)
 }
 
 test "a store that's just big enough for a spare report costs no more than a smaller one" {
   capacity = each(524_499, 524_500)
   station = Fields { ..snow_station, report_cost: 50_000, capacity, charge: capacity }
-  var site = Site.with_one(station, 30_000)
+  var site = Site([station], 30_000)
   site.finish()
 
   // That's 118 blocks, in ten bursts with a report and a save each, and then the last report.
@@ -657,7 +666,7 @@ fn lossy_turn(edit rng: random.Rng, loss: Int) -> Trouble {
 test "a lossy radio only costs a station the blocks that it lost, and its row matches its meter" {
   (loss, most) = each((10, 6_200_000), (20, 7_000_000))
   var rng = random.new(u64(each(0..25)))
-  var site = Site.with_one(Fields { ..snow_station, charge: 600_000, map: 0 }, 256 << 10)
+  var site = Site([Fields { ..snow_station, charge: 600_000, map: 0 }], 256 << 10)
   site.stations[0].sleep(0, 400)
 
   // The server can't count reports from before the first that it hears.
