@@ -3,90 +3,74 @@ import codec
 import tasks
 import server/scenarios { checkpoint, kill, move_clock, power_loss, set_disk_fault, start, wait }
 import ../main {
-  firmware, is_answered, long_firmware, plan_for, relist, second_key, with_old_data, with_server,
+  firmware, is_answered, long_firmware, relist, second_key, with_old_data, with_server,
 }
-import ../radio { Fields, Heard, HeardPlan, full_station, id_of, send, served_update }
+import ../model { Model, Turn }
+import ../radio { Fields, Heard, full_station, id_of, send, served_update }
+import ../sky { Sky, day, hour }
 
 with scenarios
 
 const stall_line = "station 6 has saved nothing for 7 days"
-const day_in_seconds = 24 * 3600
-const week_in_seconds = 7 * day_in_seconds
+const week = 7 * day
 
 // Sets the server's clock to this many seconds after `origin`, and has station 6 report. Returns
-// its plan, and whether it was logged as stalled.
-fn report_at(origin: scenarios.Checkpoint, seconds: Int, report: Fields) -> (HeardPlan, Bool) {
+// what it heard, and whether it was logged as stalled.
+fn report_at(origin: scenarios.Checkpoint, seconds: Int, report: Fields) -> (Heard, Bool) {
   move_clock(1s * seconds - Duration.from_ms(checkpoint().at - origin.at))
   since = checkpoint()
-  plan = plan_for(Fields { ..report, station: 6 })
+  heard = send(Fields { ..report, station: 6 })
+  expect heard.plan is not none
   lines = since.log_lines().filter(it => it.contains("saved nothing"))
   expect lines.is_empty() or lines == [stall_line]
-  (plan, not lines.is_empty())
+  (heard, not lines.is_empty())
 }
 
-// Six hours a day, which fall evenly from 18.5 µW to 0, or else are 9.25 µW throughout.
-type Sun = fading | even
+// Six hours a day of 9.25 µW on average. It's four hours after sunrise.
+const weak_sun = Sky { daylight: 6 * hour, time: 4 * hour, haze: 4 }
+const weak_sunlight = 37
 
-const daylight = 6 * 3600
-
-fn Sun.harvest(self, time: Int) -> Int {
-  left = daylight - time % day_in_seconds
-  if left <= 0 { 0 } else if self is :even { 9 } else { 37 * left / (2 * daylight) }
-}
-
-fn Sun.energy_so_far(self, time: Int) -> Int {
-  light = min(time % day_in_seconds, daylight)
-  today = if self is :even { light } else { 2 * light - light * light / daylight }
-  37 * (time / day_in_seconds * daylight + today) / 4
-}
-
-// A small store with dear reports begins with its reserve, four hours after sunrise, and the server
-// restarts on days 4 and 10. Returns how many blocks it saves, and for each of its reports, the
-// seconds since its first and whether it was logged.
-fn download_in(sun: Sun, days: Int) -> (Int, List<(Int, Bool)>) {
-  var station = Fields { ..full_station, report_cost: 50_000, capacity: 474_500, charge: 400_000 }
-  var time = 4 * 3600, restarts: List<Int> = [4, 10], reports = List<(Int, Bool)>()
+// A small store with dear reports begins with its reserve, and the server restarts on days 4 and
+// 10. Returns how many blocks it saves, and for each of its reports, the seconds since its first
+// and whether it was logged.
+fn download_under(sky: Sky, days: Int) -> (Int, List<(Int, Bool)>) {
+  small = Fields { ..full_station, report_cost: 50_000, capacity: 474_500, charge: 400_000 }
+  var station = Model { ..Model(small), sky }
+  var restarts: List<Int> = [4, 10], reports = List<(Int, Bool)>()
   origin = checkpoint()
-  while time < days * day_in_seconds {
-    if restarts.first() is some(number) and time >= number * day_in_seconds {
+  while station.sky.time < days * day and not station.is_done {
+    time = station.sky.time
+    if restarts.first() is some(number) and time >= number * day {
       _ = restarts.remove(0)
       kill()
       start([])
     }
 
-    var sleep = 600
-    if station.charge >= station.reserve + station.report_cost {
-      station.charge -= station.report_cost
-      station.harvest = sun.harvest(time)
-      (plan, is_logged) = report_at(origin, time, station)
+    if station.report() is some(sent) {
+      (heard, is_logged) = report_at(origin, time, sent.report)
       reports.push((time, is_logged))
-      if plan.ending == "done" { break }
 
-      // Its store is so small that each burst is saved at once.
-      if plan.count > 0 { station.charge -= 20_000 + 4500 * plan.count }
-      station = station.later(station.sequence + 1, station.saved + plan.count)
-      sleep = plan.sleep
+      // Its store is so small that each burst is saved at once, and no plan keeps any blocks.
+      station.follow(heard, Turn { trouble: :calm, sunlight: weak_sunlight }, for_kept: 0)
+    } else {
+      station.sleep(600, weak_sunlight)
     }
-
-    gathered = sun.energy_so_far(time + sleep) - sun.energy_so_far(time)
-    station.charge = min(station.charge + gathered, station.capacity)
-    time += sleep
   }
 
-  (station.saved, reports.map(it => (it.0 - reports[0].0, it.1)))
+  (station.permanent.size, reports.map(it => (it.0 - reports[0].0, it.1)))
 }
 
 test "a download that stalls in fading sun is logged after a week, once, despite restarts" {
   with_server(long_firmware, () => {
-    (saved, reports) = download_in(:fading, 30)
-    due = reports.first_where(it => it.0 >= week_in_seconds) else panic("it goes on reporting")
+    (saved, reports) = download_under(Sky { ..weak_sun, is_fading: true }, 30)
+    due = reports.first_where(it => it.0 >= week) else panic("it goes on reporting")
     expect saved == 0 and reports.filter(it => it.1) == [(due.0, true)]
   })
 }
 
 test "with the same energy in even sun, that station finishes and is never logged" {
   with_server(long_firmware, () => {
-    (saved, reports) = download_in(:even, 100)
+    (saved, reports) = download_under(weak_sun, 100)
     expect saved == 118 and not reports.any(it => it.1)
   })
 }
@@ -99,11 +83,11 @@ test "a stall is logged at seven days to the second, and again seven days after 
     origin = checkpoint()
     for i, (seconds, saved, is_logged) in [
       (0, 0, false),
-      (week_in_seconds - 1, 0, false),
-      (week_in_seconds, 0, true),
-      (week_in_seconds + 60, 32, false),
-      (2 * week_in_seconds + 59, 32, false),
-      (2 * week_in_seconds + 60, 32, true),
+      (week - 1, 0, false),
+      (week, 0, true),
+      (week + 60, 32, false),
+      (2 * week + 59, 32, false),
+      (2 * week + 60, 32, true),
     ] {
       expect report_at(origin, seconds, stuck_station.later(i + 1, saved)).1 == is_logged
     }
@@ -114,11 +98,7 @@ test "a station that's done is never logged as stalled" {
   with_server(long_firmware, () => {
     origin = checkpoint()
     for days in 0..=10 {
-      expect not report_at(
-        origin,
-        days * day_in_seconds,
-        stuck_station.later(days + 1, saved: 118),
-      ).1
+      expect not report_at(origin, days * day, stuck_station.later(days + 1, saved: 118)).1
     }
   })
 }
@@ -206,7 +186,7 @@ test "whatever the cause, each week-long stall is logged at its first report, an
 
       // Each is a minute later in its day than the last. A restart takes time, and the store's
       // clock stands still if it's only set back a little.
-      is_logged = report_at(origin, today * day_in_seconds + 60 * (i + 1), report).1
+      is_logged = report_at(origin, today * day + 60 * (i + 1), report).1
       expect is_logged == (first_overdue == since_rise.size - 1)
     }
   })
