@@ -1,8 +1,5 @@
 import ./block_maps { BlockMap }
-
-const costs = Costs { block: 10, save: 50, save_per_block: 2, report: 5 }
-
-fn at(saved: Int, received: Int) -> Progress { Progress { saved, received, total: 100 } }
+import ./samples { at, costs }
 
 // Settles a plan, and returns the energy that's then useful, wasted and unsaved.
 fn Download.after(

@@ -1,6 +1,8 @@
+import ./samples
+
 const start = Moment.epoch()
-const costs = Costs { block: 10, save: 10, save_per_block: 2, report: 5 }
-const dear_saves = Costs { ..costs, save: 1_000_000 }
+const cheap_saves = Costs { ..samples.costs, save: 10 }
+const dear_saves = Costs { ..samples.costs, save: 1_000_000 }
 
 fn after_failures(count: Int) -> History {
   var history = History()
@@ -8,7 +10,7 @@ fn after_failures(count: Int) -> History {
   history
 }
 
-expect History().window(costs, 500) == 500
+expect History().window(cheap_saves, 500) == 500
 
 test "failures with no progress bring the window down to one block" {
   windows = List.filled_by(10, i => after_failures(i + 1).window(dear_saves, 500))
@@ -19,7 +21,7 @@ test "the window grows with each save, and is back to the whole buffer after 1,0
   var history = after_failures(1)
   for (blocks, window) in [(0, 4), (42, 12), (150, 24), (831, 55), (1, 500)] {
     history.advance(blocks, start)
-    expect history.window(costs, 500) == window
+    expect history.window(cheap_saves, 500) == window
   }
 }
 
@@ -37,9 +39,9 @@ test "an old failure doesn't hide a bad spell, so forgetting it doesn't narrow t
 test "a failure is forgotten after three days" {
   var history = after_failures(1)
   history.advance(0, start + 72h - 1s)
-  expect history.window(costs, 500) == 4
+  expect history.window(cheap_saves, 500) == 4
   history.advance(0, start + 72h)
-  expect history.window(costs, 500) == 500
+  expect history.window(cheap_saves, 500) == 500
 }
 
 test "a failure never widens the window, and a save never narrows it" (

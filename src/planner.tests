@@ -1,15 +1,12 @@
 import ./energy { Costs }
+import ./samples { at, costs }
 
-// A block costs 12 in all, and a burst also needs 1,000 + 50 + 5 for the reserve, save and report.
-const costs = Costs { block: 10, save: 50, save_per_block: 2, report: 5 }
-
+// With its reserve, a save and a report, a burst needs 1,055, and 12 more for each block.
 fn in_sun(charge: Int) -> Power {
   Power { charge, reserve: 1000, capacity: 9000, harvest: 2, costs }
 }
 
 fn in_dark(charge: Int) -> Power { Power { ..in_sun(charge), harvest: 0 } }
-
-fn at(saved: Int, received: Int) -> Progress { Progress { saved, received, total: 100 } }
 
 test "with charge to spare, a station fills its window, saves and carries on" {
   expect plan(in_sun(9000), at(20, 20), 8) == Plan { first: 20, count: 8, ending: :save, sleep: 0 }

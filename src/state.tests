@@ -1,6 +1,7 @@
 import ./block_maps { BlockMap }
 import ./energy { Costs, Power }
 import ./reports { Stamp }
+import ./samples
 
 const first_update = Manifest { id: 1, blocks: 16 }
 const second_update = Manifest { id: 2, blocks: 16 }
@@ -11,7 +12,7 @@ const power = Power {
   reserve: 1000,
   capacity: 9500,
   harvest: 3,
-  costs: Costs { block: 10, save: 50, save_per_block: 2, report: 5 },
+  costs: samples.costs,
 }
 
 fn report(sequence: u32, update: UpdateId, saved: Int, boot: u32 = 1) -> Report {

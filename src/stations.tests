@@ -1,7 +1,6 @@
 import ./block_maps { BlockMap }
 import ./energy { Power }
-
-const costs = Costs { block: 10, save: 50, save_per_block: 2, report: 5 }
+import ./samples { costs }
 
 type Few = Int where 0 <= it <= 12
 
