@@ -2,156 +2,178 @@ import ./block_maps { BlockMap }
 import ./energy { Power }
 import ./samples { costs }
 
+// ## Which blocks count
+
 type Few = Int where 0 <= it <= 12
 
-// A report by a station that may be confused about what it has. It can afford `affords` blocks.
-data Claimed {
-  restarts: Bool,
-  has_followed: Bool,
-  is_of_other_update: Bool,
-  saved: Few,
-  unsaved: Few,
-  affords: Few,
-}
-
-// Hears the reports in order, and returns where each plan begins. It keeps its own list of the
-// blocks that were sent, to check the station's record against.
-fn first_blocks(claims: [Claimed]) -> List<Int> {
-  update = Manifest { id: 1, blocks: 12 }
-  var station = Station(), boot: u32 = 1, sent = Set<Int>(), firsts = List<Int>()
-  for i, claimed in claims {
-    if claimed.restarts {
-      boot += 1
-      sent = Set()
-    }
-
-    charge = 1055 + 12 * claimed.affords
-    report = Report {
-      stamp: Stamp { station: 7, boot, sequence: u32(i + 1) },
-      key: 1,
-      followed: if claimed.has_followed { u32(i) } else { 0 },
-      update: if claimed.is_of_other_update { 2 } else { 1 },
-      saved: claimed.saved,
-      unsaved: u16(claimed.unsaved),
-      buffer: 8,
-      power: Power { charge, reserve: 1000, capacity: 9000, harvest: 3, costs },
-    }
-
-    plan = station.answer(report, update, Moment.epoch()) catch _ { panic("the report is valid") }
-    (saved, unsaved) = if claimed.is_of_other_update {
-      (0, 0)
-    } else {
-      (claimed.saved, claimed.unsaved)
-    }
-
-    expect saved <= plan.first <= saved + unsaved
-    for block in saved..plan.first { expect sent.has(block) }
-    for block in plan.first..plan.first + plan.count { sent.add(block) }
-    firsts.push(plan.first)
-  }
-
-  firsts
-}
-
-test "a plan only builds on blocks that the station holds, and that were sent in this boot" (
-  claims: List<Claimed>,
-) {
-  expect first_blocks(claims).size == claims.size
-}
-
-fn holding(saved: Few, unsaved: Few) -> Claimed {
-  Claimed {
-    restarts: false,
-    has_followed: true,
-    is_of_other_update: false,
-    saved,
-    unsaved,
-    affords: 3,
-  }
-}
-
-test "if the saved position goes back, working memory can't make up for it" {
-  expect first_blocks([holding(8, 0), holding(8, 3)]) == [8, 11]
-  expect first_blocks([holding(8, 0), holding(7, 4)]) == [8, 7]
-}
-
-// ## Gaps
-
-// What a station does before its next report. The masks have a bit for each block of the update.
+// What a station does before its next report.
 data Step {
   hears_plan: Bool = true,
-  loses: u16 = 0,
+  loses: u16 = 0,        // has a bit for each block of the update
   invents: Few? = none,  // a block that it names whether or not it has it
   saved_moves_to: Few? = none,
   restarts: Bool = false,
-  affords: Few = 12,
+  affords: Few = 12,  // blocks, on top of a save of those that it has
 }
 
-// Returns each plan's burst. It keeps its own list of the blocks that count, and expects each plan
-// to keep all that the report names if they're on it, and otherwise none.
-fn bursts(steps: [Step]) -> List<List<Int>> {
-  update = Manifest { id: 1, blocks: 16 }
-  all_blocks = List.filled_by(16, i => i)
-  var station = Station(), boot: u32 = 1, followed: u32 = 0, saved = 0
-  var held = List<Int>(), counting = List<Int>(), sent = List<List<Int>>()
-  for i, step in steps {
-    if step.restarts {
-      boot += 1
-      followed = 0
-      counting = []
-    }
+// What a confused station says in that report, whatever it did and holds. It has no charge set
+// aside for saving the blocks that it names.
+data Mixup { has_followed: Bool = true, is_of_other_update: Bool = false, unsaved: Few }
 
-    saved = step.saved_moves_to else saved
-    named = all_blocks.filter(it => it >= saved and (held.has(it) or step.invents == it))
-    gap = all_blocks.first_where(it => it >= saved and not named.has(it)) else 16
-    bits = u64(named.filter(it => it > gap).sum(it => 1 << (it - gap)))
-    charge = 1055 + 12 * step.affords + 2 * named.size
-    report = Report {
-      stamp: Stamp { station: 7, boot, sequence: u32(i + 1) },
-      key: 1,
-      followed,
-      update: 1,
-      saved,
-      unsaved: u16(gap - saved),
-      buffer: 16,
-      power: Power { charge, reserve: 1000, capacity: 9000, harvest: 3, costs },
-      past_gap: BlockMap { bits },
-    }
+// A report and its plan, as lists of the update's blocks.
+data Round {
+  saved: Int,
+  named: List<Int>,     // those that the report says are in working memory
+  counting: List<Int>,  // those that it has a right to name
+  sent: List<Int>,      // all that earlier plans sent in this boot
+  first: Int,           // where the plan begins
+  kept: List<Int>,      // the unsaved ones that the plan doesn't send again
+  burst: List<Int>,
+}
 
-    plan = station.answer(report, update, Moment.epoch()) catch _ { panic("the report is valid") }
-    kept = all_blocks.filter(it => saved <= it < plan.first or plan.kept.has(it - plan.first))
-    expect kept == if named.all(it => counting.has(it)) { named } else { [] }
-    burst = copy all_blocks.filter(it => it >= saved and not kept.has(it))[..plan.count]
-    sent.push(burst)
-    counting = copy kept
-    if step.hears_plan {
-      followed = u32(i + 1)
-      counting += burst
-      held = kept + burst.filter(it => ((step.loses >> it) & 1) == 0)
-    }
+fn Round.skips_only_what_is_held_and_was_sent(self) -> Bool {
+  @first >= @saved and @kept.all(it => @named.has(it) and @sent.has(it))
+}
+
+fn Round.keeps_all_if_all_count_or_else_none(self) -> Bool {
+  @kept == if @named.all(it => @counting.has(it)) { @named } else { [] }
+}
+
+// A station and the server's record of it. It keeps its own lists of blocks, to check the record
+// against.
+type Trial {
+  blocks: Int = 16,
+  buffer: Int = 16,
+  record: Station = Station(),
+  boot: u32 = 1,
+  sequence: u32 = 0,
+  followed: u32 = 0,
+  saved: Int = 0,
+  held: List<Int> = [],
+  sent: List<Int> = [],
+  last: Round? = none,  // in this boot
+}
+
+// A confused station may name blocks past the update's end.
+const positions = List.filled_by(32, i => i)
+
+// The blocks that count, if the next report says that it followed this plan.
+fn Trial.counting(self, followed: u32) -> List<Int> {
+  last = @last else return []
+  if followed == 0 { return [] }
+  if followed == @sequence { last.kept + last.burst } else { last.kept }
+}
+
+fn Trial.play(edit self, step: Step, mixup: Mixup? = none) -> Round {
+  if step.restarts {
+    @boot += 1
+    @followed = 0
+    @sent = []
+    @last = none
   }
 
-  sent
+  @saved = step.saved_moves_to else @saved
+  var named = positions.filter(it => it >= @saved and (@held.has(it) or step.invents == it))
+  var followed = @followed, charge = 1055 + 12 * step.affords
+  if mixup is some(Mixup { has_followed, unsaved, .. }) {
+    named = List.filled_by(unsaved, i => @saved + i)
+    followed = if has_followed { @sequence } else { 0 }
+  } else {
+    charge += 2 * named.size
+  }
+
+  is_of_other_update = mixup?.is_of_other_update else false
+  gap = positions.first_where(it => it >= @saved and not named.has(it)) else panic("there's room")
+  report = Report {
+    stamp: Stamp { station: 7, boot: @boot, sequence: @sequence + 1 },
+    key: 1,
+    followed,
+    update: if is_of_other_update { 2 } else { 1 },
+    saved: @saved,
+    unsaved: u16(gap - @saved),
+    buffer: @buffer,
+    power: Power { charge, reserve: 1000, capacity: 9000, harvest: 3, costs },
+    past_gap: BlockMap { bits: u64(named.filter(it => it > gap).sum(it => 1 << (it - gap))) },
+  }
+
+  update = Manifest { id: 1, blocks: @blocks }
+  plan = @record.answer(report, update, Moment.epoch()) catch _ { panic("the report is valid") }
+  saved = if is_of_other_update { 0 } else { @saved }
+  kept = positions.filter(it => saved <= it < plan.first or plan.kept.has(it - plan.first))
+  round = Round {
+    saved,
+    named: if is_of_other_update { [] } else { named },
+    counting: @counting(followed),
+    sent: @sent,
+    first: plan.first,
+    kept,
+    burst: copy positions.filter(it => it >= saved and not kept.has(it))[..plan.count],
+  }
+
+  @sequence += 1
+  @sent += round.burst
+  @last = round
+  if step.hears_plan {
+    @followed = @sequence
+    @held = kept + round.burst.filter(it => ((step.loses >> it) & 1) == 0)
+  }
+
+  round
+}
+
+test "a plan only builds on blocks that the station holds, and that were sent in this boot" (
+  steps: List<(Step, Few, Mixup)>,
+) {
+  var trial = Trial { blocks: 12, buffer: 8 }
+  for (step, saved, mixup) in steps {
+    round = trial.play(Step { ..step, saved_moves_to: saved }, mixup)
+    expect round.skips_only_what_is_held_and_was_sent()
+    expect round.keeps_all_if_all_count_or_else_none()
+  }
 }
 
 test "a station keeps all the blocks that it names if each of them counts, and otherwise none" (
   steps: List<Step>,
 ) {
-  expect bursts(steps).size == steps.size
-}
-
-test "blocks past a gap outlast a lost plan, but that plan's own don't count" {
-  first = Step { affords: 5, loses: 0b1010 }
-  unheard = Step { affords: 3, hears_plan: false }
-  expect bursts([first, unheard, Step { affords: 3 }]) == [[0, 1, 2, 3, 4], [1, 3, 5], [1, 3, 5]]
-  for invents in [1, 3, 5] {
-    expect bursts([first, unheard, Step { affords: 3, invents }])[2][..3] == [0, 1, 2]
+  var trial = Trial {}
+  for step in steps {
+    round = trial.play(step)
+    expect round.keeps_all_if_all_count_or_else_none()
+    expect round.skips_only_what_is_held_and_was_sent()
   }
 }
 
+// Plays a step, and returns its burst after checking both of the rules above.
+fn Trial.burst_after(edit self, step: Step, mixup: Mixup? = none) -> List<Int> {
+  round = @play(step, mixup)
+  expect round.skips_only_what_is_held_and_was_sent()
+  expect round.keeps_all_if_all_count_or_else_none()
+  round.burst
+}
+
+test "if the saved position goes back, working memory can't make up for it" {
+  (saved, unsaved, first) = each((8, 3, 11), (7, 4, 7))
+  var trial = Trial { blocks: 12, buffer: 8 }
+  expect trial.burst_after(Step { saved_moves_to: 8, affords: 3 }) == [8, 9, 10]
+  expect trial.burst_after(Step { saved_moves_to: saved, affords: 3 }, Mixup { unsaved })[0]
+    == first
+}
+
 test "if the saved position goes back, the blocks in working memory are past a gap" {
-  steps = [Step { saved_moves_to: 8, affords: 2 }, Step { saved_moves_to: 7, affords: 2 }]
-  expect bursts(steps) == [[8, 9], [7, 10]]
+  var trial = Trial {}
+  expect trial.burst_after(Step { saved_moves_to: 8, affords: 2 }) == [8, 9]
+  expect trial.burst_after(Step { saved_moves_to: 7, affords: 2 }) == [7, 10]
+}
+
+test "blocks past a gap outlast a lost plan, but that plan's own don't count" {
+  var trial = Trial {}
+  expect trial.burst_after(Step { affords: 5, loses: 0b1010 }) == [0, 1, 2, 3, 4]
+  expect trial.burst_after(Step { affords: 3, hears_plan: false }) == [1, 3, 5]
+  if each(true, false) {
+    expect trial.burst_after(Step { affords: 3 }) == [1, 3, 5]
+  } else {
+    expect trial.burst_after(Step { affords: 3, invents: each(1, 3, 5) })[..3] == [0, 1, 2]
+  }
 }
 
 // ## Keys
