@@ -11,12 +11,16 @@ pub const max_burst = 32
 // These are in seconds.
 const hour = 3600
 const day = 24 * hour
-const sleep_when_done = 24 * 3600
 
 // No report says when the sun comes, so a station in a dark spell tries an hour later each day.
-const longest_dark_rest = 25 * hour
+const longest_sleep = 25 * hour
 
-pub type Seconds = Int where 0 <= it <= longest_dark_rest
+// One sleep, in seconds.
+pub type Sleep = Int where 0 <= it <= longest_sleep
+
+// A download's sleeps from its last full burst on, in seconds. The count stops at a day, but the
+// bound is part of the saved data's type, which can't be narrowed.
+pub type SumOfSleeps = Int where 0 <= it <= longest_sleep
 
 // The most blocks that a station should hold in working memory before it saves them.
 pub type Window = Int where 1 <= it <= 0xffff
@@ -66,7 +70,7 @@ pub data Plan {
   first: Blocks,
   count: Blocks,
   ending: Ending,
-  sleep: Seconds,
+  sleep: Sleep,
   kept: BlockMap = BlockMap {},
 }
 
@@ -215,7 +219,7 @@ pub spec fn wakes_in_time(
   power: Power,
   progress: Progress,
   window: Window,
-  slept: Seconds,
+  slept: SumOfSleeps,
 ) -> Bool {
   gathered = power.harvest * (plan.sleep - 1)
   charge = charge_left(plan, power, progress.saved, plan.ending is :save) + gathered
@@ -230,7 +234,7 @@ pub spec fn wakes_in_time(
 
 // In a dark spell, reports don't eat the day's sun. A station with nothing to do only reports again
 // within 25 hours if the sun that it reported will let it go on by then, or has filled its store.
-pub spec fn waits_out_the_dark(plan: Plan, power: Power, saved: Int, slept: Seconds) -> Bool {
+pub spec fn waits_out_the_dark(plan: Plan, power: Power, saved: Int, slept: SumOfSleeps) -> Bool {
   on_waking = power.charge + power.harvest * plan.sleep
   slept < day
     or has_work(plan, saved)
@@ -252,7 +256,7 @@ pub spec fn sum_of_sleeps(
   power: Power,
   progress: Progress,
   window: Window,
-  slept: Seconds,
+  slept: SumOfSleeps,
 ) -> Int {
   earlier = if has_full_burst(plan, power, progress, window) { 0 } else { slept }
   min(earlier + plan.sleep, day)
@@ -323,14 +327,19 @@ fn spares_a_report(power: Power, progress: Progress) -> Bool {
   power.capacity - power.reserve >= 2 * costs.report + costs.to_receive(1) + costs.to_save(to_save)
 }
 
+// The charge that it holds back for that report.
+fn spare_report(power: Power, progress: Progress) -> Microjoules {
+  if spares_a_report(power, progress) { power.costs.report } else { 0 }
+}
+
 // The charge that a station has to report to be given `count` more blocks, or with none, a save.
 fn charge_needed(power: Power, progress: Progress, count: Blocks) -> Int {
   proved require count <= progress.missing()
 
   costs = power.costs
   if count == 0 { return power.reserve + costs.to_save(progress.unsaved()) }
-  next_report = if spares_a_report(power, progress) { costs.report } else { 0 }
-  power.reserve + costs.to_receive(count) + costs.to_save(progress.held() + count) + next_report
+  for_burst = costs.to_receive(count) + costs.to_save(progress.held() + count)
+  power.reserve + for_burst + spare_report(power, progress)
 }
 
 // The most blocks that a station can receive and save, and still have `next_report` left for that.
@@ -362,22 +371,20 @@ fn is_full_burst(power: Power, progress: Progress, window: Window, count: Blocks
 }
 
 // A station reports every hour, in case the weather has changed. In weak sun that would use up all
-// that it gathers, so it waits until it can keep half. In a dark spell it only reports every 25
-// hours, unless its store would fill sooner.
-fn longest_rest(power: Power, charge: Int, is_dark_spell: Bool) -> Seconds {
+// that it gathers, so it waits until it can keep half.
+fn longest_usual_rest(power: Power) -> Sleep {
+  if power.harvest == 0 { return hour }
+  (2 * power.costs.report).ceil_div(power.harvest).clamp(hour, day)
+}
+
+// In a dark spell it only reports every 25 hours, unless its store would fill sooner. That's still
+// no sooner than usual.
+fn longest_dark_rest(power: Power, charge: Int) -> Sleep {
   require charge >= 0
 
-  if power.harvest == 0 {
-    return if is_dark_spell { longest_dark_rest } else { hour }
-  }
-
-  (to_fill, limit) = if is_dark_spell {
-    (power.capacity - charge, longest_dark_rest)
-  } else {
-    (0, day)
-  }
-
-  max(2 * power.costs.report, to_fill).ceil_div(power.harvest).clamp(hour, limit)
+  if power.harvest == 0 { return longest_sleep }
+  to_gather = max(power.capacity - charge, 2 * power.costs.report)
+  to_gather.ceil_div(power.harvest).clamp(hour, longest_sleep)
 }
 
 // How long a station with this charge has to sleep before it can afford a report and a full burst,
@@ -419,7 +426,7 @@ fn time_to_recharge(power: Power, charge: Int, progress: Progress, window: Windo
 
 // Each save has a cost of its own, so it waits for more blocks, if those will come soon. Returns
 // the time until they do, or none if a burst of `count` has to be saved at once.
-fn rest_unsaved(power: Power, progress: Progress, window: Window, count: Blocks) -> Seconds? {
+fn rest_unsaved(power: Power, progress: Progress, window: Window, count: Blocks) -> Sleep? {
   proved require count <= progress.missing()
   require power.costs.to_receive(count) <= power.charge
 
@@ -431,7 +438,7 @@ fn rest_unsaved(power: Power, progress: Progress, window: Window, count: Blocks)
 }
 
 // `slept` is what `Plan.slept_after` gave for the download's last plan.
-pub fn plan(power: Power, progress: Progress, window: Window, slept: Seconds = 0) -> Plan {
+pub fn plan(power: Power, progress: Progress, window: Window, slept: SumOfSleeps = 0) -> Plan {
   claim spares_reserve(result, power, progress.saved)
   claim can_save_burst(result, power, progress.saved)
 
@@ -465,11 +472,10 @@ pub fn plan(power: Power, progress: Progress, window: Window, slept: Seconds = 0
 
   (first, kept) = (progress.received, progress.past_gap)
   if progress.is_complete() {
-    return Plan { first, count: 0, ending: :done, sleep: sleep_when_done, kept }
+    return Plan { first, count: 0, ending: :done, sleep: day, kept }
   }
 
-  next_report = if spares_a_report(power, progress) { power.costs.report } else { 0 }
-  sparing = burst_size(power, progress, window, next_report)
+  sparing = burst_size(power, progress, window, spare_report(power, progress))
   if sparing > 0 and rest_unsaved(power, progress, window, sparing) is some(sleep) {
     return Plan { first, count: sparing, ending: :rest, sleep, kept }
   }
@@ -491,7 +497,7 @@ pub fn plan(power: Power, progress: Progress, window: Window, slept: Seconds = 0
   }
 
   is_dark_spell = slept >= day and not is_full_burst(power, progress, window, count)
-  longest = longest_rest(power, left, is_dark_spell)
+  longest = if is_dark_spell { longest_dark_rest(power, left) } else { longest_usual_rest(power) }
   sleep = min(time_to_recharge(power, left, after, window) else longest, longest)
   Plan { first, count, ending: if saves { :save } else { :rest }, sleep, kept }
 }
@@ -503,7 +509,7 @@ pub fn Plan.slept_after(
   power: Power,
   progress: Progress,
   window: Window,
-  slept: Seconds,
-) -> Seconds {
+  slept: SumOfSleeps,
+) -> SumOfSleeps {
   if is_full_burst(power, progress, window, @count) { @sleep } else { min(slept + @sleep, day) }
 }

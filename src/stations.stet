@@ -3,7 +3,7 @@ import server/store
 import ./block_maps
 import ./energy { Costs }
 import ./failures { History }
-import ./planner { Plan, Progress, Seconds }
+import ./planner { Plan, Progress, SumOfSleeps }
 import ./reports { Refusal, Report, Stamp }
 import ./roster { KeyId }
 import ./updates { Manifest, UpdateId }
@@ -22,7 +22,7 @@ pub data Exchange {
   progress: Progress,
   costs: Costs,
   plan: Plan,
-  slept: Seconds = 0,  // the download's sleeps from its last full burst on, as far as a day
+  slept: SumOfSleeps = 0,
   headway: Headway = :unknown,  // which older releases didn't note
 }
 
