@@ -3,7 +3,7 @@
 import server/store
 import ./block_maps
 import ./energy { Blocks, Costs, Microjoules }
-import ./planner { Plan, Progress }
+import ./plans { Plan, Progress }
 
 // A sum of microjoules. One report can already account for more than an Int holds.
 pub type Total = i128 where it >= 0

@@ -5,7 +5,7 @@ import ./samples { at, costs }
 fn Download.after(
   edit self,
   count: Int,
-  ending: planner.Ending,
+  ending: plans.Ending,
   attempt: Attempt,
   progress: Progress,
   block_cost: Int = costs.block,

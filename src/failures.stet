@@ -1,7 +1,7 @@
 // A station's recent power failures, and how often they make it save.
 import server/store
 import ./energy { Blocks, Costs }
-import ./planner { Window }
+import ./plans { Window }
 
 // A failure is forgotten once any of these is reached.
 const max_failures = 8

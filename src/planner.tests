@@ -1,4 +1,5 @@
 import ./energy { Costs }
+import ./plans { Ending }
 import ./samples { at, costs }
 
 // With its reserve, a save and a report, a burst needs 1,055, and 12 more for each block.

@@ -1,7 +1,7 @@
 // What a station tells the server.
 import ./block_maps { BlockMap }
 import ./energy { Blocks, Power }
-import ./planner { Window }
+import ./plans { Window }
 import ./roster { KeyId, StationId }
 import ./updates { UpdateId }
 

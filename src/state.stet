@@ -2,7 +2,7 @@
 import server/saved_state
 import server/store
 import ./downloads { Attempt, Download }
-import ./planner { Plan, Progress }
+import ./plans { Plan, Progress }
 import ./reports { Refusal, Report, Stamp }
 import ./roster { KeyId, StationId }
 import ./stations { Exchange, Stale, Station }

@@ -3,7 +3,9 @@ import server/store
 import ./block_maps
 import ./energy { Costs }
 import ./failures { History }
-import ./planner { Plan, Progress, SumOfSleeps }
+import ./plan_rules
+import ./planner
+import ./plans { Plan, Progress, SumOfSleeps }
 import ./reports { Refusal, Report, Stamp }
 import ./roster { KeyId }
 import ./updates { Manifest, UpdateId }
@@ -168,8 +170,8 @@ spec fn leaves_no_gap(plan: Plan, station: Station, report: Report, update: Mani
 pub spec fn is_safe(plan: Plan, station: Station, report: Report, update: Manifest) -> Bool {
   saved = saved_position(report, update)
   starts_from_saved = plan.first == saved and plan.kept.is_empty()
-  planner.spares_reserve(plan, report.power, saved)
-    and planner.can_save_burst(plan, report.power, saved)
+  plan_rules.spares_reserve(plan, report.power, saved)
+    and plan_rules.can_save_burst(plan, report.power, saved)
     and (starts_from_saved or not is_after_restart(station, report))
     and (starts_from_saved or is_in_step(station, report, update))
     and leaves_no_gap(plan, station, report, update)
@@ -177,7 +179,7 @@ pub spec fn is_safe(plan: Plan, station: Station, report: Report, update: Manife
     and (every block: Int {
       if plan.sends(block) { block - saved < report.buffer }
     })
-    and (plan.ending is not :save or planner.has_work(plan, saved))
+    and (plan.ending is not :save or plan_rules.has_work(plan, saved))
     and (plan.ending is :done) == (saved == update.blocks)
 }
 
@@ -190,7 +192,7 @@ spec fn keeps_past_gap(plan: Plan, report: Report) -> Bool {
     if has_bit(report.past_gap.bits, offset) {
       up_to_it = report.unsaved + report.past_gap.held_before(offset) + 1
       plan.keeps(report.saved + report.unsaved + offset)
-        == planner.can_close_gap(most, power, up_to_it)
+        == plan_rules.can_close_gap(most, power, up_to_it)
     }
   }
 }
@@ -202,22 +204,22 @@ pub spec fn makes_progress(plan: Plan, station: Station, report: Report, update:
   when_full = power.capacity - power.costs.report
   keeps_its_blocks = plan.first == saved + report.unsaved
     or not is_in_step(station, report, update)
-    or not planner.can_afford_save(max(power.charge, when_full), power, report.unsaved)
+    or not plan_rules.can_afford_save(max(power.charge, when_full), power, report.unsaved)
 
   // If blocks that it already holds are all that's in the way, sunshine will get them saved, or
   // will pay for the first block of their gap.
-  held = plan.first - saved + planner.kept_past_gap(plan)
-  is_never_stuck = planner.has_work(plan, saved)
+  held = plan.first - saved + plan_rules.kept_past_gap(plan)
+  is_never_stuck = plan_rules.has_work(plan, saved)
     or plan.ending is :done
-    or not planner.can_afford_a_block(power.charge, power, 0)
-    or (plan.first > saved and planner.can_afford_save(when_full, power, plan.first - saved))
-    or (not plan.kept.is_empty() and planner.can_close_gap(when_full, power, held))
+    or not plan_rules.can_afford_a_block(power.charge, power, 0)
+    or (plan.first > saved and plan_rules.can_afford_save(when_full, power, plan.first - saved))
+    or (not plan.kept.is_empty() and plan_rules.can_close_gap(when_full, power, held))
 
-  planner.never_stalls(plan, power, saved)
-    and planner.sleeps_enough(plan, power, saved)
-    and planner.gains_by_resting(plan, power, saved)
-    and planner.tries_another_time_of_day(plan, power)
-    and planner.suits_a_small_store(plan, power, saved)
+  plan_rules.never_stalls(plan, power, saved)
+    and plan_rules.sleeps_enough(plan, power, saved)
+    and plan_rules.gains_by_resting(plan, power, saved)
+    and plan_rules.tries_another_time_of_day(plan, power)
+    and plan_rules.suits_a_small_store(plan, power, saved)
     and keeps_its_blocks
     and (keeps_past_gap(plan, report) or not is_in_step(station, report, update))
     and is_never_stuck
@@ -242,10 +244,10 @@ pub spec fn is_well_paced(before: Station, after: Station, report: Report) -> Bo
     0
   }
 
-  planner.uses_its_charge(plan, power, progress, window)
-    and planner.waits_out_the_dark(plan, power, progress.saved, slept)
-    and planner.wakes_in_time(plan, power, progress, window, slept)
-    and now.slept == planner.sum_of_sleeps(plan, power, progress, window, slept)
+  plan_rules.uses_its_charge(plan, power, progress, window)
+    and plan_rules.waits_out_the_dark(plan, power, progress.saved, slept)
+    and plan_rules.wakes_in_time(plan, power, progress, window, slept)
+    and now.slept == plan_rules.sum_of_sleeps(plan, power, progress, window, slept)
 }
 
 // ## Answering
@@ -416,7 +418,7 @@ pub fn Station.answer(edit self, report: Report, update: Manifest, now: Moment) 
   costs = report.power.costs
   window = @history.window(costs, report.buffer)
   plan = planner.plan(report.power, progress, window, slept_before)
-  slept = plan.slept_after(report.power, progress, window, slept_before)
+  slept = planner.slept_after(plan, report.power, progress, window, slept_before)
   @last = Exchange {
     stamp: report.stamp,
     update: update.id,

@@ -5,7 +5,7 @@ import net
 import tasks
 import server/rules
 import server/saved_state
-import ./planner { Plan }
+import ./plans { Plan }
 import ./reports { Refusal, Stamp }
 import ./roster { Roster, StationId }
 import ./state { State, database }

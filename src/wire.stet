@@ -3,7 +3,7 @@ import cursor
 import sha256
 import ./block_maps { BlockMap }
 import ./energy { Blocks, Costs, Power }
-import ./planner { Ending, Plan, Window }
+import ./plans { Ending, Plan, Window }
 import ./reports { Refusal, Report, Stamp }
 import ./roster { Key, KeyId, Roster }
 import ./updates { Update }
