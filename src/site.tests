@@ -102,7 +102,7 @@ fn Site.deliver(edit self, sent: Sent) -> Heard? {
   verified = wire.verify(@roster, sent.report.datagram())
   expect (verified is not none) == (sent.report.key == @stations[index].now.key)
   signed = try verified
-  plan = @server.answer(signed.report(), @update.manifest(), @now) catch Stale(_) {
+  plan = @server.answer(signed.report(), @update.manifest(), @now).plan catch Stale(_) {
     expect not @books[index].is_new(sent)
     @audit()
     return none

@@ -2,10 +2,10 @@
 import server/saved_state
 import server/store
 import ./downloads { Attempt, Download }
-import ./plans { Plan, Progress }
+import ./plans { Progress }
 import ./reports { Refusal, Report, Stamp }
 import ./roster { KeyId, StationId }
-import ./stations { Exchange, Stale, Station }
+import ./stations { Exchange, Link, Outcome, Stale, Station }
 import ./updates { Manifest, UpdateId }
 
 type DownloadKey = (UpdateId, StationId, Int)
@@ -119,16 +119,6 @@ pub fn State.has_answered(self, key: KeyId, stamp: Stamp) -> Bool {
   @station(stamp.station).has_answered(key, stamp)
 }
 
-// Whether this report is from another board than its station's record.
-pub fn State.is_from_new_board(self, report: Report) -> Bool {
-  claim result == stations.is_swapped(@station(report.stamp.station), report.key)
-
-  @station(report.stamp.station).has_new_board(report.key)
-}
-
-// Whether the station's download has been found to save nothing for too long.
-pub fn State.is_stalled(self, id: StationId) -> Bool { @station(id).is_stalled() }
-
 // The station's count of starts, as of its latest report under this key that had a plan.
 pub fn State.boot_on_record(self, id: StationId, key: KeyId) -> u32? {
   @station(id).latest(key)?.boot
@@ -183,12 +173,16 @@ spec fn is_settled(
   }
 }
 
-pub inline fn State.answer(edit self, report: Report, update: Manifest, now: Moment) -> Plan {
+pub inline fn State.answer(edit self, report: Report, update: Manifest, now: Moment) -> Outcome {
   spec before = (old self).station(report.stamp.station)
-  claim if succeeds { stations.is_safe(result, before, report, update) }
-  claim if succeeds { stations.makes_progress(result, before, report, update) }
+  claim if succeeds { stations.is_safe(result.plan, before, report, update) }
+  claim if succeeds { stations.makes_progress(result.plan, before, report, update) }
   claim if succeeds {
     stations.is_well_paced(before, @station(report.stamp.station), report)
+  }
+
+  claim if succeeds {
+    (result.link is :new_board(_)) == stations.is_swapped(before, report.key)
   }
 
   // Every new report gets a plan, unless it claims more than the whole update.
@@ -225,7 +219,7 @@ pub inline fn State.answer(edit self, report: Report, update: Manifest, now: Mom
   claim if succeeds {
     @station(report.stamp.station).last is some(last)
       and (last.stamp, last.update, last.plan, last.costs)
-        == (report.stamp, update.id, result, report.power.costs)
+        == (report.stamp, update.id, result.plan, report.power.costs)
       and (last.progress.saved, last.progress.total)
         == (stations.saved_position(report, update), update.blocks)
   }
@@ -239,16 +233,9 @@ pub inline fn State.answer(edit self, report: Report, update: Manifest, now: Mom
   claim if (old self).is_valid() { @is_valid() }
 
   var station = @station(report.stamp.station)
-  previous = station.last
-  is_new_board = station.has_new_board(report.key)
-  plan = station.answer(report, update, now)
+  outcome = station.answer(report, update, now)
   @stations.put(report.stamp.station, station)
-  @count_energy(
-    previous,
-    station.last else panic("the report was just answered"),
-    report,
-    is_new_board,
-  )
+  @count_energy(outcome.link, station.last else panic("the report was just answered"), report)
 
   // The state stays valid. That's a long search, unless it's shown a part at a time.
   prove if (old self).is_valid() and station.last is some(last) {
@@ -279,7 +266,7 @@ pub inline fn State.answer(edit self, report: Report, update: Manifest, now: Mom
     }
   }
 
-  plan
+  outcome
 }
 
 // Nothing calls this. It's here for its claim, which covers the plan and the accounts. The
@@ -296,6 +283,10 @@ pub fn answer_never_panics(edit state: State, report: Report, update: Manifest, 
 inline fn State.edit_download(edit self, exchange: Exchange, change: fn(edit Download)) {
   @revisions.put(exchange.update, stations.one_more(@revisions.get(exchange.update) else 0))
   if not @downloads.update(key_of(exchange), change) { panic("every plan is for a download") }
+}
+
+inline fn State.add_reports(edit self, current: Exchange, count: u32) {
+  @edit_download(current, (edit download) => download.add_reports(count, current.costs.report))
 }
 
 fn attempt_at(last: Exchange, report: Report) -> Attempt {
@@ -337,32 +328,28 @@ inline fn State.end_old_boards_download(edit self, last: Exchange) {
   })
 }
 
-// `current` is the exchange that `report` began, and `previous` is the one before it.
-inline fn State.count_energy(
-  edit self,
-  previous: Exchange?,
-  current: Exchange,
-  report: Report,
-  is_new_board: Bool,
-) {
-  count: u32 = if previous is some(last) and last.download == current.download {
-    // The daily reports of a station that's done are no part of its download.
-    if last.progress.is_complete() and current.progress == last.progress { return }
-    @settle(last, attempt_at(last, report), current.progress, report)
+// Settles the last plan of a download that goes on, and counts the reports since then.
+inline fn State.continue_download(edit self, last: Exchange, current: Exchange, report: Report) {
+  // The daily reports of a station that's done are no part of its download.
+  if last.progress.is_complete() and current.progress == last.progress { return }
+  @settle(last, attempt_at(last, report), current.progress, report)
 
-    // A gap in the sequence is reports that were lost, which the station paid for too.
-    counted = if last.stamp.boot == report.stamp.boot { last.stamp.sequence } else { 0 }
-    report.stamp.sequence - counted
-  } else {
-    if previous is some(last) {
-      if is_new_board { @end_old_boards_download(last) } else { @end_download(last, report) }
-    }
+  // A gap in the sequence is reports that were lost, which the station paid for too.
+  counted = if last.stamp.boot == report.stamp.boot { last.stamp.sequence } else { 0 }
+  @add_reports(current, report.stamp.sequence - counted)
+}
 
-    @downloads.insert(key_of(current), Download(current.progress))
-    1
+// `current` is the exchange that `report` began.
+inline fn State.count_energy(edit self, link: Link, current: Exchange, report: Report) {
+  match link {
+    :same_download(last) => return @continue_download(last, current, report)
+    :new_update(last) => @end_download(last, report)
+    :new_board(last) => @end_old_boards_download(last)
+    :first_report => {}
   }
 
-  @edit_download(current, (edit download) => download.add_reports(count, current.costs.report))
+  @downloads.insert(key_of(current), Download(current.progress))
+  @add_reports(current, 1)
 }
 
 // ## Reading

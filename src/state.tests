@@ -87,7 +87,7 @@ test "blocks that were written off aren't taken for those of a plan that was los
   // It holds three blocks, and hears no more plans while the update is replaced and put back.
   for i, update in [second_update, first_update, first_update] {
     holding = Report { ..report(u32(i + 2), 1, 0), followed: 1, unsaved: 3 }
-    expect state.answer(holding, update, Moment.epoch()).first == 0
+    expect state.answer(holding, update, Moment.epoch()).plan.first == 0
   }
 }
 
@@ -108,7 +108,8 @@ test "working memory past the update's end doesn't count, even if a longer one h
   var state = State {}
   state.hear(report(1, 0, 0))
   shorter = Manifest { ..first_update, blocks: 4 }
-  expect state.answer(Report { ..report(2, 1, 0), unsaved: 8 }, shorter, Moment.epoch()).first == 0
+  expect state.answer(Report { ..report(2, 1, 0), unsaved: 8 }, shorter, Moment.epoch()).plan.first
+    == 0
 }
 
 test "a download's sleeps outlast a station's restart, and another update's begin at zero" {
@@ -116,7 +117,7 @@ test "a download's sleeps outlast a station's restart, and another update's begi
   var state = State {}, sleeps = List<Int>()
   for i, update in List.filled(25, first_update) + [second_update, first_update] {
     heard = Report { ..report(1, 0, 0, boot: u32(i)), power: dark }
-    sleeps.push(state.answer(heard, update, Moment.epoch()).sleep)
+    sleeps.push(state.answer(heard, update, Moment.epoch()).plan.sleep)
   }
 
   expect sleeps == List.filled(24, 3600) + [90_000, 3600, 3600]
@@ -196,7 +197,7 @@ test "a new board inherits no dark spell" {
   var state = State {}, sleeps = List<Int>()
   for i, key in List.filled(25, u64(1)) + List.filled(25, u64(2)) {
     heard = Report { ..report(u32(i + 1), 0, 0), key, power: dark }
-    sleeps.push(state.answer(heard, first_update, Moment.epoch()).sleep)
+    sleeps.push(state.answer(heard, first_update, Moment.epoch()).plan.sleep)
   }
 
   expect sleeps == List.filled(24, 3600) + [90_000] + List.filled(24, 3600) + [90_000]

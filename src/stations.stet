@@ -50,9 +50,7 @@ pub fn Station.adopt_key(edit self, key: KeyId) {
 }
 
 // Whether a report under this key is from another board than the one on record.
-pub fn Station.has_new_board(self, key: KeyId) -> Bool { @key is some(own) and own != key }
-
-pub fn Station.is_stalled(self) -> Bool { @last?.headway is some(:stalled) }
+fn Station.has_new_board(self, key: KeyId) -> Bool { @key is some(own) and own != key }
 
 // The latest report that this key signed, of those that were answered.
 pub fn Station.latest(self, key: KeyId) -> Stamp? {
@@ -78,6 +76,16 @@ fn is_as_late(now: Stamp?, was: Stamp?) -> Bool {
 
 // The report is a copy of one that was answered, or a newer one has overtaken it.
 pub data Stale {}
+
+// How a report is related to the station's last exchange, which each case holds if there was one.
+pub type Link =
+  | first_report
+  | same_download(Exchange)
+  | new_update(Exchange)
+  | new_board(Exchange)  // whether or not the update is new too
+
+// A report's plan, and what else the report caused. A download stalls once, until its next rise.
+pub data Outcome { plan: Plan, link: Link, has_just_stalled: Bool }
 
 // ## Answering
 
@@ -169,6 +177,12 @@ fn Exchange.headway_after(self, progress: Progress, now: Moment) -> Headway {
   if is_overdue and not progress.is_complete() { :stalled } else { @headway }
 }
 
+fn Station.link_to(self, report: Report, update: Manifest) -> Link {
+  last = @last else return :first_report
+  if @has_new_board(report.key) { return :new_board(last) }
+  if last.update == update.id { :same_download(last) } else { :new_update(last) }
+}
+
 // The old key may be listed again, and the reports that it signed still mustn't get a second plan.
 fn Station.retire_board(edit self) {
   if @key is some(key) and @last is some(last) {
@@ -178,9 +192,9 @@ fn Station.retire_board(edit self) {
   @history = History()
 }
 
-pub fn Station.answer(edit self, report: Report, update: Manifest, now: Moment) -> Plan {
-  claim if succeeds { is_safe(result, old self, report, update) }
-  claim if succeeds { makes_progress(result, old self, report, update) }
+pub fn Station.answer(edit self, report: Report, update: Manifest, now: Moment) -> Outcome {
+  claim if succeeds { is_safe(result.plan, old self, report, update) }
+  claim if succeeds { makes_progress(result.plan, old self, report, update) }
   claim if succeeds { is_well_paced(old self, self, report) }
 
   // No report gets a second plan, and a new one that fits the update always gets its first.
@@ -200,17 +214,17 @@ pub fn Station.answer(edit self, report: Report, update: Manifest, now: Moment) 
 
   // A new board inherits no working memory and no failures.
   claim if succeeds and old @key is some(key) and key != report.key {
-    result.first == saved_position(report, update)
-      and result.kept.is_empty()
+    result.plan.first == saved_position(report, update)
+      and result.plan.kept.is_empty()
       and @history == History()
   }
 
   // The plan on record is for the progress on record.
   claim if succeeds {
     @last is some(last)
-      and last.plan == result
-      and (result.first, result.kept) == (last.progress.received, last.progress.past_gap)
-      and result.end() <= last.progress.total
+      and last.plan == result.plan
+      and (result.plan.first, result.plan.kept) == (last.progress.received, last.progress.past_gap)
+      and result.plan.end() <= last.progress.total
   }
 
   // Only a change of update or of board begins another download.
@@ -224,25 +238,41 @@ pub fn Station.answer(edit self, report: Report, update: Manifest, now: Moment) 
       }
   }
 
+  // Callers are told which of those it was.
+  claim if succeeds {
+    match result.link {
+      :first_report => old @last is none
+      :new_board(last) => old @last == last and is_swapped(old self, report.key)
+      :new_update(last) =>
+        old @last == last and not is_swapped(old self, report.key) and last.update != update.id
+      :same_download(last) =>
+        old @last == last and not is_swapped(old self, report.key) and last.update == update.id
+    }
+  }
+
   // A block only comes to be on record as sent by being in a burst.
   claim if succeeds {
     every key: KeyId, boot: u32, id: UpdateId, block: Int {
       if was_sent(self, key, boot, id, block) and not was_sent(old self, key, boot, id, block) {
-        key == report.key and boot == report.stamp.boot and id == update.id and result.sends(block)
+        key == report.key
+          and boot == report.stamp.boot
+          and id == update.id
+          and result.plan.sends(block)
       }
     }
   }
 
   if @has_answered(report.key, report.stamp) { fail Stale {} }
   progress = @progress(report, update)
-  is_new_board = @has_new_board(report.key)
-  if is_new_board { @retire_board() } else { @learn_from(report, now) }
-  (download, slept_before, headway) = match @last {
-    some(last) if last.update == update.id and not is_new_board =>
-      (last.download, last.slept, last.headway_after(progress, now))
-    some(last) => (one_more(last.download), 0, Headway.since(now))
-    none => (1, 0, Headway.since(now))
+  link = @link_to(report, update)
+  if link is :new_board(_) { @retire_board() } else { @learn_from(report, now) }
+  (download, slept_before, headway) = match link {
+    :first_report => (1, 0, Headway.since(now))
+    :same_download(last) => (last.download, last.slept, last.headway_after(progress, now))
+    :new_update(last) | :new_board(last) => (one_more(last.download), 0, Headway.since(now))
   }
+
+  has_just_stalled = headway is :stalled and @last?.headway != Headway.stalled
 
   costs = report.power.costs
   window = @history.window(costs, report.buffer)
@@ -260,5 +290,5 @@ pub fn Station.answer(edit self, report: Report, update: Manifest, now: Moment) 
   }
 
   @key = report.key
-  plan
+  Outcome { plan, link, has_just_stalled }
 }

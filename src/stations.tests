@@ -97,7 +97,10 @@ fn Trial.play(edit self, step: Step, mixup: Mixup? = none) -> Round {
   }
 
   update = Manifest { id: 1, blocks: @blocks }
-  plan = @record.answer(report, update, Moment.epoch()) catch _ { panic("the report is valid") }
+  plan = @record.answer(report, update, Moment.epoch()).plan catch _ {
+    panic("the report is valid")
+  }
+
   saved = if is_of_other_update { 0 } else { @saved }
   kept = positions.filter(it => saved <= it < plan.first or plan.kept.has(it - plan.first))
   round = Round {

@@ -64,8 +64,8 @@ fn answer(signed: wire.Signed, update: Update) -> Answer {
   claim before wire.Signed.plan_datagrams(to, sent, of) {
     to == signed
       and of == update
-      and any State.answer(_, heard, planned_for, _) returned plan {
-        plan == sent
+      and any State.answer(_, heard, planned_for, _) returned outcome {
+        outcome.plan == sent
           and wire.Signed.report(signed) returned heard
           and planned_for == update.manifest()
       }
@@ -84,19 +84,14 @@ fn answer(signed: wire.Signed, update: Update) -> Answer {
   plan = {
     report = signed.report()
     database.change(rules.no_caller(), (state, tx) => {
-      // Nothing is logged if the report is then refused, or can't be saved.
       station = report.stamp.station
-      if state.is_from_new_board(report) {
-        tx.log_after_commit("station {station} has a new board")
-      }
-
-      was_stalled = state.is_stalled(station)
-      planned = state.answer(report, manifest, tx.now)
-      if state.is_stalled(station) and not was_stalled {
+      outcome = state.answer(report, manifest, tx.now)
+      if outcome.link is :new_board(_) { tx.log_after_commit("station {station} has a new board") }
+      if outcome.has_just_stalled {
         tx.log_after_commit("station {station} has saved nothing for {stall_days} days")
       }
 
-      planned
+      outcome.plan
     })
   } catch e {
     match e {
