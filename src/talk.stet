@@ -6,11 +6,11 @@ import tasks
 import server/rules
 import server/saved_state
 import ./plans { Plan }
-import ./reports { Refusal, Stamp }
+import ./reports { Refusal, Report, Stamp }
 import ./roster { Roster, StationId }
 import ./state { State, database }
 import ./stations { Stale, stall_days }
-import ./updates { Update }
+import ./updates { Manifest, Update }
 import ./wire
 
 // A plan that's any later may find that its station has stopped listening.
@@ -18,6 +18,8 @@ const answer_timeout = 4s
 
 // What the server was started with.
 pub data Service { roster: Roster, update: Update }
+
+// ## Receiving
 
 data Datagram { sender: net.Peer, bytes: List<u8> }
 
@@ -30,29 +32,28 @@ fn next_datagram(socket: net.Socket) -> tasks.Next<Datagram> {
   }
 }
 
-// The stations whose count of starts has been logged in this run. They're all on the roster.
-type Logged { stations: Set<StationId> = Set() }
+// ## Deciding
 
-fn Logged.is_first(edit self, station: StationId) -> Bool { @stations.add(station) }
+type Answer =
+  | planned(List<List<u8>>)  // the plan's datagram and then its blocks'
+  | refused(Refusal)
+  | stale
+  | not_saved(error.Error)
 
-shared port Warnings = Logged { is_first }
+// Puts a report on record, and returns its plan once that's on disk. What the report caused is
+// logged then, and not if it's refused or can't be saved.
+fn record(report: Report, update: Manifest) -> Plan {
+  station = report.stamp.station
+  database.change(rules.no_caller(), (state, tx) => {
+    outcome = state.answer(report, update, tx.now)
+    if outcome.link is :new_board(_) { tx.log_after_commit("station {station} has a new board") }
+    if outcome.has_just_stalled {
+      tx.log_after_commit("station {station} has saved nothing for {stall_days} days")
+    }
 
-// A new board counts its starts from 1 again, so under the old one's key its reports look like
-// replays. Anyone can send those, so a station only gets one line.
-fn log_if_boot_went_back(signed: wire.Signed) {
-  Stamp { station, boot, .. } = signed.stamp
-  known = database.state().boot_on_record(station, signed.key_id()) else return
-  if boot < known and Warnings.is_first(station) {
-    Log.line("ignoring station {station}: its count of starts is {boot}, but {known} is on record")
-  }
+    outcome.plan
+  })
 }
-
-fn log_too_slow(signed: wire.Signed) {
-  Log.line("station {signed.stamp.station} got no plan: saving took too long")
-}
-
-// The datagrams to send. With `has_plan`, the first is a plan, and its report is on record.
-data Answer { datagrams: List<List<u8>> = [], has_plan: Bool = false }
 
 // A report is on disk before it's answered, so that a copy of it gets no second plan even after a
 // crash.
@@ -75,40 +76,68 @@ fn answer(signed: wire.Signed, update: Update) -> Answer {
 
   // Anyone can replay an old report, so it gets no refusal and no turn at the store. Copies that
   // arrive together are told apart inside the change.
-  if database.state().has_answered(signed.key_id(), signed.stamp) {
-    log_if_boot_went_back(signed)
-    return Answer {}
-  }
+  if database.state().has_answered(signed.key_id(), signed.stamp) { return :stale }
 
-  manifest = update.manifest()
-  plan = {
-    report = signed.report()
-    database.change(rules.no_caller(), (state, tx) => {
-      station = report.stamp.station
-      outcome = state.answer(report, manifest, tx.now)
-      if outcome.link is :new_board(_) { tx.log_after_commit("station {station} has a new board") }
-      if outcome.has_just_stalled {
-        tx.log_after_commit("station {station} has saved nothing for {stall_days} days")
-      }
-
-      outcome.plan
-    })
-  } catch e {
-    match e {
-      Refusal(refusal) => return Answer { datagrams: [signed.refusal_datagram(refusal)] }
-      Stale(_) => log_if_boot_went_back(signed)
-      error.Error(failure) => {
-        Log.line("can't save station {signed.stamp.station}: {failure}")
-
-        // A shutdown stops waiting for a slow save, which may still end up on record.
-        if tasks.is_canceled() and not failure.had_no_effect() { log_too_slow(signed) }
-      }
+  plan = record(signed.report(), update.manifest()) catch e {
+    return match e {
+      Refusal(refusal) => :refused(refusal)
+      Stale(_) => :stale
+      error.Error(failure) => :not_saved(failure)
     }
-
-    return Answer {}
   }
 
-  Answer { datagrams: signed.plan_datagrams(plan, update), has_plan: true }
+  :planned(signed.plan_datagrams(plan, update))
+}
+
+// ## Replying
+
+// The stations whose count of starts has been logged in this run. They're all on the roster.
+type Logged { stations: Set<StationId> = Set() }
+
+fn Logged.is_first(edit self, station: StationId) -> Bool { @stations.add(station) }
+
+shared port Warnings = Logged { is_first }
+
+// A new board counts its starts from 1 again, so under the old one's key its reports look like
+// replays. Anyone can send those, so a station only gets one line.
+fn log_if_boot_went_back(signed: wire.Signed) {
+  Stamp { station, boot, .. } = signed.stamp
+  known = database.state().boot_on_record(station, signed.key_id()) else return
+  if boot < known and Warnings.is_first(station) {
+    Log.line("ignoring station {station}: its count of starts is {boot}, but {known} is on record")
+  }
+}
+
+// Whether a slow save has cost a report its plan.
+type Timing = in_time | too_slow
+
+// To the station, a datagram that couldn't be sent is one that was lost.
+fn send_plan(socket: net.Socket, to: net.Peer, datagrams: [List<u8>]) -> Timing {
+  match Udp.reply(socket, to, datagrams[0]) {
+    :sent => for block in datagrams[1..] {
+      if Udp.reply(socket, to, block) is not :sent { break }
+    }
+    :refused | :closed | :malformed => {}
+    :canceled | :timed_out => return :too_slow  // The save outlasted the time limit.
+  }
+
+  :in_time
+}
+
+fn reply(socket: net.Socket, to: net.Peer, signed: wire.Signed, update: Update) -> Timing {
+  match answer(signed, update) {
+    :planned(datagrams) => return send_plan(socket, to, datagrams)
+    :refused(refusal) => _ = Udp.reply(socket, to, signed.refusal_datagram(refusal))
+    :stale => log_if_boot_went_back(signed)
+    :not_saved(failure) => {
+      Log.line("can't save station {signed.stamp.station}: {failure}")
+
+      // A shutdown stops waiting for a slow save, which may still end up on record.
+      if tasks.is_canceled() and not failure.had_no_effect() { return :too_slow }
+    }
+  }
+
+  :in_time
 }
 
 fn handle_datagram(socket: net.Socket, service: Service, datagram: Datagram) {
@@ -117,14 +146,8 @@ fn handle_datagram(socket: net.Socket, service: Service, datagram: Datagram) {
 
   // The station paid for this report, so a shutdown waits for its answer.
   tasks.uncanceled(answer_timeout, () => {
-    Answer { datagrams, has_plan } = answer(signed, service.update)
-    for i, bytes in datagrams {
-      // A save can outlast the time limit, and then its plan isn't sent.
-      outcome = Udp.reply(socket, datagram.sender, bytes)
-      if has_plan and i == 0 and outcome is :canceled | :timed_out { log_too_slow(signed) }
-
-      // To the station, a datagram that couldn't be sent is one that was lost.
-      if outcome is not :sent { return }
+    if reply(socket, datagram.sender, signed, service.update) is :too_slow {
+      Log.line("station {signed.stamp.station} got no plan: saving took too long")
     }
   })
 }
