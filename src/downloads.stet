@@ -8,9 +8,11 @@ import ./plans { Plan, Progress }
 // A sum of microjoules. One report can already account for more than an Int holds.
 pub type Total = i128 where it >= 0
 
-// What became of a plan. After `lost_memory` there's no telling how far the station got, so it's
-// taken to have paid for all of it.
-pub type Attempt = unheard | followed | lost_memory
+// What a station did with a plan, as far as the server can tell.
+pub type Attempt =
+  | unheard
+  | followed(gap: Size)  // Its next report has the first gap here, whatever the server then keeps.
+  | assumed_whole        // No report shows how far it got, so it's taken to have paid for it all.
 
 pub type Download {
   pub readonly progress: Progress,
@@ -61,14 +63,13 @@ fn share(amount: Total, part: Int, whole: Int) -> Total {
 pub spec fn is_charged_once(
   plan: Plan,
   costs: Costs,
-  attempt: Attempt,
+  was_heard: Bool,
   was: Download,
   now: Download,
 ) -> Bool {
-  listening = if attempt is :unheard { 0 } else { plan.count * costs.block }
+  listening = if was_heard { plan.count * costs.block } else { 0 }
   to_write = was.progress.held() + plan.count
-  may_have_saved =
-    now.progress.saved > was.progress.saved or (plan.ending is :save and attempt is not :unheard)
+  may_have_saved = now.progress.saved > was.progress.saved or (plan.ending is :save and was_heard)
   saving = if may_have_saved { costs.save + to_write * costs.save_per_block } else { 0 }
   listening <= (now.spent - now.reporting) - (was.spent - was.reporting) <= listening + saving
 }
@@ -174,30 +175,25 @@ fn lowest_before(before: Progress, listened: Blocks, end: Blocks) -> Blocks? {
   if before.saved + skipped < end { before.saved + skipped } else { none }
 }
 
-// How many blocks a save that didn't take had to write. A station that has lost its working memory,
-// or some of its saved blocks, can't show how much of the burst arrived, so all of it counts.
-inline fn unwritten(
-  before: Progress,
-  plan: Plan,
-  attempt: Attempt,
-  saved: Blocks,
-  reported_gap: Size,
-) -> Blocks {
-  if plan.ending is not :save or attempt is :unheard { return 0 }
+// How many blocks a save that didn't take had to write. A station that has lost some of its saved
+// blocks can't show how much of the burst arrived, so all of it counts.
+inline fn unwritten(before: Progress, plan: Plan, attempt: Attempt, saved: Blocks) -> Blocks {
+  if plan.ending is not :save { return 0 }
   planned = before.unsaved() + before.past_gap.gap_after(plan.count)
-  if attempt is :lost_memory or saved < before.saved { return planned }
-  (reported_gap - before.saved).clamp(before.unsaved(), planned)
+  match attempt {
+    :unheard => 0
+    :followed(gap) if saved >= before.saved => (gap - before.saved).clamp(before.unsaved(), planned)
+    :followed(_) | :assumed_whole => planned
+  }
 }
 
-// Counts the plan that was made at the current progress, and moves on to `after`. That only has the
-// blocks that the server keeps, so `reported_gap` is where the station itself put its first gap.
+// Counts the plan that was made at the current progress, and moves on to `after`.
 pub inline fn Download.settle(
   edit self,
   plan: Plan,
   costs: Costs,
   attempt: Attempt,
   after: Progress,
-  reported_gap: Size,
 ) {
   claim @progress == after and @wasted >= old @wasted
 
@@ -208,9 +204,9 @@ pub inline fn Download.settle(
     plan,
     was.saved,
     after.saved,
-    if attempt is :followed { reported_gap } else { plan.end() },
+    if attempt is :followed(gap) { gap } else { plan.end() },
   )
-  claim is_charged_once(plan, costs, attempt, old self, self)
+  claim is_charged_once(plan, costs, attempt is not :unheard, old self, self)
   claim if was_carried_out { pays_for_save(plan, costs, save_end, old self, self) }
   claim @spent - old @spent <= 1 << 52
   claim @reporting == old @reporting and @restarts == old @restarts
@@ -231,11 +227,7 @@ pub inline fn Download.settle(
   newly_saved = written.earlier + written.latest
 
   // A save that took is priced by what it wrote, and one that didn't by what it had to write.
-  not_saved = if newly_saved > 0 {
-    0
-  } else {
-    unwritten(before, plan, attempt, after.saved, reported_gap)
-  }
+  not_saved = if newly_saved > 0 { 0 } else { unwritten(before, plan, attempt, after.saved) }
 
   (good_save, failed_save) = (costs.to_save(newly_saved), costs.to_save(not_saved))
   spec least = min(save_end, plan.end()) - was.saved

@@ -1,17 +1,26 @@
 import ./block_maps { BlockMap }
 import ./samples { at, costs }
 
+// A station that followed its plan reports just the progress that the server then keeps.
+type Fate = unheard | followed | restarted
+
 // Settles a plan, and returns the energy that's then useful, wasted and unsaved.
 fn Download.after(
   edit self,
   count: Int,
   ending: plans.Ending,
-  attempt: Attempt,
+  fate: Fate,
   progress: Progress,
   block_cost: Int = costs.block,
 ) -> (i128, i128, i128) {
   plan = Plan { first: @progress.received, count, ending, sleep: 0, kept: @progress.past_gap }
-  @settle(plan, Costs { ..costs, block: block_cost }, attempt, progress, progress.received)
+  attempt: Attempt = match fate {
+    :unheard => :unheard
+    :followed => :followed(progress.received)
+    :restarted => :assumed_whole
+  }
+
+  @settle(plan, Costs { ..costs, block: block_cost }, attempt, progress)
   (@useful, @wasted, @unsaved)
 }
 
@@ -38,12 +47,12 @@ test "listening for a block that's lost is waste" {
 test "a restart wastes what was in working memory, and the plan that it cut short" {
   var download = Download(at(20, 20))
   expect download.after(3, :rest, :followed, at(20, 23)) == (0, 0, 30)
-  expect download.after(5, :save, :lost_memory, at(20, 20)) == (0, 80 + 66, 0)
+  expect download.after(5, :save, :restarted, at(20, 20)) == (0, 80 + 66, 0)
 }
 
 test "a restart after the save wastes nothing" {
   var download = Download(at(0, 0))
-  expect download.after(8, :save, :lost_memory, at(8, 8)) == (146, 0, 0)
+  expect download.after(8, :save, :restarted, at(8, 8)) == (146, 0, 0)
 }
 
 test "a save that doesn't take is waste, though its blocks can still be saved" {
@@ -66,9 +75,8 @@ test "blocks that are given up are waste, at their own price if they're the late
   download.settle(
     Plan { first: 2, count: 3, ending: :rest, sleep: 0 },
     dearer,
-    :followed,
+    :followed(5),
     at(0, 4),
-    5,
   )
   expect (download.wasted, download.unsaved) == (40, 100)
   expect download.after(0, :rest, :followed, at(0, 3)) == (0, 65, 75)
@@ -105,7 +113,7 @@ test "a save that fails, or that a restart cuts short, is priced up to the first
   if each(true, false) {
     expect download.after(2, :save, :followed, with_gap(0, 4, 0b1110)) == (0, 30 + 58, 70)
   } else {
-    expect download.after(1, :save, :lost_memory, at(0, 0)) == (0, 90 + 58, 0)
+    expect download.after(1, :save, :restarted, at(0, 0)) == (0, 90 + 58, 0)
   }
 }
 

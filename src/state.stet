@@ -157,15 +157,10 @@ spec fn is_settled(
   later = now else return was is none
   earlier = was else return later.spent == later.reporting == report.power.costs.report
   if before.last is some(last) and key == key_of(last) {
-    attempt: Attempt = if stations.is_swapped(before, report.key)
-        or report.stamp.boot > last.stamp.boot
-        or report.followed == last.stamp.sequence {
-      :followed
-    } else {
-      :unheard
-    }
-
-    downloads.is_charged_once(last.plan, last.costs, attempt, earlier, later)
+    was_heard = stations.is_swapped(before, report.key)
+      or report.stamp.boot > last.stamp.boot
+      or report.followed == last.stamp.sequence
+    downloads.is_charged_once(last.plan, last.costs, was_heard, earlier, later)
       and has_paid_for_save(last, report, earlier, later)
       and (is_ended_by_swap(earlier, later) or not stations.is_swapped(before, report.key))
   } else {
@@ -289,9 +284,13 @@ inline fn State.add_reports(edit self, current: Exchange, count: u32) {
   @edit_download(current, (edit download) => download.add_reports(count, current.costs.report))
 }
 
+// What a board did with its last plan, going by its next report. A restart leaves no sign of that.
 fn attempt_at(last: Exchange, report: Report) -> Attempt {
-  if report.stamp.boot != last.stamp.boot { return :lost_memory }
-  if report.followed == last.stamp.sequence { :followed } else { :unheard }
+  if report.stamp.boot != last.stamp.boot { return :assumed_whole }
+  if report.followed != last.stamp.sequence { return :unheard }
+
+  // A station that names another update has nothing of this one.
+  :followed(if report.update == last.update { report.saved + report.unsaved } else { 0 })
 }
 
 inline fn State.settle(
@@ -301,21 +300,20 @@ inline fn State.settle(
   after: Progress,
   report: Report,
 ) {
-  reported_gap = if report.update == last.update { report.saved + report.unsaved } else { 0 }
   @edit_download(last, (edit download) => {
-    download.settle(last.plan, last.costs, attempt, after, reported_gap)
+    download.settle(last.plan, last.costs, attempt, after)
     download.add_restarts(report.stamp.boot - last.stamp.boot)
   })
 }
 
 // Settles the last plan of an update that has been replaced. Unless the station has all of it, it's
 // about to drop what it has.
-inline fn State.end_download(edit self, last: Exchange, report: Report) {
+inline fn State.end_replaced_download(edit self, last: Exchange, report: Report) {
   total = last.progress.total
   is_whole = report.update == last.update and report.saved == total
   if is_whole and last.progress.is_complete() { return }
   saved = if is_whole { total } else { 0 }
-  attempt: Attempt = if attempt_at(last, report) is :unheard { :unheard } else { :lost_memory }
+  attempt: Attempt = if attempt_at(last, report) is :unheard { :unheard } else { :assumed_whole }
   @settle(last, attempt, Progress { saved, received: saved, total }, report)
 }
 
@@ -324,7 +322,7 @@ inline fn State.end_old_boards_download(edit self, last: Exchange) {
   if last.progress.is_complete() { return }
   nothing = Progress { saved: 0, received: 0, total: last.progress.total }
   @edit_download(last, (edit download) => {
-    download.settle(last.plan, last.costs, :lost_memory, nothing, reported_gap: 0)
+    download.settle(last.plan, last.costs, :assumed_whole, nothing)
   })
 }
 
@@ -343,7 +341,7 @@ inline fn State.continue_download(edit self, last: Exchange, current: Exchange, 
 inline fn State.count_energy(edit self, link: Link, current: Exchange, report: Report) {
   match link {
     :same_download(last) => return @continue_download(last, current, report)
-    :new_update(last) => @end_download(last, report)
+    :new_update(last) => @end_replaced_download(last, report)
     :new_board(last) => @end_old_boards_download(last)
     :first_report => {}
   }
