@@ -1,7 +1,9 @@
 // What the server keeps on disk.
 import server/saved_state
 import server/store
-import ./downloads { Attempt, Download }
+import ./bills { Attempt }
+import ./download_rules
+import ./downloads { Download }
 import ./plans { Progress }
 import ./reports { Refusal, Report, Stamp }
 import ./roster { KeyId, StationId }
@@ -140,9 +142,9 @@ spec fn has_paid_for_save(last: Exchange, report: Report, was: Download, now: Do
     (0, 0)
   }
 
-  end = downloads.end_of_save(last.plan, last.progress.saved, saved, gap)
+  end = download_rules.end_of_save(last.plan, last.progress.saved, saved, gap)
   (report.stamp.boot, report.followed) != (last.stamp.boot, last.stamp.sequence)
-    or downloads.pays_for_save(last.plan, last.costs, end, was, now)
+    or download_rules.pays_for_save(last.plan, last.costs, end, was, now)
 }
 
 // A report only charges a download for the last plan of the station that sent it. It changes no
@@ -160,7 +162,7 @@ spec fn is_settled(
     was_heard = stations.is_swapped(before, report.key)
       or report.stamp.boot > last.stamp.boot
       or report.followed == last.stamp.sequence
-    downloads.is_charged_once(last.plan, last.costs, was_heard, earlier, later)
+    download_rules.is_charged_once(last.plan, last.costs, was_heard, earlier, later)
       and has_paid_for_save(last, report, earlier, later)
       and (is_ended_by_swap(earlier, later) or not stations.is_swapped(before, report.key))
   } else {
