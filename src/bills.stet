@@ -15,7 +15,7 @@ pub fn Attempt.listened(self, plan: Plan) -> Blocks {
 }
 
 // In microjoules. A plan has one save at most, so at least one of the two is 0.
-pub data Bill { listening: Int, good_save: Int, failed_save: Int }
+pub data Bill { listening: Size, good_save: Size, failed_save: Size }
 
 pub fn Bill.total(self) -> Int { @listening + @good_save + @failed_save }
 
@@ -46,6 +46,12 @@ pub inline fn of(
   saved: Blocks,
   wrote: Blocks,
 ) -> Bill {
+  // Its save costs no less than one of fewer blocks.
+  spec size = if wrote > 0 { wrote } else { failed_save_size(before, plan, attempt, saved) }
+  claim every least in 1..=size {
+    result.good_save + result.failed_save >= costs.save + least * costs.save_per_block
+  }
+
   failed = if wrote > 0 { 0 } else { failed_save_size(before, plan, attempt, saved) }
   Bill {
     listening: costs.to_receive(attempt.listened(plan)),

@@ -107,6 +107,11 @@ inline fn Download.split(
   blocks: Survivors,
   saved: Blocks,
 ) -> Split {
+  proved require blocks.up_to_gap.earlier <= blocks.all.earlier <= @progress.held()
+  proved require blocks.up_to_gap.latest <= blocks.all.latest <= energy.max_blocks
+  proved require blocks.saved.size() <= blocks.up_to_gap.size() <= energy.max_blocks
+  proved require costs.to_receive(blocks.all.latest) <= bill.listening
+
   for_all = @worth_of(blocks.all, costs)
   for_up_to_gap = @worth_of(blocks.up_to_gap, costs)
   prove @unsaved * blocks.up_to_gap.earlier <= @unsaved * blocks.all.earlier
@@ -116,6 +121,7 @@ inline fn Download.split(
   // Those that were saved go at the average of all before the gap.
   wrote = blocks.saved.size()
   for_saved = if wrote == 0 { 0 } else { share(for_up_to_gap, wrote, blocks.up_to_gap.size()) }
+  prove 0 <= for_saved <= for_all <= @unsaved + bill.listening
 
   // Blocks may have been lost on the way or from working memory, or after they were saved.
   lost_unsaved = @unsaved + bill.listening - for_all
@@ -148,6 +154,10 @@ pub inline fn Download.settle(
   )
   claim is_charged_once(plan, costs, attempt is not :unheard, old self, self)
   claim if was_carried_out { pays_for_save(plan, costs, save_end, old self, self) }
+  claim if was_carried_out and save_end >= plan.end() {
+    every end: Int { pays_for_save(plan, costs, end, old self, self) }
+  }
+
   claim @spent - old @spent <= 1 << 52
   claim @reporting == old @reporting and @restarts == old @restarts
 
@@ -155,13 +165,19 @@ pub inline fn Download.settle(
   claim if after.saved <= old @progress.saved { @useful <= old @useful }
   claim if after.saved >= old @progress.saved { @useful >= old @useful }
 
-  // None is left once the lowest block that was paid for is lost.
+  // Useful energy has its lowest block on record, and none is left once that's lost.
+  claim not @predates_paid_from()
   claim if after.saved <= (old @paid_from else 0) { @useful == 0 }
 
   before = @progress
   listened = attempt.listened(plan)
   blocks = survivors.of(before, listened, after)
   bill = bills.of(plan, costs, attempt, before, after.saved, wrote: blocks.saved.size())
+  spec least = min(save_end, plan.end()) - was.saved
+  prove if was_carried_out and plan.ending is :save and least > 0 {
+    bill.good_save + bill.failed_save >= costs.save + least * costs.save_per_block
+  }
+
   Split { useful, wasted, unsaved } = @split(bill, costs, blocks, after.saved)
   paid_from = @lowest_paid(after.saved) else survivors.lowest_before(before, listened, after.saved)
 
