@@ -1,40 +1,121 @@
 # Updates Between Brownouts
-A UDP server that sends an update to solar-powered snow stations. A station reports its charge, its
-costs and its saved position, and is told how many blocks to receive, whether to save them, and how
-long to sleep. One whose power has been failing saves more often, and one that reports which blocks
-it holds past a gap is only sent those that it lost. [PROTOCOL.md](PROTOCOL.md) has the datagrams
-and what a station has to do, and [NOTES.md](NOTES.md) has the rules.
+This is a UDP server that sends an update, such as new firmware, to solar-powered snow stations.
+A station has very little energy, must keep a *reserve* for its next snow measurement, and loses
+whatever it hasn't saved when its power fails. Saving costs energy too, so the server decides when
+it's worth it.
 
-## Running it
-Build it with `stet build`. This gives station 7 a key, and sends a file to a pretend station:
+A station sends a *report* of its charge, its costs and how much it has saved. The server answers
+with a *plan*, which says to receive a *burst* of 256-byte blocks, whether to save them, and how
+long to sleep before the next report. A station whose power has been failing saves more often, and
+one that lost some blocks on the way is only sent those again. The server also writes a CSV file
+that says how much of each station's energy was useful, and how much was wasted.
 
-    mkdir -p run && cd run
+[PROTOCOL.md](PROTOCOL.md) has the datagrams and what a station has to do. [NOTES.md](NOTES.md) has
+the detailed rules, and [AGENTS.md](AGENTS.md) says where the code is.
+
+## Trying it
+Run `stet build` in the project's folder, which writes the server to tmp/main. These commands then
+give station 7 a key, start the server, and send 30,000 bytes to a pretend station whose radio loses
+10% of all datagrams:
+
+    mkdir run && cd run
     KEY=$(python3 -c 'import secrets; print(secrets.token_hex(32))')
     echo "7 $KEY" > stations
-    head -c 30000 /dev/urandom > firmware
-    ../tmp/main --listen 127.0.0.1:7400 --stations stations --update firmware \
-      --data data --reports reports &
+    seq 10000 | head -c 30000 > firmware
+    BACKUP_SENT=none ../tmp/main --listen 127.0.0.1:7400 --stations stations --update firmware \
+      --data data --reports reports 2> log &
     sleep 1
     python3 ../demo/station.py 127.0.0.1:7400 7 "$KEY" --loss 10
     kill $! && wait
     cat reports/*.csv
 
-That station's radio loses 10% of all datagrams. With `--no-maps` it sends the older `R` reports,
-and so pays again for every block after a lost one.
+The first line that this prints is the server's, and the last three are the CSV file. The rest are
+the station's, which shows its charge and each plan, and only pretends to sleep:
+
+    listening on 127.0.0.1:7400 with update 15e856e4302a8458
+    597 mJ: receive 32 from block 0, sleep 293 s
+    466 mJ: receive 7 from block 4, keep 22 past the gap, save, sleep 3600 s
+    597 mJ: receive 32 from block 33, sleep 293 s
+    597 mJ: receive 32 from block 36, keep 26 past the gap, sleep 2 s
+      the power fails, and 60 unsaved blocks are lost
+    470 mJ: receive 8 from block 33, save, sleep 54 s
+    435 mJ: receive 2 from block 33, keep 5 past the gap, save, sleep 3600 s
+    597 mJ: receive 8 from block 37, keep 3 past the gap, save, sleep 0 s
+    536 mJ: receive 16 from block 48, save, sleep 3600 s
+    594 mJ: receive 21 from block 64, save, sleep 3600 s
+    597 mJ: receive 3 from block 65, keep 18 past the gap, save, sleep 0 s
+    551 mJ: receive 26 from block 86, save, sleep 385 s
+    416 mJ: receive 0 from block 96, keep 14 past the gap, sleep 3600 s
+    597 mJ: receive 8 from block 96, keep 14 past the gap, save, sleep 0 s
+    534 mJ: receive 1 from block 112, keep 5 past the gap, save, sleep 0 s
+    done: 30000 bytes for 1076 mJ, and the hash is right
+    station,status,saved_blocks,blocks,restarts,useful_uj,wasted_uj,unsaved_uj,reports_uj,spent_uj
+    7,complete,118,118,1,711000,312000,0,57000,1080000
+    total,,118,118,1,711000,312000,0,57000,1080000
+
+The file has 4 mJ more than the station counted, because the server can't know how far a plan got
+before the power failed. With `--no-maps`, the station doesn't say which blocks it holds past a lost
+one, and so pays for them again. Remove the folder `run` before you try this a second time.
+
+## Running the server
+All five options are required.
+
+| Option | What it gives |
+|-|-|
+| `--listen HOST:PORT` | The address that stations send their reports to |
+| `--stations FILE` | The list of stations. Each line has a number and a key of 64 hex digits, and `#` begins a comment |
+| `--update FILE` | The file to send, which may have from 1 byte to 64 MiB |
+| `--data FOLDER` | Where the server keeps its own records |
+| `--reports FOLDER` | Where it writes each update's CSV file |
 
 Only stations on the list may report, each with its own key. The server has one update at a time,
-and they all get it. A station that's done reports once a day.
+and they all get it. A station that's done reports once a day. Both files are read at startup, so
+restart the server to add a station or to publish an update.
 
-`stations` has a line for each station, and `#` begins a comment. An update may have up to 64 MiB.
-Both files are read at startup, so restart the server to add a station or to publish an update.
 Datagrams are signed, but not encrypted. The data folder has an 8-byte hash of each key, and never
-the key. A new release opens an older one's data, but going back takes a copy of the folder from
-before.
+the key. A new release opens an older one's data, but to be able to go back, copy the folder first.
+
+The log goes to standard error. At startup it warns about two environment variables:
+- **`DATA_THERE`.** If the data folder is missing or empty, the server warns and starts with no
+  records, so a mistyped path would make it forget every station. After the first run, set
+  `DATA_THERE=1`, and it refuses to start without its data.
+- **`BACKUP_SENT`.** The server warns that it knows of no backup on another machine. If you send
+  backups with the tool that `stet deploy backup` writes, set this to the folder for that tool's
+  receipts. If the data needs no backup, set `BACKUP_SENT=none`.
+
+SIGTERM or Ctrl-C stops the server.
+
+| Exit code | What it means |
+|-:|-|
+| 0 | It was told to stop, and did. |
+| 1 | Something else failed, such as the socket, or a CSV file that couldn't be written at shutdown. |
+| 2 | An option, the list or the update is wrong or missing, or `DATA_THERE=1` is set and there's no data. |
+| 3 | Another server has the data folder open, or the folder is older than its last backup. |
+| 4 | The data is damaged. |
+
+Stet's runtime adds 101 for a crash, 102 for running out of memory, and 143 for a shutdown that
+interrupted a write.
+
+## The CSV files
+Each update has a file in the `--reports` folder, named by the first 16 hex digits of its SHA-256.
+It has a row for each download, in order of station and then of time, and then their total. It's
+brought up to date every ten seconds and at shutdown, when a missing file or folder is also made
+again. **A file that's emptied stays empty** until one of its rows changes or the server restarts.
+
+The status is `downloading`, `complete` or `abandoned`. Energy is in microjoules, at the costs that
+the station reported. It's *useful* if it went into receiving and saving blocks that are saved,
+*wasted* if the blocks were lost or the save didn't take, and *unsaved* while they're in working
+memory. With the cost of the station's *reports*, those add up to what was *spent*.
+
+The server only knows what reports show. One with the same saved position as before and nothing
+unsaved looks as if no block of the burst arrived, so no save of the burst is charged. The waste is
+then too low if the station did save those blocks, or tried to, and then lost them. That happens
+when a download's only save is followed at once by a wrong hash.
 
 ## How much sun a station needs
-After a day of sleeps with no full burst, a station is in a *dark spell*. It then reports every 25
-hours, so that it tries each time of day in turn, or sooner if the sun that it reports will pay for
-a full burst or fill its store.
+A station that has been too short of charge for a full burst through a day of sleeps is in a *dark
+spell*. It then reports every 25 hours, so that it tries each time of day in turn, or sooner if the
+sun that it reports will pay for a full burst or fill its energy store.
 - Each day's sun should pay for two reports, and a full store has to pay for a report, a block and
   its save above the reserve. With less sun a download is very slow, and if it pays for no more than
   one report a day, it may never end. For 50 mJ reports, two is about six hours of 5 µW, in which
@@ -43,11 +124,14 @@ a full burst or fill its store.
   on. **Fading sun or measurements can stall a download in weak sun,** and so can sun that comes in
   several short, bright spells. A station that reports sun that doesn't last is woken too soon, and
   can spend all that it gathers on reports. A stall is logged, as below.
+- **Repeated brownouts in weak sun can keep a download from finishing.** The server forgets a power
+  failure after three days, which can be before the station has recharged, and then tries the longer
+  bursts that made it fail.
 - After a dark spell, a station may sleep through a whole day's sun, and loses what its store can't
   hold.
-- A store with little room beyond its spare report can cost more than a smaller one, since most of
-  its reports only get a block or two. With 50 mJ reports, a 400 mJ reserve and 400 µW, 30,000 bytes
-  cost 1.3 J with a capacity of 524,500 µJ, and 3.6 J with 531,900.
+- A store with just enough room to keep a report in hand can cost more than a smaller one, since
+  most of its reports only get a block or two. With 50 mJ reports, a 400 mJ reserve and 400 µW,
+  30,000 bytes cost 1.3 J with a capacity of 524,500 µJ, and 3.6 J with 531,900.
 
 ## Stalled downloads
 If an unfinished download's saved position hasn't risen for seven days by the server's clock, the
@@ -96,134 +180,63 @@ right tag is logged, once for each station in each run of the server:
 Give that board a new key. A late or replayed report from before a station's last restart is logged
 in the same way, so if that station still gets plans, there's nothing to do.
 
-## Energy reports
-Each update has a file in `reports`, named by the first 16 hex digits of its SHA-256. It's brought
-up to date every ten seconds and at shutdown, when a missing file or folder is also made again. It
-has a row for each download, in order of station and then of time:
-
-    station,status,saved_blocks,blocks,restarts,useful_uj,wasted_uj,unsaved_uj,reports_uj,spent_uj
-    7,complete,118,118,2,671000,68000,0,39000,778000
-    total,,118,118,2,671000,68000,0,39000,778000
-
-The status is `downloading`, `complete` or `abandoned`. Energy is in microjoules, at the costs that
-the station reported. It's *useful* if it went into receiving and saving blocks that are saved,
-*wasted* if the blocks were lost or the save didn't take, and *unsaved* while they're in working
-memory. With the cost of the station's *reports*, those add up to what was *spent*.
-
-The server only knows what reports show. One with the same saved position as before and nothing
-unsaved looks as if no block of the burst arrived, so no save of the burst is charged. The waste is
-then too low if the station did save those blocks, or tried to, and then lost them. That happens
-when a download's only save is followed at once by a wrong hash.
+If a new board has the old key and the *same* count of starts, **it's ignored without a line in the
+log** until its reports' sequence number passes the old board's. It's then taken for the old board.
 
 ## What's proved
-**Plans.** These hold for every plan, going by the numbers in the report:
-- It doesn't spend the measurement's reserve, even with the longest save that its burst could make
-  by closing gaps. A station that's already below that is told to spend nothing.
-- A burst leaves enough, above the reserve, to save every unsaved block, on both sides of any gap.
-  Unless it's saved at once, it leaves enough to report first.
-- A burst is the lowest blocks that the station neither has saved nor keeps. They're all in the
-  update, and within its buffer's length of the saved position.
-- A burst is as long as the charge allows, up to 32 blocks, the station's window (NOTES.md) and 63
-  past its first block. The window's size is only tested.
-- It only says to save if there's a burst, or a block before the first gap.
-- After a restart, it begins at the saved position and keeps no block, until the station says that
-  it has followed a plan. For a station that has part of another update, that's the beginning.
-- It only skips an unsaved block if the station says that it holds it, and the block *counts*: it's
-  on record as sent to this board in this boot, and isn't from a last plan that the station didn't
-  follow. If any block that the report names doesn't count, the plan skips none.
-- If they all count, a block past a gap is kept, and so isn't sent again, exactly when a full store
-  or the reported charge pays for the first missing block and a save of all up to that one.
-- It says "done" exactly when the whole update is saved.
+`stet prove` shows that the following hold for every report, going by the numbers that the station
+gives. First come the three promises of [SPEC.md](SPEC.md):
 
-**Work and rest.** These are about one plan at a time, and take the reported sun to last through the
-sleep. They don't prove that a download ends.
-- A report that's the first under its key, or newer than the last, can always be planned for, unless
-  a field is out of range or its saved position is past the update's end. That the server then sends
-  the plan is only tested.
-- A station that isn't done is told to receive or to save if it can afford one more block, a report
-  and a save of all that it then holds. With a full store, it needn't afford the report.
-- One that can afford to save the blocks before its first gap isn't left idle either.
-- If it could afford a block but for those that it keeps, a full store would get it going again, by
-  saving those before the gap, or by paying for the first missing block and a save of them all.
-- A store may be too small for the first block of a gap, a save of everything and a spare report.
-  Its station is then told to save as soon as its charge pays for the block and the save.
-- A station isn't made to drop the blocks before its first gap, if all that it names count and a
-  full store could save them.
-- One with nothing to do sleeps. If it has any sun, it sleeps at least until it can go on, or the
-  sun has paid for two reports, or a day has passed.
-- Until it's done, a sleep only goes on past an hour while the sun has yet to pay for two reports,
-  or in a dark spell, while it has yet to fill the store or to pay for a full burst, its save and a
-  report before and after.
-- In a dark spell, one with nothing to do sleeps for 25 hours, unless its reported sun lets it go on
-  or fills its store sooner. The sleeps that make a dark spell are added up as NOTES.md says.
-- No sleep is over 25 hours, or over a day outside a dark spell. A station that's done sleeps for a
-  day, and no other that reports no sun is told to sleep exactly that long.
+1. **No plan spends the reserve** for the next snow measurement. A station that's already below its
+   reserve is told to spend nothing.
+2. **Every burst leaves enough charge to save it,** along with all of the station's other unsaved
+   blocks, without touching the reserve.
+3. **After a restart, sending resumes from the saved position,** whatever the station had in working
+   memory. For a station that has part of another update, that's the beginning.
 
-**One plan for each report.**
-- Once a report has had a plan, neither it nor an older one under the same key gets another, even if
-  that key is replaced and then listed again. No change to the server's records can take a key's
-  latest report back, which is also checked as each is saved.
-- A plan is only sent after the store says that it's on record.
-- A stale or refused report changes nothing, and no report changes another station's record or
-  accounts.
+These are proved too, and `stet prove --list-claims` has their exact terms:
+- **No block is missed.** A plan only skips a block that the station has saved, or that it says it
+  holds and was sent since it last started. It says "done" exactly when the whole update is saved.
+- **No station is left idle.** One that isn't done is told to receive or to save, if it can afford
+  another block, a save of all that it then holds, and a report. This is about one plan, and doesn't
+  prove that a download ends.
+- **Sleeps have limits.** A station with nothing to do is told to sleep. No sleep is over 25 hours,
+  or over a day outside a dark spell.
+- **A report gets one plan at most,** and none once a newer one under the same key has had one. A
+  plan is only sent once it's on record.
+- **Stations are kept apart.** An old or refused report changes no record, and no report changes
+  another station's. A new board begins another download, and inherits neither the old one's working
+  memory nor its power failures.
+- **The accounts add up.** Useful, wasted, unsaved and reporting energy together are what was spent.
+  A plan is charged once, to its own download, and no energy is useful while nothing is saved.
+- **The datagrams are right.** A report is only read if a listed station's key signed it. Its fields
+  and each reply's are where PROTOCOL.md says, and each block has the update's own bytes.
+- **No report can crash the planning or the accounts,** short of a count reaching 2^63.
 
-**New boards.**
-- A new board's first plan begins at its saved position and keeps no block. It has no failures on
-  record, and no earlier sleeps count toward a dark spell.
-- That plan begins another download. The old board's stays as it is if its last report showed it
-  finished. Otherwise it's left with nothing useful or unsaved, and gains no restart and no report.
-- Only a change of key or of update begins another download.
-
-**Accounts.**
-- Useful, wasted, unsaved and reporting energy add up to what was spent.
-- A plan is charged once, to its own download, when the station's next report is answered. It's
-  charged for all of its listening, unless that report shows that it wasn't followed.
-- A plan is charged for one save at most. If it was followed, its save is charged for at least the
-  blocks that the next report shows it had to write, whichever of them the server gives up, and for
-  all that were planned if the saved position has gone back.
-- A download begins with the cost of one report, and nothing else.
-- No energy is useful while nothing is saved, or once the saved position has gone back to the lowest
-  block that's on record as paid for. That the right block is on record is only tested.
-- A station's earlier downloads are whole, or have nothing useful or unsaved, and they never change
-  again.
-- Planning and accounting can't panic or overflow on any report, short of a count reaching 2^63.
-
-**Datagrams.** A report is read only if it has the tag of a listed station's key. Its fields, and
-those of each reply, are where PROTOCOL.md says, and each block has the update's own bytes. The key
-goes into no part of a reply but its tag.
-
-**Where the proofs stop.**
-- They trust the data folder to keep what's saved in it. One that's restored from a copy, or cut
-  short after a crash, forgets the later reports, and those can then get a second plan.
-- They don't show that HMAC is hard to forge.
-- They know a key by its 8-byte hash, and take it that a new key has a new hash, and that an older
-  release's record was given the right one.
-- Most of those about accounts need the stations' records and their downloads to fit together.
-  That's proved of an empty data folder and after every change, but isn't checked of a folder that
-  was edited by hand or written by an earlier version.
+The proofs take some things on trust:
+- The data folder keeps what's saved in it. One that's restored from a copy, or cut short after a
+  crash, forgets the later reports, and those can then get a second plan.
+- The stations' records and their accounts fit together. That's proved of an empty folder and after
+  every change, but isn't checked of one that was edited by hand or written by an earlier version.
+- Signatures (HMAC) are hard to forge, a new key has a new 8-byte hash, and an older release's
+  record was given the right key.
 
 ## What's only tested
-- That a download ends, with the right bytes. Two model stations, which switch between `R` and `G`
-  reports, go through generated weather, brownouts, lost, late and repeated datagrams, changing
-  costs and reserves, a clock that jumps, damaged downloads, and replaced updates, boards and keys.
-  They're then given good weather to finish in, and others finish in weak but steady sun, or with
-  one spell of even sun a day that pays for two reports. Those that pay for their measurements are
-  tried in strong sun after dull days, and one of them in weak sun.
-- Each download's exact amounts, which match those stations' own meters after every report, apart
-  from the estimates above and in NOTES.md. That includes the exact price of saves, of reports and
-  of an old board's last plan, and how energy is split between useful, wasted and unsaved.
-- What a lossy radio costs. With `G` reports and 400 µW, a 256 KiB update that needs 5 J takes under
-  6.2 J when 10% of all datagrams are lost, and under 7 J at 20%.
-- That a report isn't answered twice across the server's own crashes and disk faults, or when copies
-  arrive at once.
-- How failures narrow the window and what that costs, when a save can wait, and the exact length of
-  a rest.
-- Receiving and sending on the socket, reading the list of stations, reading and hashing the update,
-  and the log's lines for a new board, a stalled download, a slow disk and a count of starts that
-  went back.
-- That keys stay out of the log, the data folder and the CSV files.
-- That an older release's records get the first keys that are listed for them.
-- The CSV files, and the built server with a hundred stations at once, with replaced updates,
-  with lossy radios, with new boards and with the largest update.
+`stet test --scripts` runs the tests, which cover the rest:
+- Downloads end, with the right bytes. Model stations go through generated weather, brownouts, lost
+  and repeated datagrams, changing costs, and replaced updates, boards and keys, and then finish in
+  good weather. Others finish in weak sun, or while they pay for their measurements.
+- The amounts in each row match those stations' own meters, apart from the estimates that this page
+  and NOTES.md describe. That includes how energy is split between useful, wasted and unsaved.
+- A lossy radio costs little. A 256 KiB update that needs 5 J takes under 6.2 J when 10% of all
+  datagrams are lost, and under 7 J at 20%, for a station in 400 µW of sun that says which blocks it
+  holds.
+- Power failures shorten a station's bursts, and saves and rests come as NOTES.md says.
+- A report isn't answered twice when copies arrive at once, or across the server's own crashes and
+  disk faults.
+- The socket, the options and their files, exit codes 0 to 4, the log's lines and the CSV files work
+  as described here, and no key gets into the log or into any file that the server writes.
+- An older release's data opens, and its records get the first keys that are listed for them.
+- The built server copes with a hundred stations at once, and with the largest update.
 
 Nothing here can check that a station's numbers are true, or that it follows its plan.
