@@ -19,7 +19,7 @@ pub type Download {
   pub readonly unsaved: Total = 0,    // on the blocks in working memory, which may end up as either
   pub readonly reporting: Total = 0,  // on reports
 
-  // Older releases didn't note this, so read it through `lowest_paid`.
+  // The lowest saved block that it paid for. Older releases didn't note it, so use `lowest_paid`.
   paid_from: Blocks? = none,
 }
   // Each microjoule is counted once.
